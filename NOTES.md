@@ -1,0 +1,13 @@
+# Notes
+
+## Open questions about the spec
+- **Does the last piece of a length need a whole cut?** We assume not. A piece may end exactly where the stock ends, and if less than a cut's width is left after it, the last cut takes just that. A machine that needs a tail to grip should be given a shorter stock length.
+- **May a plan cut more pieces than were ordered?** We assume not: tubing that isn't needed is left whole and counted as scrap. The minimum holds for plans that cut spare pieces too.
+- **Are two order lines of the same length one size?** We assume so, since the machine can't tell them apart.
+
+## Rules that always hold
+1. On every stock length, the pieces, the cuts and the scrap add up to exactly that length.
+2. I get every piece that I ordered, and no others.
+3. No pattern has more different sizes than my machine allows.
+4. No plan at all can fill my order with fewer lengths than the proven minimum.
+5. A plan is called best only when it reaches the proven minimum.

@@ -1,0 +1,27 @@
+// What the planner asks for: the machine, and the pieces to cut on it.
+
+// A length as people write it, in whatever unit they use. Inside the program, a length is a whole
+// number of ticks, which are ten-thousandths of that unit.
+pub type Measurement = Decimal(4)
+
+// These ranges keep every length and count exact in a float, and their products inside an i128.
+pub const max_ticks = 1_000_000_000_000
+pub const max_quantity = 1_000_000_000
+
+pub type Length = Int where 1 <= it <= max_ticks
+pub type Kerf = Int where 0 <= it <= max_ticks
+pub type Quantity = Int where 1 <= it <= max_quantity
+pub type SizeLimit = Int where it >= 1
+
+// `kerf` is the tubing that one cut wastes, and `max_sizes` is how many different sizes the machine
+// can cut from one stock length, if it has a limit.
+pub data Machine { stock: Length, kerf: Kerf, max_sizes: SizeLimit? = none }
+
+pub data Demand { length: Length, quantity: Quantity }
+
+// There's one demand for each size, longest first. An "item" is a position in `demands`.
+pub data Job { machine: Machine, demands: List<Demand> }
+  where every demand in demands { demand.length <= machine.stock },
+    every item in 1..demands.size { demands[item - 1].length > demands[item].length }
+
+pub fn Job.quantities(self) -> List<Int> { @demands.map(demand => Int(demand.quantity)) }

@@ -1,0 +1,53 @@
+// The command line. This is the only module that reads or writes anything.
+import cli
+import csv
+import io
+import ./job { Machine, Measurement, SizeLimit, max_ticks }
+import ./order
+import ./report
+
+type StockOption = Measurement
+  where 1 <= it.units <= max_ticks, "must be above 0 and at most 100000000"
+
+type KerfOption = Measurement where 0 <= it.units <= max_ticks, "must be from 0 to 100000000"
+
+// Plans how to cut stock lengths into ordered pieces, and proves how few lengths any plan could
+// use. Give every length in the same unit.
+data Options {
+  // a CSV file with the columns length and quantity, or - for standard input
+  order: cli.FileOrDash,
+  stock: StockOption,     // the length of the stock
+  kerf: KerfOption,       // the length that each cut wastes
+  max_sizes: SizeLimit?,  // the most different sizes in one pattern (default: no limit)
+}
+
+Options is cli.Cli {
+  order as "ORDER", stock as "--stock LENGTH", kerf as "--kerf LENGTH"
+}
+
+fn main() -> u8 {
+  options = cli.read<Options>("cutplan", reject_repeats: true) catch e { return cli.report(e) }
+  machine = Machine {
+    stock: options.stock.units,
+    kerf: options.kerf.units,
+    max_sizes: options.max_sizes,
+  }
+
+  input = io.reader_or_stdin(options.order.path()).read_all() catch e {
+    return io.report(2, "cutplan: {e}")
+  }
+
+  // A spreadsheet may save accents in another encoding, but only in columns that we ignore.
+  job = order.parse(input.utf8_lossy(), machine) catch e {
+    return match e {
+      order.BadLine(bad) => io.report(1, "cutplan: line {bad.line}: {bad.problem.message}")
+      csv.ParseError(error) => io.report(1, "cutplan: {error}")
+    }
+  }
+
+  io.write_stdout(report.describe_job(job)) catch e {
+    return io.report(3, "cutplan: the output is incomplete: {e}")
+  }
+
+  0
+}

@@ -1,0 +1,53 @@
+// These tests run the real main on a simulated machine.
+import server/scenarios { CommandResult, run_command, write_file }
+
+const sample = "length,quantity\n450,97\n360,610\n310,395\n140,211\n"
+
+fn with_tool(scene: fn()) {
+  scenarios.run(main, autostart: false, files: [("order.csv", sample)], scene)
+}
+
+test "an order is read from a file or from standard input" with scenarios {
+  with_tool(() => {
+    from_file = run_command("order.csv --stock 1000 --kerf 0.5")
+    expect from_file.stdout.starts_with("Order:    1313 pieces in 4 sizes\n")
+    expect run_command("- --stock 1000 --kerf 0.5", input: sample) == from_file
+  })
+}
+
+test "part names needn't be UTF-8" with scenarios {
+  with_tool(() => {
+    write_file("latin1.csv", concat(["part,length,quantity\narn", [0xe9], "s,40,2\n"]))
+    expect run_command("latin1.csv --stock 100 --kerf 1").stdout.contains("2 pieces in 1 size\n")
+  })
+}
+
+test "a mistake in the order exits with 1" with scenarios {
+  with_tool(() => {
+    expect run_command("order.csv --stock 400 --kerf 1") == CommandResult {
+      exit_code: 1,
+      stderr: "cutplan: line 2: the piece is longer than the stock\n",
+    }
+
+    // A decimal comma mustn't be read as 5 pieces of 12.
+    split = run_command("- --stock 400 --kerf 1", input: "length,quantity\n12,5,30\n")
+    expect split.exit_code == 1 and split.stdout == "" and split.stderr.contains("line 2")
+  })
+}
+
+test "a mistake on the command line exits with 2" with scenarios {
+  (arguments, mention) = each(
+    ("order.csv --kerf 1", "--stock"),
+    ("order.csv --stock 1000", "--kerf"),
+    ("order.csv --stock 0 --kerf 1", "--stock"),
+    ("order.csv --stock 100000001 --kerf 1", "--stock"),
+    ("order.csv --stock 1000 --kerf -1", "--kerf"),
+    ("order.csv --stock 1000 --kerf 0.00001", "--kerf"),
+    ("order.csv --stock 1000 --kerf 1 --max-sizes 0", "--max-sizes"),
+    ("missing.csv --stock 1000 --kerf 1", "no such file"),
+  )
+  with_tool(() => {
+    outcome = run_command(arguments)
+    expect outcome.exit_code == 2 and outcome.stdout == "" and outcome.stderr.contains(mention)
+  })
+}

@@ -1,0 +1,42 @@
+const machine = Machine { stock: 1000_0000, kerf: 0 }
+
+fn demands_in(text: Str) -> List<(Int, Int)> {
+  parse(text, machine).demands.map(demand => (Int(demand.length), Int(demand.quantity)))
+}
+
+test "lines of one length are added up, and the longest comes first" {
+  expect demands_in("length,quantity\n12.5,3\n1000,1\n12.50,4\n") == [(1000_0000, 1), (12_5000, 7)]
+}
+
+test "a spreadsheet's export is read" {
+  text = "\u{feff}Part, Quantity ,LENGTH\r\n\"door, left\", 3 , 0.0625\r\n,,\r\n"
+  expect demands_in(text) == [(625, 3)]
+}
+
+test "a size that nobody wants is left out, even if it wouldn't fit" {
+  expect demands_in("length,quantity\n2000,0\n").is_empty()
+}
+
+test "a bad line is refused with its number" {
+  (line, problem) = each(
+    ("0,1", Problem.bad_length),
+    ("-5,1", Problem.bad_length),
+    ("5mm,1", Problem.bad_length),
+    ("1.00001,1", Problem.bad_length),
+    ("1000.0001,1", Problem.too_long),
+    ("5,", Problem.bad_quantity),
+    ("5,1.5", Problem.bad_quantity),
+    ("5,-1", Problem.bad_quantity),
+    ("5,1000000000", Problem.too_many),
+    ("5,9223372036854775807", Problem.too_many),
+  )
+  expect demands_in("length,quantity\n5,1\n{line}\n") fails BadLine(bad)
+    and bad == BadLine { line: 3, problem }
+}
+
+test "an order needs its header" {
+  expect demands_in(each("", "120,5\n", "length;quantity\n")) fails BadLine {
+    line: 1,
+    problem: :missing_column,
+  }
+}

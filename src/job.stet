@@ -25,3 +25,11 @@ pub data Job { machine: Machine, demands: List<Demand> }
     every item in 1..demands.size { demands[item - 1].length > demands[item].length }
 
 pub fn Job.quantities(self) -> List<Int> { @demands.map(demand => Int(demand.quantity)) }
+
+// A piece takes up its own length and one cut, which together are its *span*. The last piece needs
+// no cut after it, so the spans in a pattern may add up to the stock length and one cut.
+pub fn Job.span(self, item: Size) -> Int { @demands[item].length + @machine.kerf }
+pub fn Job.capacity(self) -> Int { @machine.stock + @machine.kerf }
+
+// The most different sizes that a pattern may have.
+pub fn Job.size_limit(self) -> Int { min(@machine.max_sizes else @demands.size, @demands.size) }

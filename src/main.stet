@@ -2,8 +2,10 @@
 import cli
 import csv
 import io
+import ./draft
 import ./job { Machine, Measurement, SizeLimit, max_ticks }
 import ./order
+import ./plan { Plan }
 import ./report
 
 type StockOption = Measurement
@@ -45,7 +47,8 @@ fn main() -> u8 {
     }
   }
 
-  io.write_stdout(report.describe_job(job)) catch e {
+  plan = Plan.check(job, draft.greedy_plan(job)) else panic("the plan failed its check")
+  io.write_stdout(report.render(plan)) catch e {
     return io.report(3, "cutplan: the output is incomplete: {e}")
   }
 

@@ -10,7 +10,7 @@ fn with_tool(scene: fn()) {
 test "an order is read from a file or from standard input" with scenarios {
   with_tool(() => {
     from_file = run_command("order.csv --stock 1000 --kerf 0.5")
-    expect from_file.stdout.starts_with("Order:    1313 pieces in 4 sizes\n")
+    expect from_file.stdout.starts_with("Order:    1,313 pieces in 4 sizes\n")
     expect run_command("- --stock 1000 --kerf 0.5", input: sample) == from_file
   })
 }

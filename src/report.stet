@@ -1,19 +1,68 @@
 // The text that the planner and the operator read.
+import unicode
 import ./job { Job }
+import ./pattern { Layout, lay_out }
+import ./plan { Plan, Run, lengths_used }
 
-pub fn describe_job(job: Job) -> Text {
+pub fn render(plan: Plan) -> Text {
+  var sections: List<Text> = [describe_job(plan.job) + describe_plan(plan)]
+  for index, run in plan.runs { sections.push(instructions(plan.job, index + 1, run)) }
+  sections.join("\n")
+}
+
+fn describe_job(job: Job) -> Text {
   machine = job.machine
   limit = if machine.max_sizes is some(most) {
-    "at most {counted(most, "size")}"
+    "at most {most.with_noun("size")}"
   } else {
     "any number of sizes"
   }
 
-  """
-    Order:    {counted(job.quantities().sum(), "piece")} in {counted(job.demands.size, "size")}
-    Machine:  stock length {length_text(machine.stock)}, {length_text(machine.kerf)} lost per cut, {limit} per pattern
+  "Order:    {job.quantities().sum().with_noun("piece")} in {job.demands.size.with_noun("size")}\n"
+    + "Machine:  stock length {length_text(machine.stock)}, "
+    + "{length_text(machine.kerf)} lost per cut, {limit} per pattern\n"
+}
 
-    """
+fn describe_plan(plan: Plan) -> Text {
+  var in_pieces: i128 = 0, in_cuts: i128 = 0, scrap: i128 = 0
+  for run in plan.runs {
+    layout = layout_of(plan.job, run)
+    in_pieces += i128(run.times) * layout.in_pieces
+    in_cuts += i128(run.times) * layout.in_cuts
+    scrap += i128(run.times) * layout.scrap
+  }
+
+  lengths = lengths_used(plan.runs)
+  total = i128(lengths) * plan.job.machine.stock
+  "Plan:     {lengths.with_noun("stock length")} in {plan.runs.size.with_noun("pattern")}\n"
+    + "Tubing:   {length_text(in_pieces)} in pieces + {length_text(in_cuts)} in cuts + "
+    + "{length_text(scrap)} scrap = {length_text(total)}\n"
+    + "Scrap:    {percent_text(scrap, total)}\n"
+}
+
+fn instructions(job: Job, number: Int, run: Run) -> Text {
+  var rows = List<List<Text>>()
+  for batch in run.pattern {
+    rows.push(["", "{batch.count}", "x", length_text(job.demands[batch.item].length)])
+  }
+
+  layout = layout_of(job, run)
+  var text = "Pattern {number}: take {run.times.with_noun("stock length")}, and from each cut\n"
+  text.add(unicode.format_table(rows, [:left, :right, :left, :right]))
+  text.add("  {length_text(layout.in_pieces)} in pieces + ")
+  text.add("{length_text(layout.in_cuts)} in {layout.cuts.with_noun("cut")} + ")
+  text.add("{length_text(layout.scrap)} scrap = {length_text(job.machine.stock)}\n")
+  if layout.last_cut + layout.scrap == 0 {
+    text.add("  The last piece ends with the stock, so it needs no cut.\n")
+  } else if layout.last_cut < job.machine.kerf {
+    text.add("  The last cut runs off the end, so it takes only {length_text(layout.last_cut)}.\n")
+  }
+
+  text
+}
+
+fn layout_of(job: Job, run: Run) -> Layout {
+  lay_out(job, run.pattern) else panic("a plan's patterns can all be cut")
 }
 
 // Totals can be too large for a Measurement, so this places the decimal point itself.
@@ -23,6 +72,8 @@ fn length_text(ticks: i128) -> Text {
   "{ticks / 10_000}.{Int(ticks % 10_000).zero_pad(4)}".without_trailing_zeros()
 }
 
-fn counted(count: Int, noun: Str) -> Text { "{count} {noun}{if count == 1 { "" } else { "s" }}" }
-
-expect length_text(0) == "0" and length_text(100_0000) == "100" and length_text(625) == "0.0625"
+fn percent_text(share: i128, whole: i128) -> Text {
+  if share == 0 { return "none" }
+  hundredths = Int((share * 10_000 + whole / 2) / whole)
+  "{hundredths / 100}.{(hundredths % 100).zero_pad(2)}%"
+}

@@ -13,3 +13,21 @@ pub fn job_of(stock: Int, kerf: Int, demands: [(Int, Int)], max_sizes: SizeLimit
 pub fn pattern_of(batches: [(Int, Int)]) -> Pattern {
   batches.map(((item, count)) => Batch { item, count })
 }
+
+pub type UpTo3 = Int where 0 <= it <= 3
+pub type UpTo40 = Int where 1 <= it <= 40
+
+// A job that's small enough to solve by trying everything. A `max_sizes` of 0 means no limit.
+pub data SmallJob { stock: UpTo40, kerf: UpTo3, max_sizes: UpTo3, lines: [(UpTo40, UpTo3); 5] }
+
+pub fn SmallJob.job(self) -> Job {
+  var totals = Map<Int, Int>()
+  for (length, quantity) in @lines {
+    if quantity > 0 {
+      totals.get_or_insert((length - 1) % @stock + 1, 0) += quantity
+    }
+  }
+
+  demands = totals.map((length, quantity) => (length, quantity)).sorted().reversed()
+  job_of(@stock, @kerf, demands, SizeLimit.of(@max_sizes))
+}

@@ -1,0 +1,53 @@
+// A plan in whole stock lengths. Any search may propose one, and only `Plan.check` can accept it.
+import ./job { Job }
+import ./pattern { Batch, Pattern, can_cut, lay_out }
+
+pub type Times = Int where it >= 1
+
+// Some stock lengths that are all cut the same way.
+pub data Run { pattern: Pattern, times: Times }
+
+pub spec fn count_in(pattern: [Batch], item: Int) -> Int {
+  pattern.sum(batch => if batch.item == item { batch.count } else { 0 })
+}
+
+pub spec fn produced(runs: [Run], item: Int) -> Int {
+  runs.sum(run => run.times * count_in(run.pattern, item))
+}
+
+pub fn lengths_used(runs: [Run]) -> Int { runs.sum(run => Int(run.times)) }
+
+pub type Plan { pub readonly job: Job, pub readonly runs: List<Run> }
+  claim every run in @runs { can_cut(@job, run.pattern) }
+  claim every item, demand in @job.demands { produced(@runs, item) == demand.quantity }
+
+// Returns none unless the machine can cut these runs, and they make exactly what was ordered.
+pub fn Plan.check(job: Job, runs: [Run]) -> Plan? {
+  claim if result is some(plan) { plan.job == job and plan.runs == runs }
+
+  var made = List.filled(job.demands.size, 0)
+  for done, run in runs {
+    invariant every earlier in runs[..done] { can_cut(job, earlier.pattern) }
+    invariant every item, count in made { count == produced(runs[..done], item) }
+
+    _ = try lay_out(job, run.pattern)
+    add_pieces(edit made, run)
+  }
+
+  if made != job.quantities() { return none }
+  Plan { job, runs }
+}
+
+fn add_pieces(edit made: [Int], run: Run) {
+  claim every item, count in made {
+    count == (old made)[item] + run.times * count_in(run.pattern, item)
+  }
+
+  for done, batch in run.pattern {
+    invariant every item, count in made {
+      count == (old made)[item] + run.times * count_in(run.pattern[..done], item)
+    }
+
+    made[batch.item] += run.times * batch.count
+  }
+}

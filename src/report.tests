@@ -1,0 +1,30 @@
+import ./samples { job_of, pattern_of }
+
+expect length_text(0) == "0" and length_text(100_0000) == "100" and length_text(625) == "0.0625"
+expect percent_text(0, 0) == "none" and percent_text(2, 3) == "66.67%"
+
+fn instructions_for(stock: Int) -> Text {
+  job = job_of(stock, 2_0000, [(400_0000, 3), (12_5000, 30)])
+  instructions(job, 1, Run { pattern: pattern_of([(0, 1), (1, 10)]), times: 3 })
+}
+
+test "the operator is told what to cut, and what's left" {
+  expect instructions_for(600_0000) == """
+    Pattern 1: take 3 stock lengths, and from each cut
+       1  x   400
+      10  x  12.5
+      525 in pieces + 22 in 11 cuts + 53 scrap = 600
+
+    """
+}
+
+test "the operator is told when the last cut is short or missing" {
+  expect instructions_for(545_5000).lines().last_items(2) == [
+    "  525 in pieces + 20.5 in 11 cuts + 0 scrap = 545.5",
+    "  The last cut runs off the end, so it takes only 0.5.",
+  ]
+  expect instructions_for(545_0000).lines().last_items(2) == [
+    "  525 in pieces + 20 in 10 cuts + 0 scrap = 545",
+    "  The last piece ends with the stock, so it needs no cut.",
+  ]
+}

@@ -2,11 +2,10 @@
 import cli
 import csv
 import io
-import ./draft
 import ./job { Machine, Measurement, SizeLimit, max_ticks }
 import ./order
-import ./plan { Plan }
 import ./report
+import ./solution
 
 type StockOption = Measurement
   where 1 <= it.units <= max_ticks, "must be above 0 and at most 100000000"
@@ -47,8 +46,7 @@ fn main() -> u8 {
     }
   }
 
-  plan = Plan.check(job, draft.greedy_plan(job)) else panic("the plan failed its check")
-  io.write_stdout(report.render(plan)) catch e {
+  io.write_stdout(report.render(solution.solve(job))) catch e {
     return io.report(3, "cutplan: the output is incomplete: {e}")
   }
 

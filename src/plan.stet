@@ -15,7 +15,19 @@ pub spec fn produced(runs: [Run], item: Int) -> Int {
   runs.sum(run => run.times * count_in(run.pattern, item))
 }
 
-pub fn lengths_used(runs: [Run]) -> Int { runs.sum(run => Int(run.times)) }
+// Any way at all to fill the order on this machine, even one that makes spare pieces.
+pub spec fn fills(job: Job, runs: [Run]) -> Bool {
+  (every run in runs { can_cut(job, run.pattern) })
+    and every item, demand in job.demands { produced(runs, item) >= demand.quantity }
+}
+
+pub spec fn stock_taken(runs: [Run]) -> Int { runs.sum(run => run.times) }
+
+pub fn lengths_used(runs: [Run]) -> Int {
+  claim result == stock_taken(runs)
+
+  runs.sum(run => Int(run.times))
+}
 
 pub type Plan { pub readonly job: Job, pub readonly runs: List<Run> }
   claim every run in @runs { can_cut(@job, run.pattern) }

@@ -1,12 +1,20 @@
 // The text that the planner and the operator read.
 import unicode
+import ./bound { Bound }
 import ./job { Job }
 import ./pattern { Layout, lay_out }
 import ./plan { Plan, Run, lengths_used }
+import ./solution { Solution, Verdict }
 
-pub fn render(plan: Plan) -> Text {
-  var sections: List<Text> = [describe_job(plan.job) + describe_plan(plan)]
+pub fn render(solution: Solution) -> Text {
+  plan = solution.plan
+  summary = describe_job(plan.job)
+    + describe_plan(plan)
+    + "Minimum:  {solution.bound.minimum().with_noun("stock length")}\n"
+    + "Verdict:  {verdict_text(solution.verdict())}\n"
+  var sections: List<Text> = [summary]
   for index, run in plan.runs { sections.push(instructions(plan.job, index + 1, run)) }
+  if not plan.runs.is_empty() { sections.push(explain(solution.bound)) }
   sections.join("\n")
 }
 
@@ -40,6 +48,14 @@ fn describe_plan(plan: Plan) -> Text {
     + "Scrap:    {percent_text(scrap, total)}\n"
 }
 
+fn verdict_text(verdict: Verdict) -> Text {
+  match verdict {
+    :best => "Best. No plan can use fewer stock lengths."
+    :above_minimum(gap) =>
+      "{gap.with_noun("stock length")} above the minimum. A plan with fewer may exist."
+  }
+}
+
 fn instructions(job: Job, number: Int, run: Run) -> Text {
   var rows = List<List<Text>>()
   for batch in run.pattern {
@@ -61,6 +77,21 @@ fn instructions(job: Job, number: Int, run: Run) -> Text {
   text
 }
 
+fn explain(bound: Bound) -> Text {
+  argument = match bound.measure {
+    :tubing => explain_tubing(bound)
+  }
+
+  "Why no plan can use fewer than {bound.minimum().with_noun("stock length")}\n{argument}"
+    + "  So every plan takes at least {mixed_number_text(bound.total, bound.per_length)}.\n"
+}
+
+fn explain_tubing(bound: Bound) -> Text {
+  "  With a cut each, the pieces take up {length_text(bound.total)}.\n"
+    + "  A stock length has room for {length_text(bound.per_length)} of that, "
+    + "since its last piece needs no cut.\n"
+}
+
 fn layout_of(job: Job, run: Run) -> Layout {
   lay_out(job, run.pattern) else panic("a plan's patterns can all be cut")
 }
@@ -76,4 +107,14 @@ fn percent_text(share: i128, whole: i128) -> Text {
   if share == 0 { return "none" }
   hundredths = Int((share * 10_000 + whole / 2) / whole)
   "{hundredths / 100}.{(hundredths % 100).zero_pad(2)}%"
+}
+
+// A fraction in its lowest terms, with its whole part first, as in "452 + 1/4".
+fn mixed_number_text(numerator: i128, denominator: Int) -> Text {
+  whole = numerator / denominator
+  remainder = Int(numerator % denominator)
+  if remainder == 0 { return "{whole}" }
+  common = remainder.gcd(denominator)
+  fraction = "{remainder / common}/{denominator / common}"
+  if whole == 0 { fraction } else { "{whole} + {fraction}" }
 }

@@ -1,0 +1,168 @@
+// The argument behind every minimum. Give the pieces some worth. If no stock length can hold more
+// than a certain worth, then a plan needs at least the order's worth divided by that.
+import ./job { Job }
+import ./pattern { Batch, can_cut, length_of, piece_count, piece_length }
+import ./plan { Run, count_in, fills, produced, stock_taken }
+
+// What pieces are worth.
+pub type Measure =
+  | tubing  // the tubing that they take up, with a cut each
+
+pub spec fn worth(job: Job, measure: Measure, item: Int, count: Int) -> Int {
+  match measure {
+    :tubing => count * (length_of(job, item) + job.machine.kerf)
+  }
+}
+
+pub spec fn pattern_worth(job: Job, measure: Measure, pattern: [Batch]) -> Int {
+  pattern.sum(batch => worth(job, measure, batch.item, batch.count))
+}
+
+// The worth of all that's ordered of the first `items` items.
+pub spec fn order_worth(job: Job, measure: Measure, items: Int) -> Int {
+  if not (1 <= items <= job.demands.size) { return 0 }
+  order_worth(job, measure, items - 1)
+    + worth(job, measure, items - 1, job.demands[items - 1].quantity)
+}
+
+pub spec fn holds_at_most(job: Job, measure: Measure, limit: Int) -> Bool {
+  every pattern: List<Batch> {
+    if can_cut(job, pattern) { pattern_worth(job, measure, pattern) <= limit }
+  }
+}
+
+pub proof fn plan_holds_the_order(job: Job, measure: Measure, limit: Int, runs: [Run]) {
+  require holds_at_most(job, measure, limit), fills(job, runs)
+  claim order_worth(job, measure, job.demands.size) <= limit * stock_taken(runs)
+
+  items_are_covered(job, measure, runs, job.demands.size)
+  runs_are_limited(job, measure, limit, runs)
+}
+
+pub proof fn tubing_is_limited(job: Job) {
+  claim holds_at_most(job, :tubing, job.capacity())
+
+  prove every pattern: List<Batch> {
+    pattern_worth(job, :tubing, pattern)
+      == piece_length(job, pattern) + piece_count(pattern) * job.machine.kerf
+  } by {
+    tubing_is_pieces_and_cuts(job, pattern)
+  }
+}
+
+proof fn tubing_is_pieces_and_cuts(job: Job, pattern: [Batch]) {
+  claim pattern_worth(job, :tubing, pattern)
+    == piece_length(job, pattern) + piece_count(pattern) * job.machine.kerf
+}
+
+// The argument needs just three facts about a measure, which are the next three lemmas.
+proof fn nothing_is_worth_nothing(job: Job, measure: Measure, item: Int) {
+  claim worth(job, measure, item, 0) == 0
+}
+
+proof fn more_is_worth_more(job: Job, measure: Measure, item: Int, few: Int, many: Int) {
+  require 0 <= few <= many
+  claim worth(job, measure, item, few) <= worth(job, measure, item, many)
+}
+
+proof fn joining_adds_no_worth(
+  job: Job,
+  measure: Measure,
+  item: Int,
+  pile: Int,
+  times: Int,
+  count: Int,
+) {
+  require pile >= 0, times >= 1, count >= 0
+  claim worth(job, measure, item, pile + times * count)
+    <= worth(job, measure, item, pile) + times * worth(job, measure, item, count)
+}
+
+// The worth of a pattern's batches of the items `from..to`.
+spec fn share(job: Job, measure: Measure, pattern: [Batch], from: Int, to: Int) -> Int {
+  pattern.sum(batch => if from <= batch.item < to {
+    worth(job, measure, batch.item, batch.count)
+  } else {
+    0
+  })
+}
+
+spec fn total_share(job: Job, measure: Measure, runs: [Run], from: Int, to: Int) -> Int {
+  runs.sum(run => run.times * share(job, measure, run.pattern, from, to))
+}
+
+proof fn pattern_covers_item(job: Job, measure: Measure, pattern: [Batch], item: Int) {
+  claim count_in(pattern, item) >= 0
+  claim worth(job, measure, item, count_in(pattern, item))
+    <= share(job, measure, pattern, item, item + 1)
+
+  nothing_is_worth_nothing(job, measure, item)
+  if pattern.last() is some(last) {
+    rest = pattern[..pattern.size - 1]
+    pattern_covers_item(job, measure, rest, item)
+    joining_adds_no_worth(job, measure, item, count_in(rest, item), 1, last.count)
+  }
+}
+
+proof fn runs_cover_item(job: Job, measure: Measure, runs: [Run], item: Int) {
+  claim produced(runs, item) >= 0
+  claim worth(job, measure, item, produced(runs, item))
+    <= total_share(job, measure, runs, item, item + 1)
+
+  nothing_is_worth_nothing(job, measure, item)
+  if runs.last() is some(last) {
+    rest = runs[..runs.size - 1]
+    runs_cover_item(job, measure, rest, item)
+    pattern_covers_item(job, measure, last.pattern, item)
+    joining_adds_no_worth(
+      job,
+      measure,
+      item,
+      produced(rest, item),
+      last.times,
+      count_in(last.pattern, item),
+    )
+  }
+}
+
+proof fn shares_add_up(job: Job, measure: Measure, pattern: [Batch], item: Int) {
+  require item >= 0
+  claim share(job, measure, pattern, 0, item + 1)
+    == share(job, measure, pattern, 0, item) + share(job, measure, pattern, item, item + 1)
+}
+
+proof fn total_shares_add_up(job: Job, measure: Measure, runs: [Run], item: Int) {
+  require item >= 0
+  claim total_share(job, measure, runs, 0, item + 1)
+    == total_share(job, measure, runs, 0, item) + total_share(job, measure, runs, item, item + 1)
+
+  if runs.last() is some(last) {
+    total_shares_add_up(job, measure, runs[..runs.size - 1], item)
+    shares_add_up(job, measure, last.pattern, item)
+  }
+}
+
+proof fn items_are_covered(job: Job, measure: Measure, runs: [Run], items: Int) {
+  require fills(job, runs), 0 <= items <= job.demands.size
+  claim order_worth(job, measure, items) <= total_share(job, measure, runs, 0, items)
+
+  if items > 0 {
+    item = items - 1
+    items_are_covered(job, measure, runs, item)
+    more_is_worth_more(job, measure, item, job.demands[item].quantity, produced(runs, item))
+    runs_cover_item(job, measure, runs, item)
+    total_shares_add_up(job, measure, runs, item)
+  }
+}
+
+proof fn runs_are_limited(job: Job, measure: Measure, limit: Int, runs: [Run]) {
+  require holds_at_most(job, measure, limit), every run in runs { can_cut(job, run.pattern) }
+  claim total_share(job, measure, runs, 0, job.demands.size) <= limit * stock_taken(runs)
+
+  if runs.last() is some(last) {
+    runs_are_limited(job, measure, limit, runs[..runs.size - 1])
+    prove share(job, measure, last.pattern, 0, job.demands.size)
+      == pattern_worth(job, measure, last.pattern)
+    prove pattern_worth(job, measure, last.pattern) <= limit
+  }
+}

@@ -33,3 +33,15 @@ pub fn Job.capacity(self) -> Int { @machine.stock + @machine.kerf }
 
 // The most different sizes that a pattern may have.
 pub fn Job.size_limit(self) -> Int { min(@machine.max_sizes else @demands.size, @demands.size) }
+
+// The most pieces of an item that one stock length can give toward the order.
+pub fn Job.most_per_length(self, item: Size) -> Int {
+  min(@demands[item].quantity, @capacity() / @span(item))
+}
+
+// Whether a stock length has room for more different sizes than the machine allows.
+pub fn Job.size_limit_matters(self) -> Bool {
+  if @size_limit() == @demands.size { return false }
+  shortest = @demands.last_items(@size_limit() + 1)
+  shortest.sum(demand => i128(demand.length) + @machine.kerf) <= @capacity()
+}

@@ -1,0 +1,186 @@
+// Invents patterns whose pieces are worth more than the stock length that they're cut from.
+//
+// This is a knapsack problem with a limit on the different sizes. It takes the items one at a time,
+// and keeps a *front* of partial patterns in which each is longer and worth more than the last.
+import ./budget { Budget }
+import ./job { Job }
+import ./pattern { Batch, Pattern }
+
+// A smaller gain than this may be rounding error.
+pub const least_gain = 1e-9
+
+// A front keeps one partial pattern for each slice of the stock length. A coarse search is much
+// quicker and usually finds something, so the finer ones only run when it doesn't.
+const slice_counts = [64, 1024, 16_384, 131_072]
+
+// `values` has each piece's value in stock lengths. No pattern has more of an item than is
+// `wanted`.
+pub fn better_patterns(
+  job: Job,
+  wanted: [Int],
+  values: [F64],
+  edit budget: Budget,
+) -> List<Pattern> {
+  candidates = by_density(job, wanted, values)
+  for slices in slice_counts {
+    var search = Search(job.capacity(), slices, budget)
+    search.run(candidates, if job.size_limit_matters() { job.size_limit() } else { none })
+    budget = search.budget
+    if not search.found.is_empty() or not search.has_skipped { return search.found }
+  }
+
+  []
+}
+
+data Candidate { item: Size, span: Int, most: Int, value: F64, density: F64 }
+
+fn by_density(job: Job, wanted: [Int], values: [F64]) -> List<Candidate> {
+  var candidates = List<Candidate>()
+  for item, value in values {
+    span = job.span(item)
+    most = min(wanted[item], job.most_per_length(item))
+    if most > 0 and value > 0.0 {
+      candidates.push(Candidate { item, span, most, value, density: value / F64(span) })
+    }
+  }
+
+  candidates.sorted_by(candidate => -candidate.density)
+}
+
+// A partial pattern is `count` pieces of the current item, after the chain of batches at `link`.
+data Partial { span: Int = 0, value: F64 = 0.0, link: Int = no_link, count: Int = 0 }
+data Link { batch: Batch, previous: Int }
+
+const no_link = -1
+
+type Search {
+  capacity: Int,
+  slice_bits: Int,
+  budget: Budget,
+  to_beat: F64 = 1.0 + least_gain,
+  links: List<Link> = [],
+  found: List<Pattern> = [],
+  has_skipped: Bool = false,  // whether a finer search could find more
+}
+
+fn Search.new(capacity: Int, slices: Int, budget: Budget) -> Search {
+  var slice_bits = 0
+  while capacity >> slice_bits > slices { slice_bits += 1 }
+  Search { capacity, slice_bits, budget }
+}
+
+// With a size limit, `fronts[n]` has at most n sizes. Without one, a single front does for all.
+fn Search.run(edit self, candidates: [Candidate], size_limit: Int?) {
+  start: List<Partial> = [Partial {}]
+  var fronts = List.filled(size_limit else 1, start)
+  for at, candidate in candidates {
+    if @budget.is_spent() { return }
+    for edit front in fronts {
+      front.retain(partial => @promise(partial, candidate.density) > @to_beat)
+    }
+
+    if fronts.all(front => front.is_empty()) { return }
+    @complete_best(fronts[fronts.size - 1], candidate)
+    next = candidates.get(at + 1) else return
+    if size_limit is none { fronts[0] = @extended(fronts[0], candidate, next.density) }
+    for sizes in reverse 1..fronts.size {
+      longer = @extended(fronts[sizes - 1], candidate, next.density)
+      fronts[sizes] = @merged(fronts[sizes], longer, next.density)
+    }
+
+    for edit front in fronts { @close_batches(edit front, candidate.item) }
+  }
+}
+
+// What a partial pattern would be worth if all of its room were filled at this density.
+fn Search.promise(self, partial: Partial, density: F64) -> F64 {
+  partial.value + F64(@capacity - partial.span) * density
+}
+
+// Fills each partial pattern with the candidate, and keeps the best if it's good enough.
+fn Search.complete_best(edit self, front: [Partial], candidate: Candidate) {
+  @budget.spend(50 + 8 * front.size)
+  var best = Partial {}
+  for partial in front {
+    count = min(candidate.most, (@capacity - partial.span) / candidate.span)
+    full = partial.plus(candidate, count)
+    if count > 0 and full.value > best.value { best = full }
+  }
+
+  if best.value <= @to_beat { return }
+  var pattern: Pattern = [Batch { item: candidate.item, count: best.count }], link = best.link
+  while link != no_link {
+    pattern.push(@links[link].batch)
+    link = @links[link].previous
+  }
+
+  @found.push(pattern.sorted_by(batch => batch.item))
+
+  // Several good patterns help more than just the best, so later ones only need half of this gain.
+  @to_beat = max(@to_beat, (1.0 + best.value) / 2.0)
+}
+
+fn Partial.plus(self, candidate: Candidate, count: Int) -> Partial {
+  Partial {
+    span: @span + count * candidate.span,
+    value: @value + F64(count) * candidate.value,
+    link: @link,
+    count: @count + count,
+  }
+}
+
+// Adds every number of the candidate's pieces to a front, by offering 1, 2, 4 and so on in turn.
+fn Search.extended(
+  edit self,
+  front: [Partial],
+  candidate: Candidate,
+  next_density: F64,
+) -> List<Partial> {
+  var grown = copy front, offered = 0
+  while offered < candidate.most and not grown.is_empty() {
+    count = min(offered + 1, candidate.most - offered)
+    with_room = grown.partition_point(partial => partial.span + count * candidate.span <= @capacity)
+    longer = grown[..with_room].map(partial => partial.plus(candidate, count))
+    grown = @merged(grown, longer, next_density)
+    offered += count
+  }
+
+  grown
+}
+
+fn Search.merged(edit self, left: [Partial], right: [Partial], next_density: F64) -> List<Partial> {
+  @budget.spend(100 + 8 * (left.size + right.size))
+  var front = List<Partial>(), left_at = 0, right_at = 0
+  front.reserve(left.size + right.size)
+  while left_at < left.size or right_at < right.size {
+    is_left =
+      right_at == right.size or (left_at < left.size and left[left_at].span <= right[right_at].span)
+    partial = if is_left { left[left_at] } else { right[right_at] }
+    if is_left { left_at += 1 } else { right_at += 1 }
+    @append(edit front, partial, next_density)
+  }
+
+  front
+}
+
+// Adds a partial pattern that's at least as long as all of those in the front.
+inline fn Search.append(edit self, edit front: List<Partial>, partial: Partial, next_density: F64) {
+  last = front.last() else return front.push(partial)
+  if partial.value <= last.value + least_gain / 1000.0 { return }
+  if partial.span >> @slice_bits != last.span >> @slice_bits { return front.push(partial) }
+  if partial.span != last.span { @has_skipped = true }
+  if @promise(partial, next_density) > @promise(last, next_density) {
+    front[front.size - 1] = partial
+  }
+}
+
+// Moves the pieces of the current item into each partial pattern's chain.
+fn Search.close_batches(edit self, edit front: [Partial], item: Size) {
+  @budget.spend(4 * front.size)
+  for edit partial in front {
+    if partial.count == 0 { continue }
+    @links.push(Link { batch: Batch { item, count: partial.count }, previous: partial.link })
+    partial.link = @links.size - 1
+    partial.count = 0
+  }
+}

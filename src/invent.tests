@@ -1,0 +1,36 @@
+import ./model
+import ./pattern { lay_out }
+import ./samples { SmallJob, UpTo40, job_of, pattern_of }
+
+fn invented(job: Job, values: [F64]) -> List<Pattern> {
+  var budget = Budget(1_000_000_000)
+  better_patterns(job, job.quantities(), values, edit budget)
+}
+
+test "it finds a better pattern exactly when there is one" (small: SmallJob, points: [UpTo40; 5]) {
+  job = small.job()
+  values = List.filled_by(job.demands.size, item => F64(points[item]) / 64.0)
+  exists = model.all_patterns(job).any(counts => {
+    List.filled_by(counts.size, item => counts[item] * points[item]).sum() > 64
+  })
+
+  found = invented(job, values)
+  expect found.is_empty() != exists
+  for pattern in found {
+    expect lay_out(job, pattern) is not none
+    expect pattern.sum(batch => batch.count * points[batch.item]) > 64
+    expect pattern.all(batch => batch.count <= job.demands[batch.item].quantity)
+  }
+}
+
+test "a pattern with too many sizes isn't offered" {
+  demands = [(50, 1), (30, 1), (20, 1)]
+  expect invented(job_of(100, 0, demands, 3), [0.5, 0.4, 0.3])
+    == [pattern_of([(0, 1), (1, 1), (2, 1)])]
+  expect invented(job_of(100, 0, demands, 2), [0.5, 0.4, 0.3]).is_empty()
+}
+
+test "an exact fit that a coarse search skips is still found" {
+  job = job_of(100_000, 0, [(60_000, 1), (40_001, 1), (40_000, 1)])
+  expect invented(job, [0.59, 0.43, 0.42]) == [pattern_of([(0, 1), (2, 1)])]
+}

@@ -10,6 +10,10 @@ pub fn job_of(stock: Int, kerf: Int, demands: [(Int, Int)], max_sizes: SizeLimit
   }
 }
 
+// The paper rolls in chapter 13 of Chvátal's "Linear Programming". They take 452.25 lengths in
+// fractions, and 453 whole ones.
+pub fn textbook() -> Job { job_of(100, 0, [(45, 97), (36, 610), (31, 395), (14, 211)]) }
+
 pub fn pattern_of(batches: [(Int, Int)]) -> Pattern {
   batches.map(((item, count)) => Batch { item, count })
 }

@@ -1,0 +1,69 @@
+// The plan that would be best if a pattern could be cut a fractional number of times. It's found by
+// Gilmore and Gomory's column generation: solve with the patterns that are known, which gives each
+// piece a value, invent patterns that are worth more than they cost, and repeat.
+import ./budget { Budget }
+import ./invent { better_patterns, least_gain }
+import ./job { Job }
+import ./pattern { Batch, Pattern }
+import ./simplex { Basis, Column }
+
+// `spares` are the known patterns that aren't in use.
+pub type Fractional { pub readonly basis: Basis, spares: List<Pattern> }
+
+// `hints` are patterns to try before any are invented.
+pub fn Fractional.new(job: Job, take hints: List<Pattern> = []) -> Fractional {
+  counts = List.filled_by(job.demands.size, item => job.most_per_length(item))
+  Fractional { basis: Basis(counts, job.quantities()), spares: hints }
+}
+
+// How many stock lengths the wanted pieces take.
+pub fn Fractional.lengths(self, wanted: [Int]) -> F64 {
+  var total = 0.0
+  for item, count in wanted { total += F64(count) * @basis.values[item] }
+  total
+}
+
+// Improves the plan until no better pattern turns up, or the budget is spent.
+pub fn Fractional.optimize(edit self, job: Job, wanted: [Int], edit budget: Budget) {
+  items = wanted.size
+  while not budget.is_spent() {
+    budget.spend(200 + items * items / 3 + @spares.sum(pattern => 4 + 2 * pattern.size))
+    if @most_useful(job) is some(column) {
+      replaced = @basis.bring_in(column) else return
+      if replaced.role is :cut { @spares.push(replaced.pattern) }
+      continue
+    }
+
+    @basis.refine_values()
+    invented = better_patterns(job, wanted, @basis.values, edit budget)
+    if not invented.any(pattern => @is_worth_using(pattern)) { return }
+    @forget_poor_spares()
+    @spares.append(invented)
+  }
+}
+
+fn Fractional.is_worth_using(self, pattern: [Batch]) -> Bool {
+  @basis.value_of(pattern) > 1.0 + least_gain
+}
+
+// Takes out the known column that saves the most, if any saves something.
+fn Fractional.most_useful(edit self, job: Job) -> Column? {
+  for item, value in @basis.values {
+    if value >= 0.0 { continue }
+    count = job.most_per_length(item)
+    if -value * F64(count) > least_gain {
+      return Column { pattern: [Batch { item, count }], role: :surplus, cost: 0.0 }
+    }
+  }
+
+  best = try @spares.find_max_by(pattern => @basis.value_of(pattern))
+  if @is_worth_using(@spares[best]) { Column { pattern: @spares.swap_remove(best) } } else { none }
+}
+
+// Every pivot reads every spare, and one that's forgotten can be invented again.
+fn Fractional.forget_poor_spares(edit self) {
+  keep = 50 + 2 * @basis.values.size
+  if @spares.size <= 2 * keep { return }
+  @spares.sort_by(pattern => -@basis.value_of(pattern))
+  @spares.truncate(keep)
+}

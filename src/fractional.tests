@@ -1,0 +1,48 @@
+import ./model
+import ./pattern { lay_out }
+import ./samples { SmallJob, job_of, textbook }
+
+fn solved(job: Job) -> Fractional {
+  var fractional = Fractional(job), budget = Budget(1_000_000_000)
+  fractional.optimize(job, job.quantities(), edit budget)
+  fractional
+}
+
+fn takes_about(job: Job, lengths: F64) -> Bool {
+  (solved(job).lengths(job.quantities()) - lengths).abs() < 1e-9
+}
+
+test "it finds the textbook's answer" { expect takes_about(textbook(), 452.25) }
+
+test "a size limit makes the plan longer" {
+  demands = [(50, 1), (30, 1), (20, 1)]
+  expect takes_about(job_of(100, 0, demands), 1.0)
+  expect takes_about(job_of(100, 0, demands, 2), 1.5)
+  expect takes_about(job_of(100, 0, demands, 1), 3.0)
+}
+
+// By duality, these conditions together mean that the plan is the best.
+test "it covers the order for what the pieces are worth, and no pattern is worth more" (
+  small: SmallJob,
+) {
+  job = small.job()
+  fractional = solved(job)
+  basis = fractional.basis
+  var made = List.filled(job.demands.size, 0.0), lengths = 0.0
+  for position, column in basis.columns {
+    amount = basis.amounts[position]
+    expect amount > -1e-6
+    if column.role is not :cut { continue }
+    expect lay_out(job, column.pattern) is not none
+    lengths += amount
+    for batch in column.pattern { made[batch.item] += amount * F64(batch.count) }
+  }
+
+  for item, demand in job.demands { expect made[item] > F64(demand.quantity) - 1e-6 }
+  expect (lengths - fractional.lengths(job.quantities())).abs() < 1e-5
+  for counts in model.all_patterns(job) {
+    var value = 0.0
+    for item, count in counts { value += F64(count) * basis.values[item] }
+    expect value < 1.0 + 1e-8
+  }
+}

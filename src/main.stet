@@ -11,6 +11,9 @@ type StockOption = Measurement
   where 1 <= it.units <= max_ticks, "must be above 0 and at most 100000000"
 
 type KerfOption = Measurement where 0 <= it.units <= max_ticks, "must be from 0 to 100000000"
+type Effort = Int where 1 <= it <= 1_000_000
+
+const steps_per_effort = 1_000_000_000
 
 // Plans how to cut stock lengths into ordered pieces, and proves how few lengths any plan could
 // use. Give every length in the same unit.
@@ -20,6 +23,7 @@ data Options {
   stock: StockOption,     // the length of the stock
   kerf: KerfOption,       // the length that each cut wastes
   max_sizes: SizeLimit?,  // the most different sizes in one pattern (default: no limit)
+  effort: Effort = 10,    // how long to search a hard order, very roughly in seconds
 }
 
 Options is cli.Cli {
@@ -46,7 +50,7 @@ fn main() -> u8 {
     }
   }
 
-  io.write_stdout(report.render(solution.solve(job))) catch e {
+  io.write_stdout(report.render(solution.solve(job, options.effort * steps_per_effort))) catch e {
     return io.report(3, "cutplan: the output is incomplete: {e}")
   }
 

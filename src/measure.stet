@@ -1,16 +1,20 @@
 // The argument behind every minimum. Give the pieces some worth. If no stock length can hold more
 // than a certain worth, then a plan needs at least the order's worth divided by that.
 import ./job { Job }
+import ./knapsack { Whole }
 import ./pattern { Batch, can_cut, length_of, piece_count, piece_length }
 import ./plan { Run, count_in, fills, produced, stock_taken }
 
 // What pieces are worth.
 pub type Measure =
-  | tubing  // the tubing that they take up, with a cut each
+  | tubing               // the tubing that they take up, with a cut each
+  | points(List<Whole>)  // so many points each, by item, and none for more than were ordered
 
 pub spec fn worth(job: Job, measure: Measure, item: Int, count: Int) -> Int {
   match measure {
     :tubing => count * (length_of(job, item) + job.machine.kerf)
+    :points(points) =>
+      min(count, job.demands.get(item)?.quantity else 0) * (points.get(item) else 0)
   }
 }
 

@@ -1,7 +1,8 @@
 // The text that the planner and the operator read.
 import unicode
-import ./bound { Bound }
+import ./bound { Bound, demand_worth }
 import ./job { Job }
+import ./knapsack { Whole }
 import ./pattern { Layout, lay_out }
 import ./plan { Plan, Run, lengths_used }
 import ./solution { Solution, Verdict }
@@ -80,6 +81,7 @@ fn instructions(job: Job, number: Int, run: Run) -> Text {
 fn explain(bound: Bound) -> Text {
   argument = match bound.measure {
     :tubing => explain_tubing(bound)
+    :points(points) => explain_points(bound, points)
   }
 
   "Why no plan can use fewer than {bound.minimum().with_noun("stock length")}\n{argument}"
@@ -90,6 +92,19 @@ fn explain_tubing(bound: Bound) -> Text {
   "  With a cut each, the pieces take up {length_text(bound.total)}.\n"
     + "  A stock length has room for {length_text(bound.per_length)} of that, "
     + "since its last piece needs no cut.\n"
+}
+
+fn explain_points(bound: Bound, points: [Whole]) -> Text {
+  var rows: List<List<Text>> = [["", "Size", "Ordered", "Points each", "Points in all"]]
+  for item, demand in bound.job.demands {
+    in_all = demand_worth(bound.job, bound.measure, item)
+    rows.push(["", length_text(demand.length), "{demand.quantity}", "{points[item]}", "{in_all}"])
+  }
+
+  "  Give each ordered piece the points that the fractional plan values it at.\n"
+    + unicode.format_table(rows, [:left, :right, :right, :right, :right])
+    + "  That makes {bound.total} in all, "
+    + "and however a stock length is cut, it holds at most {bound.per_length}.\n"
 }
 
 fn layout_of(job: Job, run: Run) -> Layout {

@@ -1,8 +1,11 @@
 // A plan, and the minimum that it's judged against.
 import ./bound { Bound }
+import ./budget { Budget }
 import ./draft
+import ./fractional { Fractional }
 import ./job { Job }
 import ./plan { Plan, Run, fills, lengths_used, stock_taken }
+import ./points
 
 pub type Solution { pub readonly plan: Plan, pub readonly bound: Bound }
   claim @plan.job == @bound.job
@@ -27,9 +30,21 @@ pub fn Solution.verdict(self) -> Verdict {
   if gap == 0 { :best } else { :above_minimum(gap) }
 }
 
-pub fn solve(job: Job) -> Solution {
+pub fn solve(job: Job, steps: Int) -> Solution {
   claim result.plan.job == job
 
+  var budget = Budget(steps / 2), fractional = Fractional(job)
+  fractional.optimize(job, job.quantities(), edit budget)
   checked = Plan.check(job, draft.greedy_plan(job)) else panic("the plan failed its check")
-  Solution { plan: checked, bound: bound.by_tubing(job) }
+  Solution { plan: checked, bound: strongest_bound(job, fractional, steps / 4) }
+}
+
+// Of two bounds with the same minimum, this prefers the one that's easier to check by hand.
+fn strongest_bound(job: Job, fractional: Fractional, steps: Int) -> Bound {
+  claim result.job == job
+
+  simple = bound.by_tubing(job)
+  if fractional.lengths(job.quantities()) <= F64(simple.minimum()) { return simple }
+  valued = bound.by_points(job, points.from_values(job, fractional.basis.values), steps)
+  if valued.minimum() > simple.minimum() { valued } else { simple }
 }

@@ -1,18 +1,20 @@
 import ./model
 import ./samples { SmallJob, job_of }
 
+fn solved(job: Job) -> Solution { solve(job, 100_000_000) }
+
 test "the true fewest lengths is between the minimum and the plan" (small: SmallJob) {
   set_time_limit(120s)
   job = small.job()
-  solution = solve(job)
+  solution = solved(job)
   expect solution.bound.minimum() <= model.fewest_lengths(job) <= lengths_used(solution.plan.runs)
 }
 
 test "a plan that wastes nothing is best" {
-  expect solve(job_of(101, 1, [(50, 6)])).verdict() == :best
+  expect solved(job_of(101, 1, [(50, 6)])).verdict() == :best
 }
 
 test "an empty order needs no stock" {
-  solution = solve(job_of(100, 1, []))
+  solution = solved(job_of(100, 1, []))
   expect solution.plan.runs.is_empty() and solution.verdict() == :best
 }

@@ -1,0 +1,20 @@
+import ./model
+import ./samples { SmallJob, job_of, textbook }
+
+test "points prove more than the tubing does" {
+  expect by_tubing(textbook()).minimum() == 416
+  bound = by_points(textbook(), [2, 2, 1, 0], 1_000_000)
+  expect bound.total == 1809 and bound.per_length == 4 and bound.minimum() == 453
+}
+
+test "the size limit raises the minimum" {
+  demands = [(3, 1), (2, 1), (1, 1)]
+  expect by_points(job_of(100, 0, demands), [1, 1, 1], 1_000_000).minimum() == 1
+  expect by_points(job_of(100, 0, demands, 2), [1, 1, 1], 1_000_000).minimum() == 2
+}
+
+test "no points on any grid rule out a real plan" (small: SmallJob, values: [u8; 5], steps: u8) {
+  job = small.job()
+  points = List.filled_by(job.demands.size, item => Whole(values[item]))
+  expect by_points(job, points, Int(steps) * 10).minimum() <= model.fewest_lengths(job)
+}

@@ -1,0 +1,47 @@
+// Turns the fractional plan's values into exact fractions with one denominator. Their numerators
+// are the pieces' *points*. Any points give a true minimum, so an error here can only weaken it.
+import ./job { Job }
+import ./knapsack { Whole }
+
+// The denominator for values that aren't simple fractions.
+const finest = 1_000_000_000_000
+
+// Beyond this, a denominator is likelier to fit the values by chance than to be their own.
+const largest_simple = 1e9
+
+pub fn from_values(job: Job, values: [F64]) -> List<Whole> {
+  denominator = common_denominator(job, values) else F64(finest)
+
+  // A search that was cut short may value a piece below 0, or above its share of a stock length.
+  List.filled_by(values.size, item => {
+    value = min(values[item], 1.0 / F64(job.most_per_length(item)))
+    Whole((value * denominator).round().to_int_clamped(0, finest))
+  })
+}
+
+fn common_denominator(job: Job, values: [F64]) -> F64? {
+  var common = 1.0
+  for item, value in values {
+    tolerance = 1.0 / F64(finest) / F64(job.most_per_length(item))
+    common *= try denominator_of(
+      max(value, 0.0) * common,
+      tolerance * common,
+      largest_simple / common,
+    )
+  }
+
+  common
+}
+
+// Follows the number's continued fraction until it's close enough.
+fn denominator_of(number: F64, tolerance: F64, largest: F64) -> F64? {
+  var previous = 0.0, denominator = 1.0, rest = number
+  while denominator <= largest {
+    numerator = number * denominator
+    if (numerator - numerator.round()).abs() <= tolerance * denominator { return denominator }
+    rest = 1.0 / (rest - rest.floor())
+    (previous, denominator) = (denominator, rest.floor() * denominator + previous)
+  }
+
+  none
+}

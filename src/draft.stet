@@ -1,6 +1,6 @@
 // A plan that's still being put together.
-import ./job { Job }
-import ./pattern { Batch, Pattern }
+import ./job { Job, max_quantity }
+import ./pattern { Batch, Pattern, trimmed }
 import ./plan { Run }
 
 // `wanted` has how many pieces of each item are still to be planned.
@@ -8,12 +8,16 @@ pub type Draft { pub readonly wanted: List<Int>, pub readonly runs: List<Run> = 
 
 pub fn Draft.new(job: Job) -> Draft { Draft { wanted: job.quantities() } }
 
-// Adds the pattern for as long as all of its pieces are wanted.
-fn Draft.repeat(edit self, take pattern: Pattern) {
-  times = pattern.map(batch => @wanted[batch.item] / batch.count).min()
-    else panic("a pattern has a piece")
+// Adds the wanted part of a pattern up to `limit` times, for as long as all of that part is wanted.
+// Returns how many times that was.
+pub fn Draft.add(edit self, offered: [Batch], limit: Int) -> Int {
+  pattern = trimmed(offered, @wanted)
+  if pattern.is_empty() or limit < 1 { return 0 }
+  var times = limit
+  for batch in pattern { times = min(times, @wanted[batch.item] / batch.count) }
   for batch in pattern { @wanted[batch.item] -= times * batch.count }
   @runs.push(Run { pattern, times })
+  times
 }
 
 // Plans the rest as a person would by hand, with the longest pieces that fit each length.
@@ -25,7 +29,7 @@ pub fn Draft.finish_greedily(edit self, job: Job) {
 
   while not open.is_empty() {
     pattern = longest_first(job, @wanted, open)
-    @repeat(pattern)
+    _ = @add(pattern, max_quantity)
     for batch in pattern {
       if @wanted[batch.item] == 0 {
         _ = open.remove(open.partition_point(item => item < batch.item))

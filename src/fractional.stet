@@ -4,7 +4,7 @@
 import ./budget { Budget }
 import ./invent { better_patterns, least_gain }
 import ./job { Job }
-import ./pattern { Batch, Pattern }
+import ./pattern { Batch, Pattern, trimmed }
 import ./simplex { Basis, Column }
 
 // `spares` are the known patterns that aren't in use.
@@ -30,7 +30,7 @@ pub fn Fractional.optimize(edit self, job: Job, wanted: [Int], edit budget: Budg
     budget.spend(200 + items * items / 3 + @spares.sum(pattern => 4 + 2 * pattern.size))
     if @most_useful(job) is some(column) {
       replaced = @basis.bring_in(column) else return
-      if replaced.role is :cut { @spares.push(replaced.pattern) }
+      if replaced.role is :cut { @spares.push(trimmed(replaced.pattern, wanted)) }
       continue
     }
 
@@ -42,6 +42,29 @@ pub fn Fractional.optimize(edit self, job: Job, wanted: [Int], edit budget: Budg
   }
 }
 
+// Takes whole lengths of the pattern at `position` out of the plan, which leaves `wanted` to be
+// cut.
+pub fn Fractional.settle(edit self, position: Size, times: Int, wanted: [Int]) {
+  @basis.remove_from_demands(position, times)
+  @spares = @spares.map(pattern => trimmed(pattern, wanted))
+
+  // A pattern that's in use may now have more of a size than is wanted. Starting afresh would be
+  // slow, so charge more for it than those pieces could cost elsewhere, and let pivots replace it.
+  for at in 0..@basis.columns.size {
+    column = @basis.columns[at]
+    penalty = column.pattern.sum(batch => {
+      if 0 < wanted[batch.item] < batch.count { batch.count / wanted[batch.item] } else { 0 }
+    })
+
+    if column.role is :cut and penalty > 0 {
+      @spares.push(trimmed(column.pattern, wanted))
+      @basis.set_cost(at, 1.0 + F64(penalty))
+    }
+  }
+
+  @basis.refine_values()
+}
+
 fn Fractional.is_worth_using(self, pattern: [Batch]) -> Bool {
   @basis.value_of(pattern) > 1.0 + least_gain
 }
@@ -51,9 +74,7 @@ fn Fractional.most_useful(edit self, job: Job) -> Column? {
   for item, value in @basis.values {
     if value >= 0.0 { continue }
     count = job.most_per_length(item)
-    if -value * F64(count) > least_gain {
-      return Column { pattern: [Batch { item, count }], role: :surplus, cost: 0.0 }
-    }
+    if -value * F64(count) > least_gain { return Column.surplus([Batch { item, count }]) }
   }
 
   best = try @spares.find_max_by(pattern => @basis.value_of(pattern))

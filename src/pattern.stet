@@ -9,6 +9,13 @@ pub data Batch { item: Size, count: Count }
 // A pattern lists each of its sizes once, longest first.
 pub type Pattern = List<Batch>
 
+// The pattern without any pieces beyond those that are wanted.
+pub fn trimmed(pattern: [Batch], wanted: [Int]) -> Pattern {
+  pattern.filter_map(batch => {
+    Batch { item: batch.item, count: try Count.of(min(batch.count, wanted[batch.item])) }
+  })
+}
+
 pub spec fn length_of(job: Job, item: Int) -> Int {
   if 0 <= item < job.demands.size { job.demands[item].length } else { 0 }
 }

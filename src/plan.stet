@@ -29,6 +29,13 @@ pub fn lengths_used(runs: [Run]) -> Int {
   runs.sum(run => Int(run.times))
 }
 
+// Joins the runs that have the same pattern, and puts the longest run first.
+pub fn tidied(runs: [Run]) -> List<Run> {
+  var totals = Map<Pattern, Int>()
+  for run in runs { totals.get_or_insert(run.pattern, 0) += run.times }
+  totals.map((pattern, times) => Run { pattern, times }).sorted_by(run => -run.times)
+}
+
 pub type Plan { pub readonly job: Job, pub readonly runs: List<Run> }
   claim every run in @runs { can_cut(@job, run.pattern) }
   claim every item, demand in @job.demands { produced(@runs, item) == demand.quantity }

@@ -17,3 +17,8 @@ test "a missing piece, a spare piece and an overfull length are each refused" {
   expect not is_accepted([run_of(2, [(0, 2)]), run_of(1, [(1, 3)])])
   expect not is_accepted([run_of(1, [(0, 2), (1, 2)]), run_of(1, [(0, 2)])])
 }
+
+test "runs of one pattern are joined, and the longest comes first" {
+  expect tidied([run_of(3, [(0, 1)]), run_of(2, [(1, 1)]), run_of(2, [(1, 1)])])
+    == [run_of(4, [(1, 1)]), run_of(3, [(0, 1)])]
+}

@@ -12,6 +12,10 @@ pub table Role | sign: F64 {
 
 pub data Column { pattern: Pattern, role: Role = :cut, cost: F64 = 1.0 }
 
+pub fn Column.surplus(take pattern: Pattern) -> Column {
+  Column { pattern, role: :surplus, cost: 0.0 }
+}
+
 // A solution with one column in use for each item.
 pub type Basis {
   pub readonly columns: List<Column>,
@@ -89,7 +93,21 @@ fn Basis.first_to_run_out(self, displaced: [F64]) -> Size? {
   first
 }
 
-// Removes the rounding error that pivots leave in the values.
+// Takes what a column makes, `times` over, out of the demands. If that's more than the column's
+// amount, the difference becomes a surplus. Call `refine_values` next.
+pub fn Basis.remove_from_demands(edit self, position: Size, times: Int) {
+  @amounts[position] -= F64(times)
+  if @amounts[position] >= 0.0 { return }
+  @amounts[position] = -@amounts[position]
+  for edit amounts in @inverse { amounts[position] = -amounts[position] }
+  @columns[position].role = :surplus
+  @columns[position].cost = 0.0
+}
+
+// Call `refine_values` next.
+pub fn Basis.set_cost(edit self, position: Size, cost: F64) { @columns[position].cost = cost }
+
+// Corrects the values for any costs that have changed, and for the error that pivots leave in them.
 pub fn Basis.refine_values(edit self) {
   errors = @columns.map(column => @gain(column))
   for item, amounts in @inverse { @values[item] -= math.dot(amounts, errors) }

@@ -4,8 +4,9 @@ import ./budget { Budget }
 import ./draft
 import ./fractional { Fractional }
 import ./job { Job }
-import ./plan { Plan, Run, fills, lengths_used, stock_taken }
+import ./plan { Plan, Run, fills, lengths_used, stock_taken, tidied }
 import ./points
+import ./rounding
 
 pub type Solution { pub readonly plan: Plan, pub readonly bound: Bound }
   claim @plan.job == @bound.job
@@ -35,8 +36,14 @@ pub fn solve(job: Job, steps: Int) -> Solution {
 
   var budget = Budget(steps / 2), fractional = Fractional(job)
   fractional.optimize(job, job.quantities(), edit budget)
-  checked = Plan.check(job, draft.greedy_plan(job)) else panic("the plan failed its check")
-  Solution { plan: checked, bound: strongest_bound(job, fractional, steps / 4) }
+  proven = strongest_bound(job, fractional, steps / 4)
+
+  budget = Budget(budget.left + steps / 2)
+  rounded = rounding.whole_lengths(job, fractional, edit budget)
+  greedy = draft.greedy_plan(job)
+  runs = if lengths_used(greedy) < lengths_used(rounded) { greedy } else { rounded }
+  checked = Plan.check(job, tidied(runs)) else panic("the plan failed its check")
+  Solution { plan: checked, bound: proven }
 }
 
 // Of two bounds with the same minimum, this prefers the one that's easier to check by hand.

@@ -1,0 +1,47 @@
+// Turns a fractional plan into whole stock lengths. It settles one pattern at a time, and solves
+// the fractional plan again for the pieces that are left, so that the rest makes up for each
+// rounding.
+import ./budget { Budget }
+import ./draft { Draft }
+import ./fractional { Fractional }
+import ./job { Job }
+import ./plan { Run }
+import ./simplex { Basis }
+
+// An amount that's this close to a whole number is taken to be it.
+const tolerance = 1e-4
+
+pub fn whole_lengths(job: Job, take fractional: Fractional, edit budget: Budget) -> List<Run> {
+  var draft = Draft(job)
+  while not budget.is_spent() {
+    (position, rounded) = nearest_to_whole(fractional.basis, draft.wanted) else break
+    times = draft.add(fractional.basis.columns[position].pattern, rounded)
+    fractional.settle(position, times, draft.wanted)
+    fractional.optimize(job, draft.wanted, edit budget)
+  }
+
+  // There are only pieces left here if the budget ran out.
+  for position, column in fractional.basis.columns {
+    if column.role is :cut and fractional.basis.amounts[position].to_int() is some(whole) {
+      _ = draft.add(column.pattern, whole)
+    }
+  }
+
+  draft.finish_greedily(job)
+  draft.runs
+}
+
+// The position of the pattern that needs the least rounding up, and what it's rounded to.
+fn nearest_to_whole(basis: Basis, wanted: [Int]) -> (Size, Int)? {
+  var nearest: (Size, Int)? = none, least = F64.infinity()
+  for position, column in basis.columns {
+    amount = basis.amounts[position]
+    if column.role is not :cut or column.pattern.all(batch => wanted[batch.item] == 0) { continue }
+    rounded = (amount - tolerance).ceil().to_int() else continue
+    if rounded >= 1 and F64(rounded) - amount < least {
+      (nearest, least) = ((position, rounded), F64(rounded) - amount)
+    }
+  }
+
+  nearest
+}

@@ -1,0 +1,20 @@
+import ./draft { greedy_plan }
+import ./plan { Plan, lengths_used }
+import ./samples { SmallJob, textbook }
+
+fn rounded_plan(job: Job, steps: Int) -> List<Run> {
+  var fractional = Fractional(job), budget = Budget(steps)
+  fractional.optimize(job, job.quantities(), edit budget)
+  whole_lengths(job, fractional, edit budget)
+}
+
+test "it finds the textbook's answer, which a greedy plan misses" {
+  expect lengths_used(rounded_plan(textbook(), 1_000_000)) == 453
+  expect lengths_used(greedy_plan(textbook())) > 453
+}
+
+test "the plan passes the check wherever the budget runs out" (small: SmallJob, steps: u16) {
+  job = small.job()
+  expect Plan.check(job, rounded_plan(job, steps)) is not none
+  expect Plan.check(textbook(), rounded_plan(textbook(), steps)) is not none
+}

@@ -2,8 +2,8 @@
 import ./job { Job }
 import ./knapsack { Piece, Whole, highest_value, is_allowed, value_of, weight_of }
 import ./measure {
-  Measure, holds_at_most, order_worth, pattern_worth, plan_holds_the_order, tubing_is_limited,
-  worth,
+  Measure, each_batch_is_worth_one, holds_at_most, order_worth, pattern_worth, plan_holds_the_order,
+  tubing_is_limited, worth,
 }
 import ./pattern { Batch, can_cut }
 import ./plan { Run, fills, stock_taken }
@@ -32,11 +32,32 @@ pub fn Bound.minimum(self) -> Int {
   Int((@total + @per_length - 1) / @per_length)
 }
 
+// Keeps this bound unless the other has a higher minimum.
+pub fn Bound.or_stronger(take self, take other: Bound?) -> Bound {
+  if other is some(rival) and rival.minimum() > @minimum() { rival } else { self }
+}
+
 pub fn by_tubing(job: Job) -> Bound {
   claim result.job == job
 
   proof tubing_is_limited(job)
   Bound { job, measure: :tubing, total: total_worth(job, :tubing), per_length: job.capacity() }
+}
+
+// This sees what fractions can't: the last few pieces of a size still take up one of the sizes that
+// a pattern may have. It's exact for a machine that cuts one size at a time.
+pub fn by_size_limit(job: Job) -> Bound? {
+  claim if result is some(bound) { bound.job == job }
+
+  limit = try job.machine.max_sizes
+  prove every pattern: List<Batch> {
+    if can_cut(job, pattern) { pattern_worth(job, :alone, pattern) <= limit }
+  } by {
+    tubing_is_limited(job)
+    each_batch_is_worth_one(job, pattern)
+  }
+
+  Bound { job, measure: :alone, total: total_worth(job, :alone), per_length: limit }
 }
 
 // `steps` is about how much work the search for the best pattern may take.
@@ -123,6 +144,7 @@ pub fn demand_worth(job: Job, measure: Measure, item: Size) -> i128 {
   quantity = job.demands[item].quantity
   match measure {
     :tubing => i128(quantity) * job.span(item)
+    :alone => Int(quantity).ceil_div(job.capacity() / job.span(item))
     :points(points) => i128(quantity) * points[item]
   }
 }

@@ -18,3 +18,9 @@ test "no points on any grid rule out a real plan" (small: SmallJob, values: [u8;
   points = List.filled_by(job.demands.size, item => Whole(values[item]))
   expect by_points(job, points, Int(steps) * 10).minimum() <= model.fewest_lengths(job)
 }
+
+test "the last few pieces of a size count against the size limit" {
+  job = job_of(100, 0, [(20, 6), (10, 11)], 1)
+  expect by_tubing(job).minimum() == 3 and by_size_limit(job)?.minimum() == 4
+  expect by_size_limit(textbook()) is none
+}

@@ -8,13 +8,25 @@ import ./plan { Run, count_in, fills, produced, stock_taken }
 // What pieces are worth.
 pub type Measure =
   | tubing               // the tubing that they take up, with a cut each
+  | alone                // the stock lengths that they'd take if their size were cut by itself
   | points(List<Whole>)  // so many points each, by item, and none for more than were ordered
 
 pub spec fn worth(job: Job, measure: Measure, item: Int, count: Int) -> Int {
   match measure {
     :tubing => count * (length_of(job, item) + job.machine.kerf)
+    :alone => count.ceil_div(most_that_fit(job, item))
     :points(points) =>
       min(count, job.demands.get(item)?.quantity else 0) * (points.get(item) else 0)
+  }
+}
+
+pub spec fn most_that_fit(job: Job, item: Int) -> Int {
+  claim result >= 1
+
+  if 0 <= item < job.demands.size {
+    job.capacity() / (length_of(job, item) + job.machine.kerf)
+  } else {
+    1
   }
 }
 
@@ -59,6 +71,20 @@ proof fn tubing_is_pieces_and_cuts(job: Job, pattern: [Batch]) {
     == piece_length(job, pattern) + piece_count(pattern) * job.machine.kerf
 }
 
+// No batch would take more than one stock length by itself.
+pub proof fn each_batch_is_worth_one(job: Job, pattern: [Batch]) {
+  require every batch in pattern { batch.item < job.demands.size }
+  require pattern_worth(job, :tubing, pattern) <= job.capacity()
+  claim pattern_worth(job, :tubing, pattern) >= 0
+  claim pattern_worth(job, :alone, pattern) <= pattern.size
+
+  if pattern.last() is some(last) {
+    each_batch_is_worth_one(job, pattern[..pattern.size - 1])
+    prove last.count <= most_that_fit(job, last.item)
+    prove worth(job, :alone, last.item, last.count) <= 1
+  }
+}
+
 // The argument needs just three facts about a measure, which are the next three lemmas.
 proof fn nothing_is_worth_nothing(job: Job, measure: Measure, item: Int) {
   claim worth(job, measure, item, 0) == 0
@@ -80,6 +106,16 @@ proof fn joining_adds_no_worth(
   require pile >= 0, times >= 1, count >= 0
   claim worth(job, measure, item, pile + times * count)
     <= worth(job, measure, item, pile) + times * worth(job, measure, item, count)
+
+  rounding_once_is_no_more(pile, times, count, most_that_fit(job, item))
+}
+
+proof fn rounding_once_is_no_more(pile: Int, times: Int, count: Int, most: Int) {
+  require times >= 1, most >= 1
+  claim (pile + times * count).ceil_div(most) <= pile.ceil_div(most) + times * count.ceil_div(most)
+
+  prove times * count <= times * count.ceil_div(most) * most
+  prove pile + times * count <= (pile.ceil_div(most) + times * count.ceil_div(most)) * most
 }
 
 // The worth of a pattern's batches of the items `from..to`.

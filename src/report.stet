@@ -81,6 +81,7 @@ fn instructions(job: Job, number: Int, run: Run) -> Text {
 fn explain(bound: Bound) -> Text {
   argument = match bound.measure {
     :tubing => explain_tubing(bound)
+    :alone => explain_size_limit(bound)
     :points(points) => explain_points(bound, points)
   }
 
@@ -92,6 +93,21 @@ fn explain_tubing(bound: Bound) -> Text {
   "  With a cut each, the pieces take up {length_text(bound.total)}.\n"
     + "  A stock length has room for {length_text(bound.per_length)} of that, "
     + "since its last piece needs no cut.\n"
+}
+
+fn explain_size_limit(bound: Bound) -> Text {
+  job = bound.job
+  var rows: List<List<Text>> = [["", "Size", "Ordered", "Most that fit", "Appearances"]]
+  for item, demand in job.demands {
+    most = job.capacity() / job.span(item)
+    appearances = demand_worth(job, bound.measure, item)
+    rows.push(["", length_text(demand.length), "{demand.quantity}", "{most}", "{appearances}"])
+  }
+
+  "  Each size has to appear on enough stock lengths to hold all of its pieces.\n"
+    + unicode.format_table(rows, [:left, :right, :right, :right, :right])
+    + "  That makes {bound.total} in all, "
+    + "and the machine allows {bound.per_length} on a stock length.\n"
 }
 
 fn explain_points(bound: Bound, points: [Whole]) -> Text {

@@ -50,8 +50,8 @@ pub fn solve(job: Job, steps: Int) -> Solution {
 fn strongest_bound(job: Job, fractional: Fractional, steps: Int) -> Bound {
   claim result.job == job
 
-  simple = bound.by_tubing(job)
+  simple = bound.by_tubing(job).or_stronger(bound.by_size_limit(job))
   if fractional.lengths(job.quantities()) <= F64(simple.minimum()) { return simple }
   valued = bound.by_points(job, points.from_values(job, fractional.basis.values), steps)
-  if valued.minimum() > simple.minimum() { valued } else { simple }
+  simple.or_stronger(valued)
 }

@@ -18,3 +18,7 @@ test "an empty order needs no stock" {
   solution = solved(job_of(100, 1, []))
   expect solution.plan.runs.is_empty() and solution.verdict() == :best
 }
+
+test "a plan for a machine that cuts one size at a time is always best" (small: SmallJob) {
+  expect solved(SmallJob { ..small, max_sizes: 1 }.job()).verdict() == :best
+}

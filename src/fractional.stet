@@ -10,10 +10,11 @@ import ./simplex { Basis, Column }
 // `spares` are the known patterns that aren't in use.
 pub type Fractional { pub readonly basis: Basis, spares: List<Pattern> }
 
-// `hints` are patterns to try before any are invented.
-pub fn Fractional.new(job: Job, take hints: List<Pattern> = []) -> Fractional {
+pub fn Fractional.solve(job: Job, edit budget: Budget) -> Fractional {
   counts = List.filled_by(job.demands.size, item => job.most_per_length(item))
-  Fractional { basis: Basis(counts, job.quantities()), spares: hints }
+  var fractional = Fractional { basis: Basis(counts, job.quantities()), spares: [] }
+  fractional.optimize(job, job.quantities(), edit budget)
+  fractional
 }
 
 // How many stock lengths the wanted pieces take.

@@ -3,9 +3,8 @@ import ./pattern { lay_out }
 import ./samples { SmallJob, job_of, textbook }
 
 fn solved(job: Job) -> Fractional {
-  var fractional = Fractional(job), budget = Budget(1_000_000_000)
-  fractional.optimize(job, job.quantities(), edit budget)
-  fractional
+  var budget = Budget(1_000_000_000)
+  Fractional.solve(job, edit budget)
 }
 
 fn takes_about(job: Job, lengths: F64) -> Bool {

@@ -3,8 +3,8 @@ import ./plan { Plan, lengths_used }
 import ./samples { SmallJob, textbook }
 
 fn rounded_plan(job: Job, steps: Int) -> List<Run> {
-  var fractional = Fractional(job), budget = Budget(steps)
-  fractional.optimize(job, job.quantities(), edit budget)
+  var budget = Budget(steps)
+  fractional = Fractional.solve(job, edit budget)
   whole_lengths(job, fractional, edit budget)
 }
 

@@ -3,6 +3,7 @@ import ./bound { Bound }
 import ./budget { Budget }
 import ./draft
 import ./fractional { Fractional }
+import ./improve
 import ./job { Job }
 import ./plan { Plan, Run, fills, lengths_used, stock_taken, tidied }
 import ./points
@@ -34,14 +35,15 @@ pub fn Solution.verdict(self) -> Verdict {
 pub fn solve(job: Job, steps: Int) -> Solution {
   claim result.plan.job == job
 
-  var budget = Budget(steps / 2), fractional = Fractional(job)
-  fractional.optimize(job, job.quantities(), edit budget)
+  var budget = Budget(steps / 2)
+  fractional = Fractional.solve(job, edit budget)
   proven = strongest_bound(job, fractional, steps / 4)
 
   budget = Budget(budget.left + steps / 2)
   rounded = rounding.whole_lengths(job, fractional, edit budget)
   greedy = draft.greedy_plan(job)
-  runs = if lengths_used(greedy) < lengths_used(rounded) { greedy } else { rounded }
+  var runs = if lengths_used(greedy) < lengths_used(rounded) { greedy } else { rounded }
+  improve.shorten(job, edit runs, proven.minimum(), edit budget)
   checked = Plan.check(job, tidied(runs)) else panic("the plan failed its check")
   Solution { plan: checked, bound: proven }
 }

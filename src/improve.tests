@@ -1,0 +1,20 @@
+import ./draft { greedy_plan }
+import ./plan { Plan }
+import ./samples { SmallJob, job_of }
+
+test "it mends a greedy plan" {
+  job = job_of(100, 0, [(51, 60), (27, 60), (26, 60), (23, 120)])
+  var runs = greedy_plan(job), budget = Budget(100 * steps_per_round)
+  expect lengths_used(runs) == 110
+  shorten(job, edit runs, 90, edit budget)
+  expect lengths_used(runs) == 90 and Plan.check(job, runs) is not none
+  expect not budget.is_spent()
+}
+
+test "the plan stays valid, and never gets longer" (small: SmallJob) {
+  job = small.job()
+  var runs = greedy_plan(job), budget = Budget(3 * steps_per_round)
+  shorten(job, edit runs, 0, edit budget)
+  expect Plan.check(job, runs) is not none
+  expect lengths_used(runs) <= lengths_used(greedy_plan(job))
+}

@@ -10,6 +10,13 @@ import ./simplex { Basis, Column }
 // `spares` are the known patterns that aren't in use.
 pub type Fractional { pub readonly basis: Basis, spares: List<Pattern> }
 
+// Solving takes about a pivot for each size at the least, and memory for every pair of sizes.
+pub fn Fractional.is_affordable(job: Job, steps: Int) -> Bool {
+  job.demands.size <= steps / pivot_steps(job)
+}
+
+fn pivot_steps(job: Job) -> Int { 200 + job.demands.size * job.demands.size / 3 }
+
 pub fn Fractional.solve(job: Job, edit budget: Budget) -> Fractional {
   counts = List.filled_by(job.demands.size, item => job.most_per_length(item))
   var fractional = Fractional { basis: Basis(counts, job.quantities()), spares: [] }
@@ -26,9 +33,8 @@ pub fn Fractional.lengths(self, wanted: [Int]) -> F64 {
 
 // Improves the plan until no better pattern turns up, or the budget is spent.
 pub fn Fractional.optimize(edit self, job: Job, wanted: [Int], edit budget: Budget) {
-  items = wanted.size
   while not budget.is_spent() {
-    budget.spend(200 + items * items / 3 + @spares.sum(pattern => 4 + 2 * pattern.size))
+    budget.spend(pivot_steps(job) + @spares.sum(pattern => 4 + 2 * pattern.size))
     if @most_useful(job) is some(column) {
       replaced = @basis.bring_in(column) else return
       if replaced.role is :cut { @spares.push(trimmed(replaced.pattern, wanted)) }

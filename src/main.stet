@@ -23,7 +23,7 @@ data Options {
   stock: StockOption,     // the length of the stock
   kerf: KerfOption,       // the length that each cut wastes
   max_sizes: SizeLimit?,  // the most different sizes in one pattern (default: no limit)
-  effort: Effort = 10,    // how long to search a hard order, very roughly in seconds
+  effort: Effort = 30,    // how long to search a hard order, very roughly in seconds
 }
 
 Options is cli.Cli {

@@ -32,28 +32,31 @@ pub fn Solution.verdict(self) -> Verdict {
   if gap == 0 { :best } else { :above_minimum(gap) }
 }
 
+// A fractional plan that's only this much above a minimum is no reason to look for a higher one.
+const rounding_error = 1e-7
+
+// `steps` is about how much work it may do. Each stage can only improve the plan or the minimum.
 pub fn solve(job: Job, steps: Int) -> Solution {
   claim result.plan.job == job
 
-  var budget = Budget(steps / 2)
-  fractional = Fractional.solve(job, edit budget)
-  proven = strongest_bound(job, fractional, steps / 4)
+  stage_steps = steps / 3
+  var runs = draft.greedy_plan(job)
+  var proven = bound.by_tubing(job).or_stronger(bound.by_size_limit(job))
+  if lengths_used(runs) > proven.minimum() and Fractional.is_affordable(job, stage_steps) {
+    var budget = Budget(stage_steps)
+    fractional = Fractional.solve(job, edit budget)
+    if fractional.lengths(job.quantities()) > F64(proven.minimum()) + rounding_error {
+      exact = points.from_values(job, fractional.basis.values)
+      proven = proven.or_stronger(bound.by_points(job, exact, stage_steps))
+    }
 
-  budget = Budget(budget.left + steps / 2)
-  rounded = rounding.whole_lengths(job, fractional, edit budget)
-  greedy = draft.greedy_plan(job)
-  var runs = if lengths_used(greedy) < lengths_used(rounded) { greedy } else { rounded }
+    budget = Budget(budget.left + stage_steps)
+    rounded = rounding.whole_lengths(job, fractional, edit budget)
+    if lengths_used(rounded) < lengths_used(runs) { runs = rounded }
+  }
+
+  var budget = Budget(stage_steps)
   improve.shorten(job, edit runs, proven.minimum(), edit budget)
   checked = Plan.check(job, tidied(runs)) else panic("the plan failed its check")
   Solution { plan: checked, bound: proven }
-}
-
-// Of two bounds with the same minimum, this prefers the one that's easier to check by hand.
-fn strongest_bound(job: Job, fractional: Fractional, steps: Int) -> Bound {
-  claim result.job == job
-
-  simple = bound.by_tubing(job).or_stronger(bound.by_size_limit(job))
-  if fractional.lengths(job.quantities()) <= F64(simple.minimum()) { return simple }
-  valued = bound.by_points(job, points.from_values(job, fractional.basis.values), steps)
-  simple.or_stronger(valued)
 }

@@ -1,5 +1,5 @@
 import ./model
-import ./samples { SmallJob, job_of }
+import ./samples { SmallJob, job_of, textbook }
 
 fn solved(job: Job) -> Solution { solve(job, 100_000_000) }
 
@@ -21,4 +21,10 @@ test "an empty order needs no stock" {
 
 test "a plan for a machine that cuts one size at a time is always best" (small: SmallJob) {
   expect solved(SmallJob { ..small, max_sizes: 1 }.job()).verdict() == :best
+}
+
+test "with no work to spare there's still a plan, and it isn't called best" {
+  hurried = solve(textbook(), 0)
+  expect hurried.bound.minimum() == 416 and hurried.verdict() is :above_minimum(_)
+  expect solved(textbook()).verdict() == :best
 }

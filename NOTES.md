@@ -11,3 +11,11 @@
 3. No pattern has more different sizes than my machine allows.
 4. No plan at all can fill my order with fewer lengths than the proven minimum.
 5. A plan is called best only when it reaches the proven minimum.
+
+## Other rules
+- "Best" is only about the number of stock lengths. The number of patterns isn't minimized.
+- The same order and options always give the same plan, in whatever order the lines come.
+- Patterns are listed with the most used first, and their sizes with the longest first.
+- A line with a quantity of 0, or with every cell blank, is skipped. An order with no pieces takes no stock.
+- Column names may be in any case, and spaces around a name or a number don't matter.
+- So that the arithmetic stays exact, a length is at most 100,000,000, and a size has at most 1,000,000,000 pieces. A length with more than four decimal places is refused, never rounded.

@@ -1,6 +1,68 @@
 # cutplan
 
-Plans how to cut stock lengths into ordered pieces, and proves how few lengths any plan could use.
+Plans how to cut stock lengths of tubing into ordered pieces, and proves, in exact fractions, how few lengths any plan could use.
 
     stet build -o tmp/cutplan
-    tmp/cutplan --help
+    tmp/cutplan examples/door-harness.csv --stock 3000 --kerf 1.5 --max-sizes 2
+
+The order is CSV with the columns `length` and `quantity`, for one kind of tubing. Other columns are ignored, and `-` reads it from standard input.
+
+    part,length,quantity
+    main trunk,1350,96
+    mirror branch,1080,611
+    lock branch,930,396
+    splice cover,112.5,1200
+
+It prints a summary, the operator's instructions and the argument for the minimum ([in full](examples/door-harness.txt)):
+
+    Order:    2,303 pieces in 4 sizes
+    Machine:  stock length 3000, 1.5 lost per cut, at most 2 sizes per pattern
+    Plan:     453 stock lengths in 6 patterns
+    Tubing:   1292760 in pieces + 3454.5 in cuts + 62785.5 scrap = 1359000
+    Scrap:    4.62%
+    Minimum:  453 stock lengths
+    Verdict:  Best. No plan can use fewer stock lengths.
+
+    Pattern 1: take 198 stock lengths, and from each cut
+      1  x  1080
+      2  x   930
+      2940 in pieces + 4.5 in 3 cuts + 55.5 scrap = 3000
+
+    ...
+
+    Why no plan can use fewer than 453 stock lengths
+      Give each ordered piece these points, from the fractional plan. Spare pieces get none.
+       Size  Ordered  Points each  Points in all
+       1350       96            2            192
+       1080      611            2           1222
+        930      396            1            396
+      112.5     1200            0              0
+      That makes 1810 in all, and however a stock length is cut, it holds at most 4.
+      So every plan takes at least 452 + 1/2.
+
+| Option | Meaning |
+|-|-|
+| `--stock LENGTH` | The stock length |
+| `--kerf LENGTH` | The waste per cut |
+| `--max-sizes N` | The most different sizes that the machine allows in a pattern. There's no limit by default |
+| `--effort N` | How long to search a hard order, very roughly in seconds. It's 30 by default |
+
+Give every length in the same unit, with up to four decimal places. The exit code is 0 for a plan, whether or not it's best, 1 for a mistake in the order, 2 for a wrong option or a file that can't be read, and 3 if output was lost.
+
+## How it works
+1. It solves a fractional plan, which gives each piece a value (src/fractional.stet). It invents patterns that are worth more than a stock length (src/invent.stet), and repeats. This search uses floats, and only ever proposes.
+2. It turns the values into exact fractions, and finds in whole numbers the most that one length can hold. The order's worth divided by that is the minimum (src/bound.stet). If counting the tubing, or how often each size has to appear, proves as much, it prints that simpler argument.
+3. It rounds the plan to whole lengths one pattern at a time (src/rounding.stet), and then plans a few lengths at a time again until it reaches the minimum or the effort is spent (src/improve.stet).
+
+The search is skipped if cutting the longest pieces first already reaches the minimum. With thousands of different sizes, the fractional plan is skipped unless you raise `--effort`.
+
+Of 105 made-up orders with 12 to 150 sizes, 96 got a best plan, most in under a second, and the rest were 1 to 3 lengths above the minimum. More effort may close a gap, but for some orders no plan can reach the minimum.
+
+## What's proved
+- **No plan can use fewer lengths than the minimum.** That covers every way to fill the order on this machine, even with spare pieces.
+- **A plan is called best exactly when it reaches the minimum,** so nobody can beat it.
+- **A pattern's pieces, cuts and scrap add up to exactly the stock length,** and the scrap is never negative.
+
+**Checked on every run:** each demand is met exactly, and each pattern fits the stock and has no more sizes than the machine allows. The check is proved to let no other plan through. If it failed, the program would stop without printing a plan.
+
+**Only tested:** reading the order, printing the results, and that the search ends with a plan that passes the check and is short. Tiny orders are compared with trying every plan, and test/audit.py works out the printed sums and arguments again for orders of a real size.

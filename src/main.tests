@@ -51,3 +51,14 @@ test "a mistake on the command line exits with 2" with scenarios {
     expect outcome.exit_code == 2 and outcome.stdout == "" and outcome.stderr.contains(mention)
   })
 }
+
+const example_order: [u8] = embed "../examples/door-harness.csv"
+const example_report: [u8] = embed "../examples/door-harness.txt"
+
+test "the README's example" with scenarios {
+  with_tool(() => {
+    write_file("door-harness.csv", example_order)
+    expect run_command("door-harness.csv --stock 3000 --kerf 1.5 --max-sizes 2")
+      == CommandResult { stdout: example_report.utf8_lossy() }
+  })
+}

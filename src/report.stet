@@ -117,7 +117,7 @@ fn explain_points(bound: Bound, points: [Whole]) -> Text {
     rows.push(["", length_text(demand.length), "{demand.quantity}", "{points[item]}", "{in_all}"])
   }
 
-  "  Give each ordered piece the points that the fractional plan values it at.\n"
+  "  Give each ordered piece these points, from the fractional plan. Spare pieces get none.\n"
     + unicode.format_table(rows, [:left, :right, :right, :right, :right])
     + "  That makes {bound.total} in all, "
     + "and however a stock length is cut, it holds at most {bound.per_length}.\n"

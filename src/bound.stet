@@ -83,7 +83,6 @@ pub fn by_points(job: Job, points: List<Whole>, steps: Int) -> Bound {
   } by {
     tubing_is_limited(job)
     grid_keeps_pattern(job, points, grid, pieces, pattern)
-    prove is_allowed(pieces, pattern, pieces.size, size_limit, job.capacity() / grid)
   }
 
   Bound { job, measure, total: total_worth(job, measure), per_length: max(highest, 1) }
@@ -131,7 +130,6 @@ proof fn grid_keeps_pattern(
     span = job.demands[last.item].length + job.machine.kerf
     piece = pieces[last.item]
     prove last.count <= job.capacity() / span
-    prove 0 <= piece.weight * grid <= span
     prove 0 <= min(last.count, piece.most) * piece.weight * grid <= last.count * span
   }
 }
@@ -153,11 +151,7 @@ fn total_worth(job: Job, measure: Measure) -> i128 {
   claim result == order_worth(job, measure, job.demands.size) and result >= 0
 
   var total: i128 = 0
-  for item in 0..job.demands.size {
-    invariant total == order_worth(job, measure, item) and total >= 0
-
-    total += demand_worth(job, measure, item)
-  }
+  for item in 0..job.demands.size { total += demand_worth(job, measure, item) }
 
   total
 }

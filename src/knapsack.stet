@@ -65,8 +65,6 @@ fn unlimited_row(pieces: [Piece], room: Size) -> List<Int> {
 
   var row = List.filled(room + 1, 0)
   for item, piece in pieces {
-    invariant row.size == room + 1 and covers(row, pieces, item, none)
-
     grown = with_piece(row, piece)
     proof next_item_is_covered(grown, row, row, pieces, item, none, none)
     row = grown
@@ -79,12 +77,7 @@ fn limited_row(pieces: [Piece], room: Size, limit: Size) -> List<Int> {
   claim result.size == room + 1 and covers(result, pieces, pieces.size, limit)
 
   var rows = List.filled(limit + 1, List.filled(room + 1, 0))
-  for item in 0..pieces.size {
-    invariant rows.size == limit + 1
-    invariant every sizes, row in rows { row.size == room + 1 and covers(row, pieces, item, sizes) }
-
-    add_item(edit rows, pieces, item, room)
-  }
+  for item in 0..pieces.size { add_item(edit rows, pieces, item, room) }
 
   rows[limit]
 }
@@ -100,18 +93,16 @@ fn add_item(edit rows: [List<Int>], pieces: [Piece], item: Size, room: Size) {
   }
 
   for at in reverse 1..rows.size {
+    // Going downward means that the row with one size fewer doesn't have this item yet.
     invariant every sizes, row in rows {
       row.size == room + 1 and covers(row, pieces, if sizes >= at { item + 1 } else { item }, sizes)
     }
 
     var grown = with_piece(rows[at - 1], pieces[item])
     raise_to(edit grown, rows[at])
-    prove extends(grown, rows[at - 1], pieces[item], pieces[item].most)
     proof next_item_is_covered(grown, rows[at], rows[at - 1], pieces, item, at, at - 1)
     rows[at] = grown
   }
-
-  prove covers(rows[0], pieces, item + 1, 0)
 }
 
 // At this room, the row is as good as `base` with `count` more pieces.
@@ -135,9 +126,6 @@ fn with_piece(base: [Int], piece: Piece) -> List<Int> {
 
   var row = copy base, offered = 0
   while offered < piece.most {
-    invariant 0 <= offered <= piece.most and extends(row, base, piece, offered)
-    invariant every room in 0..base.size { row[room] >= base[room] }
-
     count = min(offered + 1, piece.most - offered)
     spec before = row
     offer(edit row, count * piece.weight, count * piece.value)
@@ -158,14 +146,7 @@ fn offer(edit row: [Int], weight: Whole, value: Whole) {
   claim is_offered(row, old row, weight, value)
 
   if weight >= row.size { return }
-  for room in reverse weight..row.size {
-    invariant every at in 0..room { row[at] == (old row)[at] }
-    invariant every at in room..row.size {
-      row[at] == max((old row)[at], (old row)[at - weight] + value)
-    }
-
-    row[room] = max(row[room], row[room - weight] + value)
-  }
+  for room in reverse weight..row.size { row[room] = max(row[room], row[room - weight] + value) }
 }
 
 fn raise_to(edit row: [Int], floor: [Int]) {
@@ -190,10 +171,7 @@ proof fn offer_extends(
   prove every count in 0..=offered + added {
     every room in 0..row.size { reaches(row, base, piece, count, room) }
   } by {
-    if count <= offered {
-      prove reaches(before, base, piece, count, room)
-    } else {
-      prove (count - added) * piece.weight >= 0
+    if count > offered {
       prove reaches(before, base, piece, count - added, room - added * piece.weight)
     }
   }
@@ -223,24 +201,9 @@ proof fn next_item_is_covered(
       }
     }
   } by {
-    last_is_highest(pattern, item + 1)
     if pattern.last() is some(last) and last.item == item {
-      rest = pattern[..pattern.size - 1]
       count = min(last.count, pieces[item].most)
-      rest_room = room - count * pieces[item].weight
-      prove 0 <= weight_of(pieces, rest) <= rest_room <= room
-      prove is_allowed(pieces, rest, item, fewer_sizes, rest_room)
-      prove value_of(pieces, rest) <= fewer[rest_room]
       prove reaches(row, fewer, pieces[item], count, room)
-    } else {
-      prove is_allowed(pieces, pattern, item, sizes, room)
     }
   }
-}
-
-proof fn last_is_highest(pattern: [Batch], items: Int) {
-  require is_listed_in_order(pattern, items)
-  claim every at in 0..pattern.size - 1 { pattern[at].item < pattern[pattern.size - 1].item }
-
-  if pattern.size > 1 { last_is_highest(pattern[..pattern.size - 1], items) }
 }

@@ -78,18 +78,10 @@ pub proof fn each_batch_is_worth_one(job: Job, pattern: [Batch]) {
   claim pattern_worth(job, :tubing, pattern) >= 0
   claim pattern_worth(job, :alone, pattern) <= pattern.size
 
-  if pattern.last() is some(last) {
-    each_batch_is_worth_one(job, pattern[..pattern.size - 1])
-    prove last.count <= most_that_fit(job, last.item)
-    prove worth(job, :alone, last.item, last.count) <= 1
-  }
+  if pattern.last() is some(last) { each_batch_is_worth_one(job, pattern[..pattern.size - 1]) }
 }
 
-// The argument needs just three facts about a measure, which are the next three lemmas.
-proof fn nothing_is_worth_nothing(job: Job, measure: Measure, item: Int) {
-  claim worth(job, measure, item, 0) == 0
-}
-
+// Any measure will do if a count of 0 is worth 0, and it satisfies the next two lemmas.
 proof fn more_is_worth_more(job: Job, measure: Measure, item: Int, few: Int, many: Int) {
   require 0 <= few <= many
   claim worth(job, measure, item, few) <= worth(job, measure, item, many)
@@ -115,7 +107,6 @@ proof fn rounding_once_is_no_more(pile: Int, times: Int, count: Int, most: Int) 
   claim (pile + times * count).ceil_div(most) <= pile.ceil_div(most) + times * count.ceil_div(most)
 
   prove times * count <= times * count.ceil_div(most) * most
-  prove pile + times * count <= (pile.ceil_div(most) + times * count.ceil_div(most)) * most
 }
 
 // The worth of a pattern's batches of the items `from..to`.
@@ -136,7 +127,6 @@ proof fn pattern_covers_item(job: Job, measure: Measure, pattern: [Batch], item:
   claim worth(job, measure, item, count_in(pattern, item))
     <= share(job, measure, pattern, item, item + 1)
 
-  nothing_is_worth_nothing(job, measure, item)
   if pattern.last() is some(last) {
     rest = pattern[..pattern.size - 1]
     pattern_covers_item(job, measure, rest, item)
@@ -149,7 +139,6 @@ proof fn runs_cover_item(job: Job, measure: Measure, runs: [Run], item: Int) {
   claim worth(job, measure, item, produced(runs, item))
     <= total_share(job, measure, runs, item, item + 1)
 
-  nothing_is_worth_nothing(job, measure, item)
   if runs.last() is some(last) {
     rest = runs[..runs.size - 1]
     runs_cover_item(job, measure, rest, item)
@@ -199,10 +188,5 @@ proof fn runs_are_limited(job: Job, measure: Measure, limit: Int, runs: [Run]) {
   require holds_at_most(job, measure, limit), every run in runs { can_cut(job, run.pattern) }
   claim total_share(job, measure, runs, 0, job.demands.size) <= limit * stock_taken(runs)
 
-  if runs.last() is some(last) {
-    runs_are_limited(job, measure, limit, runs[..runs.size - 1])
-    prove share(job, measure, last.pattern, 0, job.demands.size)
-      == pattern_worth(job, measure, last.pattern)
-    prove pattern_worth(job, measure, last.pattern) <= limit
-  }
+  if runs.last() is some(last) { runs_are_limited(job, measure, limit, runs[..runs.size - 1]) }
 }

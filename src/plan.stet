@@ -62,11 +62,5 @@ fn add_pieces(edit made: [Int], run: Run) {
     count == (old made)[item] + run.times * count_in(run.pattern, item)
   }
 
-  for done, batch in run.pattern {
-    invariant every item, count in made {
-      count == (old made)[item] + run.times * count_in(run.pattern[..done], item)
-    }
-
-    made[batch.item] += run.times * batch.count
-  }
+  for batch in run.pattern { made[batch.item] += run.times * batch.count }
 }

@@ -27,7 +27,6 @@ pub fn Solution.verdict(self) -> Verdict {
     }
   }
 
-  prove fills(@plan.job, @plan.runs)
   gap = lengths_used(@plan.runs) - @bound.minimum()
   if gap == 0 { :best } else { :above_minimum(gap) }
 }

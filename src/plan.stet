@@ -21,6 +21,12 @@ pub spec fn fills(job: Job, runs: [Run]) -> Bool {
     and every item, demand in job.demands { produced(runs, item) >= demand.quantity }
 }
 
+// The machine can cut these runs, and they make exactly what was ordered.
+pub spec fn fills_exactly(job: Job, runs: [Run]) -> Bool {
+  (every run in runs { can_cut(job, run.pattern) })
+    and every item, demand in job.demands { produced(runs, item) == demand.quantity }
+}
+
 pub spec fn stock_taken(runs: [Run]) -> Int { runs.sum(run => run.times) }
 
 pub fn lengths_used(runs: [Run]) -> Int {
@@ -31,17 +37,43 @@ pub fn lengths_used(runs: [Run]) -> Int {
 
 // Joins the runs that have the same pattern, and puts the longest run first.
 pub fn tidied(runs: [Run]) -> List<Run> {
+  claim every item: Int { produced(result, item) == produced(runs, item) }
+  claim stock_taken(result) == stock_taken(runs)
+  claim every run in result { runs.any(given => given.pattern == run.pattern) }
+
   var totals = Map<Pattern, Int>()
-  for run in runs { totals.get_or_insert(run.pattern, 0) += run.times }
+  for done, run in runs {
+    invariant every pattern, _ in totals { runs.any(given => given.pattern == pattern) }
+    invariant totals.values().sum() == stock_taken(runs[..done])
+    invariant every item: Int {
+      produced_in_all(totals, item) == produced(runs[..done], item)
+    }
+
+    add_run(edit totals, run)
+  }
+
   totals.map((pattern, times) => Run { pattern, times }).sorted_by(run => -run.times)
+}
+
+spec fn produced_in_all(totals: Map<Pattern, Int>, item: Int) -> Int {
+  totals.entry_list().sum(entry => entry.value * count_in(entry.key, item))
+}
+
+fn add_run(edit totals: Map<Pattern, Int>, run: Run) {
+  claim every item: Int {
+    produced_in_all(totals, item)
+      == produced_in_all(old totals, item) + run.times * count_in(run.pattern, item)
+  }
+
+  totals.get_or_insert(run.pattern, 0) += run.times
 }
 
 pub type Plan { pub readonly job: Job, pub readonly runs: List<Run> }
   claim every run in @runs { can_cut(@job, run.pattern) }
   claim every item, demand in @job.demands { produced(@runs, item) == demand.quantity }
 
-// Returns none unless the machine can cut these runs, and they make exactly what was ordered.
 pub fn Plan.check(job: Job, runs: [Run]) -> Plan? {
+  claim (result is not none) == fills_exactly(job, runs)
   claim if result is some(plan) { plan.job == job and plan.runs == runs }
 
   var made = List.filled(job.demands.size, 0)

@@ -13,3 +13,18 @@ test "a greedy plan passes the check" (small: SmallJob) {
   job = small.job()
   expect Plan.check(job, greedy_plan(job)) is not none
 }
+
+test "a pattern that the machine can't cut is turned down, and there's still a plan" {
+  job = job_of(100, 1, [(50, 2), (20, 2), (10, 2)], max_sizes: 2)
+  too_long = pattern_of([(0, 2)])
+  too_many_sizes = pattern_of([(0, 1), (1, 1), (2, 1)])
+  var draft = Draft(job)
+  expect draft.add(each(too_long, too_many_sizes), 1) == 0
+  expect draft.finish_greedily() == greedy_plan(job)
+}
+
+test "only the wanted part of a pattern is added, for as long as all of it is wanted" {
+  var draft = Draft(job_of(100, 1, [(50, 5), (20, 2)]))
+  expect draft.add(pattern_of([(0, 1), (1, 1)]), 9) == 2 and draft.wanted == [3, 0]
+  expect draft.add(pattern_of([(0, 1), (1, 1)]), 2) == 2 and draft.wanted == [1, 0]
+}

@@ -5,13 +5,15 @@ import ./budget { Budget }
 import ./draft { Draft }
 import ./fractional { Fractional }
 import ./job { Job }
-import ./plan { Run }
+import ./plan { Run, fills_exactly }
 import ./simplex { Basis }
 
 // An amount that's this close to a whole number is taken to be it.
 const tolerance = 1e-4
 
 pub fn whole_lengths(job: Job, take fractional: Fractional, edit budget: Budget) -> List<Run> {
+  claim fills_exactly(job, result)
+
   var draft = Draft(job)
   while not budget.is_spent() {
     (position, rounded) = nearest_to_whole(fractional.basis, draft.wanted) else break
@@ -27,8 +29,7 @@ pub fn whole_lengths(job: Job, take fractional: Fractional, edit budget: Budget)
     }
   }
 
-  draft.finish_greedily(job)
-  draft.runs
+  draft.finish_greedily()
 }
 
 // The position of the pattern that needs the least rounding up, and what it's rounded to.

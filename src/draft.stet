@@ -1,6 +1,6 @@
 // A plan that's still being put together. Whatever a search offers it, it finishes as a plan that
 // the machine can cut and that makes exactly the order.
-import ./job { Job, max_quantity }
+import ./job { Job, is_rising, max_quantity }
 import ./pattern {
   Batch, Pattern, can_cut, is_listed_in_order, lay_out, piece_count, piece_length, trimmed,
 }
@@ -97,12 +97,6 @@ pub fn Draft.finish_greedily(take self) -> List<Run> {
   }
 
   @runs
-}
-
-spec fn is_rising(items: [Size]) -> Bool {
-  every later in 0..items.size {
-    every earlier in 0..later { items[earlier] < items[later] }
-  }
 }
 
 // `open` has the items that are still wanted, in order.

@@ -3,19 +3,25 @@
 import random
 import ./budget { Budget }
 import ./fractional { Fractional }
-import ./job { Demand, Job }
-import ./pattern { Batch }
-import ./plan { Run, lengths_used, tidied }
+import ./job { Demand, Job, is_rising }
+import ./pattern { Batch, can_cut, piece_count, piece_length }
+import ./plan { Run, count_in, fills_exactly, lengths_used, produced, stock_taken, tidied }
 import ./rounding
 
 // Every round is charged this much extra, so that a small job, which soon has nothing new to try,
 // doesn't keep the planner waiting.
 const steps_per_round = 2_000_000
 
-// Stops at the minimum, or when the budget is spent. The plan never gets longer.
+// Stops at the minimum, or when the budget is spent.
 pub fn shorten(job: Job, edit runs: List<Run>, minimum: Int, edit budget: Budget) {
+  proved require fills_exactly(job, runs)
+  claim fills_exactly(job, runs) and stock_taken(runs) <= stock_taken(old runs)
+
   var rng = random.new(1), current = copy runs
   while lengths_used(runs) > minimum and not budget.is_spent() {
+    invariant fills_exactly(job, runs) and fills_exactly(job, current)
+    invariant stock_taken(runs) <= stock_taken(old runs)
+
     budget.spend(steps_per_round + 500 * current.size)
     (kept, taken) = split(job, current, edit rng)
     replacement = replanned(job, taken, edit budget)
@@ -29,19 +35,33 @@ pub fn shorten(job: Job, edit runs: List<Run>, minimum: Int, edit budget: Budget
 
 // Returns the lengths to keep, and those to plan again: some with much scrap, and some at random.
 fn split(job: Job, runs: [Run], edit rng: random.Rng) -> (List<Run>, List<Run>) {
+  proved require every run in runs { can_cut(job, run.pattern) }
+  claim every run in result.0 + result.1 { can_cut(job, run.pattern) }
+  claim every item: Int {
+    produced(result.0, item) + produced(result.1, item) == produced(runs, item)
+  }
+
   var left = runs.map(run => Int(run.times))
   unused =
     runs.map(run => job.capacity() - run.pattern.sum(batch => batch.count * job.span(batch.item)))
   for pick in 0..rng.between(6, 60) {
+    invariant left.size == runs.size and every at, count in left { 0 <= count <= runs[at].times }
+
     weights = List.filled_by(runs.size, at => {
       if left[at] == 0 { 0.0 } else if pick % 2 == 0 { F64(unused[at]).powi(2) } else { 1.0 }
     })
 
-    if rng.weighted(weights) is some(at) { left[at] -= 1 }
+    // A weight of 0 is never picked, but `weighted` doesn't claim so.
+    if rng.weighted(weights) is some(at) and left[at] > 0 { left[at] -= 1 }
   }
 
   var kept = List<Run>(), taken = List<Run>()
   for at, run in runs {
+    invariant every earlier in kept + taken { can_cut(job, earlier.pattern) }
+    invariant every item: Int {
+      produced(kept, item) + produced(taken, item) == produced(runs[..at], item)
+    }
+
     if left[at] > 0 { kept.push(Run { ..run, times: left[at] }) }
     if left[at] < run.times { taken.push(Run { ..run, times: run.times - left[at] }) }
   }
@@ -51,18 +71,104 @@ fn split(job: Job, runs: [Run], edit rng: random.Rng) -> (List<Run>, List<Run>) 
 
 // Solves a job that has just the pieces of these runs.
 fn replanned(job: Job, runs: [Run], edit budget: Budget) -> List<Run> {
-  var quantities = Map<Size, Int>()
-  for run in runs {
-    for batch in run.pattern {
-      quantities.get_or_insert(batch.item, 0) += run.times * batch.count
-    }
-  }
+  proved require every run in runs { can_cut(job, run.pattern) }
+  claim every run in result { can_cut(job, run.pattern) }
+  claim every item in 0..job.demands.size { produced(result, item) == produced(runs, item) }
 
+  quantities = pieces_made(runs)
   items = quantities.keys().sorted()
   demands = items.map(item => Demand { ..job.demands[item], quantity: quantities[item] })
   smaller = Job { machine: job.machine, demands }
+  prove is_part_of(smaller, job, items)
   fractional = Fractional.solve(smaller, edit budget)
-  rounding.whole_lengths(smaller, fractional, edit budget).map(run => {
-    Run { ..run, pattern: run.pattern.map(batch => Batch { ..batch, item: items[batch.item] }) }
-  })
+  planned = rounding.whole_lengths(smaller, fractional, edit budget)
+  renumbered_runs(proof_only(smaller), proof_only(job), planned, items)
+}
+
+// How many pieces the runs make of each item that they have.
+fn pieces_made(runs: [Run]) -> Map<Size, Int> {
+  claim every item: Size { (result.get(item) else 0) == produced(runs, item) }
+
+  var made = Map<Size, Int>()
+  for done, run in runs {
+    invariant every item: Size { (made.get(item) else 0) == produced(runs[..done], item) }
+
+    for at, batch in run.pattern {
+      invariant every item: Size {
+        (made.get(item) else 0)
+          == produced(runs[..done], item) + run.times * count_in(run.pattern[..at], item)
+      }
+
+      made.get_or_insert(batch.item, 0) += run.times * batch.count
+    }
+  }
+
+  made
+}
+
+// The smaller job has the same machine, and its sizes are these `items` of the whole job.
+spec fn is_part_of(smaller: Job, job: Job, items: [Size]) -> Bool {
+  smaller.machine == job.machine
+    and items.size == smaller.demands.size
+    and is_rising(items)
+    and every at, item in items {
+      item < job.demands.size and smaller.demands[at].length == job.demands[item].length
+    }
+}
+
+fn renumbered_runs(
+  smaller: ProofOnly<Job>,
+  job: ProofOnly<Job>,
+  runs: [Run],
+  items: [Size],
+) -> List<Run> {
+  proved require is_part_of(smaller, job, items),
+    every run in runs { can_cut(smaller, run.pattern) }
+  claim every run in result { can_cut(job, run.pattern) }
+  claim every at, item in items { produced(result, item) == produced(runs, at) }
+  claim every item: Size { items.has(item) or produced(result, item) == 0 }
+
+  var renumbered = List<Run>()
+  for done, run in runs {
+    invariant every earlier in renumbered { can_cut(job, earlier.pattern) }
+    invariant every at, item in items { produced(renumbered, item) == produced(runs[..done], at) }
+    invariant every item: Size { items.has(item) or produced(renumbered, item) == 0 }
+
+    pattern = run.pattern.map(batch => Batch { ..batch, item: items[batch.item] })
+    proof renumbering_keeps_pieces(smaller, job, items, run.pattern, pattern)
+    prove can_cut(job, pattern)
+    renumbered.push(Run { ..run, pattern })
+  }
+
+  renumbered
+}
+
+proof fn renumbering_keeps_pieces(
+  smaller: Job,
+  job: Job,
+  items: [Size],
+  before: [Batch],
+  after: [Batch],
+) {
+  require is_part_of(smaller, job, items), before.size == after.size
+  require every at, batch in before {
+    batch.item < items.size
+      and after[at].item == items[batch.item]
+      and after[at].count == batch.count
+  }
+
+  claim piece_count(after) == piece_count(before)
+    and piece_length(job, after) == piece_length(smaller, before)
+  claim every at, item in items { count_in(after, item) == count_in(before, at) }
+  claim every item: Size { items.has(item) or count_in(after, item) == 0 }
+
+  if before.size > 0 {
+    renumbering_keeps_pieces(
+      smaller,
+      job,
+      items,
+      before[..before.size - 1],
+      after[..after.size - 1],
+    )
+  }
 }

@@ -24,6 +24,12 @@ pub data Job { machine: Machine, demands: List<Demand> }
   where every demand in demands { demand.length <= machine.stock },
     every item in 1..demands.size { demands[item - 1].length > demands[item].length }
 
+pub spec fn is_rising(items: [Size]) -> Bool {
+  every later in 0..items.size {
+    every earlier in 0..later { items[earlier] < items[later] }
+  }
+}
+
 pub fn Job.quantities(self) -> List<Int> { @demands.map(demand => Int(demand.quantity)) }
 
 // A piece takes up its own length and one cut, which together are its *span*. The last piece needs

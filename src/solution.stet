@@ -5,7 +5,7 @@ import ./draft
 import ./fractional { Fractional }
 import ./improve
 import ./job { Job }
-import ./plan { Plan, Run, fills, lengths_used, stock_taken, tidied }
+import ./plan { Plan, Run, fills, fills_exactly, lengths_used, stock_taken, tidied }
 import ./points
 import ./rounding
 
@@ -37,6 +37,13 @@ const rounding_error = 1e-7
 // `steps` is about how much work it may do. Each stage can only improve the plan or the minimum.
 pub fn solve(job: Job, steps: Int) -> Solution {
   claim result.plan.job == job
+
+  // Whatever the search finds, and wherever its budget runs out, the check accepts its plan.
+  claim before Plan.check(checked_job, proposed) { fills_exactly(checked_job, proposed) }
+
+  // It's never worse than what a person would work out by hand.
+  claim stock_taken(result.plan.runs) <= stock_taken(draft.greedy_plan(job))
+  claim result.bound.minimum() >= bound.by_tubing(job).minimum()
 
   stage_steps = steps / 3
   var runs = draft.greedy_plan(job)

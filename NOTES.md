@@ -16,6 +16,7 @@
 - "Best" is only about the number of stock lengths. The number of patterns isn't minimized.
 - The same order and options always give the same plan, in whatever order the lines come.
 - Patterns are listed with the most used first, and their sizes with the longest first.
-- A line with a quantity of 0, or with every cell blank, is skipped. An order with no pieces takes no stock.
-- Column names may be in any case, and spaces around a name or a number don't matter.
+- A line with a quantity of 0 is skipped, whatever its length. So is one with every cell blank, even above the header. An order with no pieces takes no stock.
+- Any other line that can't be read refuses the whole order. So does any line that isn't blank and has more or fewer cells than the header, as a decimal comma would give it.
+- Column names may be in any case, and spaces around a name or a number don't matter. Other columns may share a name, but a second `length` or `quantity` is refused.
 - So that the arithmetic stays exact, a length is at most 100,000,000, and a size has at most 1,000,000,000 pieces. A length with more than four decimal places is refused, never rounded.

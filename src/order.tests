@@ -17,8 +17,27 @@ test "a size that nobody wants is left out, even if it wouldn't fit" {
   expect demands_in("length,quantity\n2000,0\n").is_empty()
 }
 
+test "a line with a quantity of 0 is skipped, whatever its length" {
+  expect demands_in("length,quantity\n5,1\n{each("", "0", "n/a")},0\n") == [(5_0000, 1)]
+}
+
+test "a blank line is skipped, wherever it is and however many cells it has" {
+  blank = each("", "  ", ",", ",,", " , ,\t")
+  expect demands_in("{blank}\nlength,quantity\n{blank}\n5,1\n{blank}\n") == [(5_0000, 1)]
+}
+
+test "other columns may share a name, but the length and the quantity may not" {
+  expect demands_in("note,length,quantity,note\na,5,1,b\n") == [(5_0000, 1)]
+  expect demands_in("length,quantity,{each("Length", " quantity")}\n5,1,6\n") fails BadLine {
+    line: 1,
+    problem: :repeated_column,
+  }
+}
+
 test "a bad line is refused with its number" {
   (line, problem) = each(
+    ("5", Problem.wrong_cell_count),
+    ("12,5,30", Problem.wrong_cell_count),
     ("0,1", Problem.bad_length),
     ("-5,1", Problem.bad_length),
     ("5mm,1", Problem.bad_length),

@@ -30,6 +30,10 @@ pub spec fn is_rising(items: [Size]) -> Bool {
   }
 }
 
+pub spec fn Job.quantity_of(self, length: Int) -> Int {
+  @demands.sum(demand => if demand.length == length { demand.quantity } else { 0 })
+}
+
 pub fn Job.quantities(self) -> List<Int> { @demands.map(demand => Int(demand.quantity)) }
 
 // A piece takes up its own length and one cut, which together are its *span*. The last piece needs

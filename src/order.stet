@@ -1,6 +1,11 @@
 // Reads the planner's order, which is CSV with the columns `length` and `quantity`.
 import csv
-import ./job { Demand, Job, Length, Machine, Measurement, Quantity }
+import system
+import ./job { Demand, Job, Length, Machine, Measurement, Quantity, max_quantity }
+import ./ordered {
+  Row, column_of, filled_rows, has_column, is_csv, is_job_for, is_valid_line, is_valid_order,
+  length_on, pieces_on, pieces_on_all, rows_of, valid_order_starts_well,
+}
 
 pub table Problem  | message: LogLine {
   missing_column   | "the header needs the columns length and quantity, with a comma between them"
@@ -19,24 +24,72 @@ data Columns { length: Size, quantity: Size, count: Size }
 
 // Adds up the lines that have the same length, and ignores any other columns.
 pub fn parse(text: Str, machine: Machine) -> Job {
+  spec rows = rows_of(text)
+
+  // Every good order is accepted, and no other is.
+  claim succeeds == (is_csv(csv.without_bom(text, true)) and is_valid_order(rows, machine.stock))
+  claim if succeeds { is_job_for(result, rows) and result.machine == machine }
+
   var reader = csv.reader(text, ',')
   if not next_filled_row(edit reader) { fail BadLine { line: 1, problem: :missing_column } }
   columns = find_columns(reader.row) catch problem { fail BadLine { line: reader.line, problem } }
 
+  spec header = cells_in(reader.row)
+  spec var done: List<Row> = []
   var totals = Map<Length, Quantity>()
   while next_filled_row(edit reader) {
-    add_line(edit totals, reader.row, columns, machine.stock) catch problem {
+    invariant is_plain(reader) and rows == [header] + done + filled_rows(reader.remaining())
+    invariant is_csv(csv.without_bom(text, true)) == is_csv(reader.remaining())
+    invariant every line in done { is_valid_line(header, line, machine.stock) }
+    invariant every length: Int {
+      total_of(totals, length) == pieces_on_all(header, done, length)
+    }
+
+    spec done += [cells_in(reader.row)]
+    add_line(edit totals, reader.row, columns, machine.stock, proof_only(header)) catch problem {
+      proof valid_order_starts_well(rows, done, filled_rows(reader.remaining()), machine.stock)
       fail BadLine { line: reader.line, problem }
     }
   }
+
+  prove rows[1..] == done
+  job_from(totals, machine)
+}
+
+fn job_from(totals: Map<Length, Quantity>, machine: Machine) -> Job {
+  claim result.machine == machine
+  claim every length: Int { result.quantity_of(length) == total_of(totals, length) }
 
   demands = totals.map((length, quantity) => Demand { length, quantity })
   Job { machine, demands: demands.sorted_by(demand => -demand.length) }
 }
 
+spec fn cells_in(row: [Text]) -> Row { row.map(cell => cell.bytes) }
+
+spec fn is_plain(reader: csv.Reader) -> Bool {
+  reader.separator_byte() == ','
+    and reader.names.size == 0
+    and reader.max_cells == system.no_limit
+    and not reader.is_exact()
+    and not reader.has_failed()
+}
+
 // Moves on to the next row that has a cell that isn't blank. Returns false if there's none.
 fn next_filled_row(edit reader: csv.Reader) -> Bool {
+  proved require is_plain(reader)
+  claim is_csv((old reader).remaining())
+    == (succeeds and (not result or is_csv(reader.remaining())))
+  claim if succeeds {
+    is_plain(reader)
+      and filled_rows((old reader).remaining())
+        == if result { [cells_in(reader.row)] + filled_rows(reader.remaining()) } else { [] }
+  }
+
   while reader.next() {
+    invariant is_plain(reader)
+      and filled_rows(reader.remaining()) == filled_rows((old reader).remaining())
+    invariant is_csv((old reader).remaining()) == is_csv(reader.remaining())
+
     if not reader.row.all(cell => cell.is_blank()) { return true }
   }
 
@@ -52,13 +105,42 @@ fn find_columns(header: [Text]) -> Columns {
 }
 
 fn find_column(header: [Text], name: Str) -> Size {
+  claim succeeds == has_column(cells_in(header), name)
+  claim if succeeds { result == column_of(cells_in(header), name) }
+
   names = header.map(cell => cell.trim().lower_ascii())
   position = names.find(name) else fail Problem.missing_column
   if names[position + 1..].has(name) { fail Problem.repeated_column }
   position
 }
 
-fn add_line(edit totals: Map<Length, Quantity>, row: [Text], columns: Columns, stock: Length) {
+spec fn are_columns_of(columns: Columns, header: Row) -> Bool {
+  columns.length == column_of(header, "length")
+    and columns.quantity == column_of(header, "quantity")
+    and columns.count == header.size
+}
+
+fn add_line(
+  edit totals: Map<Length, Quantity>,
+  row: [Text],
+  columns: Columns,
+  stock: Length,
+  header: ProofOnly<Row>,
+) {
+  proved require are_columns_of(columns, header)
+  spec line = cells_in(row)
+  claim if succeeds { is_valid_line(header, line, stock) }
+  claim if succeeds {
+    every length: Int {
+      total_of(totals, length) == total_of(old totals, length) + pieces_on(header, line, length)
+    }
+  }
+
+  claim if fails and is_valid_line(header, line, stock) {
+    length_on(header, line) is some(length)
+      and total_of(old totals, length) + pieces_on(header, line, length) > max_quantity
+  }
+
   if row.size != columns.count { fail Problem.wrong_cell_count }
   quantity = row[columns.quantity].trim().to_int() else fail Problem.bad_quantity
   if quantity < 0 { fail Problem.bad_quantity }
@@ -71,4 +153,8 @@ fn add_line(edit totals: Map<Length, Quantity>, row: [Text], columns: Columns, s
 
   total = quantity.checked_add(totals.get(length) else 0) else fail Problem.too_many
   totals[length] = Quantity.of(total) else fail Problem.too_many
+}
+
+spec fn total_of(totals: Map<Length, Quantity>, length: Int) -> Int {
+  if Length.of(length) is some(key) { totals.get(key) else 0 } else { 0 }
 }

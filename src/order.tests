@@ -1,3 +1,6 @@
+import random
+import ./samples { UpTo3 }
+
 const machine = Machine { stock: 1000_0000, kerf: 0 }
 
 fn demands_in(text: Str) -> List<(Int, Int)> {
@@ -58,4 +61,68 @@ test "an order needs its header" {
     line: 1,
     problem: :missing_column,
   }
+}
+
+// With only a few lengths, an order often repeats one, and in another spelling.
+table Spelling | text: Str   | ticks: Int {
+  whole        | "12"        | 12_0000
+  padded       | " 012.000 " | 12_0000
+  half         | "12.5"      | 12_5000
+  quoted_half  | "\"12.50\"" | 12_5000
+  shortest     | ".0001"     | 1
+  longest      | "1000"      | 1000_0000
+}
+
+table Remark  | text: Str {
+  empty       | ""
+  number      | "7"
+  with_comma  | "\"door, left\""
+  like_a_line | "\"a\n5,5,5,5\""
+}
+
+type Line = blank(UpTo3) | pieces(Spelling, UpTo3, Remark)
+
+data Sheet { lines: List<Line>, layout: u8, has_bom: Bool, is_from_windows: Bool }
+
+// Puts the four columns in an order that `layout` picks.
+fn Sheet.row(self, take cells: List<Text>) -> Text {
+  var rng = random.new(@layout)
+  rng.shuffle(edit cells)
+  cells.join(",") + if @is_from_windows { "\r\n" } else { "\n" }
+}
+
+fn Sheet.text(self) -> Text {
+  var text: Text = if @has_bom { "\u{feff}" } else { "" }
+  text += @row(["Length", " QUANTITY", "total length", "quantity in stock"])
+  for line in @lines {
+    text += match line {
+      :blank(commas) => " ,".repeat(commas) + "\n"
+      :pieces(length, quantity, remark) => @row([length.text, "{quantity}", remark.text, "9"])
+    }
+  }
+
+  text
+}
+
+test "a sheet gives the pieces on its lines, in whatever order they come" (sheet: Sheet) {
+  totals = [1000_0000, 12_5000, 12_0000, 1].map(ticks => {
+    (
+      ticks,
+      sheet.lines.sum(line => if line is :pieces(length, quantity, _) and length.ticks == ticks {
+        Int(quantity)
+      } else {
+        0
+      }),
+    )
+  })
+
+  expected = totals.filter(((_, total)) => total > 0)
+  expect demands_in(sheet.text()) == expected
+  expect demands_in(Sheet { ..sheet, lines: sheet.lines.reversed() }.text()) == expected
+}
+
+test "a bad line's number counts blank lines, and breaks inside cells" (sheet: Sheet) {
+  text = sheet.text()
+  expect demands_in(text + sheet.row(["5", "two", "", ""])) fails BadLine(bad)
+    and bad == BadLine { line: text.count("\n") + 1, problem: :bad_quantity }
 }

@@ -3,6 +3,7 @@ import unicode
 import ./bound { Bound, demand_worth }
 import ./job { Job }
 import ./knapsack { Whole }
+import ./numerals { length_text, percent_text }
 import ./pattern { Layout, lay_out }
 import ./plan { Plan, Run, lengths_used }
 import ./solution { Solution, Verdict }
@@ -125,19 +126,6 @@ fn explain_points(bound: Bound, points: [Whole]) -> Text {
 
 fn layout_of(job: Job, run: Run) -> Layout {
   lay_out(job, run.pattern) else panic("a plan's patterns can all be cut")
-}
-
-// Totals can be too large for a Measurement, so this places the decimal point itself.
-fn length_text(ticks: i128) -> Text {
-  require ticks >= 0
-
-  "{ticks / 10_000}.{Int(ticks % 10_000).zero_pad(4)}".without_trailing_zeros()
-}
-
-fn percent_text(share: i128, whole: i128) -> Text {
-  if share == 0 { return "none" }
-  hundredths = Int((share * 10_000 + whole / 2) / whole)
-  "{hundredths / 100}.{(hundredths % 100).zero_pad(2)}%"
 }
 
 // A fraction in its lowest terms, with its whole part first, as in "452 + 1/4".

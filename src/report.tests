@@ -1,7 +1,5 @@
 import ./samples { job_of, pattern_of }
 
-expect length_text(0) == "0" and length_text(100_0000) == "100" and length_text(625) == "0.0625"
-expect percent_text(0, 0) == "none" and percent_text(2, 3) == "66.67%"
 expect mixed_number_text(18, 8) == "2 + 1/4"
 expect mixed_number_text(16, 8) == "2" and mixed_number_text(6, 8) == "3/4"
 expect not verdict_text(:above_minimum(1)).lower_ascii().contains("best")

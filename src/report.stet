@@ -4,23 +4,28 @@ import ./bound { Bound, demand_worth }
 import ./job { Job }
 import ./knapsack { Whole }
 import ./numerals { length_text, percent_text }
-import ./pattern { Layout, lay_out }
-import ./plan { Plan, Run, lengths_used }
+import ./pattern { Layout, adds_up, lay_out, piece_length }
+import ./plan { Plan, Run, lengths_used, stock_taken }
+import ./printed { ordered_length, pieces_are_the_order, scrap_in, total_scrap }
 import ./solution { Solution, Verdict }
 
 pub fn render(solution: Solution) -> Text {
   plan = solution.plan
-  summary = describe_job(plan.job)
-    + describe_plan(plan)
-    + "Minimum:  {solution.bound.minimum().with_noun("stock length")}\n"
-    + "Verdict:  {verdict_text(solution.verdict())}\n"
-  var sections: List<Text> = [summary]
+  var sections: List<Text> = [summary(solution)]
   for index, run in plan.runs { sections.push(instructions(plan.job, index + 1, run)) }
   if not plan.runs.is_empty() { sections.push(explain(solution.bound)) }
   sections.join("\n")
 }
 
+fn summary(solution: Solution) -> Text {
+  claim result == printed.summary(solution.plan.job, solution.plan.runs, solution.bound.minimum())
+
+  describe_job(solution.plan.job) + describe_plan(solution.plan) + describe_minimum(solution)
+}
+
 fn describe_job(job: Job) -> Text {
+  claim result == printed.job_lines(job)
+
   machine = job.machine
   limit = if machine.max_sizes is some(most) {
     "at most {most.with_noun("size")}"
@@ -34,20 +39,48 @@ fn describe_job(job: Job) -> Text {
 }
 
 fn describe_plan(plan: Plan) -> Text {
-  var in_pieces: i128 = 0, in_cuts: i128 = 0, scrap: i128 = 0
-  for run in plan.runs {
-    layout = layout_of(plan.job, run)
-    in_pieces += i128(run.times) * layout.in_pieces
-    in_cuts += i128(run.times) * layout.in_cuts
-    scrap += i128(run.times) * layout.scrap
-  }
+  claim result == printed.plan_lines(plan.job, plan.runs)
 
+  Tubing { in_pieces, in_cuts, scrap } = tubing_of(plan)
   lengths = lengths_used(plan.runs)
   total = i128(lengths) * plan.job.machine.stock
   "Plan:     {lengths.with_noun("stock length")} in {plan.runs.size.with_noun("pattern")}\n"
     + "Tubing:   {length_text(in_pieces)} in pieces + {length_text(in_cuts)} in cuts + "
     + "{length_text(scrap)} scrap = {length_text(total)}\n"
     + "Scrap:    {percent_text(scrap, total)}\n"
+}
+
+// Where all of a plan's tubing goes.
+data Tubing { in_pieces: i128, in_cuts: i128, scrap: i128 }
+
+fn tubing_of(plan: Plan) -> Tubing {
+  claim result.in_pieces == ordered_length(plan.job)
+    and result.scrap == total_scrap(plan.job, plan.runs)
+  claim result.in_pieces + result.in_cuts + result.scrap
+    == stock_taken(plan.runs) * plan.job.machine.stock
+
+  var in_pieces: i128 = 0, in_cuts: i128 = 0, scrap: i128 = 0
+  for done, run in plan.runs {
+    invariant in_pieces
+      == plan.runs[..done].sum(earlier => earlier.times * piece_length(plan.job, earlier.pattern))
+    invariant scrap == total_scrap(plan.job, plan.runs[..done])
+    invariant in_pieces + in_cuts + scrap == stock_taken(plan.runs[..done]) * plan.job.machine.stock
+
+    layout = layout_of(plan.job, run)
+    in_pieces += i128(run.times) * layout.in_pieces
+    in_cuts += i128(run.times) * layout.in_cuts
+    scrap += i128(run.times) * layout.scrap
+  }
+
+  proof pieces_are_the_order(plan.job, plan.runs)
+  Tubing { in_pieces, in_cuts, scrap }
+}
+
+fn describe_minimum(solution: Solution) -> Text {
+  claim result == printed.minimum_lines(stock_taken(solution.plan.runs), solution.bound.minimum())
+
+  "Minimum:  {solution.bound.minimum().with_noun("stock length")}\n"
+    + "Verdict:  {verdict_text(solution.verdict())}\n"
 }
 
 fn verdict_text(verdict: Verdict) -> Text {
@@ -125,6 +158,8 @@ fn explain_points(bound: Bound, points: [Whole]) -> Text {
 }
 
 fn layout_of(job: Job, run: Run) -> Layout {
+  claim adds_up(job, run.pattern, result) and result.scrap == scrap_in(job, run.pattern)
+
   lay_out(job, run.pattern) else panic("a plan's patterns can all be cut")
 }
 

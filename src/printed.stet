@@ -1,7 +1,7 @@
 // What the summary and the instructions have to say about a plan. report.stet is proved to print
 // just this. Every figure here is worked out from the order and the patterns, with none of the
 // report's code.
-import ./job { Job }
+import ./job { Job, Machine }
 import ./numerals { length_numeral, percent_numeral }
 import ./pattern { Batch, length_of, piece_count, piece_length }
 import ./plan { Run, count_in, fills_exactly, produced, stock_taken }
@@ -79,6 +79,64 @@ pub spec fn minimum_lines(taken: Int, minimum: Int) -> [u8] {
   }
 
   "Minimum:  " + counted(minimum, "stock length") + "\nVerdict:  " + verdict + "\n"
+}
+
+// Each pattern is numbered from 1, and has an empty line above it.
+pub spec fn all_instructions(job: Job, runs: [Run]) -> [u8] {
+  last = runs.last() else return []
+  all_instructions(job, runs[..runs.size - 1]) + "\n" + instructions(job, runs.size, last)
+}
+
+pub spec fn instructions(job: Job, number: Int, run: Run) -> [u8] {
+  "Pattern "
+    + signed_decimal(number)
+    + ": take "
+    + counted(run.times, "stock length")
+    + ", and from each cut\n"
+    + cut_list(job, run.pattern)
+    + layout_lines(job, run.pattern)
+}
+
+pub spec fn cut_list(job: Job, pattern: [Batch]) -> [u8] {
+  count_width = pattern.map(batch => decimal(batch.count).size).max() else 0
+  size_width = pattern.map(batch => length_numeral(length_of(job, batch.item)).size).max() else 0
+  pattern.flat_map(batch => cut_line(job, batch, count_width, size_width))
+}
+
+pub spec fn cut_line(job: Job, batch: Batch, count_width: Int, size_width: Int) -> [u8] {
+  "  "
+    + decimal(batch.count).pad_start(count_width, ' ')
+    + "  x  "
+    + length_numeral(length_of(job, batch.item)).pad_start(size_width, ' ')
+    + "\n"
+}
+
+pub spec fn layout_lines(job: Job, pattern: [Batch]) -> [u8] {
+  Machine { stock, kerf, .. } = job.machine
+  in_pieces = piece_length(job, pattern)
+  scrap = scrap_in(job, pattern)
+  after_last_piece = stock - in_pieces - (piece_count(pattern) - 1) * kerf
+  cuts = piece_count(pattern) - if after_last_piece == 0 { 1 } else { 0 }
+  remark: [u8] = if after_last_piece == 0 {
+    "  The last piece ends with the stock, so it needs no cut.\n"
+  } else if after_last_piece < kerf {
+    "  The last cut runs off the end, so it takes only " + length_numeral(after_last_piece) + ".\n"
+  } else {
+    ""
+  }
+
+  "  "
+    + length_numeral(in_pieces)
+    + " in pieces + "
+    + length_numeral(stock - in_pieces - scrap)
+    + " in "
+    + counted(cuts, "cut")
+    + " + "
+    + length_numeral(scrap)
+    + " scrap = "
+    + length_numeral(stock)
+    + "\n"
+    + remark
 }
 
 // Adding up the pieces by pattern gives the same length as adding them up by size.

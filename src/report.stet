@@ -3,18 +3,23 @@ import unicode
 import ./bound { Bound, demand_worth }
 import ./job { Job }
 import ./knapsack { Whole }
-import ./numerals { length_text, percent_text }
-import ./pattern { Layout, adds_up, lay_out, piece_length }
+import ./numerals { length_numeral, length_text, percent_text }
+import ./pattern { Batch, Layout, adds_up, lay_out, length_of, piece_length }
 import ./plan { Plan, Run, lengths_used, stock_taken }
 import ./printed { ordered_length, pieces_are_the_order, scrap_in, total_scrap }
 import ./solution { Solution, Verdict }
 
 pub fn render(solution: Solution) -> Text {
-  plan = solution.plan
-  var sections: List<Text> = [summary(solution)]
-  for index, run in plan.runs { sections.push(instructions(plan.job, index + 1, run)) }
-  if not plan.runs.is_empty() { sections.push(explain(solution.bound)) }
-  sections.join("\n")
+  spec job = solution.plan.job
+  spec runs = solution.plan.runs
+  claim result
+    == printed.summary(job, runs, solution.bound.minimum())
+      + printed.all_instructions(job, runs)
+      + if runs.is_empty() { "" } else { "\n" + explain(solution.bound) }
+
+  var text = summary(solution) + all_instructions(solution.plan)
+  if not solution.plan.runs.is_empty() { text.add("\n" + explain(solution.bound)) }
+  text
 }
 
 fn summary(solution: Solution) -> Text {
@@ -91,16 +96,54 @@ fn verdict_text(verdict: Verdict) -> Text {
   }
 }
 
-fn instructions(job: Job, number: Int, run: Run) -> Text {
-  var rows = List<List<Text>>()
-  for batch in run.pattern {
-    rows.push(["", "{batch.count}", "x", length_text(job.demands[batch.item].length)])
+fn all_instructions(plan: Plan) -> Text {
+  claim result == printed.all_instructions(plan.job, plan.runs)
+
+  var text = ""
+  for index, run in plan.runs {
+    invariant text == printed.all_instructions(plan.job, plan.runs[..index])
+
+    text.add("\n" + instructions(plan.job, index + 1, run))
   }
 
+  text
+}
+
+fn instructions(job: Job, number: Int, run: Run) -> Text {
+  claim result == printed.instructions(job, number, run)
+
+  "Pattern {number}: take {run.times.with_noun("stock length")}, and from each cut\n"
+    + cut_list(job, run.pattern)
+    + describe_layout(job, run)
+}
+
+// This lines up its own columns, since nothing is proved about `unicode.format_table`.
+fn cut_list(job: Job, pattern: [Batch]) -> Text {
+  claim result == printed.cut_list(job, pattern)
+
+  counts = pattern.map(batch => "{batch.count}")
+  sizes = pattern.map(batch => length_text(job.demands[batch.item].length))
+  count_width = counts.map(count => count.size).max() else 0
+  size_width = sizes.map(size => size.size).max() else 0
+  prove counts.map(count => count.size) == pattern.map(batch => decimal(batch.count).size)
+  prove sizes.map(size => size.size)
+    == pattern.map(batch => length_numeral(length_of(job, batch.item)).size)
+  var text = ""
+  for at in 0..pattern.size {
+    invariant text
+      == pattern[..at].flat_map(batch => printed.cut_line(job, batch, count_width, size_width))
+
+    text.add("  {counts[at].pad_start(count_width)}  x  {sizes[at].pad_start(size_width)}\n")
+  }
+
+  text
+}
+
+fn describe_layout(job: Job, run: Run) -> Text {
+  claim result == printed.layout_lines(job, run.pattern)
+
   layout = layout_of(job, run)
-  var text = "Pattern {number}: take {run.times.with_noun("stock length")}, and from each cut\n"
-  text.add(unicode.format_table(rows, [:left, :right, :left, :right]))
-  text.add("  {length_text(layout.in_pieces)} in pieces + ")
+  var text = "  {length_text(layout.in_pieces)} in pieces + "
   text.add("{length_text(layout.in_cuts)} in {layout.cuts.with_noun("cut")} + ")
   text.add("{length_text(layout.scrap)} scrap = {length_text(job.machine.stock)}\n")
   if layout.last_cut + layout.scrap == 0 {

@@ -4,6 +4,7 @@ import csv
 import io
 import ./job { Machine, Measurement, SizeLimit, max_ticks }
 import ./order
+import ./ordered { is_job_for, rows_of }
 import ./report
 import ./solution
 
@@ -30,7 +31,30 @@ Options is cli.Cli {
   order as "ORDER", stock as "--stock LENGTH", kerf as "--kerf LENGTH"
 }
 
+spec fn is_machine_for(machine: Machine, options: Options) -> Bool {
+  machine.stock == options.stock.units
+    and machine.kerf == options.kerf.units
+    and machine.max_sizes == options.max_sizes
+}
+
 fn main() -> u8 {
+  // What's printed is the report for the order that was read, on the machine that was asked for.
+  claim before io.write_stdout(output) {
+    any solution.solve(_, _) returned solved {
+      output == report.render(solved)
+        and (any io.Reader.read_all(_, _) returned input {
+          is_job_for(solved.plan.job, rows_of(input.utf8_lossy()))
+        })
+        and any cli.read<Options>(_, _, _, _, _) returned options {
+          is_machine_for(solved.plan.job.machine, options)
+        }
+    }
+  }
+
+  claim io.write_stdout.calls.size <= 1
+  claim never uses Stdout except [io.write_stdout, cli.read, cli.report]
+  claim if result == 0 { io.write_stdout returned _ or cli.report called }
+
   options = cli.read<Options>("cutplan", reject_repeats: true) catch e { return cli.report(e) }
   machine = Machine {
     stock: options.stock.units,

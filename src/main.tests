@@ -1,5 +1,5 @@
 // These tests run the real main on a simulated machine.
-import server/scenarios { CommandResult, run_command, write_file }
+import server/scenarios { CommandResult, run_command, start_command, write_file }
 
 const sample = "length,quantity\n450,97\n360,610\n310,395\n140,211\n"
 
@@ -49,6 +49,17 @@ test "a mistake on the command line exits with 2" with scenarios {
   with_tool(() => {
     outcome = run_command(arguments)
     expect outcome.exit_code == 2 and outcome.stdout == "" and outcome.stderr.contains(mention)
+  })
+}
+
+test "output that's lost exits with 3" with scenarios {
+  with_tool(() => {
+    process = start_command("- --stock 1000 --kerf 1", has_piped_output: true)
+    process.close_output()
+    process.type_text(sample)
+    process.close_input()
+    expect process.wait_for_exit(5s) == 3
+    expect process.stderr().starts_with("cutplan: the output is incomplete")
   })
 }
 

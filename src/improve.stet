@@ -78,6 +78,8 @@ fn replanned(job: Job, runs: [Run], edit budget: Budget) -> List<Run> {
   quantities = pieces_made(runs)
   items = quantities.keys().sorted()
   demands = items.map(item => Demand { ..job.demands[item], quantity: quantities[item] })
+
+  // allow(slow-guard): it only reads the sizes of a few stock lengths, which are about to be solved.
   smaller = Job { machine: job.machine, demands }
   prove is_part_of(smaller, job, items)
   fractional = Fractional.solve(smaller, edit budget)

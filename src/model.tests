@@ -53,3 +53,65 @@ fn fewest_for(wanted: List<Int>, patterns: [List<Int>], edit known: Map<List<Int
   known[wanted] = fewest
   fewest
 }
+
+// The fewest lengths if a pattern could be cut a fractional number of times, rounded up. That's the
+// most that the order can be worth when no pattern is worth more than 1. This finds it by the
+// textbook simplex method over every pattern, with Bland's rule, in exact fractions.
+pub fn fractional_minimum(job: Job) -> Int {
+  items = job.demands.size
+  var tableau = all_patterns(job).map(counts => counts + [1]), denominator = 1
+  goal = tableau.size
+  tableau.push(job.demands.map(demand => -Int(demand.quantity)) + [0])
+  var column_names = List.filled_by(items, item => item)
+  var row_names = List.filled_by(goal, row => items + row)
+  loop {
+    gaining = List.filled_by(items, item => item).filter(item => tableau[goal][item] < 0)
+    column = gaining.min_by(item => column_names[item]) else break
+    var tightest: Int? = none
+    for row in 0..goal {
+      if tableau[row][column] <= 0 { continue }
+      if tightest is some(best) {
+        excess =
+          tableau[row][items] * tableau[best][column] - tableau[best][items] * tableau[row][column]
+        if (excess, row_names[row]) > (0, row_names[best]) { continue }
+      }
+
+      tightest = row
+    }
+
+    row = tightest else panic("every size is in some pattern")
+    pivot(edit tableau, edit denominator, row, column)
+    swap(edit column_names[column], edit row_names[row])
+  }
+
+  tableau[goal][items].ceil_div(denominator)
+}
+
+// Every cell is a numerator over `denominator`, and the divisions here leave no remainder.
+fn pivot(edit tableau: [List<Int>], edit denominator: Int, row: Int, column: Int) {
+  leaving = copy tableau[row]
+  for edit cells in tableau {
+    factor = cells[column]
+    for at in 0..cells.size {
+      cells[at] = (cells[at] * leaving[column] - factor * leaving[at]) / denominator
+    }
+
+    cells[column] = -factor
+  }
+
+  tableau[row] = leaving
+  tableau[row][column] = denominator
+  denominator = leaving[column]
+}
+
+// Each size has to appear on enough lengths, and a length has only so many sizes.
+pub fn size_limit_minimum(job: Job) -> Int {
+  limit = job.machine.max_sizes else return 0
+  patterns = all_patterns(job)
+  var appearances = 0
+  for item, demand in job.demands {
+    appearances += Int(demand.quantity).ceil_div(patterns.map(counts => counts[item]).max() else 1)
+  }
+
+  appearances.ceil_div(limit)
+}

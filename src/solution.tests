@@ -1,13 +1,49 @@
+import random
 import ./model
-import ./samples { SmallJob, job_of, textbook }
+import ./samples { SmallJob, UpTo3, UpTo40, job_of, textbook }
 
 fn solved(job: Job) -> Solution { solve(job, 100_000_000) }
 
-test "the true fewest lengths is between the minimum and the plan" (small: SmallJob) {
-  set_time_limit(120s)
-  job = small.job()
+// Returns how many lengths the plan could have saved.
+fn check_against_model(job: Job) -> Int {
   solution = solved(job)
-  expect solution.bound.minimum() <= model.fewest_lengths(job) <= lengths_used(solution.plan.runs)
+  (minimum, used) = (solution.bound.minimum(), lengths_used(solution.plan.runs))
+  fewest = model.fewest_lengths(job)
+  expect minimum == max(model.fractional_minimum(job), model.size_limit_minimum(job))
+  expect minimum <= fewest <= used <= fewest + 1
+  used - fewest
+}
+
+expect model.fractional_minimum(textbook()) == 453
+
+test "the minimum is as high as fractions can prove, and the plan is within 1 of the fewest" (
+  small: SmallJob,
+) {
+  set_time_limit(120s)
+  _ = check_against_model(small.job())
+}
+
+// Few drawn jobs need the search at all, so this picks out some that do.
+fn jobs_that_greed_gets_wrong(count: Int) -> List<Job> {
+  var rng = random.new(1), jobs = List<Job>()
+  while jobs.size < count {
+    stock = rng.between(10, 40)
+    var lines = [(UpTo40(1), UpTo3(1)); 5]
+    for edit line in lines { line = (rng.between(1, stock * 6 / 10), rng.between(1, 3)) }
+    job = SmallJob { stock, kerf: rng.between(0, 3), max_sizes: rng.between(0, 3), lines }.job()
+    greedy = lengths_used(draft.greedy_plan(job))
+    if greedy > model.fractional_minimum(job) and greedy > model.fewest_lengths(job) {
+      jobs.push(job)
+    }
+  }
+
+  jobs
+}
+
+// README.md gives this figure. The search is a heuristic, so it does miss a few.
+test "nearly every tiny job that a greedy plan gets wrong is given the fewest lengths" {
+  set_time_limit(120s)
+  expect jobs_that_greed_gets_wrong(100).count(job => check_against_model(job) == 0) >= 99
 }
 
 test "a plan that wastes nothing is best" {

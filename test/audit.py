@@ -37,8 +37,14 @@ def audit_instructions(summary, patterns, order, stock, kerf, max_sizes):
         totals = [total + times * part for total, part in zip(totals, (in_pieces, in_cuts, scrap))]
 
     assert dict(made) == order
+    assert numbers("Order:# piece", summary) == [sum(order.values())]
     assert numbers("Plan:# stock", summary) == [lengths]
     assert numbers("# in pieces + # in cuts + # scrap = #", summary) == totals + [lengths * stock]
+    if totals[2]:
+        [percent] = numbers("Scrap:#%", summary)
+        assert abs(percent - 100 * totals[2] / (lengths * stock)) <= Fraction(1, 200)
+    else:
+        assert "Scrap:    none" in summary
     return lengths
 
 
@@ -59,15 +65,19 @@ def most_points(order, points, stock, kerf, max_sizes):
 
 def audit_proof(proof, order, stock, kerf, max_sizes):
     """Works the printed argument out again, and returns its kind and its fraction."""
+    rows = [list(map(Fraction, row.split())) for row in re.findall(r"^[ \d.]+$", proof, re.MULTILINE)]
+    demands = sorted(order.items(), reverse=True)
     if "Points each" in proof:
-        rows = re.findall(r"^ +([\d.]+) +\d+ +(\d+) +\d+$", proof, re.MULTILINE)
-        points = {Fraction(size): int(each) for size, each in rows}
-        total = sum(quantity * points[size] for size, quantity in order.items())
+        points = {size: int(each) for size, _, each, _ in rows}
+        assert rows == [[size, n, points[size], n * points[size]] for size, n in demands]
+        total = sum(row[3] for row in rows)
         most = most_points(order, points, stock, kerf, max_sizes)
         assert numbers("makes # in all", proof) + numbers("at most #", proof) == [total, most]
         return "points", Fraction(total, most)
     if "Appearances" in proof:
-        total = sum(-(-n // ((stock + kerf) // (size + kerf))) for size, n in order.items())
+        fit = {size: (stock + kerf) // (size + kerf) for size in order}
+        assert rows == [[size, n, fit[size], -(-n // fit[size])] for size, n in demands]
+        total = sum(row[3] for row in rows)
         assert numbers("makes # in all, and the machine allows #", proof) == [total, max_sizes]
         return "sizes", Fraction(total, max_sizes)
     total = sum(quantity * (size + kerf) for size, quantity in order.items())
@@ -75,8 +85,13 @@ def audit_proof(proof, order, stock, kerf, max_sizes):
     return "tubing", total / (stock + kerf)
 
 
-def audit(lines, stock, kerf, max_sizes, *options):
-    """Returns the kind of proof, and how far the plan is above the minimum."""
+def fraction_text(fraction):
+    whole, rest = divmod(fraction, 1)
+    return " + ".join(str(part) for part in (whole, rest) if part)
+
+
+def audit_plan(lines, stock, kerf, max_sizes, *options):
+    """Audits all but the argument. Returns that, the job, the minimum and the gap above it."""
     command = [os.environ["PROGRAM"], "-", "--stock", stock, "--kerf", kerf, *options]
     if max_sizes:
         command += ["--max-sizes", str(max_sizes)]
@@ -84,15 +99,24 @@ def audit(lines, stock, kerf, max_sizes, *options):
     output = subprocess.check_output(command, input=text, text=True)
     summary, *patterns, proof = output.split("\n\n")
 
-    job = ({Fraction(size): n for size, n in lines}, Fraction(stock), Fraction(kerf), max_sizes)
+    order = Counter()
+    for size, quantity in lines:
+        order[Fraction(size)] += quantity
+    job = (dict(order), Fraction(stock), Fraction(kerf), max_sizes)
     lengths = audit_instructions(summary, patterns, *job)
-    kind, fraction = audit_proof(proof, *job)
-    assert sum(map(Fraction, re.search(r"at least (.*)\.", proof)[1].split(" + "))) == fraction
-    minimum = math.ceil(fraction)
-    assert numbers("Minimum:# stock", summary) == [minimum]
+    [minimum] = numbers("Minimum:# stock", summary)
     assert ("best" in output.lower()) == (lengths == minimum)
     assert lengths == minimum or numbers("Verdict:# stock", summary) == [lengths - minimum]
-    return kind, lengths - minimum
+    return proof, job, minimum, int(lengths - minimum)
+
+
+def audit(*arguments):
+    """Returns the kind of proof, and how far the plan is above the minimum."""
+    proof, job, minimum, gap = audit_plan(*arguments)
+    kind, fraction = audit_proof(proof, *job)
+    assert proof.endswith(f"at least {fraction_text(fraction)}.\n")
+    assert numbers("fewer than # stock", proof) == [minimum] == [math.ceil(fraction)]
+    return kind, gap
 
 
 def random_order(count, steps, step, most):
@@ -100,11 +124,28 @@ def random_order(count, steps, step, most):
     return [(n * Decimal(step), rng.randint(1, most)) for n in rng.sample(steps, count)]
 
 
+def small_order(seed):
+    """An order, whose lengths may repeat, and a machine for it."""
+    rng = random.Random(seed)
+    step = Decimal(rng.choice(["0.0001", "0.025", "0.5", "1", "1000"]))
+    stock = rng.randint(10, 60)
+    longest = rng.choice([stock, stock // 2])
+    most = rng.choice([3, 30, 100_000])
+    lines = [(rng.randint(1, longest) * step, rng.randint(1, most)) for _ in range(rng.randint(1, 7))]
+    return lines, str(stock * step), str(rng.randint(0, 3) * step), rng.choice([None, 1, 2, 3])
+
+
 def expect(actual, expected):
     assert actual == expected, f"expected {expected}, but got {actual}"
 
 
 def main():
+    kinds = Counter(audit(*small_order(seed))[0] for seed in range(500))
+    assert min(kinds[kind] for kind in ("tubing", "sizes", "points")) >= 20, kinds
+
+    # These need 4 lengths, but neither fractions nor the size limit can show it.
+    expect(audit([(5, 3), (4, 3), (1, 6)], "11", "0", 2), ("tubing", 1))
+
     week = random_order(40, range(6, 160), "5", 2000)
     expect(audit(week, "1220", "0.5", 1), ("sizes", 0))
     expect(audit(week, "1220", "0.5", 3), ("points", 0))

@@ -56,7 +56,7 @@ Give every length in the same unit, with up to four decimal places. The exit cod
 
 The search is skipped if cutting the longest pieces first already reaches the minimum. With thousands of different sizes, the fractional plan is skipped unless you raise `--effort`.
 
-Of 105 made-up orders with 12 to 150 sizes, 96 got a best plan, most in under a second, and the rest were 1 to 3 lengths above the minimum. More effort may close a gap, but for some orders no plan can reach the minimum.
+Of the 105 made-up orders in test/quality.py, which have 12 to 150 sizes, 93 get a best plan, and the rest are 1 or 2 lengths above the minimum. More effort may close a gap, but for some orders no plan can reach the minimum.
 
 ## What's proved
 - **No plan can use fewer lengths than the minimum.** That covers every way to fill the order on this machine, even with spare pieces.

@@ -1,6 +1,8 @@
+import random
+import ./job { SizeLimit }
 import ./model
 import ./pattern { lay_out }
-import ./samples { SmallJob, job_of, textbook }
+import ./samples { SmallJob, UpTo3, job_of, textbook }
 
 fn solved(job: Job) -> Fractional {
   var budget = Budget(1_000_000_000)
@@ -44,4 +46,19 @@ test "it covers the order for what the pieces are worth, and no pattern is worth
     for item, count in counts { value += F64(count) * basis.values[item] }
     expect value < 1.0 + 1e-8
   }
+}
+
+// A draft turns a bad pattern down without a word, so this is where one would be noticed.
+test "every pattern can be cut, even with more lengths than the coarse search tells apart" (
+  seed: u64,
+  max_sizes: UpTo3,
+) {
+  var rng = random.new(seed)
+  demands =
+    List.filled_by(12, item => ((12 - item) * 40_000 - rng.below(40_000), rng.between(1, 50)))
+  job = job_of(1_000_000, rng.below(1000), demands, SizeLimit.of(max_sizes))
+  var budget = Budget(2_000_000)
+  fractional = Fractional.solve(job, edit budget)
+  in_use = fractional.basis.columns.map(column => column.pattern)
+  for pattern in in_use + fractional.spares { expect lay_out(job, pattern) is not none }
 }

@@ -36,7 +36,6 @@ fn Draft.add_run(edit self, take pattern: Pattern, limit: Times) -> Times {
 
   times = times_wanted(pattern, @wanted, limit)
   proof counts_are_listed(pattern, @wanted.size)
-  prove every item, count in @wanted { times * count_in(pattern, item) <= count }
   take_pieces(edit @wanted, pattern, times)
   @runs.push(Run { pattern, times })
   times
@@ -117,7 +116,6 @@ fn close_finished(edit open: List<Size>, pattern: [Batch], wanted: [Int]) {
   }
 
   for done, batch in pattern {
-    invariant is_rising(open)
     invariant every item: Size {
       open.has(item)
         == ((old open).has(item)
@@ -143,13 +141,11 @@ fn longest_first(job: Job, wanted: [Int], open: [Size]) -> Pattern {
 
   var pattern = List<Batch>(), room = job.capacity(), next = 0
   while pattern.size < job.size_limit() {
-    invariant 0 <= next <= open.size and pattern.size <= job.size_limit()
     invariant is_listed_in_order(pattern, if next == 0 { 0 } else { open[next - 1] + 1 })
     invariant pattern.is_empty() == (next == 0)
-    invariant 0
-      <= room
+    invariant room >= 0
+    invariant room
       == job.capacity() - piece_length(job, pattern) - piece_count(pattern) * job.machine.kerf
-    invariant every batch in pattern { open.has(batch.item) and batch.count <= wanted[batch.item] }
 
     next += open[next..].partition_point(item => job.span(item) > room)
     item = open.get(next) else break

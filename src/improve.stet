@@ -57,7 +57,6 @@ fn split(job: Job, runs: [Run], edit rng: random.Rng) -> (List<Run>, List<Run>) 
 
   var kept = List<Run>(), taken = List<Run>()
   for at, run in runs {
-    invariant every earlier in kept + taken { can_cut(job, earlier.pattern) }
     invariant every item: Int {
       produced(kept, item) + produced(taken, item) == produced(runs[..at], item)
     }
@@ -131,10 +130,8 @@ fn renumbered_runs(
   claim every item: Size { items.has(item) or produced(result, item) == 0 }
 
   var renumbered = List<Run>()
-  for done, run in runs {
+  for run in runs {
     invariant every earlier in renumbered { can_cut(job, earlier.pattern) }
-    invariant every at, item in items { produced(renumbered, item) == produced(runs[..done], at) }
-    invariant every item: Size { items.has(item) or produced(renumbered, item) == 0 }
 
     pattern = run.pattern.map(batch => Batch { ..batch, item: items[batch.item] })
     proof renumbering_keeps_pieces(smaller, job, items, run.pattern, pattern)

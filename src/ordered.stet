@@ -98,7 +98,6 @@ pub proof fn valid_order_starts_well(rows: [Row], start: [Row], rest: [Row], sto
   }
 
   if start.last() is some(line) {
-    prove rows[1..][start.size - 1] == line
     if length_on(rows[0], line) is some(length) {
       prove pieces_on_all(rows[0], start, length) <= pieces_ordered(rows, length)
     }

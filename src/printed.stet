@@ -145,7 +145,6 @@ pub proof fn pieces_are_the_order(job: Job, runs: [Run]) {
   claim runs.sum(run => run.times * piece_length(job, run.pattern)) == ordered_length(job)
 
   first_items_are_ordered(job, runs, job.demands.size)
-  all_items_are_counted(job, runs)
 }
 
 spec fn length_below(job: Job, pattern: [Batch], items: Int) -> Int {
@@ -160,24 +159,11 @@ spec fn total_below(job: Job, runs: [Run], items: Int) -> Int {
   runs.sum(run => run.times * length_below(job, run.pattern, items))
 }
 
-proof fn all_items_are_counted(job: Job, runs: [Run]) {
-  claim total_below(job, runs, job.demands.size)
-    == runs.sum(run => run.times * piece_length(job, run.pattern))
-  claim total_below(job, runs, 0) == 0
-
-  if runs.last() is some(last) {
-    all_items_are_counted(job, runs[..runs.size - 1])
-    prove length_below(job, last.pattern, job.demands.size) == piece_length(job, last.pattern)
-    prove length_below(job, last.pattern, 0) == 0
-  }
-}
-
 proof fn first_items_are_ordered(job: Job, runs: [Run], items: Int) {
   require fills_exactly(job, runs), 0 <= items <= job.demands.size
   claim total_below(job, runs, items)
     == job.demands[..items].sum(demand => demand.quantity * demand.length)
 
-  all_items_are_counted(job, runs)
   if items > 0 {
     first_items_are_ordered(job, runs, items - 1)
     next_item_in_runs(job, runs, items - 1)

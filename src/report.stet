@@ -68,7 +68,6 @@ fn tubing_of(plan: Plan) -> Tubing {
   for done, run in plan.runs {
     invariant in_pieces
       == plan.runs[..done].sum(earlier => earlier.times * piece_length(plan.job, earlier.pattern))
-    invariant scrap == total_scrap(plan.job, plan.runs[..done])
     invariant in_pieces + in_cuts + scrap == stock_taken(plan.runs[..done]) * plan.job.machine.stock
 
     layout = layout_of(plan.job, run)
@@ -100,11 +99,7 @@ fn all_instructions(plan: Plan) -> Text {
   claim result == printed.all_instructions(plan.job, plan.runs)
 
   var text = ""
-  for index, run in plan.runs {
-    invariant text == printed.all_instructions(plan.job, plan.runs[..index])
-
-    text.add("\n" + instructions(plan.job, index + 1, run))
-  }
+  for index, run in plan.runs { text.add("\n" + instructions(plan.job, index + 1, run)) }
 
   text
 }

@@ -59,10 +59,20 @@ The search is skipped if cutting the longest pieces first already reaches the mi
 Of the 105 made-up orders in test/quality.py, which have 12 to 150 sizes, 93 get a best plan, and the rest are 1 or 2 lengths above the minimum. More effort may close a gap, but for some orders no plan can reach the minimum.
 
 ## What's proved
+- **You get every piece that you ordered, and no others.** For each length, the printed instructions cut as many pieces as the order's lines add up to. src/ordered.stet says what an order's text asks for, and which orders are good. The reader accepts all of those, and no others.
+- **Every pattern fits the stock, and has no more sizes than the machine allows.**
+- **A pattern's pieces, cuts and scrap add up to exactly the stock length,** and the scrap is never negative.
 - **No plan can use fewer lengths than the minimum.** That covers every way to fill the order on this machine, even with spare pieces.
 - **A plan is called best exactly when it reaches the minimum,** so nobody can beat it.
-- **A pattern's pieces, cuts and scrap add up to exactly the stock length,** and the scrap is never negative.
+- **The printed summary and instructions say just that,** for the order and the options that were read. src/printed.stet gives their text to the byte, with the totals, the "Minimum" and the "Verdict". No length is rounded, and the scrap percentage is right to the nearest hundredth. A run that exits with 0 has printed the whole report, or the help.
+- **The search's plan is never thrown out by the final check,** wherever the effort runs out. A pattern that the machine can't cut would be turned down when the search offered it, and its pieces planned another way.
+- **The search never makes things worse.** The plan is no longer than the greedy one that it starts from, and the minimum is at least what the tubing alone proves.
 
-**Checked on every run:** each demand is met exactly, and each pattern fits the stock and has no more sizes than the machine allows. The check is proved to let no other plan through. If it failed, the program would stop without printing a plan.
+The proofs are about runs that finish. They don't rule out a crash, running out of memory, or a search that never ends. What counts as a CSV cell or a number is as Stet's library defines it.
 
-**Only tested:** reading the order, printing the results, and that the search ends with a plan that passes the check and is short. Tiny orders are compared with trying every plan, and test/audit.py works out the printed sums and arguments again for orders of a real size.
+## What's only tested
+- **How high the minimum is.** On tiny orders it has to equal the higher of the exact fractional optimum, rounded up, and the count of how often each size must appear. With very finely divided lengths or too little effort it can be lower, though it's still true.
+- **How short the plan is.** On tiny orders it has to be within one length of the fewest, which is found by trying every plan. Of 100 tiny orders that a greedy plan gets wrong, 99 get the fewest. test/quality.py checks the figures above for 105 larger ones.
+- **The printed argument,** from "Why no plan can use fewer" on. The minimum that it explains is proved, but its text isn't. test/audit.py works out each of its figures again, and the plan's sums, for over 500 orders, which include the ends of the ranges and one of 20,000 sizes.
+- **The command line and the mistakes that it reports:** reading the options and the named file, the messages, their line numbers and the other exit codes.
+- **That the order of the lines doesn't matter,** and that patterns are listed with the most used first.

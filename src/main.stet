@@ -53,7 +53,7 @@ fn main() -> u8 {
 
   claim io.write_stdout.calls.size <= 1
   claim never uses Stdout except [io.write_stdout, cli.read, cli.report]
-  claim if result == 0 { io.write_stdout returned _ or cli.report called }
+  claim if result == 0 { io.write_stdout returned _ or cli.report returned 0 }
 
   options = cli.read<Options>("cutplan", reject_repeats: true) catch e { return cli.report(e) }
   machine = Machine {

@@ -1,4 +1,5 @@
 import random
+import tasks
 import ./model
 import ./samples { SmallJob, UpTo3, UpTo40, job_of, textbook }
 
@@ -63,4 +64,13 @@ test "with no work to spare there's still a plan, and it isn't called best" {
   hurried = solve(textbook(), 0)
   expect hurried.bound.minimum() == 416 and hurried.verdict() is :above_minimum(_)
   expect solved(textbook()).verdict() == :best
+}
+
+// A table of every pair of these sizes would take 288 MB.
+test "a few long reels with thousands of sizes are planned in little memory" {
+  job = job_of(5_000_000, 1, List.filled_by(6000, item => (7000 - item, 1)), max_sizes: 1000)
+  verdict = tasks.isolated(tasks.Limits { memory: 32 << 20 }, () => solved(job).verdict())
+
+  // The greedy plan isn't best, so the search did run.
+  expect verdict == :above_minimum(1)
 }

@@ -10,14 +10,21 @@ import ./simplex { Basis, Column }
 // `spares` are the known patterns that aren't in use.
 pub type Fractional { pub readonly basis: Basis, spares: List<Pattern> }
 
-// Solving takes about a pivot for each size at the least, and memory for every pair of sizes.
+// Solving keeps a float for every pair of sizes, so this is 800 MB.
+const max_pairs = 100_000_000
+
+// Solving takes about a pivot for each size at the least.
 pub fn Fractional.is_affordable(job: Job, steps: Int) -> Bool {
+  claim if result { job.demands.size * job.demands.size <= max_pairs }
+
   job.demands.size <= steps / pivot_steps(job)
 }
 
 fn pivot_steps(job: Job) -> Int { 200 + job.demands.size * job.demands.size / 3 }
 
 pub fn Fractional.solve(job: Job, edit budget: Budget) -> Fractional {
+  proved require Fractional.is_affordable(job, budget.left)
+
   counts = List.filled_by(job.demands.size, item => job.most_per_length(item))
   var fractional = Fractional { basis: Basis(counts, job.quantities()), spares: [] }
   fractional.optimize(job, job.quantities(), edit budget)

@@ -54,7 +54,7 @@ Give every length in the same unit, with up to four decimal places. The exit cod
 2. It turns the values into exact fractions, and finds in whole numbers the most that one length can hold. The order's worth divided by that is the minimum (src/bound.stet). If counting the tubing, or how often each size has to appear, proves as much, it prints that simpler argument.
 3. It rounds the plan to whole lengths one pattern at a time (src/rounding.stet), and then plans a few lengths at a time again until it reaches the minimum or the effort is spent (src/improve.stet).
 
-The search is skipped if cutting the longest pieces first already reaches the minimum. With thousands of different sizes, the fractional plan is skipped unless you raise `--effort`.
+The search is skipped if cutting the longest pieces first already reaches the minimum. With hundreds of different sizes, the fractional plan may need a higher `--effort` to finish. With thousands it's skipped unless you raise that, and above 10,000 it always is.
 
 Of the 105 made-up orders in test/quality.py, which have 12 to 150 sizes, 93 get a best plan, and the rest are 1 or 2 lengths above the minimum. More effort may close a gap, but for some orders no plan can reach the minimum.
 

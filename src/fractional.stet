@@ -17,7 +17,8 @@ const max_pairs = 100_000_000
 pub fn Fractional.is_affordable(job: Job, steps: Int) -> Bool {
   claim if result { job.demands.size * job.demands.size <= max_pairs }
 
-  job.demands.size <= steps / pivot_steps(job)
+  sizes = job.demands.size
+  sizes * sizes <= max_pairs and sizes <= steps / pivot_steps(job)
 }
 
 fn pivot_steps(job: Job) -> Int { 200 + job.demands.size * job.demands.size / 3 }

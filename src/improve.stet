@@ -68,7 +68,8 @@ fn split(job: Job, runs: [Run], edit rng: random.Rng) -> (List<Run>, List<Run>) 
   (kept, taken)
 }
 
-// Solves a job that has just the pieces of these runs.
+// Solves a job that has just the pieces of these runs. If they have too many sizes for that, it
+// returns them as they are.
 fn replanned(job: Job, runs: [Run], edit budget: Budget) -> List<Run> {
   proved require every run in runs { can_cut(job, run.pattern) }
   claim every run in result { can_cut(job, run.pattern) }
@@ -80,6 +81,9 @@ fn replanned(job: Job, runs: [Run], edit budget: Budget) -> List<Run> {
 
   // allow(slow-guard): it only reads the sizes of a few stock lengths, which are about to be solved.
   smaller = Job { machine: job.machine, demands }
+  budget.spend(200 * demands.size)
+  if not Fractional.is_affordable(smaller, budget.left) { return runs }
+
   prove is_part_of(smaller, job, items)
   fractional = Fractional.solve(smaller, edit budget)
   planned = rounding.whole_lengths(smaller, fractional, edit budget)

@@ -74,3 +74,10 @@ test "a few long reels with thousands of sizes are planned in little memory" {
   // The greedy plan isn't best, so the search did run.
   expect verdict == :above_minimum(1)
 }
+
+// These are 48 inch sticks and a 1/32 inch blade, in millimeters. Some patterns miss by a hair.
+test "lengths with four decimal places get the fractional plan's minimum" {
+  job = job_of(1219_2000, 7938, [(171_4500, 101), (25_4000, 14_806)])
+  solution = solve(job, 30_000_000_000)
+  expect solution.bound.minimum() == 337 and solution.verdict() == :best
+}

@@ -1,5 +1,5 @@
 import ./model
-import ./samples { SmallJob, job_of, textbook }
+import ./samples { FineJob, SmallJob, job_of, textbook }
 
 test "points prove more than the tubing does" {
   expect by_tubing(textbook()).minimum() == 416
@@ -23,4 +23,18 @@ test "the last few pieces of a size count against the size limit" {
   job = job_of(100, 0, [(20, 6), (10, 11)], 1)
   expect by_tubing(job).minimum() == 3 and by_size_limit(job)?.minimum() == 4
   expect by_size_limit(textbook()) is none
+}
+
+// The proof says that a stock length holds no more. If it can't hold as much, the minimum is weak.
+test "however fine the lengths, some pattern holds as many points as the bound says" (
+  fine: FineJob,
+  values: [u8; 5],
+) {
+  job = fine.job()
+  points = List.filled_by(job.demands.size, item => Whole(values[item]))
+  totals = model.all_patterns(job).map(counts => {
+    List.filled_by(counts.size, item => counts[item] * points[item]).sum()
+  })
+
+  expect by_points(job, points, 1_000_000).per_length == max(totals.max() else 0, 1)
 }

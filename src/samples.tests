@@ -35,3 +35,18 @@ pub fn SmallJob.job(self) -> Job {
   demands = totals.map((length, quantity) => (length, quantity)).sorted().reversed()
   job_of(@stock, @kerf, demands, SizeLimit.of(@max_sizes))
 }
+
+// The same job on a scale that no table of lengths could hold, with each length a few ticks off. So
+// a pattern that fitted exactly now fits, or misses, by a hair.
+pub data FineJob { small: SmallJob, hairs: [UpTo3; 7] }
+
+pub fn FineJob.job(self) -> Job {
+  job = @small.job()
+  scale = 1_000_000_007
+  stock = job.machine.stock * scale + 3 + @hairs[5]
+  demands = List.filled_by(job.demands.size, item => {
+    (job.demands[item].length * scale + @hairs[item], Int(job.demands[item].quantity))
+  })
+
+  job_of(stock, job.machine.kerf * scale + @hairs[6], demands, job.machine.max_sizes)
+}

@@ -1,6 +1,6 @@
 // A proven minimum. A Bound can only be made here, where its claim has to be proved.
 import ./job { Job }
-import ./knapsack { Piece, Whole, highest_value, is_allowed, value_of, weight_of }
+import ./knapsack { Piece, Whole, highest_values, is_allowed, value_of, weight_of }
 import ./measure {
   Measure, each_batch_is_worth_one, holds_at_most, order_worth, pattern_worth, plan_holds_the_order,
   tubing_is_limited, worth,
@@ -60,49 +60,95 @@ pub fn by_size_limit(job: Job) -> Bound? {
   Bound { job, measure: :alone, total: total_worth(job, :alone), per_length: limit }
 }
 
-// `steps` is about how much work the search for the best pattern may take.
+// `steps` is about how much work each search for the best pattern may take. There are two of them
+// if the lengths are too finely divided for the knapsack's table.
 pub fn by_points(job: Job, points: List<Whole>, steps: Int) -> Bound {
   require points.size == job.demands.size
   claim result.job == job
 
-  size_limit = if job.size_limit_matters() {
-    job.machine.max_sizes.map(most => Size(most))
-  } else {
-    none
-  }
+  var exact = 0
+  for item in 0..job.demands.size { exact = exact.gcd(job.span(item)) }
 
-  grid = choose_grid(job, size_limit else 1, steps)
+  cells = affordable_cells(job, steps)
+  grid = max(exact, job.capacity().ceil_div(cells))
+  bound = with_rounded_spans(job, points, grid)
+  if grid == exact { return bound }
+  with_rounded_points(job, points, bound.per_length, cells).or_stronger(bound)
+}
+
+// The knapsack's table is kept to about 130 MB.
+const max_table_cells = 16_000_000
+
+// How long a row of the table may be.
+fn affordable_cells(job: Job, steps: Int) -> Limit {
+  rows = size_limit_of(job) else 1
+  var passes = 1
+  for item in 0..job.demands.size { passes += rows * (2 + job.most_per_length(item).bit_width()) }
+
+  max(min(max_table_cells / (rows + 2), steps / passes), 1)
+}
+
+fn size_limit_of(job: Job) -> Size? {
+  if job.size_limit_matters() { job.machine.max_sizes.map(most => Size(most)) } else { none }
+}
+
+// Finds the most points for each span, measured in steps of `grid` ticks. If that doesn't divide
+// the spans, rounding them down lets in patterns that miss by a hair, so the bound is true but
+// weak.
+fn with_rounded_spans(job: Job, points: List<Whole>, grid: Limit) -> Bound {
+  require points.size == job.demands.size
+  claim result.job == job and result.measure == :points(points)
+
   pieces = List.filled_by(points.size, item => {
     Piece { weight: job.span(item) / grid, value: points[item], most: job.most_per_length(item) }
   })
 
-  highest = highest_value(pieces, job.capacity() / grid, size_limit)
+  size_limit = size_limit_of(job)
+  values = highest_values(pieces, job.capacity() / grid, size_limit)
+  highest = values.max() else panic("a row starts with the empty pattern")
   measure = Measure.points(points)
   prove every pattern: List<Batch> {
     if can_cut(job, pattern) { pattern_worth(job, measure, pattern) <= highest }
   } by {
     tubing_is_limited(job)
     grid_keeps_pattern(job, points, grid, pieces, pattern)
+    prove is_allowed(pieces, pattern, pieces.size, size_limit, weight_of(pieces, pattern))
+    prove value_of(pieces, pattern) <= values[weight_of(pieces, pattern)]
   }
 
   Bound { job, measure, total: total_worth(job, measure), per_length: max(highest, 1) }
 }
 
-// The knapsack's table is kept to about 130 MB.
-const max_table_cells = 16_000_000
+// Turns the table around, and finds the shortest span for each number of points up to `ceiling`. No
+// span is rounded. The points may be, but that costs each piece less than one point in `cells`.
+fn with_rounded_points(job: Job, points: List<Whole>, ceiling: Limit, cells: Limit) -> Bound {
+  require points.size == job.demands.size
+  proved require holds_at_most(job, :points(points), ceiling)
+  claim result.job == job
 
-// The knapsack measures spans in steps of this many ticks. If a grid that divides every span would
-// take too long, this picks a coarser one. Rounding the spans down to it lets more patterns fit, so
-// the minimum may be weaker but is still true.
-fn choose_grid(job: Job, rows: Size, steps: Int) -> Limit {
-  var exact = 0, passes = 1
-  for item in 0..job.demands.size {
-    exact = exact.gcd(job.span(item))
-    passes += rows * (2 + job.most_per_length(item).bit_width())
+  divisor = Int(ceiling).ceil_div(cells)
+  rounded = points.map(each => Whole(each / divisor))
+  pieces = List.filled_by(points.size, item => {
+    Piece { weight: rounded[item], value: -job.span(item), most: job.most_per_length(item) }
+  })
+
+  size_limit = size_limit_of(job)
+  values = highest_values(pieces, ceiling / divisor, size_limit)
+  highest =
+    values.find_last_where(value => value >= -job.capacity()) else panic("the empty pattern fits")
+  prove every pattern: List<Batch> {
+    if can_cut(job, pattern) { pattern_worth(job, :points(rounded), pattern) <= highest }
+  } by {
+    tubing_is_limited(job)
+    turning_keeps_pattern(job, rounded, pieces, pattern)
+    rounding_adds_no_points(job, points, rounded, divisor, pattern)
+    prove weight_of(pieces, pattern) <= ceiling / divisor
+    prove is_allowed(pieces, pattern, pieces.size, size_limit, weight_of(pieces, pattern))
+    prove values[weight_of(pieces, pattern)] >= -job.capacity()
   }
 
-  cells = min(max_table_cells / (rows + 2), steps / passes)
-  max(exact, job.capacity().ceil_div(max(cells, 1)))
+  measure = Measure.points(rounded)
+  Bound { job, measure, total: total_worth(job, measure), per_length: max(highest, 1) }
 }
 
 proof fn grid_keeps_pattern(
@@ -131,6 +177,45 @@ proof fn grid_keeps_pattern(
     piece = pieces[last.item]
     prove last.count <= job.capacity() / span
     prove 0 <= min(last.count, piece.most) * piece.weight * grid <= last.count * span
+  }
+}
+
+proof fn turning_keeps_pattern(job: Job, points: List<Whole>, pieces: [Piece], pattern: [Batch]) {
+  require pieces.size == job.demands.size, points.size == job.demands.size
+  require every item, piece in pieces {
+    span = job.demands[item].length + job.machine.kerf
+    piece.weight == points[item]
+      and piece.value == -span
+      and piece.most == min(job.demands[item].quantity, job.capacity() / span)
+  }
+
+  require every batch in pattern { batch.item < pieces.size }
+  require pattern_worth(job, :tubing, pattern) <= job.capacity()
+  claim 0 <= -value_of(pieces, pattern) <= pattern_worth(job, :tubing, pattern)
+  claim weight_of(pieces, pattern) == pattern_worth(job, :points(points), pattern)
+
+  if pattern.last() is some(last) {
+    turning_keeps_pattern(job, points, pieces, pattern[..pattern.size - 1])
+    span = job.demands[last.item].length + job.machine.kerf
+    prove last.count <= job.capacity() / span
+  }
+}
+
+proof fn rounding_adds_no_points(
+  job: Job,
+  points: List<Whole>,
+  rounded: List<Whole>,
+  divisor: Int,
+  pattern: [Batch],
+) {
+  require divisor >= 1, rounded.size == points.size
+  require every item in 0..points.size { rounded[item] == points[item] / divisor }
+  claim 0
+    <= pattern_worth(job, :points(rounded), pattern) * divisor
+    <= pattern_worth(job, :points(points), pattern)
+
+  if pattern.last() is some(last) {
+    rounding_adds_no_points(job, points, rounded, divisor, pattern[..pattern.size - 1])
   }
 }
 

@@ -5,7 +5,7 @@ import ./pattern { Batch, is_listed_in_order }
 pub type Whole = Int where it >= 0
 
 // One piece of an item. Only the first `most` of them in a pattern count.
-pub data Piece { weight: Whole, value: Whole, most: Whole }
+pub data Piece { weight: Whole, value: Int, most: Whole }
 
 pub spec fn weight_of(pieces: [Piece], pattern: [Batch]) -> Int {
   pattern.sum(batch => if pieces.get(batch.item) is some(piece) {
@@ -23,6 +23,7 @@ pub spec fn value_of(pieces: [Piece], pattern: [Batch]) -> Int {
   })
 }
 
+// The pattern fills exactly this much room.
 pub spec fn is_allowed(
   pieces: [Piece],
   pattern: [Batch],
@@ -32,27 +33,23 @@ pub spec fn is_allowed(
 ) -> Bool {
   is_listed_in_order(pattern, items)
     and (if sizes is some(most) { pattern.size <= most })
-    and weight_of(pieces, pattern) <= room
+    and weight_of(pieces, pattern) == room
 }
 
-pub fn highest_value(pieces: [Piece], room: Size, size_limit: Size?) -> Int {
-  claim every pattern: List<Batch> {
-    if is_allowed(pieces, pattern, pieces.size, size_limit, room) {
-      value_of(pieces, pattern) <= result
-    }
-  }
+// The highest value of a pattern of each weight, from 0 to `room`. If no pattern has some weight,
+// the value there is far below any pattern's.
+pub fn highest_values(pieces: [Piece], room: Size, size_limit: Size?) -> List<Int> {
+  claim result.size == room + 1 and covers(result, pieces, pieces.size, size_limit)
 
-  row = if size_limit is some(limit) {
+  if size_limit is some(limit) {
     limited_row(pieces, room, limit)
   } else {
     unlimited_row(pieces, room)
   }
-
-  row[room]
 }
 
 // No pattern of the first `items` items, with at most `sizes` of them, beats `row[room]`.
-spec fn covers(row: [Int], pieces: [Piece], items: Int, sizes: Int?) -> Bool {
+pub spec fn covers(row: [Int], pieces: [Piece], items: Int, sizes: Int?) -> Bool {
   every pattern: List<Batch> {
     every room in 0..row.size {
       if is_allowed(pieces, pattern, items, sizes, room) { value_of(pieces, pattern) <= row[room] }
@@ -60,10 +57,17 @@ spec fn covers(row: [Int], pieces: [Piece], items: Int, sizes: Int?) -> Bool {
   }
 }
 
+// This leaves room to add values of either sign.
+const no_pattern = Int.min_value() / 2
+
+fn empty_row(room: Size) -> List<Int> {
+  List.filled_by(room + 1, weight => if weight == 0 { 0 } else { no_pattern })
+}
+
 fn unlimited_row(pieces: [Piece], room: Size) -> List<Int> {
   claim result.size == room + 1 and covers(result, pieces, pieces.size, none)
 
-  var row = List.filled(room + 1, 0)
+  var row = empty_row(room)
   for item, piece in pieces {
     grown = with_piece(row, piece)
     proof next_item_is_covered(grown, row, row, pieces, item, none, none)
@@ -76,7 +80,7 @@ fn unlimited_row(pieces: [Piece], room: Size) -> List<Int> {
 fn limited_row(pieces: [Piece], room: Size, limit: Size) -> List<Int> {
   claim result.size == room + 1 and covers(result, pieces, pieces.size, limit)
 
-  var rows = List.filled(limit + 1, List.filled(room + 1, 0))
+  var rows = List.filled(limit + 1, empty_row(room))
   for item in 0..pieces.size { add_item(edit rows, pieces, item, room) }
 
   rows[limit]
@@ -142,7 +146,7 @@ spec fn is_offered(row: [Int], before: [Int], weight: Int, value: Int) -> Bool {
   }
 }
 
-fn offer(edit row: [Int], weight: Whole, value: Whole) {
+fn offer(edit row: [Int], weight: Whole, value: Int) {
   claim is_offered(row, old row, weight, value)
 
   if weight >= row.size { return }

@@ -34,3 +34,8 @@ test "an exact fit that a coarse search skips is still found" {
   job = job_of(100_000, 0, [(60_000, 1), (40_001, 1), (40_000, 1)])
   expect invented(job, [0.59, 0.43, 0.42]) == [pattern_of([(0, 1), (2, 1)])]
 }
+
+test "a pattern that only fits with the shorter of two nearly equal pieces is found" {
+  job = job_of(100_000_000, 0, [(59_999_999, 1), (40_000_002, 1), (40_000_001, 1)])
+  expect invented(job, [0.59, 0.43, 0.42]) == [pattern_of([(0, 1), (2, 1)])]
+}

@@ -1,14 +1,15 @@
+import random
 import ./model
 import ./pattern { lay_out }
-import ./samples { SmallJob, UpTo40, job_of, pattern_of }
+import ./samples { SmallJob, UpTo40, crowded_fine_jobs, job_of, pattern_of }
 
 fn invented(job: Job, values: [F64]) -> List<Pattern> {
   var budget = Budget(1_000_000_000)
   better_patterns(job, job.quantities(), values, edit budget)
 }
 
-test "it finds a better pattern exactly when there is one" (small: SmallJob, points: [UpTo40; 5]) {
-  job = small.job()
+// A stock length is worth 64 points.
+fn check_against_model(job: Job, points: [UpTo40]) {
   values = List.filled_by(job.demands.size, item => F64(points[item]) / 64.0)
   exists = model.all_patterns(job).any(counts => {
     List.filled_by(counts.size, item => counts[item] * points[item]).sum() > 64
@@ -20,6 +21,22 @@ test "it finds a better pattern exactly when there is one" (small: SmallJob, poi
     expect lay_out(job, pattern) is not none
     expect pattern.sum(batch => batch.count * points[batch.item]) > 64
     expect pattern.all(batch => batch.count <= job.demands[batch.item].quantity)
+  }
+}
+
+test "it finds a better pattern exactly when there is one" (small: SmallJob, points: [UpTo40; 5]) {
+  check_against_model(small.job(), points)
+}
+
+test "it does so even if that pattern fits, or others miss, by a hair" {
+  var rng = random.new(1)
+  for job in crowded_fine_jobs(2000) {
+    // As in a nearly solved plan, each piece is worth about its share of the stock.
+    points = List.filled_by(job.demands.size, item => {
+      UpTo40((64 * job.span(item) / job.capacity() + rng.between(-2, 2)).clamp(1, 40))
+    })
+
+    check_against_model(job, points)
   }
 }
 

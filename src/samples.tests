@@ -1,4 +1,5 @@
 // Jobs and patterns for the tests to share.
+import random
 import ./job { Demand, Job, Machine, SizeLimit }
 import ./pattern { Batch, Pattern }
 
@@ -49,4 +50,20 @@ pub fn FineJob.job(self) -> Job {
   })
 
   job_of(stock, job.machine.kerf * scale + @hairs[6], demands, job.machine.max_sizes)
+}
+
+// Its pieces are short enough to share a length in many ways.
+pub fn crowded_job(edit rng: random.Rng) -> SmallJob {
+  stock = rng.between(10, 40)
+  var lines = [(UpTo40(1), UpTo3(1)); 5]
+  for edit line in lines { line = (rng.between(1, stock * 6 / 10), rng.between(1, 3)) }
+  SmallJob { stock, kerf: rng.between(0, 3), max_sizes: rng.between(0, 3), lines }
+}
+
+pub fn crowded_fine_jobs(count: Size) -> List<Job> {
+  var rng = random.new(2), hairs = [UpTo3(0); 7]
+  List.filled_by(count, _ => {
+    for edit hair in hairs { hair = rng.between(0, 3) }
+    FineJob { small: crowded_job(edit rng), hairs }.job()
+  })
 }

@@ -1,7 +1,7 @@
 import random
 import tasks
 import ./model
-import ./samples { FineJob, SmallJob, UpTo3, UpTo40, job_of, textbook }
+import ./samples { SmallJob, crowded_fine_jobs, crowded_job, job_of, textbook }
 
 fn solved(job: Job) -> Solution { solve(job, 100_000_000) }
 
@@ -24,21 +24,9 @@ test "the minimum is as high as fractions can prove, and the plan is within 1 of
   _ = check_against_model(small.job())
 }
 
-// Its pieces are short enough to share a length in many ways.
-fn crowded_job(edit rng: random.Rng) -> SmallJob {
-  stock = rng.between(10, 40)
-  var lines = [(UpTo40(1), UpTo3(1)); 5]
-  for edit line in lines { line = (rng.between(1, stock * 6 / 10), rng.between(1, 3)) }
-  SmallJob { stock, kerf: rng.between(0, 3), max_sizes: rng.between(0, 3), lines }
-}
-
 test "the minimum is just as high when patterns fit, or miss, by a hair" {
   set_time_limit(120s)
-  var rng = random.new(2), hairs = [UpTo3(0); 7]
-  for _ in 0..300 {
-    for edit hair in hairs { hair = rng.between(0, 3) }
-    _ = check_against_model(FineJob { small: crowded_job(edit rng), hairs }.job())
-  }
+  for job in crowded_fine_jobs(300) { _ = check_against_model(job) }
 }
 
 // Few drawn jobs need the search at all, so this picks out some that do.

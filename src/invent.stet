@@ -13,6 +13,9 @@ pub const least_gain = 1e-9
 // quicker and usually finds something, so the finer ones only run when it doesn't.
 const slice_counts = [64, 1024, 16_384, 131_072]
 
+// The finest search has the last word, so it skips nothing in a front that's no longer than this.
+const short_front = 1024
+
 // `values` has each piece's value in stock lengths. No pattern has more of an item than is
 // `wanted`.
 pub fn better_patterns(
@@ -56,6 +59,7 @@ const no_link = -1
 type Search {
   capacity: Int,
   slice_bits: Int,
+  is_finest: Bool,
   budget: Budget,
   to_beat: F64 = 1.0 + least_gain,
   links: List<Link> = [],
@@ -66,7 +70,7 @@ type Search {
 fn Search.new(capacity: Int, slices: Int, budget: Budget) -> Search {
   var slice_bits = 0
   while capacity >> slice_bits > slices { slice_bits += 1 }
-  Search { capacity, slice_bits, budget }
+  Search { capacity, slice_bits, is_finest: slices == slice_counts.last(), budget }
 }
 
 // With a size limit, `fronts[n]` has at most n sizes. Without one, a single front does for all.
@@ -150,6 +154,7 @@ fn Search.extended(
 
 fn Search.merged(edit self, left: [Partial], right: [Partial], next_density: F64) -> List<Partial> {
   @budget.spend(100 + 8 * (left.size + right.size))
+  slice_bits = if @is_finest and left.size + right.size <= short_front { 0 } else { @slice_bits }
   var front = List<Partial>(), left_at = 0, right_at = 0
   front.reserve(left.size + right.size)
   while left_at < left.size or right_at < right.size {
@@ -157,17 +162,23 @@ fn Search.merged(edit self, left: [Partial], right: [Partial], next_density: F64
       right_at == right.size or (left_at < left.size and left[left_at].span <= right[right_at].span)
     partial = if is_left { left[left_at] } else { right[right_at] }
     if is_left { left_at += 1 } else { right_at += 1 }
-    @append(edit front, partial, next_density)
+    @append(edit front, partial, slice_bits, next_density)
   }
 
   front
 }
 
 // Adds a partial pattern that's at least as long as all of those in the front.
-inline fn Search.append(edit self, edit front: List<Partial>, partial: Partial, next_density: F64) {
+inline fn Search.append(
+  edit self,
+  edit front: List<Partial>,
+  partial: Partial,
+  slice_bits: Int,
+  next_density: F64,
+) {
   last = front.last() else return front.push(partial)
   if partial.value <= last.value + least_gain / 1000.0 { return }
-  if partial.span >> @slice_bits != last.span >> @slice_bits { return front.push(partial) }
+  if partial.span >> slice_bits != last.span >> slice_bits { return front.push(partial) }
   if partial.span != last.span { @has_skipped = true }
   if @promise(partial, next_density) > @promise(last, next_density) {
     front[front.size - 1] = partial

@@ -1,3 +1,4 @@
+import tasks
 import ./plan { Plan }
 import ./samples { SmallJob, job_of, pattern_of }
 
@@ -27,4 +28,9 @@ test "only the wanted part of a pattern is added, for as long as all of it is wa
   var draft = Draft(job_of(100, 1, [(50, 5), (20, 2)]))
   expect draft.add(pattern_of([(0, 1), (1, 1)]), 9) == 2 and draft.wanted == [3, 0]
   expect draft.add(pattern_of([(0, 1), (1, 1)]), 2) == 2 and draft.wanted == [1, 0]
+}
+
+test "a greedy plan for 200,000 sizes is quick" {
+  job = job_of(200_000, 0, List.filled_by(200_000, item => (200_000 - item, 1)))
+  expect tasks.isolated(tasks.Limits { cpu: :total(1s) }, () => greedy_plan(job).size) == 100_001
 }

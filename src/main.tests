@@ -1,4 +1,5 @@
 // These tests run the real main on a simulated machine.
+import tasks
 import server/scenarios { CommandResult, run_command, start_command, write_file }
 
 const sample = "length,quantity\n450,97\n360,610\n310,395\n140,211\n"
@@ -72,4 +73,19 @@ test "the README's example" with scenarios {
     expect run_command("door-harness.csv --stock 3000 --kerf 1.5 --max-sizes 2")
       == CommandResult { stdout: example_report.utf8_lossy() }
   })
+}
+
+// The effort only limits the search, so all the rest has to be quick however many sizes there are.
+test "with little effort, an order of 100,000 sizes takes little time and memory" {
+  set_time_limit(120s)
+  (stock, max_sizes) = each((230_000, 0), (230_000, 3), (5_000_000, 100), (100_000_000, 2000))
+  machine = Machine { stock: stock * 10_000, kerf: 1, max_sizes: SizeLimit.of(max_sizes) }
+  var text = "length,quantity\n"
+  for line in 0..100_000 { text.add("{1000 + line * 7919 % 100_000},{1 + line % 2}\n") }
+
+  output = tasks.isolated(tasks.Limits { cpu: :total(2s), memory: 256 << 20 }, () => {
+    report.render(solution.solve(order.parse(text, machine), 100_000_000))
+  })
+
+  expect output.starts_with("Order:    150,000 pieces in 100,000 sizes\n")
 }

@@ -1,6 +1,6 @@
 // A plan that's still being put together. Whatever a search offers it, it finishes as a plan that
 // the machine can cut and that makes exactly the order.
-import ./job { Job, is_rising, max_quantity }
+import ./job { Job, max_quantity }
 import ./pattern {
   Batch, Pattern, can_cut, is_listed_in_order, lay_out, piece_count, piece_length, trimmed,
 }
@@ -30,6 +30,7 @@ fn Draft.add_run(edit self, take pattern: Pattern, limit: Times) -> Times {
   proved require every batch in pattern { batch.count <= @wanted[batch.item] }
   claim @job == old @job
   claim @wanted.sum() < (old @wanted).sum()
+  claim every item, count in @wanted { count <= (old @wanted)[item] }
   claim every item, count in @wanted {
     count == (old @wanted)[item] - result * count_in(pattern, item)
   }
@@ -77,82 +78,74 @@ pub fn Draft.finish_greedily(take self) -> List<Run> {
   claim fills_exactly(old @job, result)
   claim terminates
 
-  var open = List<Size>()
-  for item, wanted in @wanted {
-    invariant lists_wanted(open, @wanted[..item])
-
-    if wanted > 0 { open.push(item) }
-  }
-
-  while not open.is_empty() {
-    invariant lists_wanted(open, @wanted) and @job == old @job
+  var skips = List.filled_by(@wanted.size, item => item + 1)
+  while first_wanted(@wanted, edit skips, 0) is not none {
+    invariant skip_nothing_wanted(skips, @wanted) and @job == old @job
     decreases @wanted.sum()
 
-    pattern = longest_first(@job, @wanted, open)
-    spec before = @wanted
+    pattern = longest_first(@job, @wanted, edit skips)
     _ = @add_run(pattern, max_quantity)
-    proof counts_are_listed(pattern, @wanted.size)
-    close_finished(edit open, pattern, @wanted)
   }
 
   @runs
 }
 
-// `open` has the items that are still wanted, in order.
-spec fn lists_wanted(open: [Size], wanted: [Int]) -> Bool {
-  is_rising(open)
-    and (every item in open { item < wanted.size and wanted[item] > 0 })
-    and every item, count in wanted { count <= 0 or open.has(item) }
-}
-
-fn close_finished(edit open: List<Size>, pattern: [Batch], wanted: [Int]) {
-  proved require is_rising(open), is_listed_in_order(pattern, wanted.size)
-  proved require every batch in pattern { open.has(batch.item) }
-  claim is_rising(open)
-  claim every item: Size {
-    open.has(item)
-      == ((old open).has(item)
-        and not (any batch in pattern { batch.item == item and wanted[item] == 0 }))
-  }
-
-  for done, batch in pattern {
-    invariant every item: Size {
-      open.has(item)
-        == ((old open).has(item)
-          and not (any earlier in pattern[..done] { earlier.item == item and wanted[item] == 0 }))
-    }
-
-    if wanted[batch.item] == 0 { remove_item(edit open, batch.item) }
+// Each item points to a later one, or to the end, and none between them is still wanted.
+spec fn skip_nothing_wanted(skips: [Int], wanted: [Int]) -> Bool {
+  skips.size == wanted.size and every item, later in skips {
+    item < later <= wanted.size and every between in item + 1..later { wanted[between] <= 0 }
   }
 }
 
-fn remove_item(edit open: List<Size>, closed: Size) {
-  proved require is_rising(open), open.has(closed)
-  claim is_rising(open)
-  claim every item: Size { open.has(item) == ((old open).has(item) and item != closed) }
+// The first item from `start` on that's still wanted. It lengthens the skips that it follows, so
+// that later calls soon pass any run of finished items.
+fn first_wanted(wanted: [Int], edit skips: [Int], start: Size) -> Size? {
+  proved require skip_nothing_wanted(skips, wanted)
+  claim skip_nothing_wanted(skips, wanted)
+  claim if result is some(item) {
+    start <= item < wanted.size and wanted[item] > 0
+  } else {
+    every item in start..wanted.size { wanted[item] <= 0 }
+  }
 
-  _ = open.remove(open.partition_point(item => item < closed))
+  var item = start
+  while item < wanted.size {
+    invariant skip_nothing_wanted(skips, wanted)
+    invariant start <= item
+      and every passed in start..min(item, wanted.size) { wanted[passed] <= 0 }
+    decreases wanted.size - item
+
+    if wanted[item] > 0 { return item }
+    later = skips[item]
+    if wanted.get(later) == 0 { skips[item] = skips[later] }
+    item = skips[item]
+  }
+
+  none
 }
 
-fn longest_first(job: Job, wanted: [Int], open: [Size]) -> Pattern {
-  proved require wanted.size == job.demands.size, lists_wanted(open, wanted), open.size > 0
+fn longest_first(job: Job, wanted: [Int], edit skips: [Int]) -> Pattern {
+  proved require wanted.size == job.demands.size, any count in wanted { count > 0 }
+  proved require skip_nothing_wanted(skips, wanted)
+  claim skip_nothing_wanted(skips, wanted)
   claim can_cut(job, result)
-  claim every batch in result { open.has(batch.item) and batch.count <= wanted[batch.item] }
+  claim every batch in result { batch.count <= wanted[batch.item] }
 
   var pattern = List<Batch>(), room = job.capacity(), next = 0
   while pattern.size < job.size_limit() {
-    invariant is_listed_in_order(pattern, if next == 0 { 0 } else { open[next - 1] + 1 })
+    invariant skip_nothing_wanted(skips, wanted)
+    invariant is_listed_in_order(pattern, next) and 0 <= next <= wanted.size
     invariant pattern.is_empty() == (next == 0)
     invariant room >= 0
     invariant room
       == job.capacity() - piece_length(job, pattern) - piece_count(pattern) * job.machine.kerf
 
-    next += open[next..].partition_point(item => job.span(item) > room)
-    item = open.get(next) else break
+    next += job.demands[next..].partition_point(demand => demand.length + job.machine.kerf > room)
+    item = first_wanted(wanted, edit skips, next) else break
     count = min(wanted[item], room / job.span(item))
     pattern.push(Batch { item, count })
     room -= count * job.span(item)
-    next += 1
+    next = item + 1
   }
 
   pattern

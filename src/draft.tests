@@ -1,4 +1,5 @@
 import tasks
+import ./model
 import ./plan { Plan }
 import ./samples { SmallJob, job_of, pattern_of }
 
@@ -8,6 +9,26 @@ test "the longest pieces go first" {
     Run { pattern: pattern_of([(0, 1)]), times: 1 },
     Run { pattern: pattern_of([(1, 1)]), times: 1 },
   ]
+}
+
+test "each length gets the longest wanted piece that fits, until none does" (small: SmallJob) {
+  job = small.job()
+  var wanted = job.quantities()
+  for run in greedy_plan(job) {
+    for _ in 0..run.times {
+      var counts = List.filled(wanted.size, 0), pattern = List<Batch>()
+      for item in 0..wanted.size {
+        while wanted[item] > 0 and model.is_possible(job, counts[..item] + [counts[item] + 1]) {
+          counts[item] += 1
+          wanted[item] -= 1
+        }
+
+        if counts[item] > 0 { pattern.push(Batch { item, count: counts[item] }) }
+      }
+
+      expect run.pattern == pattern
+    }
+  }
 }
 
 test "a greedy plan passes the check" (small: SmallJob) {

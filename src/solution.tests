@@ -83,3 +83,8 @@ test "lengths with four decimal places get the fractional plan's minimum" {
   solution = solve(job, 30_000_000_000)
   expect solution.bound.minimum() == 337 and solution.verdict() == :best
 }
+
+test "a short plan isn't stuck with the way that it was first rounded" {
+  solution = solved(job_of(22, 0, [(8, 3), (3, 3), (1, 2)], max_sizes: 2))
+  expect lengths_used(solution.plan.runs) == 2
+}

@@ -46,7 +46,7 @@ fn jobs_that_greed_gets_wrong(count: Int) -> List<Job> {
 // README.md gives this figure. The search is a heuristic, so it does miss a few.
 test "nearly every tiny job that a greedy plan gets wrong is given the fewest lengths" {
   set_time_limit(120s)
-  expect jobs_that_greed_gets_wrong(100).count(job => check_against_model(job) == 0) >= 99
+  expect jobs_that_greed_gets_wrong(500).count(job => check_against_model(job) == 0) >= 499
 }
 
 test "a plan that wastes nothing is best" {

@@ -72,7 +72,7 @@ The proofs are about runs that finish. They don't rule out a crash, running out 
 
 ## What's only tested
 - **How high the minimum is.** On tiny orders it has to equal the higher of the exact fractional optimum, rounded up, and the count of how often each size must appear. With very finely divided lengths or too little effort it can be lower, though it's still true.
-- **How short the plan is.** On tiny orders it has to be within one length of the fewest, which is found by trying every plan. Of 100 tiny orders that a greedy plan gets wrong, 99 get the fewest. test/quality.py checks the figures above for 105 larger ones.
+- **How short the plan is.** On tiny orders it has to be within one length of the fewest, which is found by trying every plan. Of 500 tiny orders that a greedy plan gets wrong, 499 get the fewest. test/quality.py checks the figures above for 105 larger ones.
 - **The printed argument,** from "Why no plan can use fewer" on. The minimum that it explains is proved, but its text isn't. test/audit.py works out each of its figures again, and the plan's sums, for over 500 orders, which include the ends of the ranges and one of 20,000 sizes.
 - **The command line and the mistakes that it reports:** reading the options and the named file, the messages, their line numbers and the other exit codes.
 - **That the order of the lines doesn't matter,** and that patterns are listed with the most used first.

@@ -24,7 +24,9 @@ pub fn shorten(job: Job, edit runs: List<Run>, minimum: Int, edit budget: Budget
 
     budget.spend(steps_per_round + 500 * current.size)
     (kept, taken) = split(job, current, edit rng)
-    replacement = replanned(job, taken, edit budget)
+
+    // A short plan is taken out whole every time, so it has to be rounded in different ways.
+    replacement = replanned(job, taken, kept.is_empty(), edit rng, edit budget)
 
     // A tie is worth going on from, since it gathers the scrap in fewer lengths. But it also tends
     // to add patterns, so the operator only gets it once it has saved a length.
@@ -70,7 +72,13 @@ fn split(job: Job, runs: [Run], edit rng: random.Rng) -> (List<Run>, List<Run>) 
 
 // Solves a job that has just the pieces of these runs. If they have too many sizes for that, it
 // returns them as they are.
-fn replanned(job: Job, runs: [Run], edit budget: Budget) -> List<Run> {
+fn replanned(
+  job: Job,
+  runs: [Run],
+  should_vary: Bool,
+  edit rng: random.Rng,
+  edit budget: Budget,
+) -> List<Run> {
   proved require every run in runs { can_cut(job, run.pattern) }
   claim every run in result { can_cut(job, run.pattern) }
   claim every item in 0..job.demands.size { produced(result, item) == produced(runs, item) }
@@ -86,8 +94,14 @@ fn replanned(job: Job, runs: [Run], edit budget: Budget) -> List<Run> {
 
   prove is_part_of(smaller, job, items)
   fractional = Fractional.solve(smaller, edit budget)
-  planned = rounding.whole_lengths(smaller, fractional, edit budget)
+  opening = if should_vary { any_pattern(fractional, edit rng) } else { none }
+  planned = rounding.whole_lengths(smaller, fractional, edit budget, opening)
   renumbered_runs(proof_only(smaller), proof_only(job), planned, items)
+}
+
+// The position of one of the plan's patterns, at random.
+fn any_pattern(fractional: Fractional, edit rng: random.Rng) -> Size? {
+  rng.weighted(fractional.basis.columns.map(column => if column.role is :cut { 1.0 } else { 0.0 }))
 }
 
 // How many pieces the runs make of each item that they have.

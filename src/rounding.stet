@@ -11,12 +11,21 @@ import ./simplex { Basis }
 // An amount that's this close to a whole number is taken to be it.
 const tolerance = 1e-4
 
-pub fn whole_lengths(job: Job, take fractional: Fractional, edit budget: Budget) -> List<Run> {
+// If `opening` is the position of a pattern in the fractional plan, one length of it is settled
+// first, however little of it is used.
+pub fn whole_lengths(
+  job: Job,
+  take fractional: Fractional,
+  edit budget: Budget,
+  opening: Size? = none,
+) -> List<Run> {
   claim fills_exactly(job, result)
 
   var draft = Draft(job)
+  var first = opening.map(position => (position, 1))
   while not budget.is_spent() {
-    (position, rounded) = nearest_to_whole(fractional.basis, draft.wanted) else break
+    (position, rounded) =
+      first.take() else nearest_to_whole(fractional.basis, draft.wanted) else break
     times = draft.add(fractional.basis.columns[position].pattern, rounded)
     fractional.settle(position, times, draft.wanted)
     fractional.optimize(job, draft.wanted, edit budget)

@@ -36,6 +36,28 @@ test "a mistake in the order exits with 1" with scenarios {
   })
 }
 
+test "a refusal names the line, and a rule that the line does break" with scenarios {
+  (line, message) = each(
+    ("5,99999999999999999999,a", "the quantity has to be a whole number from 0 to 1000000000"),
+    ("5,\"1,200\",a", "the quantity has to be a whole number from 0 to 1000000000, with no commas"),
+    ("99999999999999999999,1,a", "the length has to be a number from 0.0001 to 100000000"),
+    ("\"12,5\",1,a", "the length has to be a number from 0.0001 to 100000000, with no commas"),
+  )
+  with_tool(() => {
+    outcome = run_command("- --stock 400 --kerf 1", input: "length,quantity,part\n{line}\n")
+    expect outcome.exit_code == 1 and outcome.stdout == ""
+    expect outcome.stderr.starts_with("cutplan: line 2: {message}")
+  })
+}
+
+test "an order that isn't CSV is refused in plain words" with scenarios {
+  with_tool(() => {
+    outcome = run_command("- --stock 400 --kerf 1", input: "length,quantity,part\n5,1,\"door\n")
+    expect outcome
+      == CommandResult { exit_code: 1, stderr: "cutplan: a quote isn't closed, on line 2\n" }
+  })
+}
+
 test "a mistake on the command line exits with 2" with scenarios {
   (arguments, mention) = each(
     ("order.csv --kerf 1", "--stock"),
@@ -45,6 +67,8 @@ test "a mistake on the command line exits with 2" with scenarios {
     ("order.csv --stock 1000 --kerf -1", "--kerf"),
     ("order.csv --stock 1000 --kerf 0.00001", "--kerf"),
     ("order.csv --stock 1000 --kerf 1 --max-sizes 0", "--max-sizes"),
+    ("order.csv --stock 1000 --kerf 1 --max-sizes 2 --max-sizes 3", "--max-sizes"),
+    ("order.csv --stock 1000 --kerf 1 --effort 0", "--effort"),
     ("missing.csv --stock 1000 --kerf 1", "no such file"),
   )
   with_tool(() => {

@@ -2,6 +2,7 @@
 import cli
 import csv
 import io
+import system
 import ./job { Machine, Measurement, SizeLimit, max_ticks }
 import ./order
 import ./ordered { is_job_for, rows_of }
@@ -70,7 +71,7 @@ fn main() -> u8 {
   job = order.parse(input.utf8_lossy(), machine) catch e {
     return match e {
       order.BadLine(bad) => io.report(1, "cutplan: line {bad.line}: {bad.problem.message}")
-      csv.ParseError(error) => io.report(1, "cutplan: {error}")
+      csv.ParseError(error) => io.report(1, system.unquoted_line("cutplan: {error}"))
     }
   }
 

@@ -11,9 +11,9 @@ pub table Problem  | message: LogLine {
   missing_column   | "the header needs the columns length and quantity, with a comma between them"
   repeated_column  | "the header has more than one column for the length or the quantity"
   wrong_cell_count | "the line has a different number of cells than the header"
-  bad_length       | "the length has to be a number above 0, with at most 4 decimal places"
+  bad_length       | "the length has to be a number from 0.0001 to 100000000, with no commas and at most 4 decimal places"
   too_long         | "the piece is longer than the stock"
-  bad_quantity     | "the quantity has to be a whole number, 0 or more"
+  bad_quantity     | "the quantity has to be a whole number from 0 to 1000000000, with no commas or point"
   too_many         | "more than 1,000,000,000 pieces of one size"
 }
 

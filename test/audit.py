@@ -135,6 +135,18 @@ def small_order(seed):
     return lines, str(stock * step), str(rng.randint(0, 3) * step), rng.choice([None, 1, 2, 3])
 
 
+def fine_order(seed):
+    """An order whose patterns fit, or miss, by a few ten-thousandths."""
+    rng = random.Random(seed)
+
+    def about(steps):
+        return steps * 1000 + rng.randint(0, 3) * Decimal("0.0001")
+
+    stock = rng.randint(10, 40)
+    lines = [(about(rng.randint(2, stock // 2)), rng.randint(1, 3000)) for _ in range(5)]
+    return lines, str(about(stock)), str(about(0)), rng.choice([None, 2, 3]), "--effort", "1"
+
+
 def expect(actual, expected):
     assert actual == expected, f"expected {expected}, but got {actual}"
 
@@ -142,6 +154,9 @@ def expect(actual, expected):
 def main():
     kinds = Counter(audit(*small_order(seed))[0] for seed in range(500))
     assert min(kinds[kind] for kind in ("tubing", "sizes", "points")) >= 20, kinds
+
+    fine = [audit(*fine_order(seed)) for seed in range(50)]
+    assert sum(kind == "points" for kind, _ in fine) >= 40 and max(gap for _, gap in fine) <= 1, fine
 
     # These need 4 lengths, but neither fractions nor the size limit can show it.
     expect(audit([(5, 3), (4, 3), (1, 6)], "11", "0", 2), ("tubing", 1))

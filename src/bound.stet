@@ -3,7 +3,7 @@ import ./job { Job }
 import ./knapsack { Piece, Whole, highest_values, is_allowed, value_of, weight_of }
 import ./measure {
   Measure, each_batch_is_worth_one, holds_at_most, order_worth, pattern_worth, plan_holds_the_order,
-  tubing_is_limited, worth,
+  tubing_adds_up, tubing_is_limited, worth,
 }
 import ./pattern { Batch, can_cut }
 import ./plan { Run, fills, stock_taken }
@@ -39,8 +39,12 @@ pub fn Bound.or_stronger(take self, take other: Bound?) -> Bound {
 
 pub fn by_tubing(job: Job) -> Bound {
   claim result.job == job
+  claim result.per_length == job.machine.stock + job.machine.kerf
+  claim result.total
+    == job.demands.sum(demand => demand.quantity * (demand.length + job.machine.kerf))
 
   proof tubing_is_limited(job)
+  proof tubing_adds_up(job, job.demands.size)
   Bound { job, measure: :tubing, total: total_worth(job, :tubing), per_length: job.capacity() }
 }
 

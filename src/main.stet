@@ -56,6 +56,11 @@ fn main() -> u8 {
   claim never uses Stdout except [io.write_stdout, cli.read, cli.report]
   claim if result == 0 { io.write_stdout returned _ or cli.report returned 0 }
 
+  // Nothing but the reader can refuse an order, and a report that was printed is a success.
+  claim after io.Reader.read_all(_, _) returned _ { order.parse called }
+  claim after order.parse(_, _) returned _ { io.write_stdout called }
+  claim if io.write_stdout returned _ { result == 0 }
+
   options = cli.read<Options>("cutplan", reject_repeats: true) catch e { return cli.report(e) }
   machine = Machine {
     stock: options.stock.units,

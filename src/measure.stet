@@ -66,6 +66,14 @@ pub proof fn tubing_is_limited(job: Job) {
   }
 }
 
+pub proof fn tubing_adds_up(job: Job, items: Int) {
+  require 0 <= items <= job.demands.size
+  claim order_worth(job, :tubing, items)
+    == job.demands[..items].sum(demand => demand.quantity * (demand.length + job.machine.kerf))
+
+  if items > 0 { tubing_adds_up(job, items - 1) }
+}
+
 proof fn tubing_is_pieces_and_cuts(job: Job, pattern: [Batch]) {
   claim pattern_worth(job, :tubing, pattern)
     == piece_length(job, pattern) + piece_count(pattern) * job.machine.kerf

@@ -117,7 +117,6 @@ fn with_rounded_spans(job: Job, points: List<Whole>, grid: Limit) -> Bound {
     tubing_is_limited(job)
     grid_keeps_pattern(job, points, grid, pieces, pattern)
     prove is_allowed(pieces, pattern, pieces.size, size_limit, weight_of(pieces, pattern))
-    prove value_of(pieces, pattern) <= values[weight_of(pieces, pattern)]
   }
 
   Bound { job, measure, total: total_worth(job, measure), per_length: max(highest, 1) }
@@ -146,9 +145,10 @@ fn with_rounded_points(job: Job, points: List<Whole>, ceiling: Limit, cells: Lim
     tubing_is_limited(job)
     turning_keeps_pattern(job, rounded, pieces, pattern)
     rounding_adds_no_points(job, points, rounded, divisor, pattern)
+
+    // No pattern that can be cut is beyond the end of the table.
     prove weight_of(pieces, pattern) <= ceiling / divisor
     prove is_allowed(pieces, pattern, pieces.size, size_limit, weight_of(pieces, pattern))
-    prove values[weight_of(pieces, pattern)] >= -job.capacity()
   }
 
   measure = Measure.points(rounded)

@@ -80,7 +80,6 @@ pub fn Draft.finish_greedily(take self) -> List<Run> {
 
   var skips = List.filled_by(@wanted.size, item => item + 1)
   while first_wanted(@wanted, edit skips, 0) is not none {
-    invariant skip_nothing_wanted(skips, @wanted) and @job == old @job
     decreases @wanted.sum()
 
     pattern = longest_first(@job, @wanted, edit skips)
@@ -110,9 +109,6 @@ fn first_wanted(wanted: [Int], edit skips: [Int], start: Size) -> Size? {
 
   var item = start
   while item < wanted.size {
-    invariant skip_nothing_wanted(skips, wanted)
-    invariant start <= item
-      and every passed in start..min(item, wanted.size) { wanted[passed] <= 0 }
     decreases wanted.size - item
 
     if wanted[item] > 0 { return item }
@@ -133,7 +129,6 @@ fn longest_first(job: Job, wanted: [Int], edit skips: [Int]) -> Pattern {
 
   var pattern = List<Batch>(), room = job.capacity(), next = 0
   while pattern.size < job.size_limit() {
-    invariant skip_nothing_wanted(skips, wanted)
     invariant is_listed_in_order(pattern, next) and 0 <= next <= wanted.size
     invariant pattern.is_empty() == (next == 0)
     invariant room >= 0

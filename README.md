@@ -64,15 +64,16 @@ Of the 105 made-up orders in test/quality.py, which have 12 to 150 sizes, 93 get
 - **A pattern's pieces, cuts and scrap add up to exactly the stock length,** and the scrap is never negative.
 - **No plan can use fewer lengths than the minimum.** That covers every way to fill the order on this machine, even with spare pieces.
 - **A plan is called best exactly when it reaches the minimum,** so nobody can beat it.
-- **The printed summary and instructions say just that,** for the order and the options that were read. src/printed.stet gives their text to the byte, with the totals, the "Minimum" and the "Verdict". No length is rounded, and the scrap percentage is right to the nearest hundredth. A run that exits with 0 has printed the whole report, or the help.
+- **The printed summary and instructions say just that,** for the order and the options that were read. src/printed.stet gives their text to the byte, with the totals, the "Minimum" and the "Verdict". No length is rounded, and the scrap percentage is right to the nearest hundredth. A run that exits with 0 has printed the whole report, or the help. Once a good order has been read, only lost output gives another exit code.
 - **The search's plan is never thrown out by the final check,** wherever the effort runs out. A pattern that the machine can't cut would be turned down when the search offered it, and its pieces planned another way.
-- **The search never makes things worse.** The plan is no longer than the greedy one that it starts from, and the minimum is at least what the tubing alone proves.
+- **The search never makes things worse.** The plan is no longer than the one that it starts from, and the minimum is at least what the tubing alone proves. That it starts by cutting the longest pieces first is only tested.
 
 The proofs are about runs that finish. They don't rule out a crash, running out of memory, or a search that never ends. What counts as a CSV cell or a number is as Stet's library defines it.
 
 ## What's only tested
-- **How high the minimum is.** On tiny orders it has to equal the higher of the exact fractional optimum, rounded up, and the count of how often each size must appear. With very finely divided lengths or too little effort it can be lower, though it's still true.
+- **How high the minimum is.** On tiny orders it has to equal the higher of the exact fractional optimum, rounded up, and the count of how often each size must appear. That includes orders whose patterns fit, or miss, by a ten-thousandth. With too little effort it can be lower, though it's still true. If the lengths are very finely divided, the points may be rounded, which matters once an order has hundreds of thousands of pieces, or many sizes.
 - **How short the plan is.** On tiny orders it has to be within one length of the fewest, which is found by trying every plan. Of 500 tiny orders that a greedy plan gets wrong, 499 get the fewest. test/quality.py checks the figures above for 105 larger ones.
 - **The printed argument,** from "Why no plan can use fewer" on. The minimum that it explains is proved, but its text isn't. test/audit.py works out each of its figures again, and the plan's sums, for over 500 orders, which include the ends of the ranges and one of 20,000 sizes.
 - **The command line and the mistakes that it reports:** reading the options and the named file, the messages, their line numbers and the other exit codes.
+- **Time and memory.** With little effort, orders of 100,000 sizes have to take under 2 seconds' worth of steps, and 256 MB.
 - **That the order of the lines doesn't matter,** and that patterns are listed with the most used first.

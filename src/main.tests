@@ -58,6 +58,19 @@ test "an order that isn't CSV is refused in plain words" with scenarios {
   })
 }
 
+test "a quote that isn't closed on its own line refuses the order" with scenarios {
+  (input, line) = each(
+    ("part,length,quantity\nloom,400,2\n\",300,3\n\",200,4\n", 3),
+    ("length,quantity,part\r\n400,2,loom\r\n\r\n300,0,\"\r\n200,4,\"\r\n", 4),
+    ("length,quantity,remark\n400,2,\"rush\nfor Monday\"\n", 2),
+    ("length,quantity,\"part\n400,2,loom 1/2\"\n300,3,loom\n", 1),
+  )
+  with_tool(() => {
+    expect run_command("- --stock 1000 --kerf 2", input: input)
+      == CommandResult { exit_code: 1, stderr: "cutplan: a quote isn't closed, on line {line}\n" }
+  })
+}
+
 test "a mistake on the command line exits with 2" with scenarios {
   (arguments, mention) = each(
     ("order.csv --kerf 1", "--stock"),

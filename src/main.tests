@@ -71,6 +71,74 @@ test "a quote that isn't closed on its own line refuses the order" with scenario
   })
 }
 
+test "an inch mark is an ordinary character" with scenarios {
+  input = "part,length,quantity\n1/2\" loom,400,2\n1/2\" loom,190,1\n"
+  stdout = """
+    Order:    3 pieces in 2 sizes
+    Machine:  stock length 1000, 2 lost per cut, any number of sizes per pattern
+    Plan:     1 stock length in 1 pattern
+    Tubing:   990 in pieces + 6 in cuts + 4 scrap = 1000
+    Scrap:    0.40%
+    Minimum:  1 stock length
+    Verdict:  Best. No plan can use fewer stock lengths.
+
+    Pattern 1: take 1 stock length, and from each cut
+      2  x  400
+      1  x  190
+      990 in pieces + 6 in 3 cuts + 4 scrap = 1000
+
+    Why no plan can use fewer than 1 stock length
+      With a cut each, the pieces take up 996.
+      A stock length has room for 1002 of that, since its last piece needs no cut.
+      So every plan takes at least 166/167.
+
+    """
+  with_tool(() => {
+    expect run_command("- --stock 1000 --kerf 2", input: input) == CommandResult { stdout }
+  })
+}
+
+test "a cell is quoted only if a quote is its very first character" with scenarios {
+  input = "length,quantity,part\n\"300\",1,\"1/2\"\" loom, black\"\n300, 2, \"\n300, 3, \"\n"
+  stdout = """
+    Order:    6 pieces in 1 size
+    Machine:  stock length 1000, 2 lost per cut, any number of sizes per pattern
+    Plan:     2 stock lengths in 1 pattern
+    Tubing:   1800 in pieces + 12 in cuts + 188 scrap = 2000
+    Scrap:    9.40%
+    Minimum:  2 stock lengths
+    Verdict:  Best. No plan can use fewer stock lengths.
+
+    Pattern 1: take 2 stock lengths, and from each cut
+      3  x  300
+      900 in pieces + 6 in 3 cuts + 94 scrap = 1000
+
+    Why no plan can use fewer than 2 stock lengths
+      With a cut each, the pieces take up 1812.
+      A stock length has room for 1002 of that, since its last piece needs no cut.
+      So every plan takes at least 1 + 135/167.
+
+    """
+  with_tool(() => {
+    expect run_command("- --stock 1000 --kerf 2", input: input) == CommandResult { stdout }
+  })
+}
+
+test "an order with inch marks is refused for what's really wrong with it" with scenarios {
+  (input, message) = each(
+    ("part,length,quantity\nloom,12\",2\n", "line 2: the length has to be a number"),
+    (
+      "part,length,quantity,color\n1/2\" loom,400,2,black\n\",300,3,\"\n\",200,4,red\n",
+      "line 3: the line has a different number of cells",
+    ),
+  )
+  with_tool(() => {
+    outcome = run_command("- --stock 1000 --kerf 2", input: input)
+    expect outcome.exit_code == 1 and outcome.stdout == ""
+    expect outcome.stderr.starts_with("cutplan: {message}")
+  })
+}
+
 test "a mistake on the command line exits with 2" with scenarios {
   (arguments, mention) = each(
     ("order.csv --kerf 1", "--stock"),

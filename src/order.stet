@@ -3,8 +3,8 @@ import csv
 import system
 import ./job { Demand, Job, Length, Machine, Measurement, Quantity, max_quantity }
 import ./ordered {
-  Row, column_of, filled_rows, has_column, is_csv, is_job_for, is_valid_line, is_valid_order,
-  length_on, pieces_on, pieces_on_all, rows_of, valid_order_starts_well,
+  Row, column_of, has_column, is_job_for, is_readable, is_valid_line, is_valid_order, length_on,
+  pieces_on, pieces_on_all, rows_of, valid_order_starts_well,
 }
 
 pub table Problem  | message: LogLine {
@@ -27,7 +27,7 @@ pub fn parse(text: Str, machine: Machine) -> Job {
   spec rows = rows_of(text)
 
   // Every good order is accepted, and no other is.
-  claim succeeds == (is_csv(csv.without_bom(text, true)) and is_valid_order(rows, machine.stock))
+  claim succeeds == (is_readable(text) and is_valid_order(rows, machine.stock))
   claim if succeeds { is_job_for(result, rows) and result.machine == machine }
 
   var reader = csv.reader(text, ',')
@@ -65,6 +65,12 @@ fn job_from(totals: Map<Length, Quantity>, machine: Machine) -> Job {
 }
 
 spec fn cells_in(row: [Text]) -> Row { row.map(cell => cell.bytes) }
+
+spec fn filled_rows(text: [u8]) -> List<Row> {
+  csv.table_of(text, ',').filter(row => not ordered.is_blank_row(row))
+}
+
+spec fn is_csv(text: [u8]) -> Bool { csv.is_table(text, ',', system.no_limit) }
 
 spec fn is_plain(reader: csv.Reader) -> Bool {
   reader.separator_byte() == ','

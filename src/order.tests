@@ -73,11 +73,15 @@ table Spelling | text: Str   | ticks: Int {
   longest      | "1000"      | 1000_0000
 }
 
-table Remark  | text: Str {
-  empty       | ""
-  number      | "7"
-  with_comma  | "\"door, left\""
-  like_a_line | "\"a\n5,5,5,5\""
+table Remark     | text: Str {
+  empty          | ""
+  number         | "7"
+  with_comma     | "\"door, left\""
+  like_a_line    | "\"5,5,5,5\""
+  inch_mark      | "1/2\" loom"
+  ends_in_inches | "1/2\""
+  spaced_ditto   | " \""
+  quoted_inches  | "\"1/2\"\", black\""
 }
 
 type Line = blank(UpTo3) | pieces(Spelling, UpTo3, Remark)
@@ -121,8 +125,28 @@ test "a sheet gives the pieces on its lines, in whatever order they come" (sheet
   expect demands_in(Sheet { ..sheet, lines: sheet.lines.reversed() }.text()) == expected
 }
 
-test "a bad line's number counts blank lines, and breaks inside cells" (sheet: Sheet) {
+test "a bad line's number counts blank lines" (sheet: Sheet) {
   text = sheet.text()
   expect demands_in(text + sheet.row(["5", "two", "", ""])) fails BadLine(bad)
     and bad == BadLine { line: text.count("\n") + 1, problem: :bad_quantity }
+}
+
+test "no later line can close a quote, and the first bad line is named" (
+  above: Sheet,
+  below: List<Line>,
+  column: UpTo3,
+) {
+  var bad: List<Text> = each(["5", "1", "", ""], ["5", "0", "", ""], ["", "", "", ""])
+  bad[column] = each("\"", "\"rush", "\"1/2\"\"")
+  text = above.text()
+  rest = Sheet { ..above, lines: below }.text() + above.row(bad)
+  expect demands_in(text + above.row(bad) + rest) fails csv.ParseError(error)
+    and error == csv.ParseError { line: text.count("\n") + 1, kind: :unclosed_quote }
+}
+
+test "a bad line is named before a later quote that isn't closed" {
+  expect demands_in("length,quantity\n5,two\n\",1\n") fails BadLine {
+    line: 2,
+    problem: :bad_quantity,
+  }
 }

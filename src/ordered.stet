@@ -1,12 +1,46 @@
 // What an order's text asks for. These are the rules that order.stet is proved to follow, and they
 // share none of its code.
-import csv
 import decimal
-import system
 import ./job { Job, max_quantity }
 
 // The bytes of each cell.
 pub type Row = List<List<u8>>
+
+// In these rules for cells, `text` runs from the start of a cell to the end of its line.
+pub spec fn is_quoted(text: [u8]) -> Bool { text.first() == '"' }
+
+// The first quote that isn't doubled, or the size if there's none.
+pub spec fn closing_quote(inside: [u8]) -> Int {
+  decreases inside.size
+  claim 0 <= result <= inside.size
+
+  at = inside.find_or_end('"')
+  if inside.get(at + 1) == '"' { at + 2 + closing_quote(inside[at + 2..]) } else { at }
+}
+
+// This is past the end of the line if the cell's quote isn't closed.
+pub spec fn cell_end(text: [u8]) -> Int {
+  if is_quoted(text) { closing_quote(text[1..]) + 2 } else { text.find_or_end(',') }
+}
+
+pub spec fn first_cell(text: [u8]) -> [u8] {
+  end = cell_end(text)
+  if is_quoted(text) { text[1..end - 1].replace("\"\"", "\"") } else { text[..end] }
+}
+
+pub spec fn cells_on(text: [u8]) -> Row {
+  decreases text.size
+  end = cell_end(text)
+  [first_cell(text)] + if end < text.size { cells_on(text[end + 1..]) } else { [] }
+}
+
+// Each cell ends at a comma or at the end of the line, and only a quoted one may hold a CR.
+pub spec fn is_well_formed(text: [u8]) -> Bool {
+  decreases text.size
+  end = cell_end(text)
+  (is_quoted(text) or not text[..end].has('\r'))
+    and (end == text.size or (text.get(end) == ',' and is_well_formed(text[end + 1..])))
+}
 
 pub spec fn is_blank_row(row: Row) -> Bool {
   every cell in row {
@@ -14,14 +48,15 @@ pub spec fn is_blank_row(row: Row) -> Bool {
   }
 }
 
-pub spec fn filled_rows(text: [u8]) -> List<Row> {
-  csv.table_of(text, ',').filter(row => not is_blank_row(row))
+// Each row comes from one line alone, so nothing on a line can change how another is read.
+pub spec fn filled_rows(lines: [Str]) -> List<Row> {
+  lines.map(line => cells_on(line)).filter(row => not is_blank_row(row))
 }
 
 // The header, and then the lines of the order.
-pub spec fn rows_of(text: [u8]) -> List<Row> { filled_rows(csv.without_bom(text, true)) }
+pub spec fn rows_of(text: Str) -> List<Row> { filled_rows(text.lines()) }
 
-pub spec fn is_csv(text: [u8]) -> Bool { csv.is_table(text, ',', system.no_limit) }
+pub spec fn is_readable(text: Str) -> Bool { every line in text.lines() { is_well_formed(line) } }
 
 pub spec fn is_named(cell: [u8], name: [u8]) -> Bool {
   cell.trim().map(c => c.lower_ascii()) == name

@@ -1,10 +1,9 @@
 // Reads the planner's order, which is CSV with the columns `length` and `quantity`.
-import csv
-import system
+import ./cells { Reader, cells_in }
 import ./job { Demand, Job, Length, Machine, Measurement, Quantity, max_quantity }
 import ./ordered {
-  Row, column_of, has_column, is_job_for, is_readable, is_valid_line, is_valid_order, length_on,
-  pieces_on, pieces_on_all, rows_of, valid_order_starts_well,
+  Row, are_well_formed, column_of, filled_rows, has_column, is_job_for, is_valid_line,
+  is_valid_order, length_on, pieces_on, pieces_on_all, rows_of, valid_order_starts_well,
 }
 
 pub table Problem  | message: LogLine {
@@ -27,10 +26,10 @@ pub fn parse(text: Str, machine: Machine) -> Job {
   spec rows = rows_of(text)
 
   // Every good order is accepted, and no other is.
-  claim succeeds == (is_readable(text) and is_valid_order(rows, machine.stock))
+  claim succeeds == (are_well_formed(text.lines()) and is_valid_order(rows, machine.stock))
   claim if succeeds { is_job_for(result, rows) and result.machine == machine }
 
-  var reader = csv.reader(text, ',')
+  var reader = Reader(text)
   if not next_filled_row(edit reader) { fail BadLine { line: 1, problem: :missing_column } }
   columns = find_columns(reader.row) catch problem { fail BadLine { line: reader.line, problem } }
 
@@ -38,8 +37,8 @@ pub fn parse(text: Str, machine: Machine) -> Job {
   spec var done: List<Row> = []
   var totals = Map<Length, Quantity>()
   while next_filled_row(edit reader) {
-    invariant is_plain(reader) and rows == [header] + done + filled_rows(reader.remaining())
-    invariant is_csv(csv.without_bom(text, true)) == is_csv(reader.remaining())
+    invariant rows == [header] + done + filled_rows(reader.remaining())
+    invariant are_well_formed(text.lines()) == are_well_formed(reader.remaining())
     invariant every line in done { is_valid_line(header, line, machine.stock) }
     invariant every length: Int {
       total_of(totals, length) == pieces_on_all(header, done, length)
@@ -64,37 +63,18 @@ fn job_from(totals: Map<Length, Quantity>, machine: Machine) -> Job {
   Job { machine, demands: demands.sorted_by(demand => -demand.length) }
 }
 
-spec fn cells_in(row: [Text]) -> Row { row.map(cell => cell.bytes) }
-
-spec fn filled_rows(text: [u8]) -> List<Row> {
-  csv.table_of(text, ',').filter(row => not ordered.is_blank_row(row))
-}
-
-spec fn is_csv(text: [u8]) -> Bool { csv.is_table(text, ',', system.no_limit) }
-
-spec fn is_plain(reader: csv.Reader) -> Bool {
-  reader.separator_byte() == ','
-    and reader.names.size == 0
-    and reader.max_cells == system.no_limit
-    and not reader.is_exact()
-    and not reader.has_failed()
-}
-
 // Moves on to the next row that has a cell that isn't blank. Returns false if there's none.
-fn next_filled_row(edit reader: csv.Reader) -> Bool {
-  proved require is_plain(reader)
-  claim is_csv((old reader).remaining())
-    == (succeeds and (not result or is_csv(reader.remaining())))
+fn next_filled_row(edit reader: Reader) -> Bool {
+  claim are_well_formed((old reader).remaining())
+    == (succeeds and (not result or are_well_formed(reader.remaining())))
   claim if succeeds {
-    is_plain(reader)
-      and filled_rows((old reader).remaining())
-        == if result { [cells_in(reader.row)] + filled_rows(reader.remaining()) } else { [] }
+    filled_rows((old reader).remaining())
+      == if result { [cells_in(reader.row)] + filled_rows(reader.remaining()) } else { [] }
   }
 
   while reader.next() {
-    invariant is_plain(reader)
-      and filled_rows(reader.remaining()) == filled_rows((old reader).remaining())
-    invariant is_csv((old reader).remaining()) == is_csv(reader.remaining())
+    invariant filled_rows(reader.remaining()) == filled_rows((old reader).remaining())
+    invariant are_well_formed((old reader).remaining()) == are_well_formed(reader.remaining())
 
     if not reader.row.all(cell => cell.is_blank()) { return true }
   }

@@ -30,6 +30,7 @@ pub spec fn first_cell(text: [u8]) -> [u8] {
 
 pub spec fn cells_on(text: [u8]) -> Row {
   decreases text.size
+
   end = cell_end(text)
   [first_cell(text)] + if end < text.size { cells_on(text[end + 1..]) } else { [] }
 }
@@ -37,6 +38,7 @@ pub spec fn cells_on(text: [u8]) -> Row {
 // Each cell ends at a comma or at the end of the line, and only a quoted one may hold a CR.
 pub spec fn is_well_formed(text: [u8]) -> Bool {
   decreases text.size
+
   end = cell_end(text)
   (is_quoted(text) or not text[..end].has('\r'))
     and (end == text.size or (text.get(end) == ',' and is_well_formed(text[end + 1..])))
@@ -49,14 +51,16 @@ pub spec fn is_blank_row(row: Row) -> Bool {
 }
 
 // Each row comes from one line alone, so nothing on a line can change how another is read.
-pub spec fn filled_rows(lines: [Str]) -> List<Row> {
+pub spec fn filled_rows(lines: [List<u8>]) -> List<Row> {
   lines.map(line => cells_on(line)).filter(row => not is_blank_row(row))
 }
 
 // The header, and then the lines of the order.
 pub spec fn rows_of(text: Str) -> List<Row> { filled_rows(text.lines()) }
 
-pub spec fn is_readable(text: Str) -> Bool { every line in text.lines() { is_well_formed(line) } }
+pub spec fn are_well_formed(lines: [List<u8>]) -> Bool {
+  every line in lines { is_well_formed(line) }
+}
 
 pub spec fn is_named(cell: [u8], name: [u8]) -> Bool {
   cell.trim().map(c => c.lower_ascii()) == name

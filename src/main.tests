@@ -169,6 +169,15 @@ test "output that's lost exits with 3" with scenarios {
   })
 }
 
+test "the help goes to standard output" with scenarios {
+  with_tool(() => {
+    outcome = run_command(each("--help", "-h", "order.csv --stock 1000 --help"))
+    expect outcome.exit_code == 0 and outcome.stderr == ""
+    expect outcome.stdout.starts_with("usage: cutplan [options] ORDER\nPlans how")
+    expect outcome.stdout.ends_with("(30 by default)\n  -h, --help\n")
+  })
+}
+
 const example_order: [u8] = embed "../examples/door-harness.csv"
 const example_report: [u8] = embed "../examples/door-harness.txt"
 

@@ -53,8 +53,12 @@ fn main() -> u8 {
   }
 
   claim io.write_stdout.calls.size <= 1
-  claim never uses Stdout except [io.write_stdout, cli.read, cli.report]
-  claim if result == 0 { io.write_stdout returned _ or cli.report returned 0 }
+  claim if result == 0 { io.write_stdout returned _ }
+
+  // Nothing is printed in any other way, so lost output always gives 3.
+  claim never uses Stdout except [io.write_stdout, cli.read]
+  claim before cli.read<Options>(_, _, _, _, prints_help) { not prints_help }
+  claim if io.write_stdout failed _ { result == 3 }
 
   // Nothing but the reader can refuse an order, and a report that was printed is a success.
   claim after io.Reader.read_all(_, _) returned _ { order.parse called }

@@ -39,17 +39,21 @@ spec fn is_machine_for(machine: Machine, options: Options) -> Bool {
 }
 
 fn main() -> u8 {
-  // What's printed is the report for the order that was read, on the machine that was asked for.
+  // What's printed is the help, if that was asked for. Otherwise it's the report for the order that
+  // was read, on the machine that was asked for.
   claim before io.write_stdout(output) {
-    any solution.solve(_, _) returned solved {
-      output == report.render(solved)
-        and (any io.Reader.read_all(_, _) returned input {
-          is_job_for(solved.plan.job, rows_of(input.utf8_lossy()))
-        })
-        and any cli.read<Options>(_, _, _, _, _) returned options {
-          is_machine_for(solved.plan.job.machine, options)
-        }
-    }
+    (any cli.read<Options>(_, _, _, _, _) failed request {
+      request.reason is :help and output == help_text(request)
+    })
+      or any solution.solve(_, _) returned solved {
+        output == report.render(solved)
+          and (any io.Reader.read_all(_, _) returned input {
+            is_job_for(solved.plan.job, rows_of(input.utf8_lossy()))
+          })
+          and any cli.read<Options>(_, _, _, _, _) returned options {
+            is_machine_for(solved.plan.job.machine, options)
+          }
+      }
   }
 
   claim io.write_stdout.calls.size <= 1
@@ -65,7 +69,11 @@ fn main() -> u8 {
   claim after order.parse(_, _) returned _ { io.write_stdout called }
   claim if io.write_stdout returned _ { result == 0 }
 
-  options = cli.read<Options>("cutplan", reject_repeats: true) catch e { return cli.report(e) }
+  options = cli.read<Options>("cutplan", reject_repeats: true, prints_help: false) catch e {
+    if e.reason is :help { return print(help_text(e)) }
+    return io.report(2, "cutplan: {e} (see --help)")
+  }
+
   machine = Machine {
     stock: options.stock.units,
     kerf: options.kerf.units,
@@ -84,7 +92,14 @@ fn main() -> u8 {
     }
   }
 
-  io.write_stdout(report.render(solution.solve(job, options.effort * steps_per_effort))) catch e {
+  print(report.render(solution.solve(job, options.effort * steps_per_effort)))
+}
+
+fn help_text(request: cli.Error) -> Text { request.help.map(line => "{line}\n").join("") }
+
+// Returns the exit code.
+fn print(output: Str) -> u8 {
+  io.write_stdout(output) catch e {
     return io.report(3, "cutplan: the output is incomplete: {e}")
   }
 

@@ -158,6 +158,12 @@ test "a mistake on the command line exits with 2" with scenarios {
   })
 }
 
+test "a wrong option's message names the program, and points to the help" with scenarios {
+  with_tool(() => {
+    expect run_command("order.csv --kerf 1").stderr == "cutplan: --stock is needed (see --help)\n"
+  })
+}
+
 test "output that's lost exits with 3" with scenarios {
   with_tool(() => {
     process = start_command("- --stock 1000 --kerf 1", has_piped_output: true)

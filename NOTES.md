@@ -1,10 +1,7 @@
 # Notes
 
 ## Open questions about the spec
-- **Does the last piece of a length need a whole cut?** We assume not. A piece may end exactly where the stock ends, and if less than a cut's width is left after it, the last cut takes just that. A machine that needs a tail to grip should be given a shorter stock length, and the scrap figures then leave the tails out.
-- **May a plan cut more pieces than were ordered?** We assume not: tubing that isn't needed is left whole and counted as scrap. The minimum holds for plans that cut spare pieces too.
-- **Are two order lines of the same length one size?** We assume so, since the machine can't tell them apart.
-- **Are orders ever typed by hand, with `"` as an inch mark or a ditto?** We assume that they come from a spreadsheet, and read them as strict CSV. So a bare `1/2" tube` refuses the order, even in an ignored column. Worse, a cell that starts with `"` runs on to the next one, so two dittos join their lines into one, and the pieces on all but one of those lines are left out with no warning. Refusing line breaks inside cells would catch that, but would refuse a spreadsheet's two-line remarks too.
+- **Does any editor in use end a line with a CR alone?** We assume not: a line ends at LF or CR LF. A lone CR refuses the order, except inside a quoted cell, where it's an ordinary character. So if two ditto marks had only a lone CR between their lines, those would be read as one line.
 
 ## Rules that always hold
 1. On every stock length, the pieces, the cuts and the scrap add up to exactly that length.
@@ -12,8 +9,12 @@
 3. No pattern has more different sizes than my machine allows.
 4. No plan at all can fill my order with fewer lengths than the proven minimum.
 5. A plan is called best only when it reaches the proven minimum.
+6. If I get a plan, it cuts the pieces on every line of my file. No line is ever taken as part of another.
 
 ## Other rules
+- The last piece of a length needs no whole cut. A piece may end exactly where the stock ends, and if less than a cut's width is left after it, the last cut takes just that. A machine that needs a tail to grip should be given a shorter stock length, and the scrap figures then leave the tails out.
+- A plan cuts no spare pieces. Tubing that isn't needed is left whole and counted as scrap.
+- Lines of the same length are one size.
 - "Best" is only about the number of stock lengths. The number of patterns isn't minimized.
 - The same order and options always give the same plan, in whatever order the lines come.
 - Patterns are listed with the most used first, and their sizes with the longest first.

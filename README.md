@@ -49,6 +49,14 @@ It prints a summary, the operator's instructions and the argument for the minimu
 
 Give every length in the same unit, with up to four decimal places. The exit code is 0 for a plan, whether or not it's best, 1 for a mistake in the order, 2 for a wrong option or a file that can't be read, and 3 if output was lost.
 
+## Quotes in an order
+- A cell is quoted only if its very first character is `"`. In any other cell, even one that starts with a space, `"` is an ordinary character. So `1/2" loom` is a good part name, and `12"` is a bad length.
+- A quoted cell may hold commas, and `""` in it is one quote. Text after its closing quote refuses the order.
+- A quoted cell has to close on the line where it opens, or the whole order is refused. That holds in every column, in the header, and on lines that would otherwise be skipped. A line ends at LF or CR LF.
+- If several lines are bad, the first is named.
+
+The limit is that no cell can have two lines, so a spreadsheet's two-line remark refuses the order. Nor does a ditto mark ever mean "as above". At the start of a cell it opens a quote, and a second one on that line closes it. All between them is then one cell, so the line is refused for having too few.
+
 ## How it works
 1. It solves a fractional plan, which gives each piece a value (src/fractional.stet). It invents patterns that are worth more than a stock length (src/invent.stet), and repeats. This search uses floats, and only ever proposes.
 2. It turns the values into exact fractions, and finds in whole numbers the most that one length can hold. The order's worth divided by that is the minimum (src/bound.stet). If counting the tubing, or how often each size has to appear, proves as much, it prints that simpler argument.
@@ -60,20 +68,21 @@ Of the 105 made-up orders in test/quality.py, which have 12 to 150 sizes, 93 get
 
 ## What's proved
 - **You get every piece that you ordered, and no others.** For each length, the printed instructions cut as many pieces as the order's lines add up to. src/ordered.stet says what an order's text asks for, and which orders are good. The reader accepts all of those, and no others.
+- **No line is ever taken as part of another.** Each line's cells come from that line alone, by the rules for quotes above. Which line a refusal names is only tested.
 - **Every pattern fits the stock, and has no more sizes than the machine allows.**
 - **A pattern's pieces, cuts and scrap add up to exactly the stock length,** and the scrap is never negative.
 - **No plan can use fewer lengths than the minimum.** That covers every way to fill the order on this machine, even with spare pieces.
 - **A plan is called best exactly when it reaches the minimum,** so nobody can beat it.
-- **The printed summary and instructions say just that,** for the order and the options that were read. src/printed.stet gives their text to the byte, with the totals, the "Minimum" and the "Verdict". No length is rounded, and the scrap percentage is right to the nearest hundredth. A run that exits with 0 has printed the whole report, or the help. Once a good order has been read, only lost output gives another exit code.
+- **The printed summary and instructions say just that,** for the order and the options that were read. src/printed.stet gives their text to the byte, with the totals, the "Minimum" and the "Verdict". No length is rounded, and the scrap percentage is right to the nearest hundredth. A run that exits with 0 has printed the whole report, or the help. Once a good order has been read, only lost output gives another exit code. If writing the report or the help fails, the exit code is 3.
 - **The search's plan is never thrown out by the final check,** wherever the effort runs out. A pattern that the machine can't cut would be turned down when the search offered it, and its pieces planned another way.
 - **The search never makes things worse.** The plan is no longer than the one that it starts from, and the minimum is at least what the tubing alone proves. That it starts by cutting the longest pieces first is only tested.
 
-The proofs are about runs that finish. They don't rule out a crash, running out of memory, or a search that never ends. What counts as a CSV cell or a number is as Stet's library defines it.
+The proofs are about runs that finish. They don't rule out a crash, running out of memory, or a search that never ends. What counts as a line or a number is as Stet's library defines it.
 
 ## What's only tested
 - **How high the minimum is.** On tiny orders it has to equal the higher of the exact fractional optimum, rounded up, and the count of how often each size must appear. That includes orders whose patterns fit, or miss, by a ten-thousandth. With too little effort it can be lower, though it's still true. If the lengths are very finely divided, the points may be rounded, which matters once an order has hundreds of thousands of pieces, or many sizes.
 - **How short the plan is.** On tiny orders it has to be within one length of the fewest, which is found by trying every plan. Of 500 tiny orders that a greedy plan gets wrong, 499 get the fewest. test/quality.py checks the figures above for 105 larger ones.
 - **The printed argument,** from "Why no plan can use fewer" on. The minimum that it explains is proved, but its text isn't. test/audit.py works out each of its figures again, and the plan's sums, for over 500 orders, which include the ends of the ranges and one of 20,000 sizes.
-- **The command line and the mistakes that it reports:** reading the options and the named file, the messages, their line numbers and the other exit codes.
+- **The command line and the mistakes that it reports:** reading the options and the named file, the help's text, the messages, their line numbers and the other exit codes.
 - **Time and memory.** With little effort, orders of 100,000 sizes have to take under 2 seconds' worth of steps, and 256 MB.
 - **That the order of the lines doesn't matter,** and that patterns are listed with the most used first.

@@ -39,13 +39,13 @@ pub fn Bound.or_stronger(take self, take other: Bound?) -> Bound {
 
 pub fn by_tubing(job: Job) -> Bound {
   claim result.job == job
-  claim result.per_length == job.machine.stock + job.machine.kerf
+  claim result.per_length == job.stocks[0].length + job.machine.kerf
   claim result.total
     == job.demands.sum(demand => demand.quantity * (demand.length + job.machine.kerf))
 
   proof tubing_is_limited(job)
   proof tubing_adds_up(job, job.demands.size)
-  Bound { job, measure: :tubing, total: total_worth(job, :tubing), per_length: job.capacity() }
+  Bound { job, measure: :tubing, total: total_worth(job, :tubing), per_length: job.capacity(0) }
 }
 
 // This sees what fractions can't: the last few pieces of a size still take up one of the sizes that
@@ -55,7 +55,7 @@ pub fn by_size_limit(job: Job) -> Bound? {
 
   limit = try job.machine.max_sizes
   prove every pattern: List<Batch> {
-    if can_cut(job, pattern) { pattern_worth(job, :alone, pattern) <= limit }
+    if can_cut(job, 0, pattern) { pattern_worth(job, :alone, pattern) <= limit }
   } by {
     tubing_is_limited(job)
     each_batch_is_worth_one(job, pattern)
@@ -74,7 +74,7 @@ pub fn by_points(job: Job, points: List<Whole>, steps: Int) -> Bound {
   for item in 0..job.demands.size { exact = exact.gcd(job.span(item)) }
 
   cells = affordable_cells(job, steps)
-  grid = max(exact, job.capacity().ceil_div(cells))
+  grid = max(exact, job.capacity(0).ceil_div(cells))
   bound = with_rounded_spans(job, points, grid)
   if grid == exact { return bound }
   with_rounded_points(job, points, bound.per_length, cells).or_stronger(bound)
@@ -87,13 +87,15 @@ const max_table_cells = 16_000_000
 fn affordable_cells(job: Job, steps: Int) -> Limit {
   rows = size_limit_of(job) else 1
   var passes = 1
-  for item in 0..job.demands.size { passes += rows * (2 + job.most_per_length(item).bit_width()) }
+  for item in 0..job.demands.size {
+    passes += rows * (2 + job.most_per_length(0, item).bit_width())
+  }
 
   max(min(max_table_cells / (rows + 2), steps / passes), 1)
 }
 
 fn size_limit_of(job: Job) -> Size? {
-  if job.size_limit_matters() { job.machine.max_sizes.map(most => Size(most)) } else { none }
+  if job.size_limit_matters(0) { job.machine.max_sizes.map(most => Size(most)) } else { none }
 }
 
 // Finds the most points for each span, measured in steps of `grid` ticks. If that doesn't divide
@@ -104,15 +106,15 @@ fn with_rounded_spans(job: Job, points: List<Whole>, grid: Limit) -> Bound {
   claim result.job == job and result.measure == :points(points)
 
   pieces = List.filled_by(points.size, item => {
-    Piece { weight: job.span(item) / grid, value: points[item], most: job.most_per_length(item) }
+    Piece { weight: job.span(item) / grid, value: points[item], most: job.most_per_length(0, item) }
   })
 
   size_limit = size_limit_of(job)
-  values = highest_values(pieces, job.capacity() / grid, size_limit)
+  values = highest_values(pieces, job.capacity(0) / grid, size_limit)
   highest = values.max() else panic("a row starts with the empty pattern")
   measure = Measure.points(points)
   prove every pattern: List<Batch> {
-    if can_cut(job, pattern) { pattern_worth(job, measure, pattern) <= highest }
+    if can_cut(job, 0, pattern) { pattern_worth(job, measure, pattern) <= highest }
   } by {
     tubing_is_limited(job)
     grid_keeps_pattern(job, points, grid, pieces, pattern)
@@ -132,15 +134,15 @@ fn with_rounded_points(job: Job, points: List<Whole>, ceiling: Limit, cells: Lim
   divisor = Int(ceiling).ceil_div(cells)
   rounded = points.map(each => Whole(each / divisor))
   pieces = List.filled_by(points.size, item => {
-    Piece { weight: rounded[item], value: -job.span(item), most: job.most_per_length(item) }
+    Piece { weight: rounded[item], value: -job.span(item), most: job.most_per_length(0, item) }
   })
 
   size_limit = size_limit_of(job)
   values = highest_values(pieces, ceiling / divisor, size_limit)
   highest =
-    values.find_last_where(value => value >= -job.capacity()) else panic("the empty pattern fits")
+    values.find_last_where(value => value >= -job.capacity(0)) else panic("the empty pattern fits")
   prove every pattern: List<Batch> {
-    if can_cut(job, pattern) { pattern_worth(job, :points(rounded), pattern) <= highest }
+    if can_cut(job, 0, pattern) { pattern_worth(job, :points(rounded), pattern) <= highest }
   } by {
     tubing_is_limited(job)
     turning_keeps_pattern(job, rounded, pieces, pattern)
@@ -167,11 +169,11 @@ proof fn grid_keeps_pattern(
     span = job.demands[item].length + job.machine.kerf
     piece.weight == span / grid
       and piece.value == points[item]
-      and piece.most == min(job.demands[item].quantity, job.capacity() / span)
+      and piece.most == min(job.demands[item].quantity, job.capacity(0) / span)
   }
 
   require every batch in pattern { batch.item < pieces.size }
-  require pattern_worth(job, :tubing, pattern) <= job.capacity()
+  require pattern_worth(job, :tubing, pattern) <= job.capacity(0)
   claim 0 <= weight_of(pieces, pattern) * grid <= pattern_worth(job, :tubing, pattern)
   claim value_of(pieces, pattern) == pattern_worth(job, :points(points), pattern)
 
@@ -179,7 +181,7 @@ proof fn grid_keeps_pattern(
     grid_keeps_pattern(job, points, grid, pieces, pattern[..pattern.size - 1])
     span = job.demands[last.item].length + job.machine.kerf
     piece = pieces[last.item]
-    prove last.count <= job.capacity() / span
+    prove last.count <= job.capacity(0) / span
     prove 0 <= min(last.count, piece.most) * piece.weight * grid <= last.count * span
   }
 }
@@ -190,18 +192,18 @@ proof fn turning_keeps_pattern(job: Job, points: List<Whole>, pieces: [Piece], p
     span = job.demands[item].length + job.machine.kerf
     piece.weight == points[item]
       and piece.value == -span
-      and piece.most == min(job.demands[item].quantity, job.capacity() / span)
+      and piece.most == min(job.demands[item].quantity, job.capacity(0) / span)
   }
 
   require every batch in pattern { batch.item < pieces.size }
-  require pattern_worth(job, :tubing, pattern) <= job.capacity()
+  require pattern_worth(job, :tubing, pattern) <= job.capacity(0)
   claim 0 <= -value_of(pieces, pattern) <= pattern_worth(job, :tubing, pattern)
   claim weight_of(pieces, pattern) == pattern_worth(job, :points(points), pattern)
 
   if pattern.last() is some(last) {
     turning_keeps_pattern(job, points, pieces, pattern[..pattern.size - 1])
     span = job.demands[last.item].length + job.machine.kerf
-    prove last.count <= job.capacity() / span
+    prove last.count <= job.capacity(0) / span
   }
 }
 
@@ -231,7 +233,7 @@ pub fn demand_worth(job: Job, measure: Measure, item: Size) -> i128 {
   quantity = job.demands[item].quantity
   match measure {
     :tubing => i128(quantity) * job.span(item)
-    :alone => Int(quantity).ceil_div(job.capacity() / job.span(item))
+    :alone => Int(quantity).ceil_div(job.capacity(0) / job.span(item))
     :points(points) => i128(quantity) * points[item]
   }
 }

@@ -4,14 +4,14 @@ import ./job { Job, max_quantity }
 import ./pattern {
   Batch, Pattern, can_cut, is_listed_in_order, lay_out, piece_count, piece_length, trimmed,
 }
-import ./plan { Run, Times, count_in, fills_exactly, produced }
+import ./plan { Run, can_cut_all, Times, count_in, fills_exactly, produced }
 
 // `wanted` has how many pieces of each item are still to be planned.
 pub type Draft { pub readonly job: Job, pub readonly wanted: List<Int>, runs: List<Run> = [] }
   claim @wanted.size == @job.demands.size and every item, count in @wanted {
     count >= 0 and produced(@runs, item) + count == @job.demands[item].quantity
   }
-  claim every run in @runs { can_cut(@job, run.pattern) }
+  claim can_cut_all(@job, @runs)
 
 pub fn Draft.new(job: Job) -> Draft { Draft { job, wanted: job.quantities() } }
 
@@ -21,12 +21,12 @@ pub fn Draft.add(edit self, offered: [Batch], limit: Int) -> Int {
   claim @job == old @job
 
   pattern = trimmed(offered, @wanted)
-  if limit < 1 or lay_out(@job, pattern) is none { return 0 }
+  if limit < 1 or lay_out(@job, 0, pattern) is none { return 0 }
   @add_run(pattern, limit)
 }
 
 fn Draft.add_run(edit self, take pattern: Pattern, limit: Times) -> Times {
-  proved require can_cut(@job, pattern)
+  proved require can_cut(@job, 0, pattern)
   proved require every batch in pattern { batch.count <= @wanted[batch.item] }
   claim @job == old @job
   claim @wanted.sum() < (old @wanted).sum()
@@ -38,7 +38,7 @@ fn Draft.add_run(edit self, take pattern: Pattern, limit: Times) -> Times {
   times = times_wanted(pattern, @wanted, limit)
   proof counts_are_listed(pattern, @wanted.size)
   take_pieces(edit @wanted, pattern, times)
-  @runs.push(Run { pattern, times })
+  @runs.push(Run { stock: 0, pattern, times })
   times
 }
 
@@ -124,16 +124,16 @@ fn longest_first(job: Job, wanted: [Int], edit skips: [Int]) -> Pattern {
   proved require wanted.size == job.demands.size, any count in wanted { count > 0 }
   proved require skip_nothing_wanted(skips, wanted)
   claim skip_nothing_wanted(skips, wanted)
-  claim can_cut(job, result)
+  claim can_cut(job, 0, result)
   claim every batch in result { batch.count <= wanted[batch.item] }
 
-  var pattern = List<Batch>(), room = job.capacity(), next = 0
+  var pattern = List<Batch>(), room = job.capacity(0), next = 0
   while pattern.size < job.size_limit() {
     invariant is_listed_in_order(pattern, next) and 0 <= next <= wanted.size
     invariant pattern.is_empty() == (next == 0)
     invariant room >= 0
     invariant room
-      == job.capacity() - piece_length(job, pattern) - piece_count(pattern) * job.machine.kerf
+      == job.capacity(0) - piece_length(job, pattern) - piece_count(pattern) * job.machine.kerf
 
     next += job.demands[next..].partition_point(demand => demand.length + job.machine.kerf > room)
     item = first_wanted(wanted, edit skips, next) else break

@@ -26,7 +26,7 @@ fn pivot_steps(job: Job) -> Int { 200 + job.demands.size * job.demands.size / 3 
 pub fn Fractional.solve(job: Job, edit budget: Budget) -> Fractional {
   proved require Fractional.is_affordable(job, budget.left)
 
-  counts = List.filled_by(job.demands.size, item => job.most_per_length(item))
+  counts = List.filled_by(job.demands.size, item => job.most_per_length(0, item))
   var fractional = Fractional { basis: Basis(counts, job.quantities()), spares: [] }
   fractional.optimize(job, job.quantities(), edit budget)
   fractional
@@ -88,7 +88,7 @@ fn Fractional.is_worth_using(self, pattern: [Batch]) -> Bool {
 fn Fractional.most_useful(edit self, job: Job) -> Column? {
   for item, value in @basis.values {
     if value >= 0.0 { continue }
-    count = job.most_per_length(item)
+    count = job.most_per_length(0, item)
     if -value * F64(count) > least_gain { return Column.surplus([Batch { item, count }]) }
   }
 

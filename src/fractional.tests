@@ -34,7 +34,7 @@ test "it covers the order for what the pieces are worth, and no pattern is worth
     amount = basis.amounts[position]
     expect amount > -1e-6
     if column.role is not :cut { continue }
-    expect lay_out(job, column.pattern) is not none
+    expect lay_out(job, 0, column.pattern) is not none
     lengths += amount
     for batch in column.pattern { made[batch.item] += amount * F64(batch.count) }
   }
@@ -60,5 +60,5 @@ test "every pattern can be cut, even with more lengths than the coarse search te
   var budget = Budget(2_000_000)
   fractional = Fractional.solve(job, edit budget)
   in_use = fractional.basis.columns.map(column => column.pattern)
-  for pattern in in_use + fractional.spares { expect lay_out(job, pattern) is not none }
+  for pattern in in_use + fractional.spares { expect lay_out(job, 0, pattern) is not none }
 }

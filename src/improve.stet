@@ -5,7 +5,9 @@ import ./budget { Budget }
 import ./fractional { Fractional }
 import ./job { Demand, Job, is_rising }
 import ./pattern { Batch, can_cut, piece_count, piece_length }
-import ./plan { Run, count_in, fills_exactly, lengths_used, produced, stock_taken, tidied }
+import ./plan {
+  Run, can_cut_all, count_in, fills_exactly, lengths_used, produced, stock_taken, tidied,
+}
 import ./rounding
 
 // Every round is charged this much extra, so that a small job, which soon has nothing new to try,
@@ -30,22 +32,25 @@ pub fn shorten(job: Job, edit runs: List<Run>, minimum: Int, edit budget: Budget
 
     // A tie is worth going on from, since it gathers the scrap in fewer lengths. But it also tends
     // to add patterns, so the operator only gets it once it has saved a length.
-    if lengths_used(replacement) <= lengths_used(taken) { current = tidied(kept + replacement) }
+    if lengths_used(replacement) <= lengths_used(taken) {
+      current = tidied(proof_only(job), kept + replacement)
+    }
+
     if lengths_used(current) < lengths_used(runs) { runs = copy current }
   }
 }
 
 // Returns the lengths to keep, and those to plan again: some with much scrap, and some at random.
 fn split(job: Job, runs: [Run], edit rng: random.Rng) -> (List<Run>, List<Run>) {
-  proved require every run in runs { can_cut(job, run.pattern) }
-  claim every run in result.0 + result.1 { can_cut(job, run.pattern) }
+  proved require can_cut_all(job, runs)
+  claim can_cut_all(job, result.0 + result.1)
   claim every item: Int {
     produced(result.0, item) + produced(result.1, item) == produced(runs, item)
   }
 
   var left = runs.map(run => Int(run.times))
   unused =
-    runs.map(run => job.capacity() - run.pattern.sum(batch => batch.count * job.span(batch.item)))
+    runs.map(run => job.capacity(0) - run.pattern.sum(batch => batch.count * job.span(batch.item)))
   for pick in 0..rng.between(6, 60) {
     invariant left.size == runs.size and every at, count in left { 0 <= count <= runs[at].times }
 
@@ -79,8 +84,8 @@ fn replanned(
   edit rng: random.Rng,
   edit budget: Budget,
 ) -> List<Run> {
-  proved require every run in runs { can_cut(job, run.pattern) }
-  claim every run in result { can_cut(job, run.pattern) }
+  proved require can_cut_all(job, runs)
+  claim can_cut_all(job, result)
   claim every item in 0..job.demands.size { produced(result, item) == produced(runs, item) }
 
   quantities = pieces_made(runs)
@@ -88,7 +93,7 @@ fn replanned(
   demands = items.map(item => Demand { ..job.demands[item], quantity: quantities[item] })
 
   // allow(slow-guard): it only reads the sizes of a few stock lengths, which are about to be solved.
-  smaller = Job { machine: job.machine, demands }
+  smaller = Job { machine: job.machine, stocks: job.stocks, demands }
   budget.spend(200 * demands.size)
   if not Fractional.is_affordable(smaller, budget.left) { return runs }
 
@@ -141,19 +146,18 @@ fn renumbered_runs(
   runs: [Run],
   items: [Size],
 ) -> List<Run> {
-  proved require is_part_of(smaller, job, items),
-    every run in runs { can_cut(smaller, run.pattern) }
-  claim every run in result { can_cut(job, run.pattern) }
+  proved require is_part_of(smaller, job, items), can_cut_all(smaller, runs)
+  claim can_cut_all(job, result)
   claim every at, item in items { produced(result, item) == produced(runs, at) }
   claim every item: Size { items.has(item) or produced(result, item) == 0 }
 
   var renumbered = List<Run>()
   for run in runs {
-    invariant every earlier in renumbered { can_cut(job, earlier.pattern) }
+    invariant can_cut_all(job, renumbered)
 
     pattern = run.pattern.map(batch => Batch { ..batch, item: items[batch.item] })
     proof renumbering_keeps_pieces(smaller, job, items, run.pattern, pattern)
-    prove can_cut(job, pattern)
+    prove can_cut(job, 0, pattern)
     renumbered.push(Run { ..run, pattern })
   }
 

@@ -26,8 +26,8 @@ pub fn better_patterns(
 ) -> List<Pattern> {
   candidates = by_density(job, wanted, values)
   for slices in slice_counts {
-    var search = Search(job.capacity(), slices, budget)
-    search.run(candidates, if job.size_limit_matters() { job.size_limit() } else { none })
+    var search = Search(job.capacity(0), slices, budget)
+    search.run(candidates, if job.size_limit_matters(0) { job.size_limit() } else { none })
     budget = search.budget
     if not search.found.is_empty() or not search.has_skipped { return search.found }
   }
@@ -41,7 +41,7 @@ fn by_density(job: Job, wanted: [Int], values: [F64]) -> List<Candidate> {
   var candidates = List<Candidate>()
   for item, value in values {
     span = job.span(item)
-    most = min(wanted[item], job.most_per_length(item))
+    most = min(wanted[item], job.most_per_length(0, item))
     if most > 0 and value > 0.0 {
       candidates.push(Candidate { item, span, most, value, density: value / F64(span) })
     }

@@ -18,7 +18,7 @@ fn check_against_model(job: Job, points: [UpTo40]) {
   found = invented(job, values)
   expect found.is_empty() != exists
   for pattern in found {
-    expect lay_out(job, pattern) is not none
+    expect lay_out(job, 0, pattern) is not none
     expect pattern.sum(batch => batch.count * points[batch.item]) > 64
     expect pattern.all(batch => batch.count <= job.demands[batch.item].quantity)
   }
@@ -33,7 +33,7 @@ test "it does so even if that pattern fits, or others miss, by a hair" {
   for job in crowded_fine_jobs(2000) {
     // As in a nearly solved plan, each piece is worth about its share of the stock.
     points = List.filled_by(job.demands.size, item => {
-      UpTo40((64 * job.span(item) / job.capacity() + rng.between(-2, 2)).clamp(1, 40))
+      UpTo40((64 * job.span(item) / job.capacity(0) + rng.between(-2, 2)).clamp(1, 40))
     })
 
     check_against_model(job, points)

@@ -1,27 +1,59 @@
-// What the planner asks for: the machine, and the pieces to cut on it.
+// What the planner asks for: the machine, the stocks, and the pieces to cut from them.
 
-// A length as people write it, in whatever unit they use. Inside the program, a length is a whole
-// number of ticks, which are ten-thousandths of that unit.
+// A length or a price as people write it, in whatever unit they use. Inside the program, it's a
+// whole number of ticks, which are ten-thousandths of that unit.
 pub type Measurement = Decimal(4)
 
 // These ranges keep every length and count exact in a float, and their products inside an i128.
 pub const max_ticks = 1_000_000_000_000
 pub const max_quantity = 1_000_000_000
+pub const max_price = 10_000_000_000
 
 pub type Length = Int where 1 <= it <= max_ticks
 pub type Kerf = Int where 0 <= it <= max_ticks
 pub type Quantity = Int where 1 <= it <= max_quantity
+pub type Price = Int where 0 <= it <= max_price
+pub type OnHand = Int where 0 <= it <= max_quantity
 pub type SizeLimit = Int where it >= 1
 
 // `kerf` is the tubing that one cut wastes, and `max_sizes` is how many different sizes the machine
 // can cut from one stock length, if it has a limit.
-pub data Machine { stock: Length, kerf: Kerf, max_sizes: SizeLimit? = none }
+pub data Machine { kerf: Kerf, max_sizes: SizeLimit? = none }
+
+// `price` is for one length, and `on_hand` is none if there's no limit.
+pub data Stock { length: Length, price: Price, on_hand: OnHand? = none }
+  where on_hand is not none or price >= 1
+
+// The longest come first, and then the cheapest. Elsewhere, a `stock` number is a position here.
+pub type Stocks = List<Stock>
+  where any stock in it { stock.on_hand is none },
+    every at in 1..it.size { comes_before(it[at - 1], it[at]) }
+
+pub fn comes_before(first: Stock, second: Stock) -> Bool {
+  first.length > second.length or (first.length == second.length and first.price < second.price)
+}
+
+// One length, with no limit. It costs one tick, so a plan's cost is its number of lengths.
+pub fn plain_stock(length: Length) -> Stocks { [Stock { length, price: 1 }] }
+
+// No piece may be longer than this, so that a plan always exists.
+pub fn longest_unlimited(stocks: Stocks) -> Length {
+  claim any stock in stocks { stock.on_hand is none and stock.length == result }
+  claim every stock in stocks {
+    if stock.on_hand is none { stock.length <= result }
+  }
+
+  stocks.filter(stock => stock.on_hand is none).map(stock => stock.length).max()
+    else panic("some stock is unlimited")
+}
 
 pub data Demand { length: Length, quantity: Quantity }
 
 // There's one demand for each size, longest first. An "item" is a position in `demands`.
-pub data Job { machine: Machine, demands: List<Demand> }
-  where every demand in demands { demand.length <= machine.stock },
+pub data Job { machine: Machine, stocks: Stocks, demands: List<Demand> }
+  where any stock in stocks {
+    stock.on_hand is none and every demand in demands { demand.length <= stock.length }
+  },
     every item in 1..demands.size { demands[item - 1].length > demands[item].length }
 
 pub spec fn is_rising(items: [Size]) -> Bool {
@@ -39,19 +71,19 @@ pub fn Job.quantities(self) -> List<Int> { @demands.map(demand => Int(demand.qua
 // A piece takes up its own length and one cut, which together are its *span*. The last piece needs
 // no cut after it, so the spans in a pattern may add up to the stock length and one cut.
 pub fn Job.span(self, item: Size) -> Int { @demands[item].length + @machine.kerf }
-pub fn Job.capacity(self) -> Int { @machine.stock + @machine.kerf }
+pub fn Job.capacity(self, stock: Size) -> Int { @stocks[stock].length + @machine.kerf }
 
 // The most different sizes that a pattern may have.
 pub fn Job.size_limit(self) -> Int { min(@machine.max_sizes else @demands.size, @demands.size) }
 
 // The most pieces of an item that one stock length can give toward the order.
-pub fn Job.most_per_length(self, item: Size) -> Int {
-  min(@demands[item].quantity, @capacity() / @span(item))
+pub fn Job.most_per_length(self, stock: Size, item: Size) -> Int {
+  min(@demands[item].quantity, @capacity(stock) / @span(item))
 }
 
 // Whether a stock length has room for more different sizes than the machine allows.
-pub fn Job.size_limit_matters(self) -> Bool {
+pub fn Job.size_limit_matters(self, stock: Size) -> Bool {
   if @size_limit() == @demands.size { return false }
   shortest = @demands.last_items(@size_limit() + 1)
-  shortest.sum(demand => i128(demand.length) + @machine.kerf) <= @capacity()
+  shortest.sum(demand => i128(demand.length) + @machine.kerf) <= @capacity(stock)
 }

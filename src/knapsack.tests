@@ -13,5 +13,5 @@ test "some pattern reaches the highest value" (small: SmallJob, values: [u16; 5]
   })
 
   size_limit = job.machine.max_sizes.map(most => Size(most))
-  expect highest_values(pieces, job.capacity(), size_limit).max() == totals.max()
+  expect highest_values(pieces, job.capacity(0), size_limit).max() == totals.max()
 }

@@ -3,7 +3,7 @@ import cli
 import csv
 import io
 import system
-import ./job { Machine, Measurement, SizeLimit, max_ticks }
+import ./job { Job, Machine, Measurement, SizeLimit, max_ticks, plain_stock }
 import ./order
 import ./ordered { is_job_for, rows_of }
 import ./report
@@ -32,10 +32,10 @@ Options is cli.Cli {
   order as "ORDER", stock as "--stock LENGTH", kerf as "--kerf LENGTH"
 }
 
-spec fn is_machine_for(machine: Machine, options: Options) -> Bool {
-  machine.stock == options.stock.units
-    and machine.kerf == options.kerf.units
-    and machine.max_sizes == options.max_sizes
+spec fn is_machine_for(job: Job, options: Options) -> Bool {
+  job.stocks == plain_stock(options.stock.units)
+    and job.machine.kerf == options.kerf.units
+    and job.machine.max_sizes == options.max_sizes
 }
 
 fn main() -> u8 {
@@ -51,7 +51,7 @@ fn main() -> u8 {
             is_job_for(solved.plan.job, rows_of(input.utf8_lossy()))
           })
           and any cli.read<Options>(_, _, _, _, _) returned options {
-            is_machine_for(solved.plan.job.machine, options)
+            is_machine_for(solved.plan.job, options)
           }
       }
   }
@@ -74,18 +74,14 @@ fn main() -> u8 {
     return io.report(2, "cutplan: {e} (see --help)")
   }
 
-  machine = Machine {
-    stock: options.stock.units,
-    kerf: options.kerf.units,
-    max_sizes: options.max_sizes,
-  }
-
+  machine = Machine { kerf: options.kerf.units, max_sizes: options.max_sizes }
+  stocks = plain_stock(options.stock.units)
   input = io.reader_or_stdin(options.order.path()).read_all() catch e {
     return io.report(2, "cutplan: {e}")
   }
 
   // A spreadsheet may save accents in another encoding, but only in columns that we ignore.
-  job = order.parse(input.utf8_lossy(), machine) catch e {
+  job = order.parse(input.utf8_lossy(), machine, stocks) catch e {
     return match e {
       order.BadLine(bad) => io.report(1, "cutplan: line {bad.line}: {bad.problem.message}")
       csv.ParseError(error) => io.report(1, system.unquoted_line("cutplan: {error}"))

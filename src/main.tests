@@ -199,12 +199,14 @@ test "the README's example" with scenarios {
 test "with little effort, an order of 100,000 sizes takes little time and memory" {
   set_time_limit(120s)
   (stock, max_sizes) = each((230_000, 0), (230_000, 3), (5_000_000, 100), (100_000_000, 2000))
-  machine = Machine { stock: stock * 10_000, kerf: 1, max_sizes: SizeLimit.of(max_sizes) }
+  machine = Machine { kerf: 1, max_sizes: SizeLimit.of(max_sizes) }
   var text = "length,quantity\n"
   for line in 0..100_000 { text.add("{1000 + line * 7919 % 100_000},{1 + line % 2}\n") }
 
   output = tasks.isolated(tasks.Limits { cpu: :total(2s), memory: 256 << 20 }, () => {
-    report.render(solution.solve(order.parse(text, machine), 100_000_000))
+    report.render(
+      solution.solve(order.parse(text, machine, plain_stock(stock * 10_000)), 100_000_000)
+    )
   })
 
   expect output.starts_with("Order:    150,000 pieces in 100,000 sizes\n")

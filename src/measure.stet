@@ -3,7 +3,7 @@
 import ./job { Job }
 import ./knapsack { Whole }
 import ./pattern { Batch, can_cut, length_of, piece_count, piece_length }
-import ./plan { Run, count_in, fills, produced, stock_taken }
+import ./plan { Run, can_cut_all, count_in, fills, produced, stock_taken }
 
 // What pieces are worth.
 pub type Measure =
@@ -24,7 +24,7 @@ pub spec fn most_that_fit(job: Job, item: Int) -> Int {
   claim result >= 1
 
   if 0 <= item < job.demands.size {
-    job.capacity() / (length_of(job, item) + job.machine.kerf)
+    job.capacity(0) / (length_of(job, item) + job.machine.kerf)
   } else {
     1
   }
@@ -43,7 +43,7 @@ pub spec fn order_worth(job: Job, measure: Measure, items: Int) -> Int {
 
 pub spec fn holds_at_most(job: Job, measure: Measure, limit: Int) -> Bool {
   every pattern: List<Batch> {
-    if can_cut(job, pattern) { pattern_worth(job, measure, pattern) <= limit }
+    if can_cut(job, 0, pattern) { pattern_worth(job, measure, pattern) <= limit }
   }
 }
 
@@ -56,7 +56,7 @@ pub proof fn plan_holds_the_order(job: Job, measure: Measure, limit: Int, runs: 
 }
 
 pub proof fn tubing_is_limited(job: Job) {
-  claim holds_at_most(job, :tubing, job.capacity())
+  claim holds_at_most(job, :tubing, job.capacity(0))
 
   prove every pattern: List<Batch> {
     pattern_worth(job, :tubing, pattern)
@@ -82,7 +82,7 @@ proof fn tubing_is_pieces_and_cuts(job: Job, pattern: [Batch]) {
 // No batch would take more than one stock length by itself.
 pub proof fn each_batch_is_worth_one(job: Job, pattern: [Batch]) {
   require every batch in pattern { batch.item < job.demands.size }
-  require pattern_worth(job, :tubing, pattern) <= job.capacity()
+  require pattern_worth(job, :tubing, pattern) <= job.capacity(0)
   claim pattern_worth(job, :tubing, pattern) >= 0
   claim pattern_worth(job, :alone, pattern) <= pattern.size
 
@@ -193,7 +193,7 @@ proof fn items_are_covered(job: Job, measure: Measure, runs: [Run], items: Int) 
 }
 
 proof fn runs_are_limited(job: Job, measure: Measure, limit: Int, runs: [Run]) {
-  require holds_at_most(job, measure, limit), every run in runs { can_cut(job, run.pattern) }
+  require holds_at_most(job, measure, limit), can_cut_all(job, runs)
   claim total_share(job, measure, runs, 0, job.demands.size) <= limit * stock_taken(runs)
 
   if runs.last() is some(last) { runs_are_limited(job, measure, limit, runs[..runs.size - 1]) }

@@ -12,7 +12,7 @@ pub fn is_possible(job: Job, counts: [Int]) -> Bool {
   for item, count in counts {
     for _ in 0..count {
       position += job.demands[item].length
-      if position > job.machine.stock { return false }
+      if position > job.stocks[0].length { return false }
       position += job.machine.kerf
     }
   }

@@ -1,6 +1,8 @@
 // Reads the planner's order, which is CSV with the columns `length` and `quantity`.
 import ./cells { Reader, cells_in }
-import ./job { Demand, Job, Length, Machine, Measurement, Quantity, max_quantity }
+import ./job {
+  Demand, Job, Length, Machine, Measurement, Quantity, Stocks, longest_unlimited, max_quantity,
+}
 import ./ordered {
   Row, are_well_formed, column_of, filled_rows, has_column, is_job_for, is_valid_line,
   is_valid_order, length_on, pieces_on, pieces_on_all, rows_of, valid_order_starts_well,
@@ -22,13 +24,17 @@ pub data BadLine { line: Int, problem: Problem }
 data Columns { length: Size, quantity: Size, count: Size }
 
 // Adds up the lines that have the same length, and ignores any other columns.
-pub fn parse(text: Str, machine: Machine) -> Job {
+pub fn parse(text: Str, machine: Machine, stocks: Stocks) -> Job {
   spec rows = rows_of(text)
 
   // Every good order is accepted, and no other is.
-  claim succeeds == (are_well_formed(text.lines()) and is_valid_order(rows, machine.stock))
-  claim if succeeds { is_job_for(result, rows) and result.machine == machine }
+  claim succeeds
+    == (are_well_formed(text.lines()) and is_valid_order(rows, longest_unlimited(stocks)))
+  claim if succeeds {
+    is_job_for(result, rows) and result.machine == machine and result.stocks == stocks
+  }
 
+  longest = longest_unlimited(stocks)
   var reader = Reader(text)
   if not next_filled_row(edit reader) { fail BadLine { line: 1, problem: :missing_column } }
   columns = find_columns(reader.row) catch problem { fail BadLine { line: reader.line, problem } }
@@ -39,28 +45,28 @@ pub fn parse(text: Str, machine: Machine) -> Job {
   while next_filled_row(edit reader) {
     invariant rows == [header] + done + filled_rows(reader.remaining())
     invariant are_well_formed(text.lines()) == are_well_formed(reader.remaining())
-    invariant every line in done { is_valid_line(header, line, machine.stock) }
+    invariant every line in done { is_valid_line(header, line, longest) }
     invariant every length: Int {
       total_of(totals, length) == pieces_on_all(header, done, length)
     }
 
     spec done += [cells_in(reader.row)]
-    add_line(edit totals, reader.row, columns, machine.stock, proof_only(header)) catch problem {
-      proof valid_order_starts_well(rows, done, filled_rows(reader.remaining()), machine.stock)
+    add_line(edit totals, reader.row, columns, longest, proof_only(header)) catch problem {
+      proof valid_order_starts_well(rows, done, filled_rows(reader.remaining()), longest)
       fail BadLine { line: reader.line, problem }
     }
   }
 
   prove rows[1..] == done
-  job_from(totals, machine)
+  job_from(totals, machine, stocks)
 }
 
-fn job_from(totals: Map<Length, Quantity>, machine: Machine) -> Job {
-  claim result.machine == machine
+fn job_from(totals: Map<Length, Quantity>, machine: Machine, stocks: Stocks) -> Job {
+  claim result.machine == machine and result.stocks == stocks
   claim every length: Int { result.quantity_of(length) == total_of(totals, length) }
 
   demands = totals.map((length, quantity) => Demand { length, quantity })
-  Job { machine, demands: demands.sorted_by(demand => -demand.length) }
+  Job { machine, stocks, demands: demands.sorted_by(demand => -demand.length) }
 }
 
 // Moves on to the next row that has a cell that isn't blank. Returns false if there's none.

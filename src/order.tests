@@ -1,11 +1,13 @@
 import csv
 import random
+import ./job { plain_stock }
 import ./samples { UpTo3 }
 
-const machine = Machine { stock: 1000_0000, kerf: 0 }
+const machine = Machine { kerf: 0 }
 
 fn demands_in(text: Str) -> List<(Int, Int)> {
-  parse(text, machine).demands.map(demand => (Int(demand.length), Int(demand.quantity)))
+  parse(text, machine, plain_stock(1000_0000)).demands
+    .map(demand => (Int(demand.length), Int(demand.quantity)))
 }
 
 test "lines of one length are added up, and the longest comes first" {

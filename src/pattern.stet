@@ -20,6 +20,7 @@ pub spec fn length_of(job: Job, item: Int) -> Int {
   if 0 <= item < job.demands.size { job.demands[item].length } else { 0 }
 }
 
+pub spec fn stock_length(job: Job, stock: Int) -> Int { job.stocks.get(stock)?.length else 0 }
 pub spec fn piece_count(pattern: [Batch]) -> Int { pattern.sum(batch => batch.count) }
 
 pub spec fn piece_length(job: Job, pattern: [Batch]) -> Int {
@@ -33,12 +34,13 @@ pub spec fn is_listed_in_order(pattern: [Batch], item_count: Int) -> Bool {
 
 // What the machine can do: the pieces and the cuts between them fit, and there aren't too many
 // sizes.
-pub spec fn can_cut(job: Job, pattern: [Batch]) -> Bool {
-  is_listed_in_order(pattern, job.demands.size)
+pub spec fn can_cut(job: Job, stock: Int, pattern: [Batch]) -> Bool {
+  0 <= stock < job.stocks.size
+    and is_listed_in_order(pattern, job.demands.size)
     and pattern.size >= 1
     and (if job.machine.max_sizes is some(most) { pattern.size <= most })
     and piece_length(job, pattern) + (piece_count(pattern) - 1) * job.machine.kerf
-      <= job.machine.stock
+      <= stock_length(job, stock)
 }
 
 // Where the tubing of one stock length goes.
@@ -52,12 +54,12 @@ pub data Layout {
 }
 
 // Returns none if the machine can't cut the pattern.
-pub fn lay_out(job: Job, pattern: [Batch]) -> Layout? {
-  claim (result is not none) == can_cut(job, pattern)
-  claim if result is some(layout) { adds_up(job, pattern, layout) }
+pub fn lay_out(job: Job, stock: Size, pattern: [Batch]) -> Layout? {
+  claim (result is not none) == can_cut(job, stock, pattern)
+  claim if result is some(layout) { adds_up(job, stock, pattern, layout) }
 
   machine = job.machine
-  if pattern.is_empty() { return none }
+  if stock >= job.stocks.size or pattern.is_empty() { return none }
   if machine.max_sizes is some(most) and pattern.size > most { return none }
 
   var in_pieces: i128 = 0, pieces: i128 = 0
@@ -72,7 +74,7 @@ pub fn lay_out(job: Job, pattern: [Batch]) -> Layout? {
   }
 
   between_pieces = (pieces - 1) * machine.kerf
-  left = machine.stock - in_pieces - between_pieces
+  left = job.stocks[stock].length - in_pieces - between_pieces
   if left < 0 { return none }
   last_cut = min(Int(left), machine.kerf)
   Layout {
@@ -84,8 +86,8 @@ pub fn lay_out(job: Job, pattern: [Batch]) -> Layout? {
   }
 }
 
-pub spec fn adds_up(job: Job, pattern: [Batch], layout: Layout) -> Bool {
-  layout.in_pieces + layout.in_cuts + layout.scrap == job.machine.stock
+pub spec fn adds_up(job: Job, stock: Int, pattern: [Batch], layout: Layout) -> Bool {
+  layout.in_pieces + layout.in_cuts + layout.scrap == stock_length(job, stock)
     and layout.in_pieces == piece_length(job, pattern)
     and layout.in_cuts == (piece_count(pattern) - 1) * job.machine.kerf + layout.last_cut
     and 0 <= layout.last_cut <= job.machine.kerf

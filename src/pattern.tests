@@ -1,7 +1,7 @@
-import ./samples { job_of, pattern_of }
+import ./samples { job_of, job_with, pattern_of, unlimited }
 
 fn three_pieces_from(stock: Int) -> Layout? {
-  lay_out(job_of(stock, 3, [(40, 1), (20, 2)]), pattern_of([(0, 1), (1, 2)]))
+  lay_out(job_of(stock, 3, [(40, 1), (20, 2)]), 0, pattern_of([(0, 1), (1, 2)]))
 }
 
 test "each piece takes a cut, and the rest is scrap" {
@@ -23,9 +23,17 @@ test "pieces don't fit unless the cuts between them do" { expect three_pieces_fr
 
 test "a pattern that the machine can't take is refused" {
   job = job_of(100, 0, [(3, 9), (2, 9), (1, 9)], max_sizes: 2)
-  expect lay_out(job, pattern_of([(0, 1), (2, 1)])) is not none
-  expect lay_out(job, pattern_of([(0, 1), (1, 1), (2, 1)])) is none
-  expect lay_out(job, pattern_of([(0, 1), (0, 1)])) is none
-  expect lay_out(job, pattern_of([(3, 1)])) is none
-  expect lay_out(job, []) is none
+  expect lay_out(job, 0, pattern_of([(0, 1), (2, 1)])) is not none
+  expect lay_out(job, 0, pattern_of([(0, 1), (1, 1), (2, 1)])) is none
+  expect lay_out(job, 0, pattern_of([(0, 1), (0, 1)])) is none
+  expect lay_out(job, 0, pattern_of([(3, 1)])) is none
+  expect lay_out(job, 0, []) is none
+}
+
+test "a pattern is laid out on its own stock" {
+  job = job_with([unlimited(100, 10), unlimited(60, 7)], 0, [(30, 9)])
+  expect lay_out(job, 0, pattern_of([(0, 2)]))?.scrap == 40
+  expect lay_out(job, 1, pattern_of([(0, 2)]))?.scrap == 0
+  expect lay_out(job, 1, pattern_of([(0, 3)])) is none
+  expect lay_out(job, 2, pattern_of([(0, 1)])) is none
 }

@@ -14,7 +14,7 @@ pub fn from_values(job: Job, values: [F64]) -> List<Whole> {
 
   // A search that was cut short may value a piece below 0, or above its share of a stock length.
   List.filled_by(values.size, item => {
-    value = min(values[item], 1.0 / F64(job.most_per_length(item)))
+    value = min(values[item], 1.0 / F64(job.most_per_length(0, item)))
     Whole((value * denominator).round().to_int_clamped(0, finest))
   })
 }
@@ -22,7 +22,7 @@ pub fn from_values(job: Job, values: [F64]) -> List<Whole> {
 fn common_denominator(job: Job, values: [F64]) -> F64? {
   var common = 1.0
   for item, value in values {
-    tolerance = 1.0 / F64(finest) / F64(job.most_per_length(item))
+    tolerance = 1.0 / F64(finest) / F64(job.most_per_length(0, item))
     common *= try denominator_of(
       max(value, 0.0) * common,
       tolerance * common,

@@ -1,14 +1,17 @@
 // What the summary and the instructions have to say about a plan. report.stet is proved to print
 // just this. Every figure here is worked out from the order and the patterns, with none of the
 // report's code.
-import ./job { Job, Machine }
+import ./job { Job }
 import ./numerals { length_numeral, percent_numeral }
 import ./pattern { Batch, length_of, piece_count, piece_length }
 import ./plan { Run, count_in, fills_exactly, produced, stock_taken }
 
 // What's left of a stock length once each piece has had a cut.
 pub spec fn scrap_in(job: Job, pattern: [Batch]) -> Int {
-  max(job.machine.stock - piece_length(job, pattern) - piece_count(pattern) * job.machine.kerf, 0)
+  max(
+    job.stocks[0].length - piece_length(job, pattern) - piece_count(pattern) * job.machine.kerf,
+    0,
+  )
 }
 
 pub spec fn total_scrap(job: Job, runs: [Run]) -> Int {
@@ -41,7 +44,7 @@ pub spec fn job_lines(job: Job) -> [u8] {
     + counted(job.demands.size, "size")
     + "\n"
     + "Machine:  stock length "
-    + length_numeral(job.machine.stock)
+    + length_numeral(job.stocks[0].length)
     + ", "
     + length_numeral(job.machine.kerf)
     + " lost per cut, "
@@ -50,7 +53,7 @@ pub spec fn job_lines(job: Job) -> [u8] {
 }
 
 pub spec fn plan_lines(job: Job, runs: [Run]) -> [u8] {
-  total = stock_taken(runs) * job.machine.stock
+  total = stock_taken(runs) * job.stocks[0].length
   scrap = total_scrap(job, runs)
   "Plan:     "
     + counted(stock_taken(runs), "stock length")
@@ -112,7 +115,7 @@ pub spec fn cut_line(job: Job, batch: Batch, count_width: Int, size_width: Int) 
 }
 
 pub spec fn layout_lines(job: Job, pattern: [Batch]) -> [u8] {
-  Machine { stock, kerf, .. } = job.machine
+  (stock, kerf) = (job.stocks[0].length, job.machine.kerf)
   in_pieces = piece_length(job, pattern)
   scrap = scrap_in(job, pattern)
   after_last_piece = stock - in_pieces - (piece_count(pattern) - 1) * kerf

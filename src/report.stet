@@ -39,7 +39,7 @@ fn describe_job(job: Job) -> Text {
   }
 
   "Order:    {job.quantities().sum().with_noun("piece")} in {job.demands.size.with_noun("size")}\n"
-    + "Machine:  stock length {length_text(machine.stock)}, "
+    + "Machine:  stock length {length_text(job.stocks[0].length)}, "
     + "{length_text(machine.kerf)} lost per cut, {limit} per pattern\n"
 }
 
@@ -48,7 +48,7 @@ fn describe_plan(plan: Plan) -> Text {
 
   Tubing { in_pieces, in_cuts, scrap } = tubing_of(plan)
   lengths = lengths_used(plan.runs)
-  total = i128(lengths) * plan.job.machine.stock
+  total = i128(lengths) * plan.job.stocks[0].length
   "Plan:     {lengths.with_noun("stock length")} in {plan.runs.size.with_noun("pattern")}\n"
     + "Tubing:   {length_text(in_pieces)} in pieces + {length_text(in_cuts)} in cuts + "
     + "{length_text(scrap)} scrap = {length_text(total)}\n"
@@ -62,13 +62,14 @@ fn tubing_of(plan: Plan) -> Tubing {
   claim result.in_pieces == ordered_length(plan.job)
     and result.scrap == total_scrap(plan.job, plan.runs)
   claim result.in_pieces + result.in_cuts + result.scrap
-    == stock_taken(plan.runs) * plan.job.machine.stock
+    == stock_taken(plan.runs) * plan.job.stocks[0].length
 
   var in_pieces: i128 = 0, in_cuts: i128 = 0, scrap: i128 = 0
   for done, run in plan.runs {
     invariant in_pieces
       == plan.runs[..done].sum(earlier => earlier.times * piece_length(plan.job, earlier.pattern))
-    invariant in_pieces + in_cuts + scrap == stock_taken(plan.runs[..done]) * plan.job.machine.stock
+    invariant in_pieces + in_cuts + scrap
+      == stock_taken(plan.runs[..done]) * plan.job.stocks[0].length
 
     layout = layout_of(plan.job, run)
     in_pieces += i128(run.times) * layout.in_pieces
@@ -140,7 +141,7 @@ fn describe_layout(job: Job, run: Run) -> Text {
   layout = layout_of(job, run)
   var text = "  {length_text(layout.in_pieces)} in pieces + "
   text.add("{length_text(layout.in_cuts)} in {layout.cuts.with_noun("cut")} + ")
-  text.add("{length_text(layout.scrap)} scrap = {length_text(job.machine.stock)}\n")
+  text.add("{length_text(layout.scrap)} scrap = {length_text(job.stocks[0].length)}\n")
   if layout.last_cut + layout.scrap == 0 {
     text.add("  The last piece ends with the stock, so it needs no cut.\n")
   } else if layout.last_cut < job.machine.kerf {
@@ -171,7 +172,7 @@ fn explain_size_limit(bound: Bound) -> Text {
   job = bound.job
   var rows: List<List<Text>> = [["", "Size", "Ordered", "Most that fit", "Appearances"]]
   for item, demand in job.demands {
-    most = job.capacity() / job.span(item)
+    most = job.capacity(0) / job.span(item)
     appearances = demand_worth(job, bound.measure, item)
     rows.push(["", length_text(demand.length), "{demand.quantity}", "{most}", "{appearances}"])
   }
@@ -196,9 +197,9 @@ fn explain_points(bound: Bound, points: [Whole]) -> Text {
 }
 
 fn layout_of(job: Job, run: Run) -> Layout {
-  claim adds_up(job, run.pattern, result) and result.scrap == scrap_in(job, run.pattern)
+  claim adds_up(job, run.stock, run.pattern, result) and result.scrap == scrap_in(job, run.pattern)
 
-  lay_out(job, run.pattern) else panic("a plan's patterns can all be cut")
+  lay_out(job, run.stock, run.pattern) else panic("a plan's patterns can all be cut")
 }
 
 // A fraction in its lowest terms, with its whole part first, as in "452 + 1/4".

@@ -6,7 +6,7 @@ expect not verdict_text(:above_minimum(1)).lower_ascii().contains("best")
 
 fn instructions_for(stock: Int) -> Text {
   job = job_of(stock, 2_0000, [(400_0000, 3), (12_5000, 30)])
-  instructions(job, 1, Run { pattern: pattern_of([(0, 1), (1, 10)]), times: 3 })
+  instructions(job, 1, Run { stock: 0, pattern: pattern_of([(0, 1), (1, 10)]), times: 3 })
 }
 
 test "the operator is told what to cut, and what's left" {

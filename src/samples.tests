@@ -1,12 +1,27 @@
 // Jobs and patterns for the tests to share.
 import random
-import ./job { Demand, Job, Machine, SizeLimit }
+import ./job { Demand, Job, Machine, SizeLimit, Stock, plain_stock }
 import ./pattern { Batch, Pattern }
+import ./plan { Run }
 
 // `demands` has a length in ticks and a quantity for each size, longest first.
 pub fn job_of(stock: Int, kerf: Int, demands: [(Int, Int)], max_sizes: SizeLimit? = none) -> Job {
+  job_with(plain_stock(stock), kerf, demands, max_sizes)
+}
+
+pub fn unlimited(length: Int, price: Int) -> Stock { Stock { length, price } }
+
+pub fn limited(length: Int, price: Int, on_hand: Int) -> Stock { Stock { length, price, on_hand } }
+
+pub fn job_with(
+  stocks: [Stock],
+  kerf: Int,
+  demands: [(Int, Int)],
+  max_sizes: SizeLimit? = none,
+) -> Job {
   Job {
-    machine: Machine { stock, kerf, max_sizes },
+    machine: Machine { kerf, max_sizes },
+    stocks: copy stocks,
     demands: demands.map(((length, quantity)) => Demand { length, quantity }),
   }
 }
@@ -17,6 +32,10 @@ pub fn textbook() -> Job { job_of(100, 0, [(45, 97), (36, 610), (31, 395), (14, 
 
 pub fn pattern_of(batches: [(Int, Int)]) -> Pattern {
   batches.map(((item, count)) => Batch { item, count })
+}
+
+pub fn run_of(times: Int, batches: [(Int, Int)], stock: Size = 0) -> Run {
+  Run { stock, pattern: pattern_of(batches), times }
 }
 
 pub type UpTo3 = Int where 0 <= it <= 3
@@ -44,7 +63,7 @@ pub data FineJob { small: SmallJob, hairs: [UpTo3; 7] }
 pub fn FineJob.job(self) -> Job {
   job = @small.job()
   scale = 1_000_000_007
-  stock = job.machine.stock * scale + 3 + @hairs[5]
+  stock = job.stocks[0].length * scale + 3 + @hairs[5]
   demands = List.filled_by(job.demands.size, item => {
     (job.demands[item].length * scale + @hairs[item], Int(job.demands[item].quantity))
   })

@@ -63,6 +63,6 @@ pub fn solve(job: Job, steps: Int) -> Solution {
 
   var budget = Budget(stage_steps)
   improve.shorten(job, edit runs, proven.minimum(), edit budget)
-  checked = Plan.check(job, tidied(runs)) else panic("the plan failed its check")
+  checked = Plan.check(job, tidied(proof_only(job), runs)) else panic("the plan failed its check")
   Solution { plan: checked, bound: proven }
 }

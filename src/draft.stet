@@ -1,32 +1,44 @@
 // A plan that's still being put together. Whatever a search offers it, it finishes as a plan that
-// the machine can cut and that makes exactly the order.
+// the machine can cut from what's on hand, and that makes exactly the order.
 import ./job { Job, max_quantity }
 import ./pattern {
   Batch, Pattern, can_cut, is_listed_in_order, lay_out, piece_count, piece_length, trimmed,
 }
-import ./plan { Run, can_cut_all, Times, count_in, fills_exactly, produced }
+import ./plan { Run, can_cut_all, Times, count_in, fills_exactly, is_on_hand, produced, taken_of }
 
-// `wanted` has how many pieces of each item are still to be planned.
-pub type Draft { pub readonly job: Job, pub readonly wanted: List<Int>, runs: List<Run> = [] }
+// `wanted` has how many pieces of each item are still to be planned, and `taken` has how many
+// lengths of each stock have been.
+pub type Draft {
+  pub readonly job: Job,
+  pub readonly wanted: List<Int>,
+  pub readonly taken: List<Int>,
+  runs: List<Run> = [],
+}
   claim @wanted.size == @job.demands.size and every item, count in @wanted {
     count >= 0 and produced(@runs, item) + count == @job.demands[item].quantity
   }
-  claim can_cut_all(@job, @runs)
+  claim @taken.size == @job.stocks.size
+    and every stock, count in @taken { count == taken_of(@runs, stock) }
+  claim can_cut_all(@job, @runs) and is_on_hand(@job, @runs)
 
-pub fn Draft.new(job: Job) -> Draft { Draft { job, wanted: job.quantities() } }
+pub fn Draft.new(job: Job) -> Draft {
+  Draft { job, wanted: job.quantities(), taken: List.filled(job.stocks.size, 0) }
+}
 
-// Adds the wanted part of a pattern up to `limit` times, for as long as all of that part is wanted.
-// Returns how many times that was, which is 0 if the machine can't cut it.
-pub fn Draft.add(edit self, offered: [Batch], limit: Int) -> Int {
+// Adds the wanted part of a pattern up to `limit` times, for as long as all of that part is wanted
+// and the stock lasts. Returns how many times that was, which is 0 if the machine can't cut it.
+pub fn Draft.add(edit self, stock: Size, offered: [Batch], limit: Int) -> Int {
   claim @job == old @job
 
   pattern = trimmed(offered, @wanted)
-  if limit < 1 or lay_out(@job, 0, pattern) is none { return 0 }
-  @add_run(pattern, limit)
+  if limit < 1 or lay_out(@job, stock, pattern) is none or not @has_left(stock) { return 0 }
+  @add_run(stock, pattern, limit)
 }
 
-fn Draft.add_run(edit self, take pattern: Pattern, limit: Times) -> Times {
-  proved require can_cut(@job, 0, pattern)
+pub fn Draft.has_left(self, stock: Size) -> Bool { @job.stocks[stock].is_left(@taken[stock]) }
+
+fn Draft.add_run(edit self, stock: Size, take pattern: Pattern, limit: Times) -> Times {
+  proved require can_cut(@job, stock, pattern) and @has_left(stock)
   proved require every batch in pattern { batch.count <= @wanted[batch.item] }
   claim @job == old @job
   claim @wanted.sum() < (old @wanted).sum()
@@ -35,10 +47,11 @@ fn Draft.add_run(edit self, take pattern: Pattern, limit: Times) -> Times {
     count == (old @wanted)[item] - result * count_in(pattern, item)
   }
 
-  times = times_wanted(pattern, @wanted, limit)
+  times = times_wanted(pattern, @wanted, @job.stocks[stock].available(@taken[stock], limit))
   proof counts_are_listed(pattern, @wanted.size)
   take_pieces(edit @wanted, pattern, times)
-  @runs.push(Run { stock: 0, pattern, times })
+  @taken[stock] += times
+  @runs.push(Run { stock, pattern, times })
   times
 }
 
@@ -47,6 +60,7 @@ fn times_wanted(pattern: [Batch], wanted: [Int], limit: Times) -> Times {
     batch.item < wanted.size and batch.count <= wanted[batch.item]
   }
 
+  claim result <= limit
   claim every batch in pattern { result * batch.count <= wanted[batch.item] }
 
   var times = limit
@@ -73,20 +87,45 @@ proof fn counts_are_listed(pattern: [Batch], items: Int) {
   if pattern.last() is some(last) { counts_are_listed(pattern[..pattern.size - 1], last.item) }
 }
 
-// Plans the rest as a person would by hand, with the longest pieces that fit each length.
+// Plans the rest as a person would by hand, with the longest pieces that fit each length. The
+// bargains go first. After that, the longest piece gets the cheapest room that will hold it.
 pub fn Draft.finish_greedily(take self) -> List<Run> {
   claim fills_exactly(old @job, result)
   claim terminates
 
   var skips = List.filled_by(@wanted.size, item => item + 1)
-  while first_wanted(@wanted, edit skips, 0) is not none {
+  stocks = by_price_of_room(@job)
+  for stock in stocks {
+    if @job.stocks[stock].on_hand is none { break }
+    while @has_left(stock) {
+      decreases @wanted.sum()
+
+      pattern = longest_first(@job, stock, @wanted, edit skips)
+      if pattern.is_empty() { break }
+      _ = @add_run(stock, pattern, max_quantity)
+    }
+  }
+
+  while first_wanted(@wanted, edit skips, 0) is some(longest) {
     decreases @wanted.sum()
 
-    pattern = longest_first(@job, @wanted, edit skips)
-    _ = @add_run(pattern, max_quantity)
+    stock = @first_to_hold(longest, stocks)
+    _ = @add_run(stock, longest_first(@job, stock, @wanted, edit skips), max_quantity)
   }
 
   @runs
+}
+
+fn by_price_of_room(job: Job) -> List<Size> {
+  claim every stock in result { stock < job.stocks.size }
+
+  stocks = List.filled_by(job.stocks.size, stock => Size(stock))
+  stocks.sorted_by(stock => F64(job.stocks[stock].price) / F64(job.capacity(stock)))
+}
+
+fn Draft.first_to_hold(self, item: Size, stocks: [Size]) -> Size {
+  stocks.first_where(stock => @job.span(item) <= @job.capacity(stock) and @has_left(stock))
+    else panic("an unlimited stock holds any piece")
 }
 
 // Each item points to a later one, or to the end, and none between them is still wanted.
@@ -120,20 +159,28 @@ fn first_wanted(wanted: [Int], edit skips: [Int], start: Size) -> Size? {
   none
 }
 
-fn longest_first(job: Job, wanted: [Int], edit skips: [Int]) -> Pattern {
-  proved require wanted.size == job.demands.size, any count in wanted { count > 0 }
+// This is empty if the stock is too short for all that's wanted.
+fn longest_first(job: Job, stock: Size, wanted: [Int], edit skips: [Int]) -> Pattern {
+  proved require wanted.size == job.demands.size, stock < job.stocks.size
   proved require skip_nothing_wanted(skips, wanted)
   claim skip_nothing_wanted(skips, wanted)
-  claim can_cut(job, 0, result)
+  claim if result.is_empty() {
+    every item, count in wanted {
+      count <= 0 or job.demands[item].length > job.stocks[stock].length
+    }
+  } else {
+    can_cut(job, stock, result)
+  }
+
   claim every batch in result { batch.count <= wanted[batch.item] }
 
-  var pattern = List<Batch>(), room = job.capacity(0), next = 0
+  var pattern = List<Batch>(), room = job.capacity(stock), next = 0
   while pattern.size < job.size_limit() {
     invariant is_listed_in_order(pattern, next) and 0 <= next <= wanted.size
     invariant pattern.is_empty() == (next == 0)
     invariant room >= 0
     invariant room
-      == job.capacity(0) - piece_length(job, pattern) - piece_count(pattern) * job.machine.kerf
+      == job.capacity(stock) - piece_length(job, pattern) - piece_count(pattern) * job.machine.kerf
 
     next += job.demands[next..].partition_point(demand => demand.length + job.machine.kerf > room)
     item = first_wanted(wanted, edit skips, next) else break

@@ -24,6 +24,13 @@ pub data Machine { kerf: Kerf, max_sizes: SizeLimit? = none }
 pub data Stock { length: Length, price: Price, on_hand: OnHand? = none }
   where on_hand is not none or price >= 1
 
+// How many of the `wanted` lengths are there, once `taken` have gone.
+pub fn Stock.available(self, taken: Int, wanted: Int) -> Int {
+  if @on_hand is some(count) { min(wanted, count - taken) } else { wanted }
+}
+
+pub fn Stock.is_left(self, taken: Int) -> Bool { @available(taken, 1) >= 1 }
+
 // The longest come first, and then the cheapest. Elsewhere, a `stock` number is a position here.
 pub type Stocks = List<Stock>
   where any stock in it { stock.on_hand is none },

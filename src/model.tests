@@ -1,9 +1,10 @@
 // The true answers for tiny jobs, found by trying everything. This calls none of the program's
 // code.
 import ./job { Job }
+import ./plan { Run }
 
-// Whether one stock length can give `counts[item]` pieces of each item.
-pub fn is_possible(job: Job, counts: [Int]) -> Bool {
+// Whether one length of the stock can give `counts[item]` pieces of each item.
+pub fn is_possible(job: Job, stock: Size, counts: [Int]) -> Bool {
   if job.machine.max_sizes is some(most) and counts.count(count => count > 0) > most {
     return false
   }
@@ -12,7 +13,7 @@ pub fn is_possible(job: Job, counts: [Int]) -> Bool {
   for item, count in counts {
     for _ in 0..count {
       position += job.demands[item].length
-      if position > job.stocks[0].length { return false }
+      if position > job.stocks[stock].length { return false }
       position += job.machine.kerf
     }
   }
@@ -21,7 +22,7 @@ pub fn is_possible(job: Job, counts: [Int]) -> Bool {
 }
 
 // Every way to cut one stock length into pieces that were ordered, including not cutting it at all.
-pub fn all_patterns(job: Job) -> List<List<Int>> {
+pub fn all_patterns(job: Job, stock: Size = 0) -> List<List<Int>> {
   var patterns: List<List<Int>> = [[]]
   for demand in job.demands {
     var longer = List<List<Int>>()
@@ -29,7 +30,7 @@ pub fn all_patterns(job: Job) -> List<List<Int>> {
       for count in 0..=demand.quantity { longer.push(counts + [count]) }
     }
 
-    patterns = longer.filter(counts => is_possible(job, counts))
+    patterns = longer.filter(counts => is_possible(job, stock, counts))
   }
 
   patterns
@@ -114,4 +115,22 @@ pub fn size_limit_minimum(job: Job) -> Int {
   }
 
   appearances.ceil_div(limit)
+}
+
+// No length is taken if a cheaper one, or a shorter one at the same price, is left over and would
+// hold those pieces.
+pub fn is_thrifty(job: Job, runs: [Run]) -> Bool {
+  for run in runs {
+    var counts = List.filled(job.demands.size, 0)
+    for batch in run.pattern { counts[batch.item] = batch.count }
+    used = job.stocks[run.stock]
+    for at, stock in job.stocks {
+      taken = runs.sum(other => if other.stock == at { Int(other.times) } else { 0 })
+      is_better =
+        stock.price < used.price or (stock.price == used.price and stock.length < used.length)
+      if is_better and stock.on_hand != taken and is_possible(job, at, counts) { return false }
+    }
+  }
+
+  true
 }

@@ -26,7 +26,7 @@ pub fn whole_lengths(
   while not budget.is_spent() {
     (position, rounded) =
       first.take() else nearest_to_whole(fractional.basis, draft.wanted) else break
-    times = draft.add(fractional.basis.columns[position].pattern, rounded)
+    times = draft.add(0, fractional.basis.columns[position].pattern, rounded)
     fractional.settle(position, times, draft.wanted)
     fractional.optimize(job, draft.wanted, edit budget)
   }
@@ -34,7 +34,7 @@ pub fn whole_lengths(
   // There are only pieces left here if the budget ran out.
   for position, column in fractional.basis.columns {
     if column.role is :cut and fractional.basis.amounts[position].to_int() is some(whole) {
-      _ = draft.add(column.pattern, whole)
+      _ = draft.add(0, column.pattern, whole)
     }
   }
 

@@ -86,3 +86,22 @@ pub fn crowded_fine_jobs(count: Size) -> List<Job> {
     FineJob { small: crowded_job(edit rng), hairs }.job()
   })
 }
+
+// A small job with up to four more stocks. An `on_hand` of 0 means no limit.
+pub data ListJob { small: SmallJob, price: UpTo40, others: [Offer?; 4] }
+pub data Offer { length: UpTo40, price: UpTo40?, on_hand: UpTo3 }
+
+pub fn ListJob.job(self) -> Job {
+  var stocks = [unlimited(@small.stock, @price)] + @others.filter_map(other => {
+    offer = try other
+    if offer.on_hand > 0 {
+      return limited(offer.length, offer.price else 0, offer.on_hand)
+    }
+
+    unlimited(offer.length, try offer.price)
+  })
+
+  stocks.sort_by(stock => (-stock.length, stock.price))
+  stocks.dedup_by(stock => (stock.length, stock.price))
+  Job { ..@small.job(), stocks }
+}

@@ -1,35 +1,44 @@
 // A proven minimum. A Bound can only be made here, where its claim has to be proved.
-import ./job { Job }
+import ./job { Job, price_step }
 import ./knapsack { Piece, Whole, highest_values, is_allowed, value_of, weight_of }
 import ./measure {
   Measure, each_batch_is_worth_one, holds_at_most, order_worth, pattern_worth, plan_holds_the_order,
   tubing_adds_up, tubing_is_limited, worth,
 }
 import ./pattern { Batch, can_cut }
-import ./plan { Run, fills, stock_taken }
+import ./plan { Run, cost_of, fills }
+import ./room { Limit, MixedNumber, is_least_cost, least_cost }
 
-pub type Limit = Int where it >= 1
-
-// By this measure the order is worth `total`, and a stock length holds at most `per_length`.
+// By this measure the order is worth `total`, and a length of each stock holds at most
+// `per_length[stock]`. So no plan costs less than `cost`.
 pub type Bound {
   pub readonly job: Job,
   pub readonly measure: Measure,
   pub readonly total: i128,
-  pub readonly per_length: Limit,
+  pub readonly per_length: List<Whole>,
+  pub readonly cost: MixedNumber,
 }
   claim @total == order_worth(@job, @measure, @job.demands.size) and @total >= 0
   claim holds_at_most(@job, @measure, @per_length)
+  claim is_least_cost(@job, @per_length, @total, @cost)
 
-// The fraction `total / per_length`, rounded up.
-pub fn Bound.minimum(self) -> Int {
-  claim (result - 1) * @per_length < @total <= result * @per_length
+fn Bound.new(job: Job, measure: Measure, per_length: List<Whole>) -> Bound {
+  proved require holds_at_most(job, measure, per_length)
+
+  total = total_worth(job, measure)
+  Bound { job, measure, total, per_length, cost: least_cost(job, per_length, total) }
+}
+
+// The cost, rounded up to the step.
+pub fn Bound.minimum(self) -> i128 {
+  claim result == @cost.rounded_up(price_step(@job.stocks))
   claim every runs: List<Run> {
-    if fills(@job, runs) { stock_taken(runs) >= result }
+    if fills(@job, runs) { cost_of(@job, runs) >= result }
   } by {
     plan_holds_the_order(@job, @measure, @per_length, runs)
   }
 
-  Int((@total + @per_length - 1) / @per_length)
+  @cost.rounded_up(price_step(@job.stocks))
 }
 
 // Keeps this bound unless the other has a higher minimum.
@@ -39,29 +48,31 @@ pub fn Bound.or_stronger(take self, take other: Bound?) -> Bound {
 
 pub fn by_tubing(job: Job) -> Bound {
   claim result.job == job
-  claim result.per_length == job.stocks[0].length + job.machine.kerf
+  claim every at, stock in job.stocks { result.per_length[at] == stock.length + job.machine.kerf }
   claim result.total
     == job.demands.sum(demand => demand.quantity * (demand.length + job.machine.kerf))
 
   proof tubing_is_limited(job)
   proof tubing_adds_up(job, job.demands.size)
-  Bound { job, measure: :tubing, total: total_worth(job, :tubing), per_length: job.capacity(0) }
+  Bound(job, :tubing, List.filled_by(job.stocks.size, stock => Whole(job.capacity(stock))))
 }
 
 // This sees what fractions can't: the last few pieces of a size still take up one of the sizes that
-// a pattern may have. It's exact for a machine that cuts one size at a time.
+// a pattern may have. It's exact for one stock, on a machine that cuts one size at a time.
 pub fn by_size_limit(job: Job) -> Bound? {
   claim if result is some(bound) { bound.job == job }
 
   limit = try job.machine.max_sizes
-  prove every pattern: List<Batch> {
-    if can_cut(job, 0, pattern) { pattern_worth(job, :alone, pattern) <= limit }
+  prove every stock in 0..job.stocks.size {
+    every pattern: List<Batch> {
+      if can_cut(job, stock, pattern) { pattern_worth(job, :alone, pattern) <= limit }
+    }
   } by {
     tubing_is_limited(job)
     each_batch_is_worth_one(job, pattern)
   }
 
-  Bound { job, measure: :alone, total: total_worth(job, :alone), per_length: limit }
+  Bound(job, :alone, List.filled(job.stocks.size, Whole(limit)))
 }
 
 // `steps` is about how much work each search for the best pattern may take. There are two of them
@@ -110,27 +121,39 @@ fn with_rounded_spans(job: Job, points: List<Whole>, grid: Limit) -> Bound {
   })
 
   size_limit = size_limit_of(job)
-  values = highest_values(pieces, job.capacity(0) / grid, size_limit)
-  highest = values.max() else panic("a row starts with the empty pattern")
+  var values = highest_values(pieces, job.capacity(0) / grid, size_limit)
+  keep_highest_so_far(edit values)
+  highest = List.filled_by(job.stocks.size, stock => Whole(values[job.capacity(stock) / grid]))
   measure = Measure.points(points)
-  prove every pattern: List<Batch> {
-    if can_cut(job, 0, pattern) { pattern_worth(job, measure, pattern) <= highest }
+  prove every stock in 0..job.stocks.size {
+    every pattern: List<Batch> {
+      if can_cut(job, stock, pattern) { pattern_worth(job, measure, pattern) <= highest[stock] }
+    }
   } by {
     tubing_is_limited(job)
     grid_keeps_pattern(job, points, grid, pieces, pattern)
     prove is_allowed(pieces, pattern, pieces.size, size_limit, weight_of(pieces, pattern))
   }
 
-  Bound { job, measure, total: total_worth(job, measure), per_length: max(highest, 1) }
+  Bound(job, measure, highest)
 }
 
-// Turns the table around, and finds the shortest span for each number of points up to `ceiling`. No
-// span is rounded. The points may be, but that costs each piece less than one point in `cells`.
-fn with_rounded_points(job: Job, points: List<Whole>, ceiling: Limit, cells: Limit) -> Bound {
+fn keep_highest_so_far(edit values: [Int]) {
+  claim every later in 0..values.size {
+    every earlier in 0..=later { values[later] >= (old values)[earlier] }
+  }
+
+  for at in 1..values.size { values[at] = max(values[at], values[at - 1]) }
+}
+
+// Turns the table around, and finds the shortest span for each number of points up to `ceilings`.
+// No span is rounded. The points may be, but that costs each piece less than one point in `cells`.
+fn with_rounded_points(job: Job, points: List<Whole>, ceilings: [Whole], cells: Limit) -> Bound {
   require points.size == job.demands.size
-  proved require holds_at_most(job, :points(points), ceiling)
+  proved require holds_at_most(job, :points(points), ceilings)
   claim result.job == job
 
+  ceiling = max(ceilings.max() else panic("there's a stock"), 1)
   divisor = Int(ceiling).ceil_div(cells)
   rounded = points.map(each => Whole(each / divisor))
   pieces = List.filled_by(points.size, item => {
@@ -139,22 +162,31 @@ fn with_rounded_points(job: Job, points: List<Whole>, ceiling: Limit, cells: Lim
 
   size_limit = size_limit_of(job)
   values = highest_values(pieces, ceiling / divisor, size_limit)
-  highest =
-    values.find_last_where(value => value >= -job.capacity(0)) else panic("the empty pattern fits")
-  prove every pattern: List<Batch> {
-    if can_cut(job, 0, pattern) { pattern_worth(job, :points(rounded), pattern) <= highest }
+  highest = List.filled_by(job.stocks.size, stock => {
+    reachable = values[..ceilings[stock] / divisor + 1]
+    Whole(
+      reachable.find_last_where(value => value >= -job.capacity(stock))
+        else panic("the empty pattern fits")
+    )
+  })
+
+  prove every stock in 0..job.stocks.size {
+    every pattern: List<Batch> {
+      if can_cut(job, stock, pattern) {
+        pattern_worth(job, :points(rounded), pattern) <= highest[stock]
+      }
+    }
   } by {
     tubing_is_limited(job)
     turning_keeps_pattern(job, rounded, pieces, pattern)
     rounding_adds_no_points(job, points, rounded, divisor, pattern)
 
     // No pattern that can be cut is beyond the end of the table.
-    prove weight_of(pieces, pattern) <= ceiling / divisor
+    prove weight_of(pieces, pattern) <= ceilings[stock] / divisor
     prove is_allowed(pieces, pattern, pieces.size, size_limit, weight_of(pieces, pattern))
   }
 
-  measure = Measure.points(rounded)
-  Bound { job, measure, total: total_worth(job, measure), per_length: max(highest, 1) }
+  Bound(job, :points(rounded), highest)
 }
 
 proof fn grid_keeps_pattern(

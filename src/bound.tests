@@ -1,10 +1,10 @@
 import ./model
-import ./samples { FineJob, SmallJob, job_of, textbook }
+import ./samples { FineJob, ListJob, SmallJob, job_of, job_with, limited, textbook, unlimited }
 
 test "points prove more than the tubing does" {
   expect by_tubing(textbook()).minimum() == 416
   bound = by_points(textbook(), [2, 2, 1, 0], 1_000_000)
-  expect bound.total == 1809 and bound.per_length == 4 and bound.minimum() == 453
+  expect bound.total == 1809 and bound.per_length == [4] and bound.minimum() == 453
 }
 
 test "the size limit raises the minimum" {
@@ -36,5 +36,23 @@ test "however fine the lengths, some pattern holds as many points as the bound s
     List.filled_by(counts.size, item => counts[item] * points[item]).sum()
   })
 
-  expect by_points(job, points, 1_000_000).per_length == max(totals.max() else 0, 1)
+  expect by_points(job, points, 1_000_000).per_length[0] == totals.max()
+}
+
+test "the minimum allows for the counts on hand, and is rounded up to the step" {
+  job = job_with([unlimited(100, 10), limited(60, 4, 2), limited(20, 0, 5)], 0, [(30, 9)])
+  expect by_tubing(job).minimum() == 14
+
+  // Points can see that the shortest stock holds nothing.
+  bound = by_points(job, [1], 1_000_000)
+  expect bound.per_length == [3, 2, 0] and bound.minimum() == 26
+}
+
+test "no argument rules out a real plan from a list" (listed: ListJob, values: [u8; 5], steps: u8) {
+  set_time_limit(120s)
+  job = listed.job()
+  points = List.filled_by(job.demands.size, item => Whole(values[item]))
+  simple = by_tubing(job).or_stronger(by_size_limit(job))
+  expect simple.or_stronger(by_points(job, points, Int(steps) * 10)).minimum()
+    <= model.least_cost(job)
 }

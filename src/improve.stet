@@ -5,9 +5,7 @@ import ./budget { Budget }
 import ./fractional { Fractional }
 import ./job { Demand, Job, is_rising }
 import ./pattern { Batch, can_cut, piece_count, piece_length }
-import ./plan {
-  Run, can_cut_all, count_in, fills_exactly, lengths_used, produced, stock_taken, tidied,
-}
+import ./plan { Run, can_cut_all, count_in, fills_exactly, cost, cost_of, produced, tidied }
 import ./rounding
 
 // Every round is charged this much extra, so that a small job, which soon has nothing new to try,
@@ -15,14 +13,14 @@ import ./rounding
 const steps_per_round = 2_000_000
 
 // Stops at the minimum, or when the budget is spent.
-pub fn shorten(job: Job, edit runs: List<Run>, minimum: Int, edit budget: Budget) {
+pub fn shorten(job: Job, edit runs: List<Run>, minimum: i128, edit budget: Budget) {
   proved require fills_exactly(job, runs)
-  claim fills_exactly(job, runs) and stock_taken(runs) <= stock_taken(old runs)
+  claim fills_exactly(job, runs) and cost_of(job, runs) <= cost_of(job, old runs)
 
   var rng = random.new(1), current = copy runs
-  while lengths_used(runs) > minimum and not budget.is_spent() {
+  while cost(job, runs) > minimum and not budget.is_spent() {
     invariant fills_exactly(job, runs) and fills_exactly(job, current)
-    invariant stock_taken(runs) <= stock_taken(old runs)
+    invariant cost_of(job, runs) <= cost_of(job, old runs)
 
     budget.spend(steps_per_round + 500 * current.size)
     (kept, taken) = split(job, current, edit rng)
@@ -32,11 +30,11 @@ pub fn shorten(job: Job, edit runs: List<Run>, minimum: Int, edit budget: Budget
 
     // A tie is worth going on from, since it gathers the scrap in fewer lengths. But it also tends
     // to add patterns, so the operator only gets it once it has saved a length.
-    if lengths_used(replacement) <= lengths_used(taken) {
+    if cost(job, replacement) <= cost(job, taken) {
       current = tidied(proof_only(job), kept + replacement)
     }
 
-    if lengths_used(current) < lengths_used(runs) { runs = copy current }
+    if cost(job, current) < cost(job, runs) { runs = copy current }
   }
 }
 

@@ -1,5 +1,5 @@
 import ./draft { greedy_plan }
-import ./plan { Plan }
+import ./plan { Plan, lengths_used }
 import ./samples { SmallJob, job_of }
 
 test "it mends a greedy plan" {

@@ -43,6 +43,18 @@ pub fn comes_before(first: Stock, second: Stock) -> Bool {
 // One length, with no limit. It costs one tick, so a plan's cost is its number of lengths.
 pub fn plain_stock(length: Length) -> Stocks { [Stock { length, price: 1 }] }
 
+// The largest number that divides every price, and so every plan's cost.
+pub fn price_step(stocks: Stocks) -> Int {
+  claim result >= 1 and every stock in stocks { stock.price % result == 0 }
+  claim every divisor: Int {
+    if divisor >= 1 and (every stock in stocks { stock.price % divisor == 0 }) { divisor <= result }
+  }
+
+  var step = 0
+  for stock in stocks { step = step.gcd(stock.price) }
+  step
+}
+
 // No piece may be longer than this, so that a plan always exists.
 pub fn longest_unlimited(stocks: Stocks) -> Length {
   claim any stock in stocks { stock.on_hand is none and stock.length == result }

@@ -1,14 +1,16 @@
-// The argument behind every minimum. Give the pieces some worth. If no stock length can hold more
-// than a certain worth, then a plan needs at least the order's worth divided by that.
+// The argument behind every minimum. Give the pieces some worth. If no length of each stock can
+// hold more than a certain worth, then a plan has to pay for enough lengths to hold the order's
+// worth.
 import ./job { Job }
 import ./knapsack { Whole }
 import ./pattern { Batch, can_cut, length_of, piece_count, piece_length }
-import ./plan { Run, can_cut_all, count_in, fills, produced, stock_taken }
+import ./plan { Run, can_cut_all, count_in, fills, produced }
+import ./room { room_in }
 
 // What pieces are worth.
 pub type Measure =
   | tubing               // the tubing that they take up, with a cut each
-  | alone                // the stock lengths that they'd take if their size were cut by itself
+  | alone                // the lengths of the longest stock that their size would take by itself
   | points(List<Whole>)  // so many points each, by item, and none for more than were ordered
 
 pub spec fn worth(job: Job, measure: Measure, item: Int, count: Int) -> Int {
@@ -41,22 +43,30 @@ pub spec fn order_worth(job: Job, measure: Measure, items: Int) -> Int {
     + worth(job, measure, items - 1, job.demands[items - 1].quantity)
 }
 
-pub spec fn holds_at_most(job: Job, measure: Measure, limit: Int) -> Bool {
-  every pattern: List<Batch> {
-    if can_cut(job, 0, pattern) { pattern_worth(job, measure, pattern) <= limit }
+pub spec fn holds_at_most(job: Job, measure: Measure, limits: [Whole]) -> Bool {
+  limits.size == job.stocks.size and every stock, limit in limits {
+    every pattern: List<Batch> {
+      if can_cut(job, stock, pattern) { pattern_worth(job, measure, pattern) <= limit }
+    }
   }
 }
 
-pub proof fn plan_holds_the_order(job: Job, measure: Measure, limit: Int, runs: [Run]) {
-  require holds_at_most(job, measure, limit), fills(job, runs)
-  claim order_worth(job, measure, job.demands.size) <= limit * stock_taken(runs)
+pub proof fn plan_holds_the_order(job: Job, measure: Measure, limits: [Whole], runs: [Run]) {
+  require holds_at_most(job, measure, limits), fills(job, runs)
+  claim order_worth(job, measure, job.demands.size) <= room_in(runs, limits)
 
   items_are_covered(job, measure, runs, job.demands.size)
-  runs_are_limited(job, measure, limit, runs)
+  runs_are_limited(job, measure, limits, runs)
 }
 
 pub proof fn tubing_is_limited(job: Job) {
-  claim holds_at_most(job, :tubing, job.capacity(0))
+  claim every stock in 0..job.stocks.size {
+    every pattern: List<Batch> {
+      if can_cut(job, stock, pattern) {
+        pattern_worth(job, :tubing, pattern) <= job.capacity(stock) <= job.capacity(0)
+      }
+    }
+  }
 
   prove every pattern: List<Batch> {
     pattern_worth(job, :tubing, pattern)
@@ -192,9 +202,11 @@ proof fn items_are_covered(job: Job, measure: Measure, runs: [Run], items: Int) 
   }
 }
 
-proof fn runs_are_limited(job: Job, measure: Measure, limit: Int, runs: [Run]) {
-  require holds_at_most(job, measure, limit), can_cut_all(job, runs)
-  claim total_share(job, measure, runs, 0, job.demands.size) <= limit * stock_taken(runs)
+proof fn runs_are_limited(job: Job, measure: Measure, limits: [Whole], runs: [Run]) {
+  require holds_at_most(job, measure, limits), can_cut_all(job, runs)
+  claim total_share(job, measure, runs, 0, job.demands.size) <= room_in(runs, limits)
 
-  if runs.last() is some(last) { runs_are_limited(job, measure, limit, runs[..runs.size - 1]) }
+  if runs.last() is some(last) {
+    runs_are_limited(job, measure, limits, runs[..runs.size - 1])
+  }
 }

@@ -55,6 +55,40 @@ fn fewest_for(wanted: List<Int>, patterns: [List<Int>], edit known: Map<List<Int
   fewest
 }
 
+// The cost of the cheapest plan that stays within the list.
+pub fn least_cost(job: Job) -> Int {
+  var known = Map<List<Int>, Int>()
+  patterns = List.filled_by(job.stocks.size, stock => all_patterns(job, stock))
+  wanted = job.demands.map(demand => Int(demand.quantity))
+  least_for(job, wanted, List.filled(job.stocks.size, 0), patterns, edit known)
+}
+
+// `taken` only counts the limited stocks.
+fn least_for(
+  job: Job,
+  wanted: List<Int>,
+  taken: List<Int>,
+  patterns: [List<List<Int>>],
+  edit known: Map<List<Int>, Int>,
+) -> Int {
+  first = wanted.find_where(count => count > 0) else return 0
+  if known.get(wanted + taken) is some(answer) { return answer }
+  var least = Int.max_value()
+  for at, stock in job.stocks {
+    if stock.on_hand == taken[at] { continue }
+    var then_taken = copy taken
+    if stock.on_hand is not none { then_taken[at] += 1 }
+    for counts in patterns[at] {
+      if counts[first] == 0 { continue }
+      rest = List.filled_by(wanted.size, item => max(wanted[item] - counts[item], 0))
+      least = min(least, stock.price + least_for(job, rest, then_taken, patterns, edit known))
+    }
+  }
+
+  known[wanted + taken] = least
+  least
+}
+
 // The fewest lengths if a pattern could be cut a fractional number of times, rounded up. That's the
 // most that the order can be worth when no pattern is worth more than 1. This finds it by the
 // textbook simplex method over every pattern, with Bland's rule, in exact fractions.

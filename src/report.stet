@@ -7,6 +7,7 @@ import ./numerals { length_numeral, length_text, percent_text }
 import ./pattern { Batch, Layout, adds_up, lay_out, length_of, piece_length }
 import ./plan { Plan, Run, lengths_used, stock_taken }
 import ./printed { ordered_length, pieces_are_the_order, scrap_in, total_scrap }
+import ./room { MixedNumber }
 import ./solution { Solution, Verdict }
 
 pub fn render(solution: Solution) -> Text {
@@ -84,7 +85,7 @@ fn tubing_of(plan: Plan) -> Tubing {
 fn describe_minimum(solution: Solution) -> Text {
   claim result == printed.minimum_lines(stock_taken(solution.plan.runs), solution.bound.minimum())
 
-  "Minimum:  {solution.bound.minimum().with_noun("stock length")}\n"
+  "Minimum:  {Int(solution.bound.minimum()).with_noun("stock length")}\n"
     + "Verdict:  {verdict_text(solution.verdict())}\n"
 }
 
@@ -92,7 +93,7 @@ fn verdict_text(verdict: Verdict) -> Text {
   match verdict {
     :best => "Best. No plan can use fewer stock lengths."
     :above_minimum(gap) =>
-      "{gap.with_noun("stock length")} above the minimum. A plan with fewer may exist."
+      "{Int(gap).with_noun("stock length")} above the minimum. A plan with fewer may exist."
   }
 }
 
@@ -158,13 +159,13 @@ fn explain(bound: Bound) -> Text {
     :points(points) => explain_points(bound, points)
   }
 
-  "Why no plan can use fewer than {bound.minimum().with_noun("stock length")}\n{argument}"
-    + "  So every plan takes at least {mixed_number_text(bound.total, bound.per_length)}.\n"
+  "Why no plan can use fewer than {Int(bound.minimum()).with_noun("stock length")}\n{argument}"
+    + "  So every plan takes at least {mixed_number_text(bound.cost)}.\n"
 }
 
 fn explain_tubing(bound: Bound) -> Text {
   "  With a cut each, the pieces take up {length_text(bound.total)}.\n"
-    + "  A stock length has room for {length_text(bound.per_length)} of that, "
+    + "  A stock length has room for {length_text(bound.per_length[0])} of that, "
     + "since its last piece needs no cut.\n"
 }
 
@@ -180,7 +181,7 @@ fn explain_size_limit(bound: Bound) -> Text {
   "  Each size has to appear on enough stock lengths to hold all of its pieces.\n"
     + unicode.format_table(rows, [:left, :right, :right, :right, :right])
     + "  That makes {bound.total} in all, "
-    + "and the machine allows {bound.per_length} on a stock length.\n"
+    + "and the machine allows {bound.per_length[0]} on a stock length.\n"
 }
 
 fn explain_points(bound: Bound, points: [Whole]) -> Text {
@@ -193,7 +194,7 @@ fn explain_points(bound: Bound, points: [Whole]) -> Text {
   "  Give each ordered piece these points, from the fractional plan. Spare pieces get none.\n"
     + unicode.format_table(rows, [:left, :right, :right, :right, :right])
     + "  That makes {bound.total} in all, "
-    + "and however a stock length is cut, it holds at most {bound.per_length}.\n"
+    + "and however a stock length is cut, it holds at most {bound.per_length[0]}.\n"
 }
 
 fn layout_of(job: Job, run: Run) -> Layout {
@@ -203,9 +204,8 @@ fn layout_of(job: Job, run: Run) -> Layout {
 }
 
 // A fraction in its lowest terms, with its whole part first, as in "452 + 1/4".
-fn mixed_number_text(numerator: i128, denominator: Int) -> Text {
-  whole = numerator / denominator
-  remainder = Int(numerator % denominator)
+fn mixed_number_text(number: MixedNumber) -> Text {
+  MixedNumber { whole, remainder, denominator } = number
   if remainder == 0 { return "{whole}" }
   common = remainder.gcd(denominator)
   fraction = "{remainder / common}/{denominator / common}"

@@ -1,7 +1,8 @@
 import ./samples { job_of, pattern_of }
 
-expect mixed_number_text(18, 8) == "2 + 1/4"
-expect mixed_number_text(16, 8) == "2" and mixed_number_text(6, 8) == "3/4"
+expect mixed_number_text(MixedNumber { whole: 2, remainder: 2, denominator: 8 }) == "2 + 1/4"
+expect mixed_number_text(MixedNumber { whole: 2, denominator: 8 }) == "2"
+expect mixed_number_text(MixedNumber { whole: 0, remainder: 6, denominator: 8 }) == "3/4"
 expect not verdict_text(:above_minimum(1)).lower_ascii().contains("best")
 
 fn instructions_for(stock: Int) -> Text {

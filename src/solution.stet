@@ -5,29 +5,29 @@ import ./draft
 import ./fractional { Fractional }
 import ./improve
 import ./job { Job }
-import ./plan { Plan, Run, fills, fills_exactly, lengths_used, stock_taken, tidied }
+import ./plan { Plan, Run, cost, cost_of, fills, fills_exactly, tidied }
 import ./points
 import ./rounding
 
 pub type Solution { pub readonly plan: Plan, pub readonly bound: Bound }
   claim @plan.job == @bound.job
 
-pub type Verdict = best | above_minimum(Int)
+pub type Verdict = best | above_minimum(i128)
 
 pub fn Solution.verdict(self) -> Verdict {
-  claim (result is :best) == (stock_taken(@plan.runs) == @bound.minimum())
+  claim (result is :best) == (cost_of(@plan.job, @plan.runs) == @bound.minimum())
   claim if result is :above_minimum(gap) {
-    gap >= 1 and gap == stock_taken(@plan.runs) - @bound.minimum()
+    gap >= 1 and gap == cost_of(@plan.job, @plan.runs) - @bound.minimum()
   }
 
   // Nobody can beat a plan that's called best.
   claim if result is :best {
     every rival: List<Run> {
-      if fills(@plan.job, rival) { stock_taken(rival) >= stock_taken(@plan.runs) }
+      if fills(@plan.job, rival) { cost_of(@plan.job, rival) >= cost_of(@plan.job, @plan.runs) }
     }
   }
 
-  gap = lengths_used(@plan.runs) - @bound.minimum()
+  gap = cost(@plan.job, @plan.runs) - @bound.minimum()
   if gap == 0 { :best } else { :above_minimum(gap) }
 }
 
@@ -42,23 +42,23 @@ pub fn solve(job: Job, steps: Int) -> Solution {
   claim before Plan.check(checked_job, proposed) { fills_exactly(checked_job, proposed) }
 
   // It's never worse than what a person would work out by hand.
-  claim stock_taken(result.plan.runs) <= stock_taken(draft.greedy_plan(job))
+  claim cost_of(job, result.plan.runs) <= cost_of(job, draft.greedy_plan(job))
   claim result.bound.minimum() >= bound.by_tubing(job).minimum()
 
   stage_steps = steps / 3
   var runs = draft.greedy_plan(job)
   var proven = bound.by_tubing(job).or_stronger(bound.by_size_limit(job))
-  if lengths_used(runs) > proven.minimum() and Fractional.is_affordable(job, stage_steps) {
+  if cost(job, runs) > proven.minimum() and Fractional.is_affordable(job, stage_steps) {
     var budget = Budget(stage_steps)
     fractional = Fractional.solve(job, edit budget)
-    if fractional.lengths(job.quantities()) > F64(proven.minimum()) + rounding_error {
+    if fractional.lengths(job.quantities()) > F64(Int(proven.minimum())) + rounding_error {
       exact = points.from_values(job, fractional.basis.values)
       proven = proven.or_stronger(bound.by_points(job, exact, stage_steps))
     }
 
     budget = Budget(budget.left + stage_steps)
     rounded = rounding.whole_lengths(job, fractional, edit budget)
-    if lengths_used(rounded) < lengths_used(runs) { runs = rounded }
+    if cost(job, rounded) < cost(job, runs) { runs = rounded }
   }
 
   var budget = Budget(stage_steps)

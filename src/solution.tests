@@ -1,6 +1,7 @@
 import random
 import tasks
 import ./model
+import ./plan { lengths_used }
 import ./samples { SmallJob, crowded_fine_jobs, crowded_job, job_of, textbook }
 
 fn solved(job: Job) -> Solution { solve(job, 100_000_000) }

@@ -2,66 +2,122 @@
 // Gilmore and Gomory's column generation: solve with the patterns that are known, which gives each
 // piece a value, invent patterns that are worth more than they cost, and repeat.
 import ./budget { Budget }
+import ./draft { Draft }
 import ./invent { better_patterns, least_gain }
-import ./job { Job }
-import ./pattern { Batch, Pattern, trimmed }
+import ./job { Job, Stock, longest_unlimited }
+import ./pattern { Batch, trimmed }
+import ./plan { Cutting }
 import ./simplex { Basis, Column }
 
 // `spares` are the known patterns that aren't in use.
-pub type Fractional { pub readonly basis: Basis, spares: List<Pattern> }
+pub type Fractional {
+  pub readonly basis: Basis,
+  prices: List<F64>,
+  // Whether each stock has a length left, and is long enough for some piece.
+  is_open: List<Bool>,
+  spares: List<Cutting> = [],
+}
 
-// Solving keeps a float for every pair of sizes, so this is 800 MB.
+// Solving keeps a float for every pair of rows, so this is 800 MB.
 const max_pairs = 100_000_000
 
-// Solving takes about a pivot for each size at the least.
+// Solving takes about a pivot for each row at the least.
 pub fn Fractional.is_affordable(job: Job, steps: Int) -> Bool {
   claim if result { job.demands.size * job.demands.size <= max_pairs }
 
-  sizes = job.demands.size
-  sizes * sizes <= max_pairs and sizes <= steps / pivot_steps(job)
+  rows = job.demands.size + job.stocks.count(stock => limit_of(job, stock) is not none)
+  rows * rows <= max_pairs and rows <= steps / pivot_steps(rows)
 }
 
-fn pivot_steps(job: Job) -> Int { 200 + job.demands.size * job.demands.size / 3 }
+fn pivot_steps(rows: Size) -> Int { 200 + rows * rows / 3 }
+
+fn is_of_use(job: Job, stock: Stock) -> Bool {
+  stock.is_left(0) and job.demands.last() is some(shortest) and shortest.length <= stock.length
+}
+
+// A stock that's of no use needs no row.
+fn limit_of(job: Job, stock: Stock) -> Int? {
+  if is_of_use(job, stock) { stock.on_hand } else { none }
+}
 
 pub fn Fractional.solve(job: Job, edit budget: Budget) -> Fractional {
   proved require Fractional.is_affordable(job, budget.left)
 
-  counts = List.filled_by(job.demands.size, item => job.most_per_length(0, item))
-  var fractional = Fractional { basis: Basis(counts, job.quantities()), spares: [] }
+  prices = job.relative_prices()
+  alone = List.filled_by(job.demands.size, item => {
+    stock = job.cheapest_alone(item)
+    Column {
+      stock,
+      pattern: [Batch { item, count: job.most_per_length(stock, item) }],
+      cost: prices[stock],
+    }
+  })
+
+  var fractional = Fractional {
+    basis: Basis(alone, job.quantities(), job.stocks.map(stock => limit_of(job, stock))),
+    prices,
+    is_open: job.stocks.map(stock => is_of_use(job, stock)),
+  }
+
   fractional.optimize(job, job.quantities(), edit budget)
   fractional
 }
 
-// How many stock lengths the wanted pieces take.
-pub fn Fractional.lengths(self, wanted: [Int]) -> F64 {
+// A piece's value, by item.
+pub fn Fractional.values(self, job: Job) -> [F64] { @basis.values[..job.demands.size] }
+
+// What the whole order costs, in lengths of the dearest stock.
+pub fn Fractional.cost(self, job: Job) -> F64 {
   var total = 0.0
-  for item, count in wanted { total += F64(count) * @basis.values[item] }
+  for item, demand in job.demands { total += F64(demand.quantity) * @basis.values[item] }
+  for at, stock in job.stocks {
+    if stock.on_hand is some(count) { total -= F64(count) * @basis.premium(at) }
+  }
+
   total
 }
 
 // Improves the plan until no better pattern turns up, or the budget is spent.
 pub fn Fractional.optimize(edit self, job: Job, wanted: [Int], edit budget: Budget) {
   while not budget.is_spent() {
-    budget.spend(pivot_steps(job) + @spares.sum(pattern => 4 + 2 * pattern.size))
+    budget.spend(pivot_steps(@basis.values.size) + @spares.sum(spare => 4 + 2 * spare.pattern.size))
     if @most_useful(job) is some(column) {
       replaced = @basis.bring_in(column) else return
-      if replaced.role is :cut { @spares.push(trimmed(replaced.pattern, wanted)) }
+      @keep_as_spare(replaced, wanted)
       continue
     }
 
     @basis.refine_values()
-    invented = better_patterns(job, wanted, @basis.values, edit budget)
-    if not invented.any(pattern => @is_worth_using(pattern)) { return }
+    charges =
+      List.filled_by(@prices.size, stock => if @is_open[stock] { @charge(stock) } else { none })
+    invented = better_patterns(job, wanted, @values(job), charges, edit budget)
+    if not invented.any(cutting => @is_worth_using(cutting)) { return }
     @forget_poor_spares()
     @spares.append(invented)
   }
 }
 
-// Takes whole lengths of the pattern at `position` out of the plan, which leaves `wanted` to be
-// cut.
-pub fn Fractional.settle(edit self, position: Size, times: Int, wanted: [Int]) {
+fn Fractional.keep_as_spare(edit self, column: Column, wanted: [Int]) {
+  if column.role is :cut and column.stock is some(stock) and @is_open[stock] {
+    @spares.push(Cutting { stock, pattern: trimmed(column.pattern, wanted) })
+  }
+}
+
+// Takes whole lengths of the pattern at `position` out of the plan, once they've been added to the
+// draft.
+pub fn Fractional.settle(edit self, position: Size, times: Int, draft: Draft) {
+  wanted = draft.wanted
+  stock = @basis.columns[position].stock else panic("only a cut is settled")
   @basis.remove_from_demands(position, times)
-  @spares = @spares.map(pattern => trimmed(pattern, wanted))
+  @is_open[stock] = draft.has_left(stock)
+  @spares.retain(spare => @is_open[spare.stock])
+  for edit spare in @spares { spare.pattern = trimmed(spare.pattern, wanted) }
+
+  // This surplus would give back part of a length that's gone, so make it cost more than it's
+  // worth.
+  if @basis.columns[position].role is :surplus and draft.job.stocks[stock].on_hand is not none {
+    @basis.set_cost(position, 1.0 + most_worth(draft.job, stock))
+  }
 
   // A pattern that's in use may now have more of a size than is wanted. Starting afresh would be
   // slow, so charge more for it than those pieces could cost elsewhere, and let pivots replace it.
@@ -71,35 +127,61 @@ pub fn Fractional.settle(edit self, position: Size, times: Int, wanted: [Int]) {
       if 0 < wanted[batch.item] < batch.count { batch.count / wanted[batch.item] } else { 0 }
     })
 
-    if column.role is :cut and penalty > 0 {
-      @spares.push(trimmed(column.pattern, wanted))
-      @basis.set_cost(at, 1.0 + F64(penalty))
+    if column.role is :cut and penalty > 0 and column.stock is some(used) {
+      @keep_as_spare(column, wanted)
+      @basis.set_cost(at, @prices[used] + F64(penalty))
     }
   }
 
   @basis.refine_values()
 }
 
-fn Fractional.is_worth_using(self, pattern: [Batch]) -> Bool {
-  @basis.value_of(pattern) > 1.0 + least_gain
+// All that a length of this stock holds could be cut from fewer unlimited lengths than this, since
+// any two of those can be more than half full, or else have one size each.
+fn most_worth(job: Job, stock: Size) -> F64 {
+  unlimited = longest_unlimited(job.stocks) + job.machine.kerf
+  F64(job.size_limit() + 2 * job.capacity(stock).ceil_div(unlimited))
+}
+
+// What a pattern has to be worth to be cut from this stock.
+fn Fractional.charge(self, stock: Size) -> F64 { @prices[stock] + @basis.premium(stock) }
+
+fn Fractional.gain(self, cutting: Cutting) -> F64 {
+  @basis.value_of(cutting.pattern) - @charge(cutting.stock)
+}
+
+fn Fractional.is_worth_using(self, cutting: Cutting) -> Bool {
+  @basis.value_of(cutting.pattern) > @charge(cutting.stock) + least_gain
 }
 
 // Takes out the known column that saves the most, if any saves something.
 fn Fractional.most_useful(edit self, job: Job) -> Column? {
-  for item, value in @basis.values {
+  for item, value in @values(job) {
     if value >= 0.0 { continue }
     count = job.most_per_length(0, item)
     if -value * F64(count) > least_gain { return Column.surplus([Batch { item, count }]) }
   }
 
-  best = try @spares.find_max_by(pattern => @basis.value_of(pattern))
-  if @is_worth_using(@spares[best]) { Column { pattern: @spares.swap_remove(best) } } else { none }
+  for stock in 0..@prices.size {
+    if -@basis.premium(stock) > least_gain { return Column.unused(stock) }
+  }
+
+  best = try @spares.find_max_by(spare => @gain(spare))
+  if not @is_worth_using(@spares[best]) { return none }
+  Cutting { stock, pattern } = @spares.swap_remove(best)
+  Column { stock, pattern, cost: @prices[stock] }
 }
 
 // Every pivot reads every spare, and one that's forgotten can be invented again.
 fn Fractional.forget_poor_spares(edit self) {
   keep = 50 + 2 * @basis.values.size
   if @spares.size <= 2 * keep { return }
-  @spares.sort_by(pattern => -@basis.value_of(pattern))
+  charges = List.filled_by(@prices.size, stock => @charge(stock))
+  @spares.sort_by(spare => {
+    // Subtracting the charge can round two small values to the same loss.
+    value = @basis.value_of(spare.pattern)
+    (charges[spare.stock] - value, -value)
+  })
+
   @spares.truncate(keep)
 }

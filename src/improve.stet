@@ -1,11 +1,14 @@
-// Looks for a shorter plan by taking a handful of stock lengths out and planning their pieces
+// Looks for a cheaper plan by taking a handful of stock lengths out and planning their pieces
 // again.
 import random
 import ./budget { Budget }
 import ./fractional { Fractional }
-import ./job { Demand, Job, is_rising }
+import ./job { Demand, Job, OnHand, Stock, Stocks, is_rising }
 import ./pattern { Batch, can_cut, piece_count, piece_length }
-import ./plan { Run, can_cut_all, count_in, fills_exactly, cost, cost_of, produced, tidied }
+import ./plan {
+  Run, can_cut_all, count_in, fills_exactly, is_on_hand, lengths_by_stock, cost, cost_of, produced,
+  tidied,
+}
 import ./rounding
 
 // Every round is charged this much extra, so that a small job, which soon has nothing new to try,
@@ -24,12 +27,10 @@ pub fn shorten(job: Job, edit runs: List<Run>, minimum: i128, edit budget: Budge
 
     budget.spend(steps_per_round + 500 * current.size)
     (kept, taken) = split(job, current, edit rng)
-
-    // A short plan is taken out whole every time, so it has to be rounded in different ways.
-    replacement = replanned(job, taken, kept.is_empty(), edit rng, edit budget)
+    replacement = replanned(job, taken, kept, edit rng, edit budget)
 
     // A tie is worth going on from, since it gathers the scrap in fewer lengths. But it also tends
-    // to add patterns, so the operator only gets it once it has saved a length.
+    // to add patterns, so the operator only gets it once it has saved something.
     if cost(job, replacement) <= cost(job, taken) {
       current = tidied(proof_only(job), kept + replacement)
     }
@@ -47,8 +48,9 @@ fn split(job: Job, runs: [Run], edit rng: random.Rng) -> (List<Run>, List<Run>) 
   }
 
   var left = runs.map(run => Int(run.times))
-  unused =
-    runs.map(run => job.capacity(0) - run.pattern.sum(batch => batch.count * job.span(batch.item)))
+  unused = runs.map(
+    run => job.capacity(run.stock) - run.pattern.sum(batch => batch.count * job.span(batch.item))
+  )
   for pick in 0..rng.between(6, 60) {
     invariant left.size == runs.size and every at, count in left { 0 <= count <= runs[at].times }
 
@@ -73,17 +75,17 @@ fn split(job: Job, runs: [Run], edit rng: random.Rng) -> (List<Run>, List<Run>) 
   (kept, taken)
 }
 
-// Solves a job that has just the pieces of these runs. If they have too many sizes for that, it
-// returns them as they are.
+// Solves a job that has just the pieces of these runs, and the stock that the `kept` ones leave. If
+// they have too many sizes for that, it returns them as they are.
 fn replanned(
   job: Job,
   runs: [Run],
-  should_vary: Bool,
+  kept: [Run],
   edit rng: random.Rng,
   edit budget: Budget,
 ) -> List<Run> {
-  proved require can_cut_all(job, runs)
-  claim can_cut_all(job, result)
+  proved require can_cut_all(job, runs), is_on_hand(job, kept + runs)
+  claim can_cut_all(job, result) and is_on_hand(job, kept + result)
   claim every item in 0..job.demands.size { produced(result, item) == produced(runs, item) }
 
   quantities = pieces_made(runs)
@@ -91,15 +93,27 @@ fn replanned(
   demands = items.map(item => Demand { ..job.demands[item], quantity: quantities[item] })
 
   // allow(slow-guard): it only reads the sizes of a few stock lengths, which are about to be solved.
-  smaller = Job { machine: job.machine, stocks: job.stocks, demands }
+  smaller = Job { machine: job.machine, stocks: left_after(job, kept), demands }
   budget.spend(200 * demands.size)
   if not Fractional.is_affordable(smaller, budget.left) { return runs }
 
   prove is_part_of(smaller, job, items)
   fractional = Fractional.solve(smaller, edit budget)
-  opening = if should_vary { any_pattern(fractional, edit rng) } else { none }
+
+  // A short plan is taken out whole every time, so it has to be rounded in different ways.
+  opening = if kept.is_empty() { any_pattern(fractional, edit rng) } else { none }
   planned = rounding.whole_lengths(smaller, fractional, edit budget, opening)
   renumbered_runs(proof_only(smaller), proof_only(job), planned, items)
+}
+
+fn left_after(job: Job, runs: [Run]) -> Stocks {
+  taken = lengths_by_stock(job, runs)
+  List.filled_by(taken.size, at => {
+    Stock {
+      ..job.stocks[at],
+      on_hand: job.stocks[at].on_hand.map(count => OnHand(count - taken[at])),
+    }
+  })
 }
 
 // The position of one of the plan's patterns, at random.
@@ -155,7 +169,7 @@ fn renumbered_runs(
 
     pattern = run.pattern.map(batch => Batch { ..batch, item: items[batch.item] })
     proof renumbering_keeps_pieces(smaller, job, items, run.pattern, pattern)
-    prove can_cut(job, 0, pattern)
+    prove can_cut(job, run.stock, pattern)
     renumbered.push(Run { ..run, pattern })
   }
 

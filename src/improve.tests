@@ -1,6 +1,6 @@
 import ./draft { greedy_plan }
 import ./plan { Plan, lengths_used }
-import ./samples { SmallJob, job_of }
+import ./samples { ListJob, SmallJob, job_of }
 
 test "it mends a greedy plan" {
   job = job_of(100, 0, [(51, 60), (27, 60), (26, 60), (23, 120)])
@@ -17,4 +17,11 @@ test "the plan stays valid, and never gets longer" (small: SmallJob) {
   shorten(job, edit runs, 0, edit budget)
   expect Plan.check(job, runs) is not none
   expect lengths_used(runs) <= lengths_used(greedy_plan(job))
+}
+
+test "a plan from a list stays within the counts, and never costs more" (listed: ListJob) {
+  job = listed.job()
+  var runs = greedy_plan(job), budget = Budget(3 * steps_per_round)
+  shorten(job, edit runs, 0, edit budget)
+  expect Plan.check(job, runs) is not none and cost(job, runs) <= cost(job, greedy_plan(job))
 }

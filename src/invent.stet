@@ -5,6 +5,7 @@
 import ./budget { Budget }
 import ./job { Job }
 import ./pattern { Batch, Pattern }
+import ./plan { Cutting }
 
 // A smaller gain than this may be rounding error.
 pub const least_gain = 1e-9
@@ -16,27 +17,43 @@ const slice_counts = [64, 1024, 16_384, 131_072]
 // The finest search has the last word, so it skips nothing in a front that's no longer than this.
 const short_front = 1024
 
-// `values` has each piece's value in stock lengths. No pattern has more of an item than is
-// `wanted`.
+// `values` has each piece's value, and `charges` has what a pattern must be worth on each stock, or
+// none if that stock can't be used. No pattern has more of an item than is `wanted`.
 pub fn better_patterns(
   job: Job,
   wanted: [Int],
   values: [F64],
+  charges: [F64?],
   edit budget: Budget,
-) -> List<Pattern> {
+) -> List<Cutting> {
   candidates = by_density(job, wanted, values)
+  var to_search = copy charges, found = List<Cutting>()
   for slices in slice_counts {
-    var search = Search(job.capacity(0), slices, budget)
-    search.run(candidates, if job.size_limit_matters(0) { job.size_limit() } else { none })
-    budget = search.budget
-    if not search.found.is_empty() or not search.has_skipped { return search.found }
+    for stock in 0..to_search.size {
+      charge = to_search[stock] else continue
+      var search = Search(job.capacity(stock), charge, slices, budget)
+      size_limit: Int? = if job.size_limit_matters(stock) { job.size_limit() } else { none }
+      if stock == 0 {
+        search.run(candidates, size_limit)
+      } else {
+        fitting = search.fitting(candidates)
+        search.run(fitting, size_limit)
+      }
+
+      budget = search.budget
+      for pattern in take search.found { found.push(Cutting { stock, pattern }) }
+      if not search.has_skipped { to_search[stock] = none }
+    }
+
+    if not found.is_empty() { break }
   }
 
-  []
+  found
 }
 
 data Candidate { item: Size, span: Int, most: Int, value: F64, density: F64 }
 
+// `most` is for the longest stock.
 fn by_density(job: Job, wanted: [Int], values: [F64]) -> List<Candidate> {
   var candidates = List<Candidate>()
   for item, value in values {
@@ -61,16 +78,33 @@ type Search {
   slice_bits: Int,
   is_finest: Bool,
   budget: Budget,
-  to_beat: F64 = 1.0 + least_gain,
+  charge: F64,
+  to_beat: F64,
   links: List<Link> = [],
   found: List<Pattern> = [],
   has_skipped: Bool = false,  // whether a finer search could find more
 }
 
-fn Search.new(capacity: Int, slices: Int, budget: Budget) -> Search {
+fn Search.new(capacity: Int, charge: F64, slices: Int, budget: Budget) -> Search {
   var slice_bits = 0
   while capacity >> slice_bits > slices { slice_bits += 1 }
-  Search { capacity, slice_bits, is_finest: slices == slice_counts.last(), budget }
+  Search {
+    capacity,
+    slice_bits,
+    is_finest: slices == slice_counts.last(),
+    budget,
+    charge,
+    to_beat: charge + least_gain,
+  }
+}
+
+// The candidates for a shorter stock than the longest.
+fn Search.fitting(edit self, candidates: [Candidate]) -> List<Candidate> {
+  @budget.spend(200 + 8 * candidates.size)
+  candidates.filter_map(candidate => {
+    if candidate.span > @capacity { return none }
+    Candidate { ..candidate, most: min(candidate.most, @capacity / candidate.span) }
+  })
 }
 
 // With a size limit, `fronts[n]` has at most n sizes. Without one, a single front does for all.
@@ -121,7 +155,7 @@ fn Search.complete_best(edit self, front: [Partial], candidate: Candidate) {
   @found.push(pattern.sorted_by(batch => batch.item))
 
   // Several good patterns help more than just the best, so later ones only need half of this gain.
-  @to_beat = max(@to_beat, (1.0 + best.value) / 2.0)
+  @to_beat = max(@to_beat, (@charge + best.value) / 2.0)
 }
 
 fn Partial.plus(self, candidate: Candidate, count: Int) -> Partial {

@@ -1,11 +1,13 @@
 import random
 import ./model
 import ./pattern { lay_out }
-import ./samples { SmallJob, UpTo40, crowded_fine_jobs, job_of, pattern_of }
+import ./samples {
+  SmallJob, UpTo40, crowded_fine_jobs, job_of, job_with, limited, pattern_of, unlimited,
+}
 
 fn invented(job: Job, values: [F64]) -> List<Pattern> {
   var budget = Budget(1_000_000_000)
-  better_patterns(job, job.quantities(), values, edit budget)
+  better_patterns(job, job.quantities(), values, [1.0], edit budget).map(cutting => cutting.pattern)
 }
 
 // A stock length is worth 64 points.
@@ -55,4 +57,11 @@ test "an exact fit that a coarse search skips is still found" {
 test "a pattern that only fits with the shorter of two nearly equal pieces is found" {
   job = job_of(100_000_000, 0, [(59_999_999, 1), (40_000_002, 1), (40_000_001, 1)])
   expect invented(job, [0.59, 0.43, 0.42]) == [pattern_of([(0, 1), (2, 1)])]
+}
+
+test "each stock that's open gets the patterns that beat its own charge" {
+  job = job_with([unlimited(100, 9), limited(70, 0, 1), limited(60, 0, 1)], 0, [(80, 1), (30, 9)])
+  var budget = Budget(1_000_000)
+  expect better_patterns(job, [1, 9], [0.9, 0.3], [1.0, none, 0.5], edit budget)
+    == [Cutting { stock: 2, pattern: pattern_of([(1, 2)]) }]
 }

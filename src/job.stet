@@ -106,3 +106,26 @@ pub fn Job.size_limit_matters(self, stock: Size) -> Bool {
   shortest = @demands.last_items(@size_limit() + 1)
   shortest.sum(demand => i128(demand.length) + @machine.kerf) <= @capacity(stock)
 }
+
+// The search measures costs and values in lengths of the dearest stock.
+pub fn Job.dearest_price(self) -> Int {
+  @stocks.map(stock => Int(stock.price)).max() else panic("there's a stock")
+}
+
+pub fn Job.relative_prices(self) -> List<F64> {
+  dearest = F64(@dearest_price())
+  @stocks.map(stock => F64(stock.price) / dearest)
+}
+
+// How many steps make up the dearest price.
+pub fn Job.dearest_in_steps(self) -> F64 { F64(@dearest_price() / price_step(@stocks)) }
+
+// The unlimited stock on which an item's pieces cost the least, if they're cut by themselves.
+pub fn Job.cheapest_alone(self, item: Size) -> Size {
+  costs = List.filled_by(@stocks.size, stock => {
+    most = if @stocks[stock].on_hand is none { @most_per_length(stock, item) } else { 0 }
+    if most > 0 { F64(@stocks[stock].price) / F64(most) } else { F64.infinity() }
+  })
+
+  costs.find_min_by(cost => cost) else panic("there's a stock")
+}

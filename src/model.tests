@@ -89,14 +89,26 @@ fn least_for(
   least
 }
 
-// The fewest lengths if a pattern could be cut a fractional number of times, rounded up. That's the
-// most that the order can be worth when no pattern is worth more than 1. This finds it by the
-// textbook simplex method over every pattern, with Bland's rule, in exact fractions.
+// The least cost if a pattern could be cut a fractional number of times, rounded up to the step.
+// That's the most that the order can be worth, less a premium for each length on hand, when no
+// pattern is worth more than its stock's price and premium. This finds it by the textbook simplex
+// method over every pattern, with Bland's rule, in exact fractions.
 pub fn fractional_minimum(job: Job) -> Int {
-  items = job.demands.size
-  var tableau = all_patterns(job).map(counts => counts + [1]), denominator = 1
+  limited =
+    List.filled_by(job.stocks.size, at => at).filter(at => job.stocks[at].on_hand is not none)
+  items = job.demands.size + limited.size
+  var tableau = List<List<i128>>(), denominator: i128 = 1, step = 0
+  for at, stock in job.stocks {
+    step = step.gcd(stock.price)
+    premiums = limited.map(other => if other == at { -1 } else { 0 })
+    for counts in all_patterns(job, at) {
+      tableau.push((counts + premiums + [Int(stock.price)]).map(cell => i128(cell)))
+    }
+  }
+
   goal = tableau.size
-  tableau.push(job.demands.map(demand => -Int(demand.quantity)) + [0])
+  on_hand = job.stocks.filter_map(stock => stock.on_hand.map(count => i128(count)))
+  tableau.push(job.demands.map(demand => -i128(demand.quantity)) + on_hand + [0])
   var column_names = List.filled_by(items, item => item)
   var row_names = List.filled_by(goal, row => items + row)
   loop {
@@ -119,11 +131,11 @@ pub fn fractional_minimum(job: Job) -> Int {
     swap(edit column_names[column], edit row_names[row])
   }
 
-  tableau[goal][items].ceil_div(denominator)
+  Int(-(-tableau[goal][items]).floor_div(denominator * step) * step)
 }
 
 // Every cell is a numerator over `denominator`, and the divisions here leave no remainder.
-fn pivot(edit tableau: [List<Int>], edit denominator: Int, row: Int, column: Int) {
+fn pivot(edit tableau: [List<i128>], edit denominator: i128, row: Int, column: Int) {
   leaving = copy tableau[row]
   for edit cells in tableau {
     factor = cells[column]

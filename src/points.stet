@@ -9,14 +9,23 @@ const finest = 1_000_000_000_000
 // Beyond this, a denominator is likelier to fit the values by chance than to be their own.
 const largest_simple = 1e9
 
-pub fn from_values(job: Job, values: [F64]) -> List<Whole> {
-  denominator = common_denominator(job, values) else F64(finest)
+// The knapsack adds up points in an Int, so all that might share a length have to stay below this.
+const most_points = 1e18
 
+// `values` are in lengths of the dearest stock.
+pub fn from_values(job: Job, values: [F64]) -> List<Whole> {
   // A search that was cut short may value a piece below 0, or above its share of a stock length.
-  List.filled_by(values.size, item => {
-    value = min(values[item], 1.0 / F64(job.most_per_length(0, item)))
-    Whole((value * denominator).round().to_int_clamped(0, finest))
-  })
+  prices = job.relative_prices()
+  var shares = List<F64>(), on_longest = 0.0
+  for item, value in values {
+    stock = job.cheapest_alone(item)
+    share = prices[stock] / F64(job.most_per_length(stock, item))
+    shares.push(min(value, share))
+    on_longest += share * F64(job.most_per_length(0, item))
+  }
+
+  denominator = min(common_denominator(job, values) else F64(finest), most_points / on_longest)
+  shares.map(share => Whole((share * denominator).round().to_int_clamped(0, finest)))
 }
 
 fn common_denominator(job: Job, values: [F64]) -> F64? {

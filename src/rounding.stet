@@ -6,7 +6,7 @@ import ./draft { Draft }
 import ./fractional { Fractional }
 import ./job { Job }
 import ./plan { Run, fills_exactly }
-import ./simplex { Basis }
+import ./simplex { Basis, Column }
 
 // An amount that's this close to a whole number is taken to be it.
 const tolerance = 1e-4
@@ -24,29 +24,38 @@ pub fn whole_lengths(
   var draft = Draft(job)
   var first = opening.map(position => (position, 1))
   while not budget.is_spent() {
-    (position, rounded) =
-      first.take() else nearest_to_whole(fractional.basis, draft.wanted) else break
-    times = draft.add(0, fractional.basis.columns[position].pattern, rounded)
-    fractional.settle(position, times, draft.wanted)
+    (position, rounded) = first.take() else nearest_to_whole(fractional.basis, draft) else break
+    times = add(edit draft, fractional.basis.columns[position], rounded)
+    fractional.settle(position, times, draft)
     fractional.optimize(job, draft.wanted, edit budget)
   }
 
   // There are only pieces left here if the budget ran out.
   for position, column in fractional.basis.columns {
     if column.role is :cut and fractional.basis.amounts[position].to_int() is some(whole) {
-      _ = draft.add(0, column.pattern, whole)
+      _ = add(edit draft, column, whole)
     }
   }
 
   draft.finish_greedily()
 }
 
+fn add(edit draft: Draft, cut: Column, times: Int) -> Int {
+  claim draft.job == old draft.job
+
+  draft.add(cut.stock else panic("a cut has a stock"), cut.pattern, times)
+}
+
 // The position of the pattern that needs the least rounding up, and what it's rounded to.
-fn nearest_to_whole(basis: Basis, wanted: [Int]) -> (Size, Int)? {
+fn nearest_to_whole(basis: Basis, draft: Draft) -> (Size, Int)? {
   var nearest: (Size, Int)? = none, least = F64.infinity()
   for position, column in basis.columns {
     amount = basis.amounts[position]
-    if column.role is not :cut or column.pattern.all(batch => wanted[batch.item] == 0) { continue }
+    if column.role is not :cut or column.pattern.all(batch => draft.wanted[batch.item] == 0) {
+      continue
+    }
+
+    if column.stock is some(stock) and not draft.has_left(stock) { continue }
     rounded = (amount - tolerance).ceil().to_int() else continue
     if rounded >= 1 and F64(rounded) - amount < least {
       (nearest, least) = ((position, rounded), F64(rounded) - amount)

@@ -1,6 +1,6 @@
 import ./draft { greedy_plan }
 import ./plan { Plan, lengths_used }
-import ./samples { SmallJob, textbook }
+import ./samples { ListJob, SmallJob, textbook }
 
 fn rounded_plan(job: Job, steps: Int) -> List<Run> {
   var budget = Budget(steps)
@@ -17,4 +17,9 @@ test "the plan passes the check wherever the budget runs out" (small: SmallJob, 
   job = small.job()
   expect Plan.check(job, rounded_plan(job, steps)) is not none
   expect Plan.check(textbook(), rounded_plan(textbook(), steps)) is not none
+}
+
+test "so does a plan from a list" (listed: ListJob, steps: u16) {
+  job = listed.job()
+  expect Plan.check(job, rounded_plan(job, Int(steps) * 4)) is not none
 }

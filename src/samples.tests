@@ -105,3 +105,16 @@ pub fn ListJob.job(self) -> Job {
   stocks.dedup_by(stock => (stock.length, stock.price))
   Job { ..@small.job(), stocks }
 }
+
+// A crowded job, whose stocks are priced about by their length, or else are cheap leftovers.
+pub fn crowded_list_job(edit rng: random.Rng) -> ListJob {
+  small = crowded_job(edit rng)
+  var others: [Offer?; 4] = [none; 4]
+  for edit other in others {
+    (length, on_hand) = (rng.between(5, 40), rng.between(0, 2))
+    price = length + rng.between(-3, 3) - if on_hand > 0 { rng.between(0, length) } else { 0 }
+    other = Offer { length, price: UpTo40.of(price), on_hand }
+  }
+
+  ListJob { small, price: small.stock, others }
+}

@@ -4,43 +4,69 @@
 import math
 import ./pattern { Batch, Pattern }
 
-// A `surplus` takes its pieces away again, which lets the patterns make more than is wanted.
+// A `surplus` takes its pieces away again, which lets the patterns make more than is wanted. An
+// `unused` length of a limited stock gives no pieces, which lets them take less than is on hand.
 pub table Role | sign: F64 {
   cut          | 1.0
   surplus      | -1.0
+  unused       | 1.0
 }
 
-pub data Column { pattern: Pattern, role: Role = :cut, cost: F64 = 1.0 }
+pub data Column { stock: Size?, pattern: Pattern, role: Role = :cut, cost: F64 }
 
 pub fn Column.surplus(take pattern: Pattern) -> Column {
-  Column { pattern, role: :surplus, cost: 0.0 }
+  Column { stock: none, pattern, role: :surplus, cost: 0.0 }
 }
 
-// A solution with one column in use for each item.
+pub fn Column.unused(stock: Size) -> Column {
+  Column { stock, pattern: [], role: :unused, cost: 0.0 }
+}
+
+// A solution with one column in use for each row. There's a row for each item, and then one for
+// each limited stock, whose lengths all have to be accounted for.
 pub type Basis {
   pub readonly columns: List<Column>,
   pub readonly amounts: List<F64>,  // how much of each column is used
-  pub readonly values: List<F64>,   // a piece's value, by item, at which every column breaks even
-  inverse: List<List<F64>>,         // for each item, the amounts that make one piece of it
+  pub readonly values: List<F64>,   // each row's value, at which every column breaks even
+  inverse: List<List<F64>>,         // for each row, the amounts that make one unit of it
+  stock_rows: List<Size?>,
 }
 
 // How far an amount may go below 0, for the sake of a pivot that loses less precision.
 const slack = 1e-9
 
-// Starts with a pattern for each item by itself, which has `counts[item]` pieces.
-pub fn Basis.new(counts: [Int], wanted: [Int]) -> Basis {
-  values = counts.map(count => 1.0 / F64(count))
-  var basis = Basis { columns: [], amounts: [], values, inverse: [] }
-  for item, count in counts {
-    // Tiny, unequal extra amounts break the ties on which the method could go round in circles.
-    nudge = 1e-7 * (1.0 + F64(item * 618 % 1009) / 1009.0)
-    basis.columns.push(Column { pattern: [Batch { item, count }] })
-    basis.amounts.push(F64(wanted[item]) / F64(count) + nudge)
-    basis.inverse.push(List.filled(counts.size, 0.0))
-    basis.inverse[item][item] = values[item]
+// `alone` has a pattern for each item by itself, on an unlimited stock. `limits` is by stock.
+pub fn Basis.new(take alone: List<Column>, wanted: [Int], limits: [Int?]) -> Basis {
+  rows = alone.size + limits.count(limit => limit is not none)
+  var basis = Basis { columns: [], amounts: [], values: [], inverse: [], stock_rows: [] }
+  for item, column in alone {
+    basis.add_row(column, column.pattern[0].count, wanted[item], rows)
+  }
+
+  for stock, limit in limits {
+    basis.stock_rows.push(limit.map(_ => basis.columns.size))
+    if limit is some(count) { basis.add_row(Column.unused(stock), 1, count, rows) }
   }
 
   basis
+}
+
+// The column has `count` units of this row, and none of any other.
+fn Basis.add_row(edit self, take column: Column, count: Int, wanted: Int, rows: Size) {
+  row = @columns.size
+
+  // Tiny, unequal extra amounts break the ties on which the method could go round in circles.
+  nudge = 1e-7 * (1.0 + F64(row * 618 % 1009) / 1009.0)
+  @amounts.push(F64(wanted) / F64(count) + nudge)
+  @values.push(column.cost / F64(count))
+  @columns.push(column)
+  @inverse.push(List.filled(rows, 0.0))
+  @inverse[row][row] = 1.0 / F64(count)
+}
+
+// What one more length of the stock would save, beyond its price.
+pub fn Basis.premium(self, stock: Size) -> F64 {
+  if @stock_rows[stock] is some(row) { -@values[row] } else { 0.0 }
 }
 
 pub fn Basis.value_of(self, pattern: [Batch]) -> F64 {
@@ -51,7 +77,8 @@ pub fn Basis.value_of(self, pattern: [Batch]) -> F64 {
 
 // What using the column once would save.
 fn Basis.gain(self, column: Column) -> F64 {
-  column.role.sign * @value_of(column.pattern) - column.cost
+  premium = column.stock.map(stock => @premium(stock)) else 0.0
+  column.role.sign * (@value_of(column.pattern) - premium) - column.cost
 }
 
 // Uses as much of the column as it can, and returns the one that it replaces. Returns none, and
@@ -62,13 +89,17 @@ pub fn Basis.bring_in(edit self, take column: Column) -> Column? {
     add_scaled(edit displaced, column.role.sign * F64(batch.count), @inverse[batch.item])
   }
 
+  if column.stock is some(stock) and @stock_rows[stock] is some(row) {
+    add_scaled(edit displaced, column.role.sign, @inverse[row])
+  }
+
   position = try @first_to_run_out(displaced)
   gain = @gain(column)
   @amounts[position] = max(@amounts[position], 0.0)
   pivot(edit @amounts, displaced, position)
-  for item in 0..@inverse.size {
-    pivot(edit @inverse[item], displaced, position)
-    @values[item] -= gain * @inverse[item][position]
+  for row in 0..@inverse.size {
+    pivot(edit @inverse[row], displaced, position)
+    @values[row] -= gain * @inverse[row][position]
   }
 
   replace(edit @columns[position], column)
@@ -110,7 +141,7 @@ pub fn Basis.set_cost(edit self, position: Size, cost: F64) { @columns[position]
 // Corrects the values for any costs that have changed, and for the error that pivots leave in them.
 pub fn Basis.refine_values(edit self) {
   errors = @columns.map(column => @gain(column))
-  for item, amounts in @inverse { @values[item] -= math.dot(amounts, errors) }
+  for row, amounts in @inverse { @values[row] -= math.dot(amounts, errors) }
 }
 
 fn pivot(edit amounts: [F64], displaced: [F64], position: Size) {

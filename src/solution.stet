@@ -4,10 +4,11 @@ import ./budget { Budget }
 import ./draft
 import ./fractional { Fractional }
 import ./improve
-import ./job { Job }
+import ./job { Job, price_step }
 import ./plan { Plan, Run, cost, cost_of, fills, fills_exactly, tidied }
 import ./points
 import ./rounding
+import ./thrift { economize, is_thrifty }
 
 pub type Solution { pub readonly plan: Plan, pub readonly bound: Bound }
   claim @plan.job == @bound.job
@@ -31,12 +32,14 @@ pub fn Solution.verdict(self) -> Verdict {
   if gap == 0 { :best } else { :above_minimum(gap) }
 }
 
-// A fractional plan that's only this much above a minimum is no reason to look for a higher one.
+// A fractional plan that's only this many steps above a minimum is no reason to look for a higher
+// one.
 const rounding_error = 1e-7
 
 // `steps` is about how much work it may do. Each stage can only improve the plan or the minimum.
 pub fn solve(job: Job, steps: Int) -> Solution {
   claim result.plan.job == job
+  claim is_thrifty(job, result.plan.runs)
 
   // Whatever the search finds, and wherever its budget runs out, the check accepts its plan.
   claim before Plan.check(checked_job, proposed) { fills_exactly(checked_job, proposed) }
@@ -47,22 +50,26 @@ pub fn solve(job: Job, steps: Int) -> Solution {
 
   stage_steps = steps / 3
   var runs = draft.greedy_plan(job)
+  economize(job, edit runs)
   var proven = bound.by_tubing(job).or_stronger(bound.by_size_limit(job))
   if cost(job, runs) > proven.minimum() and Fractional.is_affordable(job, stage_steps) {
     var budget = Budget(stage_steps)
     fractional = Fractional.solve(job, edit budget)
-    if fractional.lengths(job.quantities()) > F64(Int(proven.minimum())) + rounding_error {
-      exact = points.from_values(job, fractional.basis.values)
+    minimum_in_steps = F64(proven.minimum() / price_step(job.stocks))
+    if fractional.cost(job) * job.dearest_in_steps() > minimum_in_steps + rounding_error {
+      exact = points.from_values(job, fractional.values(job))
       proven = proven.or_stronger(bound.by_points(job, exact, stage_steps))
     }
 
     budget = Budget(budget.left + stage_steps)
-    rounded = rounding.whole_lengths(job, fractional, edit budget)
+    var rounded = rounding.whole_lengths(job, fractional, edit budget)
+    economize(job, edit rounded)
     if cost(job, rounded) < cost(job, runs) { runs = rounded }
   }
 
   var budget = Budget(stage_steps)
   improve.shorten(job, edit runs, proven.minimum(), edit budget)
+  economize(job, edit runs)
   checked = Plan.check(job, tidied(proof_only(job), runs)) else panic("the plan failed its check")
   Solution { plan: checked, bound: proven }
 }

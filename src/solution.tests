@@ -2,7 +2,9 @@ import random
 import tasks
 import ./model
 import ./plan { lengths_used }
-import ./samples { SmallJob, crowded_fine_jobs, crowded_job, job_of, textbook }
+import ./samples {
+  ListJob, SmallJob, crowded_fine_jobs, crowded_job, crowded_list_job, job_of, textbook,
+}
 
 fn solved(job: Job) -> Solution { solve(job, 100_000_000) }
 
@@ -88,4 +90,38 @@ test "lengths with four decimal places get the fractional plan's minimum" {
 test "a short plan isn't stuck with the way that it was first rounded" {
   solution = solved(job_of(22, 0, [(8, 3), (3, 3), (1, 2)], max_sizes: 2))
   expect lengths_used(solution.plan.runs) == 2
+}
+
+// Returns whether the plan is the cheapest that there is.
+fn check_list_against_model(job: Job) -> Bool {
+  solution = solved(job)
+  (minimum, spent) = (solution.bound.minimum(), cost(job, solution.plan.runs))
+  least = model.least_cost(job)
+  expect model.fractional_minimum(job) <= minimum <= least <= spent <= least + job.dearest_price()
+  expect (solution.verdict() == :best) == (spent == minimum)
+  expect model.is_thrifty(job, solution.plan.runs)
+  spent == least
+}
+
+test "from a list, the minimum is as high as fractions can prove, and no plan costs less" (
+  listed: ListJob,
+) {
+  set_time_limit(120s)
+  _ = check_list_against_model(listed.job())
+}
+
+test "so it is when the stocks are close rivals" {
+  set_time_limit(120s)
+  var rng = random.new(3)
+  for _ in 0..300 {
+    _ = check_list_against_model(crowded_list_job(edit rng).job())
+  }
+}
+
+test "a list of one stock gives the same plan and minimum, at its price" (small: SmallJob) {
+  set_time_limit(120s)
+  job = small.job()
+  priced = solved(Job { ..job, stocks: [samples.unlimited(small.stock, 12_3457)] })
+  expect priced.plan.runs == solved(job).plan.runs
+  expect priced.bound.minimum() == solved(job).bound.minimum() * 12_3457
 }

@@ -1,7 +1,10 @@
-// Reads an order's cells, one line at a time. The CSV library's readers won't do for this, since
+// Reads a CSV file's cells, one line at a time. The CSV library's readers won't do for this, since
 // they let a quoted cell run on into the next line, and refuse a quote that follows a space.
 import csv { ErrorKind }
-import ./ordered { Row, cell_end, cells_on, closing_quote, first_cell, is_quoted, is_well_formed }
+import ./ordered {
+  Row, are_well_formed, cell_end, cells_on, closing_quote, column_of, filled_rows, first_cell,
+  has_column, is_quoted, is_well_formed,
+}
 
 // `line` is the number of the line that was read last, counting from 1, and `row` has its cells.
 pub type Reader { rest: Str, pub readonly line: Size = 0, pub readonly row: List<Text> = [] }
@@ -31,6 +34,37 @@ pub fn Reader.next(edit self) -> Bool {
   @line += 1
   split(text, edit @row) catch kind { fail csv.ParseError { line: @line, kind } }
   true
+}
+
+// Moves on to the next row that has a cell that isn't blank. Returns false if there's none.
+pub fn next_filled_row(edit reader: Reader) -> Bool {
+  claim are_well_formed((old reader).remaining())
+    == (succeeds and (not result or are_well_formed(reader.remaining())))
+  claim if succeeds {
+    filled_rows((old reader).remaining())
+      == if result { [cells_in(reader.row)] + filled_rows(reader.remaining()) } else { [] }
+  }
+
+  while reader.next() {
+    invariant filled_rows(reader.remaining()) == filled_rows((old reader).remaining())
+    invariant are_well_formed((old reader).remaining()) == are_well_formed(reader.remaining())
+
+    if not reader.row.all(cell => cell.is_blank()) { return true }
+  }
+
+  false
+}
+
+pub type BadColumn = missing | repeated
+
+pub fn find_column(header: [Text], name: Str) -> Size {
+  claim succeeds == has_column(cells_in(header), name)
+  claim if succeeds { result == column_of(cells_in(header), name) }
+
+  names = header.map(cell => cell.trim().lower_ascii())
+  position = names.find(name) else fail BadColumn.missing
+  if names[position + 1..].has(name) { fail BadColumn.repeated }
+  position
 }
 
 fn split(line: Str, edit row: List<Text>) {

@@ -7,7 +7,10 @@ pub type Measurement = Decimal(4)
 // These ranges keep every length and count exact in a float, and their products inside an i128.
 pub const max_ticks = 1_000_000_000_000
 pub const max_quantity = 1_000_000_000
+
+// These are the stock list's limits. The price is in ticks.
 pub const max_price = 10_000_000_000
+pub const max_stocks = 1000
 
 pub type Length = Int where 1 <= it <= max_ticks
 pub type Kerf = Int where 0 <= it <= max_ticks

@@ -1,11 +1,11 @@
 // Reads the planner's order, which is CSV with the columns `length` and `quantity`.
-import ./cells { Reader, cells_in }
+import ./cells { Reader, cells_in, find_column, next_filled_row }
 import ./job {
   Demand, Job, Length, Machine, Measurement, Quantity, Stocks, longest_unlimited, max_quantity,
 }
 import ./ordered {
-  Row, are_well_formed, column_of, filled_rows, has_column, is_job_for, is_valid_line,
-  is_valid_order, length_on, pieces_on, pieces_on_all, rows_of, valid_order_starts_well,
+  Row, are_well_formed, column_of, filled_rows, is_job_for, is_valid_line, is_valid_order,
+  length_on, pieces_on, pieces_on_all, rows_of, valid_order_starts_well,
 }
 
 pub table Problem  | message: LogLine {
@@ -69,41 +69,21 @@ fn job_from(totals: Map<Length, Quantity>, machine: Machine, stocks: Stocks) -> 
   Job { machine, stocks, demands: demands.sorted_by(demand => -demand.length) }
 }
 
-// Moves on to the next row that has a cell that isn't blank. Returns false if there's none.
-fn next_filled_row(edit reader: Reader) -> Bool {
-  claim are_well_formed((old reader).remaining())
-    == (succeeds and (not result or are_well_formed(reader.remaining())))
-  claim if succeeds {
-    filled_rows((old reader).remaining())
-      == if result { [cells_in(reader.row)] + filled_rows(reader.remaining()) } else { [] }
-  }
-
-  while reader.next() {
-    invariant filled_rows(reader.remaining()) == filled_rows((old reader).remaining())
-    invariant are_well_formed((old reader).remaining()) == are_well_formed(reader.remaining())
-
-    if not reader.row.all(cell => cell.is_blank()) { return true }
-  }
-
-  false
-}
-
 fn find_columns(header: [Text]) -> Columns {
   Columns {
-    length: find_column(header, "length"),
-    quantity: find_column(header, "quantity"),
+    length: column_named(header, "length"),
+    quantity: column_named(header, "quantity"),
     count: header.size,
   }
 }
 
-fn find_column(header: [Text], name: Str) -> Size {
-  claim succeeds == has_column(cells_in(header), name)
-  claim if succeeds { result == column_of(cells_in(header), name) }
-
-  names = header.map(cell => cell.trim().lower_ascii())
-  position = names.find(name) else fail Problem.missing_column
-  if names[position + 1..].has(name) { fail Problem.repeated_column }
-  position
+fn column_named(header: [Text], name: Str) -> Size {
+  find_column(header, name) catch e {
+    fail match e {
+      :missing => Problem.missing_column
+      :repeated => Problem.repeated_column
+    }
+  }
 }
 
 spec fn are_columns_of(columns: Columns, header: Row) -> Bool {

@@ -1,7 +1,7 @@
 import csv
 import random
 import ./job { plain_stock }
-import ./samples { UpTo3 }
+import ./samples { UpTo3, limited, unlimited }
 
 const machine = Machine { kerf: 0 }
 
@@ -151,5 +151,13 @@ test "a bad line is named before a later quote that isn't closed" {
   expect demands_in("length,quantity\n5,two\n\",1\n") fails BadLine {
     line: 2,
     problem: :bad_quantity,
+  }
+}
+
+test "a piece has to fit an unlimited stock" {
+  stocks: Stocks = [limited(9_0000, 0, 5), unlimited(7_0000, 2), unlimited(3_0000, 1)]
+  expect parse("length,quantity\n7,1\n7.0001,1\n", machine, stocks) fails BadLine {
+    line: 3,
+    problem: :too_long,
   }
 }

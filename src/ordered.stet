@@ -88,10 +88,12 @@ pub spec fn quantity_on(header: Row, line: Row) -> Int? {
 }
 
 // In ten-thousandths.
-pub spec fn length_on(header: Row, line: Row) -> Int? {
-  cell = cell_under(header, "length", line)
+pub spec fn ticks_under(header: Row, name: [u8], line: Row) -> Int? {
+  cell = cell_under(header, name, line)
   if is_utf8(cell) and cell.size <= 1 << 48 { decimal.read(cell, 4) } else { none }
 }
+
+pub spec fn length_on(header: Row, line: Row) -> Int? { ticks_under(header, "length", line) }
 
 pub spec fn pieces_on(header: Row, line: Row, length: Int) -> Int {
   if length_on(header, line) == length { max(quantity_on(header, line) else 0, 0) } else { 0 }

@@ -46,6 +46,13 @@ pub fn comes_before(first: Stock, second: Stock) -> Bool {
 // One length, with no limit. It costs one tick, so a plan's cost is its number of lengths.
 pub fn plain_stock(length: Length) -> Stocks { [Stock { length, price: 1 }] }
 
+// What the planner is told about: the lengths of one plain stock, or the cost of a list's.
+pub type Goal = fewest_lengths | least_cost
+
+pub spec fn is_plain(stocks: [Stock]) -> Bool {
+  stocks.size == 1 and stocks[0].price == 1 and stocks[0].on_hand is none
+}
+
 // The largest number that divides every price, and so every plan's cost.
 pub fn price_step(stocks: Stocks) -> Int {
   claim result >= 1 and every stock in stocks { stock.price % result == 0 }

@@ -46,7 +46,7 @@ fn main() -> u8 {
       request.reason is :help and output == help_text(request)
     })
       or any solution.solve(_, _) returned solved {
-        output == report.render(solved)
+        output == report.render(solved, :fewest_lengths)
           and (any io.Reader.read_all(_, _) returned input {
             is_job_for(solved.plan.job, rows_of(input.utf8_lossy()))
           })
@@ -88,7 +88,7 @@ fn main() -> u8 {
     }
   }
 
-  print(report.render(solution.solve(job, options.effort * steps_per_effort)))
+  print(report.render(solution.solve(job, options.effort * steps_per_effort), :fewest_lengths))
 }
 
 fn help_text(request: cli.Error) -> Text { request.help.map(line => "{line}\n").join("") }

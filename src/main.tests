@@ -205,7 +205,8 @@ test "with little effort, an order of 100,000 sizes takes little time and memory
 
   output = tasks.isolated(tasks.Limits { cpu: :total(2s), memory: 256 << 20 }, () => {
     report.render(
-      solution.solve(order.parse(text, machine, plain_stock(stock * 10_000)), 100_000_000)
+      solution.solve(order.parse(text, machine, plain_stock(stock * 10_000)), 100_000_000),
+      :fewest_lengths,
     )
   })
 

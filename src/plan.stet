@@ -1,5 +1,5 @@
 // A plan in whole stock lengths. Any search may propose one, and only `Plan.check` can accept it.
-import ./job { Job }
+import ./job { Job, is_plain }
 import ./pattern { Batch, Pattern, can_cut, lay_out }
 
 pub type Times = Int where it >= 1
@@ -55,6 +55,11 @@ pub spec fn price_of(job: Job, stock: Int) -> Int { job.stocks.get(stock)?.price
 
 pub spec fn cost_of(job: Job, runs: [Run]) -> Int {
   runs.sum(run => run.times * price_of(job, run.stock))
+}
+
+pub proof fn plain_cost_is_lengths(job: Job, runs: [Run]) {
+  require is_plain(job.stocks), can_cut_all(job, runs)
+  claim cost_of(job, runs) == stock_taken(runs)
 }
 
 pub fn cost(job: Job, runs: [Run]) -> i128 {

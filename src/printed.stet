@@ -1,21 +1,27 @@
 // What the summary and the instructions have to say about a plan. report.stet is proved to print
 // just this. Every figure here is worked out from the order and the patterns, with none of the
 // report's code.
-import ./job { Job }
+import ./job { Goal, Job }
 import ./numerals { length_numeral, percent_numeral }
-import ./pattern { Batch, length_of, piece_count, piece_length }
-import ./plan { Run, count_in, fills_exactly, produced, stock_taken }
+import ./pattern { Batch, length_of, piece_count, piece_length, stock_length }
+import ./plan { Run, cost_of, count_in, fills_exactly, price_of, produced, stock_taken, taken_of }
 
 // What's left of a stock length once each piece has had a cut.
-pub spec fn scrap_in(job: Job, pattern: [Batch]) -> Int {
+pub spec fn scrap_in(job: Job, run: Run) -> Int {
   max(
-    job.stocks[0].length - piece_length(job, pattern) - piece_count(pattern) * job.machine.kerf,
+    stock_length(job, run.stock)
+      - piece_length(job, run.pattern)
+      - piece_count(run.pattern) * job.machine.kerf,
     0,
   )
 }
 
 pub spec fn total_scrap(job: Job, runs: [Run]) -> Int {
-  runs.sum(run => run.times * scrap_in(job, run.pattern))
+  runs.sum(run => run.times * scrap_in(job, run))
+}
+
+pub spec fn tubing_taken(job: Job, runs: [Run]) -> Int {
+  runs.sum(run => run.times * stock_length(job, run.stock))
 }
 
 pub spec fn ordered_length(job: Job) -> Int {
@@ -26,11 +32,15 @@ pub spec fn counted(count: Int, noun: [u8]) -> [u8] {
   decimal_with_commas(count) + " " + noun + if count == 1 { "" } else { "s" }
 }
 
-pub spec fn summary(job: Job, runs: [Run], minimum: Int) -> [u8] {
-  job_lines(job) + plan_lines(job, runs) + minimum_lines(stock_taken(runs), minimum)
+pub spec fn summary(job: Job, goal: Goal, runs: [Run], minimum: Int) -> [u8] {
+  job_lines(job, goal) + plan_line(runs) + match goal {
+    :fewest_lengths => tubing_lines(job, runs) + minimum_lines(stock_taken(runs), minimum)
+    :least_cost =>
+      take_lines(job, runs) + tubing_lines(job, runs) + cost_lines(cost_of(job, runs), minimum)
+  }
 }
 
-pub spec fn job_lines(job: Job) -> [u8] {
+pub spec fn job_lines(job: Job, goal: Goal) -> [u8] {
   pieces = job.demands.sum(demand => demand.quantity)
   limit: [u8] = if job.machine.max_sizes is some(most) {
     "at most " + counted(most, "size")
@@ -38,29 +48,55 @@ pub spec fn job_lines(job: Job) -> [u8] {
     "any number of sizes"
   }
 
+  stock: [u8] = match goal {
+    :fewest_lengths => "stock length " + length_numeral(stock_length(job, 0)) + ", "
+    :least_cost => ""
+  }
+
   "Order:    "
     + counted(pieces, "piece")
     + " in "
     + counted(job.demands.size, "size")
     + "\n"
-    + "Machine:  stock length "
-    + length_numeral(job.stocks[0].length)
-    + ", "
+    + "Machine:  "
+    + stock
     + length_numeral(job.machine.kerf)
     + " lost per cut, "
     + limit
     + " per pattern\n"
 }
 
-pub spec fn plan_lines(job: Job, runs: [Run]) -> [u8] {
-  total = stock_taken(runs) * job.stocks[0].length
-  scrap = total_scrap(job, runs)
+pub spec fn plan_line(runs: [Run]) -> [u8] {
   "Plan:     "
     + counted(stock_taken(runs), "stock length")
     + " in "
     + counted(runs.size, "pattern")
     + "\n"
-    + "Tubing:   "
+}
+
+pub spec fn take_lines(job: Job, runs: [Run]) -> [u8] {
+  range_list(0, job.stocks.size).flat_map(stock => take_line(job, stock, taken_of(runs, stock)))
+}
+
+pub spec fn take_line(job: Job, stock: Int, taken: Int) -> [u8] {
+  if taken == 0 { return [] }
+  leaving: [u8] = if job.stocks.get(stock) is some(listed) and listed.on_hand is some(count) {
+    ", leaving " + decimal_with_commas(count - taken)
+  } else {
+    ""
+  }
+
+  "Take:     " + decimal_with_commas(taken) + stock_name(job, stock) + leaving + "\n"
+}
+
+pub spec fn stock_name(job: Job, stock: Int) -> [u8] {
+  " of " + length_numeral(stock_length(job, stock)) + " at " + length_numeral(price_of(job, stock))
+}
+
+pub spec fn tubing_lines(job: Job, runs: [Run]) -> [u8] {
+  total = tubing_taken(job, runs)
+  scrap = total_scrap(job, runs)
+  "Tubing:   "
     + length_numeral(ordered_length(job))
     + " in pieces + "
     + length_numeral(total - ordered_length(job) - scrap)
@@ -84,20 +120,40 @@ pub spec fn minimum_lines(taken: Int, minimum: Int) -> [u8] {
   "Minimum:  " + counted(minimum, "stock length") + "\nVerdict:  " + verdict + "\n"
 }
 
-// Each pattern is numbered from 1, and has an empty line above it.
-pub spec fn all_instructions(job: Job, runs: [Run]) -> [u8] {
-  last = runs.last() else return []
-  all_instructions(job, runs[..runs.size - 1]) + "\n" + instructions(job, runs.size, last)
+pub spec fn cost_lines(cost: Int, minimum: Int) -> [u8] {
+  verdict: [u8] = if cost == minimum {
+    "Best. No plan can cost less."
+  } else {
+    length_numeral(cost - minimum) + " above the minimum. A cheaper plan may exist."
+  }
+
+  "Cost:     "
+    + length_numeral(cost)
+    + "\nMinimum:  "
+    + length_numeral(minimum)
+    + "\nVerdict:  "
+    + verdict
+    + "\n"
 }
 
-pub spec fn instructions(job: Job, number: Int, run: Run) -> [u8] {
+// Each pattern is numbered from 1, and has an empty line above it.
+pub spec fn all_instructions(job: Job, goal: Goal, runs: [Run]) -> [u8] {
+  last = runs.last() else return []
+  all_instructions(job, goal, runs[..runs.size - 1])
+    + "\n"
+    + instructions(job, goal, runs.size, last)
+}
+
+pub spec fn instructions(job: Job, goal: Goal, number: Int, run: Run) -> [u8] {
+  stock: [u8] = if goal is :least_cost { stock_name(job, run.stock) } else { "" }
   "Pattern "
     + signed_decimal(number)
     + ": take "
     + counted(run.times, "stock length")
+    + stock
     + ", and from each cut\n"
     + cut_list(job, run.pattern)
-    + layout_lines(job, run.pattern)
+    + layout_lines(job, run)
 }
 
 pub spec fn cut_list(job: Job, pattern: [Batch]) -> [u8] {
@@ -114,10 +170,10 @@ pub spec fn cut_line(job: Job, batch: Batch, count_width: Int, size_width: Int) 
     + "\n"
 }
 
-pub spec fn layout_lines(job: Job, pattern: [Batch]) -> [u8] {
-  (stock, kerf) = (job.stocks[0].length, job.machine.kerf)
+pub spec fn layout_lines(job: Job, run: Run) -> [u8] {
+  (pattern, stock, kerf) = (run.pattern, stock_length(job, run.stock), job.machine.kerf)
   in_pieces = piece_length(job, pattern)
-  scrap = scrap_in(job, pattern)
+  scrap = scrap_in(job, run)
   after_last_piece = stock - in_pieces - (piece_count(pattern) - 1) * kerf
   cuts = piece_count(pattern) - if after_last_piece == 0 { 1 } else { 0 }
   remark: [u8] = if after_last_piece == 0 {

@@ -1,36 +1,42 @@
 // The text that the planner and the operator read.
-import unicode
-import ./bound { Bound, demand_worth }
-import ./job { Job }
-import ./knapsack { Whole }
+import ./argument { explain }
+import ./job { Goal, Job, is_plain }
 import ./numerals { length_numeral, length_text, percent_text }
 import ./pattern { Batch, Layout, adds_up, lay_out, length_of, piece_length }
-import ./plan { Plan, Run, lengths_used, stock_taken }
-import ./printed { ordered_length, pieces_are_the_order, scrap_in, total_scrap }
-import ./room { MixedNumber }
+import ./plan {
+  Plan, Run, cost, cost_of, lengths_by_stock, lengths_used, plain_cost_is_lengths, stock_taken,
+}
+import ./printed { ordered_length, pieces_are_the_order, scrap_in, total_scrap, tubing_taken }
 import ./solution { Solution, Verdict }
 
-pub fn render(solution: Solution) -> Text {
+pub fn render(solution: Solution, goal: Goal) -> Text {
+  proved require if goal is :fewest_lengths { is_plain(solution.plan.job.stocks) }
   spec job = solution.plan.job
   spec runs = solution.plan.runs
   claim result
-    == printed.summary(job, runs, solution.bound.minimum())
-      + printed.all_instructions(job, runs)
-      + if runs.is_empty() { "" } else { "\n" + explain(solution.bound) }
+    == printed.summary(job, goal, runs, solution.bound.minimum())
+      + printed.all_instructions(job, goal, runs)
+      + if runs.is_empty() { "" } else { "\n" + explain(solution.bound, goal) }
 
-  var text = summary(solution) + all_instructions(solution.plan)
-  if not solution.plan.runs.is_empty() { text.add("\n" + explain(solution.bound)) }
+  var text = summary(solution, goal) + all_instructions(solution.plan, goal)
+  if not solution.plan.runs.is_empty() { text.add("\n" + explain(solution.bound, goal)) }
   text
 }
 
-fn summary(solution: Solution) -> Text {
-  claim result == printed.summary(solution.plan.job, solution.plan.runs, solution.bound.minimum())
+fn summary(solution: Solution, goal: Goal) -> Text {
+  proved require if goal is :fewest_lengths { is_plain(solution.plan.job.stocks) }
+  claim result
+    == printed.summary(solution.plan.job, goal, solution.plan.runs, solution.bound.minimum())
 
-  describe_job(solution.plan.job) + describe_plan(solution.plan) + describe_minimum(solution)
+  plan = solution.plan
+  describe_job(plan.job, goal) + describe_plan(plan) + match goal {
+    :fewest_lengths => describe_tubing(plan) + describe_minimum(solution)
+    :least_cost => describe_stocks(plan) + describe_tubing(plan) + describe_cost(solution)
+  }
 }
 
-fn describe_job(job: Job) -> Text {
-  claim result == printed.job_lines(job)
+fn describe_job(job: Job, goal: Goal) -> Text {
+  claim result == printed.job_lines(job, goal)
 
   machine = job.machine
   limit = if machine.max_sizes is some(most) {
@@ -39,19 +45,59 @@ fn describe_job(job: Job) -> Text {
     "any number of sizes"
   }
 
+  stock = if goal is :fewest_lengths {
+    "stock length {length_text(job.stocks[0].length)}, "
+  } else {
+    ""
+  }
+
   "Order:    {job.quantities().sum().with_noun("piece")} in {job.demands.size.with_noun("size")}\n"
-    + "Machine:  stock length {length_text(job.stocks[0].length)}, "
-    + "{length_text(machine.kerf)} lost per cut, {limit} per pattern\n"
+    + "Machine:  {stock}{length_text(machine.kerf)} lost per cut, {limit} per pattern\n"
 }
 
 fn describe_plan(plan: Plan) -> Text {
-  claim result == printed.plan_lines(plan.job, plan.runs)
+  claim result == printed.plan_line(plan.runs)
+
+  lengths = lengths_used(plan.runs)
+  "Plan:     {lengths.with_noun("stock length")} in {plan.runs.size.with_noun("pattern")}\n"
+}
+
+fn describe_stocks(plan: Plan) -> Text {
+  claim result == printed.take_lines(plan.job, plan.runs)
+
+  var text = ""
+  for stock, taken in lengths_by_stock(plan.job, plan.runs) {
+    text.add(take_line(plan.job, stock, taken))
+  }
+
+  text
+}
+
+fn take_line(job: Job, stock: Size, taken: Int) -> Text {
+  claim result == printed.take_line(job, stock, taken)
+
+  if taken == 0 { return "" }
+  leaving = if job.stocks[stock].on_hand is some(count) {
+    ", leaving {(count - taken).with_commas()}"
+  } else {
+    ""
+  }
+
+  "Take:     {taken.with_commas()}{stock_name(job, stock)}{leaving}\n"
+}
+
+fn stock_name(job: Job, stock: Size) -> Text {
+  claim result == printed.stock_name(job, stock)
+
+  " of {length_text(job.stocks[stock].length)} at {length_text(job.stocks[stock].price)}"
+}
+
+fn describe_tubing(plan: Plan) -> Text {
+  claim result == printed.tubing_lines(plan.job, plan.runs)
 
   Tubing { in_pieces, in_cuts, scrap } = tubing_of(plan)
-  lengths = lengths_used(plan.runs)
-  total = i128(lengths) * plan.job.stocks[0].length
-  "Plan:     {lengths.with_noun("stock length")} in {plan.runs.size.with_noun("pattern")}\n"
-    + "Tubing:   {length_text(in_pieces)} in pieces + {length_text(in_cuts)} in cuts + "
+  total = in_pieces + in_cuts + scrap
+  "Tubing:   {length_text(in_pieces)} in pieces + {length_text(in_cuts)} in cuts + "
     + "{length_text(scrap)} scrap = {length_text(total)}\n"
     + "Scrap:    {percent_text(scrap, total)}\n"
 }
@@ -62,15 +108,13 @@ data Tubing { in_pieces: i128, in_cuts: i128, scrap: i128 }
 fn tubing_of(plan: Plan) -> Tubing {
   claim result.in_pieces == ordered_length(plan.job)
     and result.scrap == total_scrap(plan.job, plan.runs)
-  claim result.in_pieces + result.in_cuts + result.scrap
-    == stock_taken(plan.runs) * plan.job.stocks[0].length
+  claim result.in_pieces + result.in_cuts + result.scrap == tubing_taken(plan.job, plan.runs)
 
   var in_pieces: i128 = 0, in_cuts: i128 = 0, scrap: i128 = 0
   for done, run in plan.runs {
     invariant in_pieces
       == plan.runs[..done].sum(earlier => earlier.times * piece_length(plan.job, earlier.pattern))
-    invariant in_pieces + in_cuts + scrap
-      == stock_taken(plan.runs[..done]) * plan.job.stocks[0].length
+    invariant in_pieces + in_cuts + scrap == tubing_taken(plan.job, plan.runs[..done])
 
     layout = layout_of(plan.job, run)
     in_pieces += i128(run.times) * layout.in_pieces
@@ -83,8 +127,10 @@ fn tubing_of(plan: Plan) -> Tubing {
 }
 
 fn describe_minimum(solution: Solution) -> Text {
+  proved require is_plain(solution.plan.job.stocks)
   claim result == printed.minimum_lines(stock_taken(solution.plan.runs), solution.bound.minimum())
 
+  proof plain_cost_is_lengths(solution.plan.job, solution.plan.runs)
   "Minimum:  {Int(solution.bound.minimum()).with_noun("stock length")}\n"
     + "Verdict:  {verdict_text(solution.verdict())}\n"
 }
@@ -97,19 +143,36 @@ fn verdict_text(verdict: Verdict) -> Text {
   }
 }
 
-fn all_instructions(plan: Plan) -> Text {
-  claim result == printed.all_instructions(plan.job, plan.runs)
+fn describe_cost(solution: Solution) -> Text {
+  claim result
+    == printed.cost_lines(cost_of(solution.plan.job, solution.plan.runs), solution.bound.minimum())
+
+  verdict: Text = match solution.verdict() {
+    :best => "Best. No plan can cost less."
+    :above_minimum(gap) => "{length_text(gap)} above the minimum. A cheaper plan may exist."
+  }
+
+  "Cost:     {length_text(cost(solution.plan.job, solution.plan.runs))}\n"
+    + "Minimum:  {length_text(solution.bound.minimum())}\n"
+    + "Verdict:  {verdict}\n"
+}
+
+fn all_instructions(plan: Plan, goal: Goal) -> Text {
+  claim result == printed.all_instructions(plan.job, goal, plan.runs)
 
   var text = ""
-  for index, run in plan.runs { text.add("\n" + instructions(plan.job, index + 1, run)) }
+  for index, run in plan.runs {
+    text.add("\n" + instructions(plan.job, goal, index + 1, run))
+  }
 
   text
 }
 
-fn instructions(job: Job, number: Int, run: Run) -> Text {
-  claim result == printed.instructions(job, number, run)
+fn instructions(job: Job, goal: Goal, number: Int, run: Run) -> Text {
+  claim result == printed.instructions(job, goal, number, run)
 
-  "Pattern {number}: take {run.times.with_noun("stock length")}, and from each cut\n"
+  stock = if goal is :least_cost { stock_name(job, run.stock) } else { "" }
+  "Pattern {number}: take {run.times.with_noun("stock length")}{stock}, and from each cut\n"
     + cut_list(job, run.pattern)
     + describe_layout(job, run)
 }
@@ -137,12 +200,12 @@ fn cut_list(job: Job, pattern: [Batch]) -> Text {
 }
 
 fn describe_layout(job: Job, run: Run) -> Text {
-  claim result == printed.layout_lines(job, run.pattern)
+  claim result == printed.layout_lines(job, run)
 
   layout = layout_of(job, run)
   var text = "  {length_text(layout.in_pieces)} in pieces + "
   text.add("{length_text(layout.in_cuts)} in {layout.cuts.with_noun("cut")} + ")
-  text.add("{length_text(layout.scrap)} scrap = {length_text(job.stocks[0].length)}\n")
+  text.add("{length_text(layout.scrap)} scrap = {length_text(job.stocks[run.stock].length)}\n")
   if layout.last_cut + layout.scrap == 0 {
     text.add("  The last piece ends with the stock, so it needs no cut.\n")
   } else if layout.last_cut < job.machine.kerf {
@@ -152,62 +215,8 @@ fn describe_layout(job: Job, run: Run) -> Text {
   text
 }
 
-fn explain(bound: Bound) -> Text {
-  argument = match bound.measure {
-    :tubing => explain_tubing(bound)
-    :alone => explain_size_limit(bound)
-    :points(points) => explain_points(bound, points)
-  }
-
-  "Why no plan can use fewer than {Int(bound.minimum()).with_noun("stock length")}\n{argument}"
-    + "  So every plan takes at least {mixed_number_text(bound.cost)}.\n"
-}
-
-fn explain_tubing(bound: Bound) -> Text {
-  "  With a cut each, the pieces take up {length_text(bound.total)}.\n"
-    + "  A stock length has room for {length_text(bound.per_length[0])} of that, "
-    + "since its last piece needs no cut.\n"
-}
-
-fn explain_size_limit(bound: Bound) -> Text {
-  job = bound.job
-  var rows: List<List<Text>> = [["", "Size", "Ordered", "Most that fit", "Appearances"]]
-  for item, demand in job.demands {
-    most = job.capacity(0) / job.span(item)
-    appearances = demand_worth(job, bound.measure, item)
-    rows.push(["", length_text(demand.length), "{demand.quantity}", "{most}", "{appearances}"])
-  }
-
-  "  Each size has to appear on enough stock lengths to hold all of its pieces.\n"
-    + unicode.format_table(rows, [:left, :right, :right, :right, :right])
-    + "  That makes {bound.total} in all, "
-    + "and the machine allows {bound.per_length[0]} on a stock length.\n"
-}
-
-fn explain_points(bound: Bound, points: [Whole]) -> Text {
-  var rows: List<List<Text>> = [["", "Size", "Ordered", "Points each", "Points in all"]]
-  for item, demand in bound.job.demands {
-    in_all = demand_worth(bound.job, bound.measure, item)
-    rows.push(["", length_text(demand.length), "{demand.quantity}", "{points[item]}", "{in_all}"])
-  }
-
-  "  Give each ordered piece these points, from the fractional plan. Spare pieces get none.\n"
-    + unicode.format_table(rows, [:left, :right, :right, :right, :right])
-    + "  That makes {bound.total} in all, "
-    + "and however a stock length is cut, it holds at most {bound.per_length[0]}.\n"
-}
-
 fn layout_of(job: Job, run: Run) -> Layout {
-  claim adds_up(job, run.stock, run.pattern, result) and result.scrap == scrap_in(job, run.pattern)
+  claim adds_up(job, run.stock, run.pattern, result) and result.scrap == scrap_in(job, run)
 
   lay_out(job, run.stock, run.pattern) else panic("a plan's patterns can all be cut")
-}
-
-// A fraction in its lowest terms, with its whole part first, as in "452 + 1/4".
-fn mixed_number_text(number: MixedNumber) -> Text {
-  MixedNumber { whole, remainder, denominator } = number
-  if remainder == 0 { return "{whole}" }
-  common = remainder.gcd(denominator)
-  fraction = "{remainder / common}/{denominator / common}"
-  if whole == 0 { fraction } else { "{whole} + {fraction}" }
 }

@@ -1,13 +1,14 @@
-import ./samples { job_of, pattern_of }
+import ./samples { job_of, job_with, limited, pattern_of, unlimited }
 
-expect mixed_number_text(MixedNumber { whole: 2, remainder: 2, denominator: 8 }) == "2 + 1/4"
-expect mixed_number_text(MixedNumber { whole: 2, denominator: 8 }) == "2"
-expect mixed_number_text(MixedNumber { whole: 0, remainder: 6, denominator: 8 }) == "3/4"
 expect not verdict_text(:above_minimum(1)).lower_ascii().contains("best")
 
 fn instructions_for(stock: Int) -> Text {
   job = job_of(stock, 2_0000, [(400_0000, 3), (12_5000, 30)])
-  instructions(job, 1, Run { stock: 0, pattern: pattern_of([(0, 1), (1, 10)]), times: 3 })
+  instructions(job, :fewest_lengths, 1, Run {
+    stock: 0,
+    pattern: pattern_of([(0, 1), (1, 10)]),
+    times: 3,
+  })
 }
 
 test "the operator is told what to cut, and what's left" {
@@ -29,4 +30,15 @@ test "the operator is told when the last cut is short or missing" {
     "  525 in pieces + 20 in 10 cuts + 0 scrap = 545",
     "  The last piece ends with the stock, so it needs no cut.",
   ]
+}
+
+test "a plan that isn't best says how much more it costs" {
+  job = job_with([unlimited(100_0000, 2_5000), limited(10_0000, 0, 1)], 0, [(60_0000, 3)])
+  expect describe_cost(solution.solve(job, 0))
+    == "Cost:     7.5\nMinimum:  5\nVerdict:  2.5 above the minimum. A cheaper plan may exist.\n"
+}
+
+test "large counts have commas, and prices don't" {
+  job = job_with([unlimited(9_0000, 1), limited(5_0000, 1234_5000, 5000)], 0, [])
+  expect take_line(job, 1, 1200) == "Take:     1,200 of 5 at 1234.5, leaving 3,800\n"
 }

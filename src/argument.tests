@@ -1,0 +1,26 @@
+import ./samples { job_with, limited, unlimited }
+
+fn text_of(whole: Int, remainder: Int, denominator: Int, unit: Int = 1) -> Text {
+  mixed_number_text(MixedNumber { whole, remainder, denominator }, unit)
+}
+
+expect text_of(2, 2, 8) == "2 + 1/4"
+expect text_of(2, 0, 8) == "2" and text_of(0, 6, 8) == "3/4"
+expect text_of(2_5000, 0, 8, 10_000) == "2 + 1/2" and text_of(3333, 1, 3, 10_000) == "1/3"
+
+test "points come with what each stock can hold" {
+  job = job_with([unlimited(100_0000, 10_0000), limited(60_0000, 2_5000, 2)], 0, [(30_0000, 9)])
+  expect explain(bound.by_points(job, [1], 1_000_000), :least_cost) == """
+    Why no plan can cost less than 22.5
+      Give each ordered piece these points, from the fractional plan. Spare pieces get none.
+      Size  Ordered  Points each  Points in all
+        30        9            1              9
+      That makes 9 in all, and however a stock length is cut, it holds at most this many.
+      Stock  Price   On hand  Most points
+        100     10  no limit            3
+         60    2.5         2            2
+      Take the cheapest points first.
+      So every plan costs at least 21 + 2/3, in steps of 2.5.
+
+    """
+}

@@ -1,6 +1,7 @@
 # Notes
 
 ## Open questions about the spec
+- **Should a plan with no scrap be worded the same way with a stock list as with `--stock`?** Today it isn't. The ticket's case for a list says "Scrap: 0.00%", and `--stock` has to go on saying "Scrap: none". An empty order takes no tubing, and says "none" either way.
 - **Does a blank `on_hand` excuse counts that add up to more than 1,000,000,000?** We assume not. The list is refused at the line that passes the limit, wherever the blank line is, so that the order of the lines doesn't matter.
 
 ## Rules that always hold

@@ -3,11 +3,13 @@ import cli
 import csv
 import io
 import system
-import ./job { Job, Machine, Measurement, SizeLimit, max_ticks, plain_stock }
+import ./job { Goal, Job, Machine, Measurement, SizeLimit, Stocks, max_ticks, plain_stock }
+import ./listed { are_stocks_for }
 import ./order
 import ./ordered { is_job_for, rows_of }
 import ./report
 import ./solution
+import ./stock_list
 
 type StockOption = Measurement
   where 1 <= it.units <= max_ticks, "must be above 0 and at most 100000000"
@@ -18,40 +20,52 @@ type Effort = Int where 1 <= it <= 1_000_000
 const steps_per_effort = 1_000_000_000
 
 // Plans how to cut stock lengths into ordered pieces, and proves how few lengths any plan could
-// use. Give every length in the same unit.
+// use, or with a stock list, how little it could cost. Give every length in the same unit.
 data Options {
   // a CSV file with the columns length and quantity, or - for standard input
   order: cli.FileOrDash,
-  stock: StockOption,     // the length of the stock
+  // in place of --stock, a CSV file with the columns length, price and on_hand
+  stock_list: cli.File?,
+  stock: StockOption?,    // the length of the stock
   kerf: KerfOption,       // the length that each cut wastes
   max_sizes: SizeLimit?,  // the most different sizes in one pattern (default: no limit)
   effort: Effort = 30,    // how long to search a hard order, very roughly in seconds
 }
+  where stock is not none or stock_list is not none, "--stock or --stock-list is needed",
+    stock is none or stock_list is none, "give --stock or --stock-list, and not both"
 
 Options is cli.Cli {
-  order as "ORDER", stock as "--stock LENGTH", kerf as "--kerf LENGTH"
+  order as "ORDER",
+  stock as "--stock LENGTH",
+  stock_list as "--stock-list FILE",
+  kerf as "--kerf LENGTH"
 }
 
-spec fn is_machine_for(job: Job, options: Options) -> Bool {
-  job.stocks == plain_stock(options.stock.units)
-    and job.machine.kerf == options.kerf.units
-    and job.machine.max_sizes == options.max_sizes
+spec fn is_machine_for(machine: Machine, options: Options) -> Bool {
+  machine.kerf == options.kerf.units and machine.max_sizes == options.max_sizes
 }
 
 fn main() -> u8 {
   // What's printed is the help, if that was asked for. Otherwise it's the report for the order that
-  // was read, on the machine that was asked for.
+  // was read, on the machine and from the stocks that were asked for.
   claim before io.write_stdout(output) {
     (any cli.read<Options>(_, _, _, _, _) failed request {
       request.reason is :help and output == help_text(request)
     })
       or any solution.solve(_, _) returned solved {
-        output == report.render(solved, :fewest_lengths)
-          and (any io.Reader.read_all(_, _) returned input {
-            is_job_for(solved.plan.job, rows_of(input.utf8_lossy()))
-          })
+        (any io.Reader.read_all(_, _) returned input {
+          is_job_for(solved.plan.job, rows_of(input.utf8_lossy()))
+        })
           and any cli.read<Options>(_, _, _, _, _) returned options {
-            is_machine_for(solved.plan.job, options)
+            is_machine_for(solved.plan.job.machine, options)
+              and if options.stock is some(stock) {
+                solved.plan.job.stocks == plain_stock(stock.units)
+                  and output == report.render(solved, :fewest_lengths)
+              } else {
+                (any io.read(_, _) returned list {
+                  are_stocks_for(solved.plan.job.stocks, rows_of(list.utf8_lossy()))
+                }) and output == report.render(solved, :least_cost)
+              }
           }
       }
   }
@@ -64,7 +78,9 @@ fn main() -> u8 {
   claim before cli.read<Options>(_, _, _, _, prints_help) { not prints_help }
   claim if io.write_stdout failed _ { result == 3 }
 
-  // Nothing but the reader can refuse an order, and a report that was printed is a success.
+  // Nothing but their readers can refuse a list or an order, and a report that was printed is a
+  // success.
+  claim after io.read(_, _) returned _ { stock_list.parse called }
   claim after io.Reader.read_all(_, _) returned _ { order.parse called }
   claim after order.parse(_, _) returned _ { io.write_stdout called }
   claim if io.write_stdout returned _ { result == 0 }
@@ -75,7 +91,18 @@ fn main() -> u8 {
   }
 
   machine = Machine { kerf: options.kerf.units, max_sizes: options.max_sizes }
-  stocks = plain_stock(options.stock.units)
+  goal: Goal = if options.stock is none { :least_cost } else { :fewest_lengths }
+  stocks = read_stocks(options) catch e {
+    return match e {
+      io.Error(error) => io.report(2, "cutplan: {error}")
+      stock_list.BadLine(bad) =>
+        io.report(1, "cutplan: stock list: line {bad.line}: {bad.problem.message}")
+      stock_list.NothingUnlimited(_) =>
+        io.report(1, "cutplan: stock list: at least one stock needs a blank on_hand, for no limit")
+      csv.ParseError(error) => io.report(1, system.unquoted_line("cutplan: stock list: {error}"))
+    }
+  }
+
   input = io.reader_or_stdin(options.order.path()).read_all() catch e {
     return io.report(2, "cutplan: {e}")
   }
@@ -83,12 +110,19 @@ fn main() -> u8 {
   // A spreadsheet may save accents in another encoding, but only in columns that we ignore.
   job = order.parse(input.utf8_lossy(), machine, stocks) catch e {
     return match e {
-      order.BadLine(bad) => io.report(1, "cutplan: line {bad.line}: {bad.problem.message}")
+      order.BadLine(bad) =>
+        io.report(1, "cutplan: line {bad.line}: {bad.problem.message_for(goal)}")
       csv.ParseError(error) => io.report(1, system.unquoted_line("cutplan: {error}"))
     }
   }
 
-  print(report.render(solution.solve(job, options.effort * steps_per_effort), :fewest_lengths))
+  print(report.render(solution.solve(job, options.effort * steps_per_effort), goal))
+}
+
+fn read_stocks(options: Options) -> Stocks {
+  if options.stock is some(stock) { return plain_stock(stock.units) }
+  file = options.stock_list else panic("the options have one or the other")
+  stock_list.parse(io.read(file.path()).utf8_lossy())
 }
 
 fn help_text(request: cli.Error) -> Text { request.help.map(line => "{line}\n").join("") }

@@ -150,6 +150,8 @@ test "a mistake on the command line exits with 2" with scenarios {
     ("order.csv --stock 1000 --kerf 1 --max-sizes 0", "--max-sizes"),
     ("order.csv --stock 1000 --kerf 1 --max-sizes 2 --max-sizes 3", "--max-sizes"),
     ("order.csv --stock 1000 --kerf 1 --effort 0", "--effort"),
+    ("order.csv --stock-list missing.csv --kerf 1", "no such file"),
+    ("order.csv --stock-list - --kerf 1", "--stock-list"),
     ("missing.csv --stock 1000 --kerf 1", "no such file"),
   )
   with_tool(() => {
@@ -160,7 +162,9 @@ test "a mistake on the command line exits with 2" with scenarios {
 
 test "a wrong option's message names the program, and points to the help" with scenarios {
   with_tool(() => {
-    expect run_command("order.csv --kerf 1").stderr == "cutplan: --stock is needed (see --help)\n"
+    expect run_command("order.csv --stock 9").stderr == "cutplan: --kerf is needed (see --help)\n"
+    expect run_command("order.csv --kerf 1").stderr
+      == "cutplan: --stock or --stock-list is needed (see --help)\n"
   })
 }
 
@@ -181,6 +185,232 @@ test "the help goes to standard output" with scenarios {
     expect outcome.exit_code == 0 and outcome.stderr == ""
     expect outcome.stdout.starts_with("usage: cutplan [options] ORDER\nPlans how")
     expect outcome.stdout.ends_with("(30 by default)\n  -h, --help\n")
+  })
+}
+
+fn run_with_list(list: Str, order: Str, options: Str = "--kerf 2") -> CommandResult {
+  write_file("stock.csv", list)
+  run_command("- --stock-list stock.csv {options}", input: order)
+}
+
+test "mixing lengths can be cheapest" with scenarios {
+  list = "length,price,on_hand\n1000,10,\n600,6,\n"
+  stdout = """
+    Order:    5 pieces in 2 sizes
+    Machine:  2 lost per cut, any number of sizes per pattern
+    Plan:     3 stock lengths in 2 patterns
+    Take:     2 of 1000 at 10
+    Take:     1 of 600 at 6
+    Tubing:   2586 in pieces + 6 in cuts + 8 scrap = 2600
+    Scrap:    0.31%
+    Cost:     26
+    Minimum:  26
+    Verdict:  Best. No plan can cost less.
+
+    Pattern 1: take 2 stock lengths of 1000 at 10, and from each cut
+      2  x  499
+      998 in pieces + 2 in 1 cut + 0 scrap = 1000
+      The last piece ends with the stock, so it needs no cut.
+
+    Pattern 2: take 1 stock length of 600 at 6, and from each cut
+      1  x  590
+      590 in pieces + 2 in 1 cut + 8 scrap = 600
+
+    Why no plan can cost less than 26
+      With a cut each, the pieces take up 2596.
+      Each stock has room for its length and one cut. Take the cheapest room first.
+      So every plan costs at least 25 + 263/301, in steps of 2.
+
+    """
+  with_tool(() => {
+    expect run_with_list(list, "length,quantity\n499,4\n590,1\n") == CommandResult { stdout }
+  })
+}
+
+test "free leftovers are taken, as far as they go" with scenarios {
+  list = "length,price,on_hand\n1000,10,\n610,0,2\n150,0,5\n"
+  stdout = """
+    Order:    7 pieces in 1 size
+    Machine:  2 lost per cut, at most 2 sizes per pattern
+    Plan:     3 stock lengths in 2 patterns
+    Take:     1 of 1000 at 10
+    Take:     2 of 610 at 0, leaving 0
+    Tubing:   2100 in pieces + 14 in cuts + 106 scrap = 2220
+    Scrap:    4.77%
+    Cost:     10
+    Minimum:  10
+    Verdict:  Best. No plan can cost less.
+
+    Pattern 1: take 2 stock lengths of 610 at 0, and from each cut
+      2  x  300
+      600 in pieces + 4 in 2 cuts + 6 scrap = 610
+
+    Pattern 2: take 1 stock length of 1000 at 10, and from each cut
+      3  x  300
+      900 in pieces + 6 in 3 cuts + 94 scrap = 1000
+
+    Why no plan can cost less than 10
+      With a cut each, the pieces take up 2114.
+      Each stock has room for its length and one cut. Take the cheapest room first.
+      So every plan costs at least 1 + 149/501, in steps of 10.
+
+    """
+  with_tool(() => {
+    expect run_with_list(list, "length,quantity\n300,7\n", "--kerf 2 --max-sizes 2")
+      == CommandResult { stdout }
+  })
+}
+
+test "a spreadsheet's list is read, and its lines are added up" with scenarios {
+  list = "Where, On_Hand ,PRICE,Length\r\nshelf,1,4.25,1000\r\n\"supplier, north\",,12.75,1000\r\n\r\nsold out,0,0.01,5000\r\nfloor,2,4.25,1000.0\r\n"
+  stdout = """
+    Order:    12 pieces in 1 size
+    Machine:  1.5 lost per cut, any number of sizes per pattern
+    Plan:     4 stock lengths in 2 patterns
+    Take:     3 of 1000 at 4.25, leaving 0
+    Take:     1 of 1000 at 12.75
+    Tubing:   3984 in pieces + 16 in cuts + 0 scrap = 4000
+    Scrap:    0.00%
+    Cost:     25.5
+    Minimum:  25.5
+    Verdict:  Best. No plan can cost less.
+
+    Pattern 1: take 3 stock lengths of 1000 at 4.25, and from each cut
+      3  x  332
+      996 in pieces + 4 in 3 cuts + 0 scrap = 1000
+      The last cut runs off the end, so it takes only 1.
+
+    Pattern 2: take 1 stock length of 1000 at 12.75, and from each cut
+      3  x  332
+      996 in pieces + 4 in 3 cuts + 0 scrap = 1000
+      The last cut runs off the end, so it takes only 1.
+
+    Why no plan can cost less than 25.5
+      With a cut each, the pieces take up 4002.
+      Each stock has room for its length and one cut. Take the cheapest room first.
+      So every plan costs at least 25 + 1799/4006, in steps of 4.25.
+
+    """
+  with_tool(() => {
+    expect run_with_list(list, "length,quantity\n332,12\n", "--kerf 1.5")
+      == CommandResult { stdout }
+  })
+}
+
+test "the shortest free leftover that holds the pieces is taken" with scenarios {
+  list = "length,price,on_hand\n1000,10,\n900,0,1\n410,0,3\n700,0,1\n390,0,4\n"
+  stdout = """
+    Order:    1 piece in 1 size
+    Machine:  2 lost per cut, any number of sizes per pattern
+    Plan:     1 stock length in 1 pattern
+    Take:     1 of 410 at 0, leaving 2
+    Tubing:   400 in pieces + 2 in cuts + 8 scrap = 410
+    Scrap:    1.95%
+    Cost:     0
+    Minimum:  0
+    Verdict:  Best. No plan can cost less.
+
+    Pattern 1: take 1 stock length of 410 at 0, and from each cut
+      1  x  400
+      400 in pieces + 2 in 1 cut + 8 scrap = 410
+
+    Why no plan can cost less than 0
+      With a cut each, the pieces take up 402.
+      Each stock has room for its length and one cut. Take the cheapest room first.
+      So every plan costs at least 0, in steps of 10.
+
+    """
+  with_tool(() => {
+    expect run_with_list(list, "length,quantity\n400,1\n") == CommandResult { stdout }
+  })
+}
+
+test "a list keeps to the machine's limit on sizes" with scenarios {
+  list = "length,price,on_hand\n1000,10,\n500,6,\n520,5,1\n"
+  stdout = """
+    Order:    6 pieces in 2 sizes
+    Machine:  2 lost per cut, at most 1 size per pattern
+    Plan:     3 stock lengths in 2 patterns
+    Take:     2 of 1000 at 10
+    Take:     1 of 520 at 5, leaving 0
+    Tubing:   2472 in pieces + 12 in cuts + 36 scrap = 2520
+    Scrap:    1.43%
+    Cost:     25
+    Minimum:  25
+    Verdict:  Best. No plan can cost less.
+
+    Pattern 1: take 2 stock lengths of 1000 at 10, and from each cut
+      2  x  498
+      996 in pieces + 4 in 2 cuts + 0 scrap = 1000
+
+    Pattern 2: take 1 stock length of 520 at 5, and from each cut
+      2  x  240
+      480 in pieces + 4 in 2 cuts + 36 scrap = 520
+
+    Why no plan can cost less than 25
+      With a cut each, the pieces take up 2484.
+      Each stock has room for its length and one cut. Take the cheapest room first.
+      So every plan costs at least 24 + 97/167, in steps of 1.
+
+    """
+  with_tool(() => {
+    expect run_with_list(list, "length,quantity\n498,4\n240,2\n", "--kerf 2 --max-sizes 1")
+      == CommandResult { stdout }
+  })
+}
+
+test "an empty order costs 0, and has no argument" with scenarios {
+  list = "length,price,on_hand\n1000,10,\n"
+  stdout = """
+    Order:    0 pieces in 0 sizes
+    Machine:  2 lost per cut, any number of sizes per pattern
+    Plan:     0 stock lengths in 0 patterns
+    Tubing:   0 in pieces + 0 in cuts + 0 scrap = 0
+    Scrap:    none
+    Cost:     0
+    Minimum:  0
+    Verdict:  Best. No plan can cost less.
+
+    """
+  with_tool(() => {
+    expect run_with_list(list, "length,quantity\n") == CommandResult { stdout }
+  })
+}
+
+test "a piece that only a limited stock would hold refuses the order" with scenarios {
+  with_tool(() => {
+    list = "length,price,on_hand\n1000,10,\n1500,0,3\n"
+    expect run_with_list(list, "length,quantity\n400,2\n1200,1\n") == CommandResult {
+      exit_code: 1,
+      stderr: "cutplan: line 3: the piece is longer than every unlimited stock\n",
+    }
+  })
+}
+
+test "a bad list exits with 1, before the order is judged" with scenarios {
+  (lines, message) = each(
+    ("1000,10,\n600,0,2\n800,0,\n", "line 4: an unlimited stock can't be free"),
+    ("1000,10,\n\",0,2\n", "a quote isn't closed, on line 3"),
+    ("1000,10,5\n", "at least one stock needs a blank on_hand, for no limit"),
+  )
+  order = each("length,quantity\n400,2\n", "no header\n")
+  with_tool(() => {
+    expect run_with_list("length,price,on_hand\n{lines}", order)
+      == CommandResult { exit_code: 1, stderr: "cutplan: stock list: {message}\n" }
+  })
+}
+
+test "a list can't be given along with --stock" with scenarios {
+  with_tool(() => {
+    expect run_with_list(
+      "length,price,on_hand\n1000,10,\n",
+      "length,quantity\n400,2\n",
+      "--kerf 2 --stock 1000",
+    )
+      == CommandResult {
+        exit_code: 2,
+        stderr: "cutplan: give --stock or --stock-list, and not both (see --help)\n",
+      }
   })
 }
 

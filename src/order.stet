@@ -1,7 +1,8 @@
 // Reads the planner's order, which is CSV with the columns `length` and `quantity`.
 import ./cells { Reader, cells_in, find_column, next_filled_row }
 import ./job {
-  Demand, Job, Length, Machine, Measurement, Quantity, Stocks, longest_unlimited, max_quantity,
+  Demand, Goal, Job, Length, Machine, Measurement, Quantity, Stocks, longest_unlimited,
+  max_quantity,
 }
 import ./ordered {
   Row, are_well_formed, column_of, filled_rows, is_job_for, is_valid_line, is_valid_order,
@@ -16,6 +17,14 @@ pub table Problem  | message: LogLine {
   too_long         | "the piece is longer than the stock"
   bad_quantity     | "the quantity has to be a whole number from 0 to 1000000000, with no commas or point"
   too_many         | "more than 1,000,000,000 pieces of one size"
+}
+
+pub fn Problem.message_for(self, goal: Goal) -> LogLine {
+  if self is :too_long and goal is :least_cost {
+    return "the piece is longer than every unlimited stock"
+  }
+
+  @message
 }
 
 pub data BadLine { line: Int, problem: Problem }

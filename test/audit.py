@@ -18,9 +18,10 @@ def numbers(template, text):
     return [Fraction(number.replace(",", "")) for number in match.groups()]
 
 
-def audit_instructions(summary, patterns, order, stock, kerf, max_sizes):
-    made, lengths, totals = Counter(), 0, [0, 0, 0]
-    for pattern in patterns:
+def audit_instructions(summary, patterns, order, stocks, kerf, max_sizes):
+    """`stocks` has the length that each pattern is cut from."""
+    made, lengths, tubing, totals = Counter(), 0, 0, [0, 0, 0]
+    for pattern, stock in zip(patterns, stocks, strict=True):
         [times] = numbers("take # stock", pattern)
         batches = [(int(n), Fraction(size)) for n, size in re.findall(r"(\d+) +x +(\S+)", pattern)]
         in_pieces, in_cuts, cuts = numbers("# in pieces + # in # cut", pattern)
@@ -34,17 +35,18 @@ def audit_instructions(summary, patterns, order, stock, kerf, max_sizes):
         for count, size in batches:
             made[size] += times * count
         lengths += times
+        tubing += times * stock
         totals = [total + times * part for total, part in zip(totals, (in_pieces, in_cuts, scrap))]
 
     assert dict(made) == order
     assert numbers("Order:# piece", summary) == [sum(order.values())]
     assert numbers("Plan:# stock", summary) == [lengths]
-    assert numbers("# in pieces + # in cuts + # scrap = #", summary) == totals + [lengths * stock]
+    assert numbers("# in pieces + # in cuts + # scrap = #", summary) == totals + [tubing]
     if totals[2]:
         [percent] = numbers("Scrap:#%", summary)
-        assert abs(percent - 100 * totals[2] / (lengths * stock)) <= Fraction(1, 200)
+        assert abs(percent - 100 * totals[2] / tubing) <= Fraction(1, 200)
     else:
-        assert "Scrap:    none" in summary
+        assert f"Scrap:    {'0.00%' if 'Cost:' in summary else 'none'}\n" in summary
     return lengths
 
 
@@ -103,7 +105,7 @@ def audit_plan(lines, stock, kerf, max_sizes, *options):
     for size, quantity in lines:
         order[Fraction(size)] += quantity
     job = (dict(order), Fraction(stock), Fraction(kerf), max_sizes)
-    lengths = audit_instructions(summary, patterns, *job)
+    lengths = audit_instructions(summary, patterns, job[0], [job[1]] * len(patterns), *job[2:])
     [minimum] = numbers("Minimum:# stock", summary)
     assert ("best" in output.lower()) == (lengths == minimum)
     assert lengths == minimum or numbers("Verdict:# stock", summary) == [lengths - minimum]

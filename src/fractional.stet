@@ -43,7 +43,13 @@ fn limit_of(job: Job, stock: Stock) -> Int? {
 pub fn Fractional.solve(job: Job, edit budget: Budget) -> Fractional {
   proved require Fractional.is_affordable(job, budget.left)
 
-  prices = job.relative_prices()
+  Fractional.solve_at(job, job.relative_prices(), edit budget)
+}
+
+// Solves it as if the stocks had these prices.
+pub fn Fractional.solve_at(job: Job, take prices: List<F64>, edit budget: Budget) -> Fractional {
+  proved require Fractional.is_affordable(job, budget.left)
+
   alone = List.filled_by(job.demands.size, item => {
     stock = job.cheapest_alone(item)
     Column {

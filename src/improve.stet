@@ -10,6 +10,7 @@ import ./plan {
   tidied,
 }
 import ./rounding
+import ./thrift { economize }
 
 // Every round is charged this much extra, so that a small job, which soon has nothing new to try,
 // doesn't keep the planner waiting.
@@ -98,12 +99,23 @@ fn replanned(
   if not Fractional.is_affordable(smaller, budget.left) { return runs }
 
   prove is_part_of(smaller, job, items)
-  fractional = Fractional.solve(smaller, edit budget)
+  fractional = Fractional.solve_at(smaller, varied_prices(smaller, edit rng), edit budget)
 
   // A short plan is taken out whole every time, so it has to be rounded in different ways.
   opening = if kept.is_empty() { any_pattern(fractional, edit rng) } else { none }
-  planned = rounding.whole_lengths(smaller, fractional, edit budget, opening)
+  var planned = rounding.whole_lengths(smaller, fractional, edit budget, opening)
+  economize(smaller, edit planned)
   renumbered_runs(proof_only(smaller), proof_only(job), planned, items)
+}
+
+// The cheapest whole lengths may be of a stock that fractions would never use. Moving the prices
+// in half of the rounds gives each stock its turn.
+fn varied_prices(job: Job, edit rng: random.Rng) -> List<F64> {
+  var prices = job.relative_prices()
+  if prices.size == 1 or rng.below(2) == 0 { return prices }
+  spread = rng.float().powi(2)
+  for edit price in prices { price *= 1.0 - spread * rng.float() }
+  prices
 }
 
 fn left_after(job: Job, runs: [Run]) -> Stocks {

@@ -93,8 +93,8 @@ test "a short plan isn't stuck with the way that it was first rounded" {
 }
 
 // Returns whether the plan is the cheapest that there is.
-fn check_list_against_model(job: Job) -> Bool {
-  solution = solved(job)
+fn check_list_against_model(job: Job, steps: Int = 100_000_000) -> Bool {
+  solution = solve(job, steps)
   (minimum, spent) = (solution.bound.minimum(), cost(job, solution.plan.runs))
   least = model.least_cost(job)
   expect model.fractional_minimum(job) <= minimum <= least <= spent <= least + job.dearest_price()
@@ -110,12 +110,15 @@ test "from a list, the minimum is as high as fractions can prove, and no plan co
   _ = check_list_against_model(listed.job())
 }
 
-test "so it is when the stocks are close rivals" {
+// README.md gives this figure.
+test "nearly every tiny job with a list is given the cheapest plan" {
   set_time_limit(120s)
-  var rng = random.new(3)
+  var rng = random.new(3), cheapest = 0
   for _ in 0..300 {
-    _ = check_list_against_model(crowded_list_job(edit rng).job())
+    if check_list_against_model(crowded_list_job(edit rng).job(), 3_000_000_000) { cheapest += 1 }
   }
+
+  expect cheapest >= 297
 }
 
 test "a list of one stock gives the same plan and minimum, at its price" (small: SmallJob) {

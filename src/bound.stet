@@ -1,4 +1,6 @@
 // A proven minimum. A Bound can only be made here, where its claim has to be proved.
+import ./budget { Budget }
+import ./exhaustive { highest_value }
 import ./job { Job, price_step }
 import ./knapsack { Piece, Whole, highest_values, is_allowed, value_of, weight_of }
 import ./measure {
@@ -86,6 +88,14 @@ pub fn by_points(job: Job, points: List<Whole>, steps: Int) -> Bound {
 
   cells = affordable_cells(job, steps)
   grid = max(exact, job.capacity(0).ceil_div(cells))
+
+  // With one stock, a step is a whole length, and the tables are fine enough for that.
+  if grid != exact
+      and job.stocks.size > 1
+      and by_trying_all(job, points, steps / 10) is some(tried) {
+    return tried
+  }
+
   bound = with_rounded_spans(job, points, grid)
   if grid == exact { return bound }
   with_rounded_points(job, points, bound.per_length, cells).or_stronger(bound)
@@ -109,6 +119,28 @@ fn size_limit_of(job: Job) -> Size? {
   if job.size_limit_matters(0) { job.machine.max_sizes.map(most => Size(most)) } else { none }
 }
 
+fn pieces_on_grid(job: Job, points: [Whole], grid: Limit) -> List<Piece> {
+  List.filled_by(points.size, item => {
+    Piece { weight: job.span(item) / grid, value: points[item], most: job.most_per_length(0, item) }
+  })
+}
+
+// Returns none if there are too many patterns.
+fn by_trying_all(job: Job, points: List<Whole>, steps: Int) -> Bound? {
+  require points.size == job.demands.size
+  claim if result is some(bound) { bound.job == job }
+
+  pieces = pieces_on_grid(job, points, 1)
+  var budget = Budget(steps), highest = List<Whole>()
+  for stock in 0..job.stocks.size {
+    highest.push(
+      try highest_value(pieces, pieces.size, job.size_limit(), job.capacity(stock), edit budget)
+    )
+  }
+
+  Bound(job, :points(points), highest)
+}
+
 // Finds the most points for each span, measured in steps of `grid` ticks. If that doesn't divide
 // the spans, rounding them down lets in patterns that miss by a hair, so the bound is true but
 // weak.
@@ -116,10 +148,7 @@ fn with_rounded_spans(job: Job, points: List<Whole>, grid: Limit) -> Bound {
   require points.size == job.demands.size
   claim result.job == job and result.measure == :points(points)
 
-  pieces = List.filled_by(points.size, item => {
-    Piece { weight: job.span(item) / grid, value: points[item], most: job.most_per_length(0, item) }
-  })
-
+  pieces = pieces_on_grid(job, points, grid)
   size_limit = size_limit_of(job)
   var values = highest_values(pieces, job.capacity(0) / grid, size_limit)
   keep_highest_so_far(edit values)

@@ -1,3 +1,4 @@
+import random
 import ./model
 import ./samples { FineJob, ListJob, SmallJob, job_of, job_with, limited, textbook, unlimited }
 
@@ -55,4 +56,26 @@ test "no argument rules out a real plan from a list" (listed: ListJob, values: [
   simple = by_tubing(job).or_stronger(by_size_limit(job))
   expect simple.or_stronger(by_points(job, points, Int(steps) * 10)).minimum()
     <= model.least_cost(job)
+}
+
+test "some pattern on each stock holds as many points, whether or not they can all be tried" (
+  listed: ListJob,
+  values: [u8; 5],
+) {
+  set_time_limit(120s)
+  var rng = random.new(5)
+  job = samples.magnified(listed.job(), each(1, 1_000_000_007), 1000, edit rng)
+  points = List.filled_by(job.demands.size, item => Whole(values[item]))
+  most = List.filled_by(job.stocks.size, stock => {
+    totals = model.all_patterns(job, stock).map(counts => {
+      List.filled_by(counts.size, item => counts[item] * points[item]).sum()
+    })
+
+    Whole(totals.max() else 0)
+  })
+
+  expect by_points(job, points, 1_000_000).per_length == most
+  expect with_rounded_points(job, points, most.map(held => Whole(held + 9)), 10_000).per_length
+    == most
+  expect by_trying_all(job, points, 0) is none
 }

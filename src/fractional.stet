@@ -3,7 +3,7 @@
 // piece a value, invent patterns that are worth more than they cost, and repeat.
 import ./budget { Budget }
 import ./draft { Draft }
-import ./invent { better_patterns, least_gain }
+import ./invent { better_patterns }
 import ./job { Job, Stock, longest_unlimited }
 import ./pattern { Batch, trimmed }
 import ./plan { Cutting }
@@ -13,6 +13,7 @@ import ./simplex { Basis, Column }
 pub type Fractional {
   pub readonly basis: Basis,
   prices: List<F64>,
+  least_gain: F64,  // a smaller gain than this may be rounding error
   // Whether each stock has a length left, and is long enough for some piece.
   is_open: List<Bool>,
   spares: List<Cutting> = [],
@@ -25,8 +26,12 @@ const max_pairs = 100_000_000
 pub fn Fractional.is_affordable(job: Job, steps: Int) -> Bool {
   claim if result { job.demands.size * job.demands.size <= max_pairs }
 
-  rows = job.demands.size + job.stocks.count(stock => limit_of(job, stock) is not none)
+  rows = row_count(job)
   rows * rows <= max_pairs and rows <= steps / pivot_steps(rows)
+}
+
+fn row_count(job: Job) -> Size {
+  job.demands.size + job.stocks.count(stock => limit_of(job, stock) is not none)
 }
 
 fn pivot_steps(rows: Size) -> Int { 200 + rows * rows / 3 }
@@ -62,11 +67,19 @@ pub fn Fractional.solve_at(job: Job, take prices: List<F64>, edit budget: Budget
   var fractional = Fractional {
     basis: Basis(alone, job.quantities(), job.stocks.map(stock => limit_of(job, stock))),
     prices,
+    least_gain: least_gain(job),
     is_open: job.stocks.map(stock => is_of_use(job, stock)),
   }
 
   fractional.optimize(job, job.quantities(), edit budget)
   fractional
+}
+
+// The minimum has to be right to a step, so finely divided prices need smaller gains to be noticed.
+// Rounding error limits that, and grows with the rows.
+fn least_gain(job: Job) -> F64 {
+  rows = F64(row_count(job))
+  min(1e-9, max(1e-5 / job.dearest_in_steps(), 1e-16 * rows * rows))
 }
 
 // A piece's value, by item.
@@ -96,7 +109,7 @@ pub fn Fractional.optimize(edit self, job: Job, wanted: [Int], edit budget: Budg
     @basis.refine_values()
     charges =
       List.filled_by(@prices.size, stock => if @is_open[stock] { @charge(stock) } else { none })
-    invented = better_patterns(job, wanted, @values(job), charges, edit budget)
+    invented = better_patterns(job, wanted, @values(job), charges, @least_gain, edit budget)
     if not invented.any(cutting => @is_worth_using(cutting)) { return }
     @forget_poor_spares()
     @spares.append(invented)
@@ -157,7 +170,7 @@ fn Fractional.gain(self, cutting: Cutting) -> F64 {
 }
 
 fn Fractional.is_worth_using(self, cutting: Cutting) -> Bool {
-  @basis.value_of(cutting.pattern) > @charge(cutting.stock) + least_gain
+  @basis.value_of(cutting.pattern) > @charge(cutting.stock) + @least_gain
 }
 
 // Takes out the known column that saves the most, if any saves something.
@@ -165,11 +178,11 @@ fn Fractional.most_useful(edit self, job: Job) -> Column? {
   for item, value in @values(job) {
     if value >= 0.0 { continue }
     count = job.most_per_length(0, item)
-    if -value * F64(count) > least_gain { return Column.surplus([Batch { item, count }]) }
+    if -value * F64(count) > @least_gain { return Column.surplus([Batch { item, count }]) }
   }
 
   for stock in 0..@prices.size {
-    if -@basis.premium(stock) > least_gain { return Column.unused(stock) }
+    if -@basis.premium(stock) > @least_gain { return Column.unused(stock) }
   }
 
   best = try @spares.find_max_by(spare => @gain(spare))

@@ -7,9 +7,6 @@ import ./job { Job }
 import ./pattern { Batch, Pattern }
 import ./plan { Cutting }
 
-// A smaller gain than this may be rounding error.
-pub const least_gain = 1e-9
-
 // A front keeps one partial pattern for each slice of the stock length. A coarse search is much
 // quicker and usually finds something, so the finer ones only run when it doesn't.
 const slice_counts = [64, 1024, 16_384, 131_072]
@@ -18,12 +15,14 @@ const slice_counts = [64, 1024, 16_384, 131_072]
 const short_front = 1024
 
 // `values` has each piece's value, and `charges` has what a pattern must be worth on each stock, or
-// none if that stock can't be used. No pattern has more of an item than is `wanted`.
+// none if that stock can't be used. It has to beat that by `least_gain`. No pattern has more of an
+// item than is `wanted`.
 pub fn better_patterns(
   job: Job,
   wanted: [Int],
   values: [F64],
   charges: [F64?],
+  least_gain: F64,
   edit budget: Budget,
 ) -> List<Cutting> {
   candidates = by_density(job, wanted, values)
@@ -31,7 +30,7 @@ pub fn better_patterns(
   for slices in slice_counts {
     for stock in 0..to_search.size {
       charge = to_search[stock] else continue
-      var search = Search(job.capacity(stock), charge, slices, budget)
+      var search = Search(job.capacity(stock), charge, least_gain, slices, budget)
       size_limit: Int? = if job.size_limit_matters(stock) { job.size_limit() } else { none }
       if stock == 0 {
         search.run(candidates, size_limit)
@@ -79,13 +78,14 @@ type Search {
   is_finest: Bool,
   budget: Budget,
   charge: F64,
+  tie: F64,  // values that are this close count as equal
   to_beat: F64,
   links: List<Link> = [],
   found: List<Pattern> = [],
   has_skipped: Bool = false,  // whether a finer search could find more
 }
 
-fn Search.new(capacity: Int, charge: F64, slices: Int, budget: Budget) -> Search {
+fn Search.new(capacity: Int, charge: F64, least_gain: F64, slices: Int, budget: Budget) -> Search {
   var slice_bits = 0
   while capacity >> slice_bits > slices { slice_bits += 1 }
   Search {
@@ -94,6 +94,7 @@ fn Search.new(capacity: Int, charge: F64, slices: Int, budget: Budget) -> Search
     is_finest: slices == slice_counts.last(),
     budget,
     charge,
+    tie: least_gain / 1000.0,
     to_beat: charge + least_gain,
   }
 }
@@ -211,7 +212,7 @@ inline fn Search.append(
   next_density: F64,
 ) {
   last = front.last() else return front.push(partial)
-  if partial.value <= last.value + least_gain / 1000.0 { return }
+  if partial.value <= last.value + @tie { return }
   if partial.span >> slice_bits != last.span >> slice_bits { return front.push(partial) }
   if partial.span != last.span { @has_skipped = true }
   if @promise(partial, next_density) > @promise(last, next_density) {

@@ -7,7 +7,8 @@ import ./samples {
 
 fn invented(job: Job, values: [F64]) -> List<Pattern> {
   var budget = Budget(1_000_000_000)
-  better_patterns(job, job.quantities(), values, [1.0], edit budget).map(cutting => cutting.pattern)
+  better_patterns(job, job.quantities(), values, [1.0], 1e-9, edit budget)
+    .map(cutting => cutting.pattern)
 }
 
 // A stock length is worth 64 points.
@@ -62,6 +63,6 @@ test "a pattern that only fits with the shorter of two nearly equal pieces is fo
 test "each stock that's open gets the patterns that beat its own charge" {
   job = job_with([unlimited(100, 9), limited(70, 0, 1), limited(60, 0, 1)], 0, [(80, 1), (30, 9)])
   var budget = Budget(1_000_000)
-  expect better_patterns(job, [1, 9], [0.9, 0.3], [1.0, none, 0.5], edit budget)
+  expect better_patterns(job, [1, 9], [0.9, 0.3], [1.0, none, 0.5], 1e-9, edit budget)
     == [Cutting { stock: 2, pattern: pattern_of([(1, 2)]) }]
 }

@@ -3,14 +3,15 @@
 import ./job { Job }
 import ./knapsack { Whole }
 
-// The denominator for values that aren't simple fractions.
-const finest = 1_000_000_000_000
+// The denominator for values that aren't simple fractions. It's larger if the prices are finely
+// divided, so that rounding the points costs much less than a step.
+fn finest(job: Job) -> F64 { max(1e12, 1e6 * job.dearest_in_steps()) }
 
 // Beyond this, a denominator is likelier to fit the values by chance than to be their own.
 const largest_simple = 1e9
 
 // The knapsack adds up points in an Int, so all that might share a length have to stay below this.
-const most_points = 1e18
+const most_points = 1_000_000_000_000_000_000
 
 // `values` are in lengths of the dearest stock.
 pub fn from_values(job: Job, values: [F64]) -> List<Whole> {
@@ -24,14 +25,15 @@ pub fn from_values(job: Job, values: [F64]) -> List<Whole> {
     on_longest += share * F64(job.most_per_length(0, item))
   }
 
-  denominator = min(common_denominator(job, values) else F64(finest), most_points / on_longest)
-  shares.map(share => Whole((share * denominator).round().to_int_clamped(0, finest)))
+  denominator = min(common_denominator(job, values) else finest(job), F64(most_points) / on_longest)
+  shares.map(share => Whole((share * denominator).round().to_int_clamped(0, most_points)))
 }
 
 fn common_denominator(job: Job, values: [F64]) -> F64? {
+  precision = 1.0 / finest(job)
   var common = 1.0
   for item, value in values {
-    tolerance = 1.0 / F64(finest) / F64(job.most_per_length(0, item))
+    tolerance = precision / F64(job.most_per_length(0, item))
     common *= try denominator_of(
       max(value, 0.0) * common,
       tolerance * common,

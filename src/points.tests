@@ -10,5 +10,5 @@ test "other values are rounded to twelve places" {
 }
 
 test "any floats at all give points" (values: [F64; 4]) {
-  expect from_values(textbook(), values).all(points => points <= finest)
+  expect from_values(textbook(), values).all(points => points <= 1_000_000_000_000)
 }

@@ -118,3 +118,26 @@ pub fn crowded_list_job(edit rng: random.Rng) -> ListJob {
 
   ListJob { small, price: small.stock, others }
 }
+
+// Multiplies the lengths and the prices, and then puts each a few ticks off. Prices that were in
+// proportion then nearly tie, and the step is a tick.
+pub fn magnified(job: Job, length_scale: Int, price_scale: Int, edit rng: random.Rng) -> Job {
+  hair = if length_scale > 1 { 3 } else { 0 }
+  var stocks = job.stocks.map(stock => Stock {
+    ..stock,
+    length: stock.length * length_scale + hair + rng.between(0, hair),
+    price: stock.price * price_scale + rng.between(0, 9),
+  })
+
+  stocks.sort_by(stock => (-stock.length, stock.price))
+  demands = job.demands.map(demand => {
+    (demand.length * length_scale + rng.between(0, hair), Int(demand.quantity))
+  })
+
+  job_with(
+    stocks,
+    job.machine.kerf * length_scale + rng.between(0, hair),
+    demands,
+    job.machine.max_sizes,
+  )
+}

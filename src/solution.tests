@@ -128,3 +128,13 @@ test "a list of one stock gives the same plan and minimum, at its price" (small:
   expect priced.plan.runs == solved(job).plan.runs
   expect priced.bound.minimum() == solved(job).bound.minimum() * 12_3457
 }
+
+test "the minimum is as high as fractions can prove, however fine the prices and the lengths" {
+  set_time_limit(120s)
+  (length_scale, price_scale) = (each(1, 1_000_000_007), each(1009, 1_000_003, 249_999_991))
+  var rng = random.new(4)
+  for _ in 0..500 {
+    job = samples.magnified(crowded_list_job(edit rng).job(), length_scale, price_scale, edit rng)
+    expect solve(job, 20_000_000).bound.minimum() >= model.fractional_minimum(job)
+  }
+}

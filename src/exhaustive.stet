@@ -1,0 +1,45 @@
+// Finds the most that a pattern is worth by trying them all. That only suits a small order, but
+// unlike the knapsack's table it rounds nothing, however finely the lengths are divided.
+import ./budget { Budget }
+import ./knapsack { Piece, Whole, value_of, weight_of }
+import ./pattern { Batch, is_listed_in_order }
+
+const steps_per_call = 10
+
+pub spec fn fits(pieces: [Piece], pattern: [Batch], items: Int, sizes: Int, room: Int) -> Bool {
+  is_listed_in_order(pattern, items)
+    and pattern.size <= sizes
+    and weight_of(pieces, pattern) <= room
+}
+
+// The highest value of a pattern of the first `items` items, with at most `sizes` of them. Returns
+// none if the budget runs out.
+pub fn highest_value(
+  pieces: [Piece],
+  items: Size,
+  sizes: Whole,
+  room: Whole,
+  edit budget: Budget,
+) -> Whole? {
+  require items <= pieces.size
+  claim if result is some(highest) {
+    every pattern: List<Batch> {
+      if fits(pieces, pattern, items, sizes, room) { value_of(pieces, pattern) <= highest }
+    }
+  }
+
+  budget.spend(steps_per_call)
+  if budget.is_spent() { return none }
+  if items == 0 or sizes == 0 { return 0 }
+
+  piece = pieces[items - 1]
+  var highest = try highest_value(pieces, items - 1, sizes, room, edit budget)
+  var count = 1
+  while count <= piece.most and count * piece.weight <= room {
+    rest = try highest_value(pieces, items - 1, sizes - 1, room - count * piece.weight, edit budget)
+    highest = max(highest, rest + count * piece.value)
+    count += 1
+  }
+
+  highest
+}

@@ -3,9 +3,11 @@
 import ./job { Job }
 import ./knapsack { Whole }
 
-// The denominator for values that aren't simple fractions. It's larger if the prices are finely
-// divided, so that rounding the points costs much less than a step.
-fn finest(job: Job) -> F64 { max(1e12, 1e6 * job.dearest_in_steps()) }
+// The denominator for values that aren't simple fractions.
+const finest = 1_000_000_000_000
+
+// A float has no more digits than this.
+const full_precision = 1e16
 
 // Beyond this, a denominator is likelier to fit the values by chance than to be their own.
 const largest_simple = 1e9
@@ -15,6 +17,19 @@ const most_points = 1_000_000_000_000_000_000
 
 // `values` are in lengths of the dearest stock.
 pub fn from_values(job: Job, values: [F64]) -> List<Whole> {
+  denominator = common_denominator(job, values) else F64(finest)
+  scaled(job, values, denominator).map(points => whole(points.round()))
+}
+
+// These are harder to read, but a step may be a ten-billionth of a price. None is rounded up, since
+// a very cheap stock that then held a hair too much would lower the price of every point.
+pub fn in_full(job: Job, values: [F64]) -> List<Whole> {
+  scaled(job, values, full_precision).map(points => whole(points.floor()))
+}
+
+fn whole(points: F64) -> Whole { Whole(points.to_int_clamped(0, most_points)) }
+
+fn scaled(job: Job, values: [F64], denominator: F64) -> List<F64> {
   // A search that was cut short may value a piece below 0, or above its share of a stock length.
   prices = job.relative_prices()
   var shares = List<F64>(), on_longest = 0.0
@@ -25,15 +40,14 @@ pub fn from_values(job: Job, values: [F64]) -> List<Whole> {
     on_longest += share * F64(job.most_per_length(0, item))
   }
 
-  denominator = min(common_denominator(job, values) else finest(job), F64(most_points) / on_longest)
-  shares.map(share => Whole((share * denominator).round().to_int_clamped(0, most_points)))
+  scale = min(denominator, F64(most_points) / on_longest)
+  shares.map(share => share * scale)
 }
 
 fn common_denominator(job: Job, values: [F64]) -> F64? {
-  precision = 1.0 / finest(job)
   var common = 1.0
   for item, value in values {
-    tolerance = precision / F64(job.most_per_length(0, item))
+    tolerance = 1.0 / F64(finest) / F64(job.most_per_length(0, item))
     common *= try denominator_of(
       max(value, 0.0) * common,
       tolerance * common,

@@ -10,5 +10,10 @@ test "other values are rounded to twelve places" {
 }
 
 test "any floats at all give points" (values: [F64; 4]) {
-  expect from_values(textbook(), values).all(points => points <= 1_000_000_000_000)
+  expect from_values(textbook(), values).all(points => points <= finest)
+}
+
+test "points in full are never rounded up" {
+  expect in_full(textbook(), [0.5, 2e-10 / 3.0, 0.0, -1e-17])
+    == [5_000_000_000_000_000, 666_666, 0, 0]
 }

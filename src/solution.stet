@@ -36,6 +36,12 @@ pub fn Solution.verdict(self) -> Verdict {
 // one.
 const rounding_error = 1e-7
 
+fn could_raise(fractional: Fractional, proven: Bound) -> Bool {
+  job = proven.job
+  minimum_in_steps = F64(proven.minimum() / price_step(job.stocks))
+  fractional.cost(job) * job.dearest_in_steps() > minimum_in_steps + rounding_error
+}
+
 // `steps` is about how much work it may do. Each stage can only improve the plan or the minimum.
 pub fn solve(job: Job, steps: Int) -> Solution {
   claim result.plan.job == job
@@ -55,10 +61,14 @@ pub fn solve(job: Job, steps: Int) -> Solution {
   if cost(job, runs) > proven.minimum() and Fractional.is_affordable(job, stage_steps) {
     var budget = Budget(stage_steps)
     fractional = Fractional.solve(job, edit budget)
-    minimum_in_steps = F64(proven.minimum() / price_step(job.stocks))
-    if fractional.cost(job) * job.dearest_in_steps() > minimum_in_steps + rounding_error {
+    if could_raise(fractional, proven) {
       exact = points.from_values(job, fractional.values(job))
       proven = proven.or_stronger(bound.by_points(job, exact, stage_steps))
+    }
+
+    if job.stocks.size > 1 and could_raise(fractional, proven) {
+      finer = points.in_full(job, fractional.values(job))
+      proven = proven.or_stronger(bound.by_points(job, finer, stage_steps / 4))
     }
 
     budget = Budget(budget.left + stage_steps)

@@ -138,3 +138,9 @@ test "the minimum is as high as fractions can prove, however fine the prices and
     expect solve(job, 20_000_000).bound.minimum() >= model.fractional_minimum(job)
   }
 }
+
+test "a stock that's a billion times cheaper than another doesn't weaken the minimum" {
+  stocks = [samples.unlimited(1819, 4_721_990_463), samples.unlimited(1329, 5)]
+  job = samples.job_with(stocks, 1, [(1369, 2), (1316, 2), (248, 3)], max_sizes: 1)
+  expect solved(job).bound.minimum() == 2 * 4_721_990_463 + 3 * 5
+}

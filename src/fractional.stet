@@ -100,6 +100,7 @@ pub fn Fractional.cost(self, job: Job) -> F64 {
 pub fn Fractional.optimize(edit self, job: Job, wanted: [Int], edit budget: Budget) {
   while not budget.is_spent() {
     budget.spend(pivot_steps(@basis.values.size) + @spares.sum(spare => 4 + 2 * spare.pattern.size))
+    budget.spend(4 * (@prices.size - 1))
     if @most_useful(job) is some(column) {
       replaced = @basis.bring_in(column) else return
       @keep_as_spare(replaced, wanted)
@@ -165,9 +166,7 @@ fn most_worth(job: Job, stock: Size) -> F64 {
 // What a pattern has to be worth to be cut from this stock.
 fn Fractional.charge(self, stock: Size) -> F64 { @prices[stock] + @basis.premium(stock) }
 
-fn Fractional.gain(self, cutting: Cutting) -> F64 {
-  @basis.value_of(cutting.pattern) - @charge(cutting.stock)
-}
+fn Fractional.charges(self) -> List<F64> { List.filled_by(@prices.size, stock => @charge(stock)) }
 
 fn Fractional.is_worth_using(self, cutting: Cutting) -> Bool {
   @basis.value_of(cutting.pattern) > @charge(cutting.stock) + @least_gain
@@ -185,7 +184,8 @@ fn Fractional.most_useful(edit self, job: Job) -> Column? {
     if -@basis.premium(stock) > @least_gain { return Column.unused(stock) }
   }
 
-  best = try @spares.find_max_by(spare => @gain(spare))
+  charges = @charges()
+  best = try @spares.find_max_by(spare => @basis.value_of(spare.pattern) - charges[spare.stock])
   if not @is_worth_using(@spares[best]) { return none }
   Cutting { stock, pattern } = @spares.swap_remove(best)
   Column { stock, pattern, cost: @prices[stock] }
@@ -195,7 +195,7 @@ fn Fractional.most_useful(edit self, job: Job) -> Column? {
 fn Fractional.forget_poor_spares(edit self) {
   keep = 50 + 2 * @basis.values.size
   if @spares.size <= 2 * keep { return }
-  charges = List.filled_by(@prices.size, stock => @charge(stock))
+  charges = @charges()
   @spares.sort_by(spare => {
     // Subtracting the charge can round two small values to the same loss.
     value = @basis.value_of(spare.pattern)

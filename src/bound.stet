@@ -1,14 +1,14 @@
 // A proven minimum. A Bound can only be made here, where its claim has to be proved.
 import ./budget { Budget }
-import ./exhaustive { highest_value }
-import ./job { Job, price_step }
+import ./exhaustive { fits, highest_value }
+import ./job { Job, is_plain, price_step }
 import ./knapsack { Piece, Whole, highest_values, is_allowed, value_of, weight_of }
 import ./measure {
   Measure, each_batch_is_worth_one, holds_at_most, order_worth, pattern_worth, plan_holds_the_order,
   tubing_adds_up, tubing_is_limited, worth,
 }
 import ./pattern { Batch, can_cut }
-import ./plan { Run, cost_of, fills }
+import ./plan { Run, cost_is_in_steps, cost_of, fills, plain_cost_is_lengths, stock_taken }
 import ./room { Limit, MixedNumber, is_least_cost, least_cost }
 
 // By this measure the order is worth `total`, and a length of each stock holds at most
@@ -23,6 +23,9 @@ pub type Bound {
   claim @total == order_worth(@job, @measure, @job.demands.size) and @total >= 0
   claim holds_at_most(@job, @measure, @per_length)
   claim is_least_cost(@job, @per_length, @total, @cost)
+  claim if @job.stocks is [only] {
+    @cost.numerator() * @per_length[0] == @total * only.price * @cost.denominator
+  }
 
 fn Bound.new(job: Job, measure: Measure, per_length: List<Whole>) -> Bound {
   proved require holds_at_most(job, measure, per_length)
@@ -33,11 +36,26 @@ fn Bound.new(job: Job, measure: Measure, per_length: List<Whole>) -> Bound {
 
 // The cost, rounded up to the step.
 pub fn Bound.minimum(self) -> i128 {
-  claim result == @cost.rounded_up(price_step(@job.stocks))
+  spec step = price_step(@job.stocks)
+  claim result % step == 0
+  claim (result - step) * @cost.denominator < @cost.numerator() <= result * @cost.denominator
   claim every runs: List<Run> {
     if fills(@job, runs) { cost_of(@job, runs) >= result }
   } by {
     plan_holds_the_order(@job, @measure, @per_length, runs)
+    cost_is_in_steps(@job, runs, price_step(@job.stocks))
+  }
+
+  // For a plain stock, it's `total / per_length` rounded up, and that's a number of lengths.
+  claim if is_plain(@job.stocks) and @per_length[0] >= 1 {
+    (result - 1) * @per_length[0] < @total <= result * @per_length[0]
+  }
+
+  claim every runs: List<Run> {
+    if is_plain(@job.stocks) and fills(@job, runs) { stock_taken(runs) >= result }
+  } by {
+    plan_holds_the_order(@job, @measure, @per_length, runs)
+    plain_cost_is_lengths(@job, runs)
   }
 
   @cost.rounded_up(price_step(@job.stocks))
@@ -133,9 +151,23 @@ fn by_trying_all(job: Job, points: List<Whole>, steps: Int) -> Bound? {
   pieces = pieces_on_grid(job, points, 1)
   var budget = Budget(steps), highest = List<Whole>()
   for stock in 0..job.stocks.size {
-    highest.push(
-      try highest_value(pieces, pieces.size, job.size_limit(), job.capacity(stock), edit budget)
-    )
+    invariant highest.size == stock and every earlier, limit in highest {
+      every pattern: List<Batch> {
+        if can_cut(job, earlier, pattern) { pattern_worth(job, :points(points), pattern) <= limit }
+      }
+    }
+
+    sizes = job.machine.max_sizes else Int.max_value()
+    most = try highest_value(pieces, pieces.size, sizes, job.capacity(stock), edit budget)
+    prove every pattern: List<Batch> {
+      if can_cut(job, stock, pattern) { pattern_worth(job, :points(points), pattern) <= most }
+    } by {
+      tubing_is_limited(job)
+      grid_keeps_pattern(job, points, 1, pieces, pattern)
+      prove fits(pieces, pattern, pieces.size, sizes, job.capacity(stock))
+    }
+
+    highest.push(most)
   }
 
   Bound(job, :points(points), highest)

@@ -7,7 +7,7 @@ import ./job { Demand, Job, OnHand, Stock, Stocks, is_rising }
 import ./pattern { Batch, can_cut, piece_count, piece_length }
 import ./plan {
   Run, can_cut_all, count_in, fills_exactly, is_on_hand, lengths_by_stock, cost, cost_of, produced,
-  tidied,
+  taken_of, tidied,
 }
 import ./rounding
 import ./thrift { economize }
@@ -48,6 +48,10 @@ fn split(job: Job, runs: [Run], edit rng: random.Rng) -> (List<Run>, List<Run>) 
     produced(result.0, item) + produced(result.1, item) == produced(runs, item)
   }
 
+  claim every stock: Int {
+    taken_of(result.0, stock) + taken_of(result.1, stock) == taken_of(runs, stock)
+  }
+
   var left = runs.map(run => Int(run.times))
   unused = runs.map(
     run => job.capacity(run.stock) - run.pattern.sum(batch => batch.count * job.span(batch.item))
@@ -67,6 +71,10 @@ fn split(job: Job, runs: [Run], edit rng: random.Rng) -> (List<Run>, List<Run>) 
   for at, run in runs {
     invariant every item: Int {
       produced(kept, item) + produced(taken, item) == produced(runs[..at], item)
+    }
+
+    invariant every stock: Int {
+      taken_of(kept, stock) + taken_of(taken, stock) == taken_of(runs[..at], stock)
     }
 
     if left[at] > 0 { kept.push(Run { ..run, times: left[at] }) }
@@ -119,6 +127,13 @@ fn varied_prices(job: Job, edit rng: random.Rng) -> List<F64> {
 }
 
 fn left_after(job: Job, runs: [Run]) -> Stocks {
+  claim result.size == job.stocks.size and every at, stock in job.stocks {
+    result[at].length == stock.length
+      and if stock.on_hand is some(count) {
+        result[at].on_hand is some(left) and left == count - taken_of(runs, at)
+      }
+  }
+
   taken = lengths_by_stock(job, runs)
   List.filled_by(taken.size, at => {
     Stock {
@@ -154,9 +169,12 @@ fn pieces_made(runs: [Run]) -> Map<Size, Int> {
   made
 }
 
-// The smaller job has the same machine, and its sizes are these `items` of the whole job.
+// The smaller job has the same machine and stock lengths, and its sizes are these `items` of the
+// whole job.
 spec fn is_part_of(smaller: Job, job: Job, items: [Size]) -> Bool {
   smaller.machine == job.machine
+    and smaller.stocks.size == job.stocks.size
+    and (every at, stock in job.stocks { smaller.stocks[at].length == stock.length })
     and items.size == smaller.demands.size
     and is_rising(items)
     and every at, item in items {
@@ -172,12 +190,14 @@ fn renumbered_runs(
 ) -> List<Run> {
   proved require is_part_of(smaller, job, items), can_cut_all(smaller, runs)
   claim can_cut_all(job, result)
+  claim every stock: Int { taken_of(result, stock) == taken_of(runs, stock) }
   claim every at, item in items { produced(result, item) == produced(runs, at) }
   claim every item: Size { items.has(item) or produced(result, item) == 0 }
 
   var renumbered = List<Run>()
-  for run in runs {
+  for done, run in runs {
     invariant can_cut_all(job, renumbered)
+    invariant every stock: Int { taken_of(renumbered, stock) == taken_of(runs[..done], stock) }
 
     pattern = run.pattern.map(batch => Batch { ..batch, item: items[batch.item] })
     proof renumbering_keeps_pieces(smaller, job, items, run.pattern, pattern)

@@ -61,8 +61,34 @@ pub fn price_step(stocks: Stocks) -> Int {
   }
 
   var step = 0
-  for stock in stocks { step = step.gcd(stock.price) }
+  for done, stock in stocks {
+    invariant step >= 0 and every earlier in stocks[..done] { divides(step, earlier.price) }
+    invariant every divisor: Int {
+      if divisor >= 1 and (every earlier in stocks[..done] { earlier.price % divisor == 0 }) {
+        step % divisor == 0
+      }
+    }
+
+    next = step.gcd(stock.price)
+    prove every earlier in stocks[..done] { divides(next, earlier.price) } by {
+      dividing_carries_over(next, step, earlier.price)
+    }
+
+    step = next
+  }
+
   step
+}
+
+spec fn divides(divisor: Int, number: Int) -> Bool {
+  number == 0 or (divisor >= 1 and number % divisor == 0)
+}
+
+proof fn dividing_carries_over(small: Int, middle: Int, large: Int) {
+  require divides(small, middle), divides(middle, large), large >= 0
+  claim divides(small, large)
+
+  if large != 0 { prove large == small * (middle / small * (large / middle)) }
 }
 
 // No piece may be longer than this, so that a plan always exists.

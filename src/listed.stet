@@ -25,7 +25,7 @@ pub spec fn is_valid_offer(header: Row, line: Row) -> Bool {
         and if has_no_limit(header, line) {
           price > 0
         } else {
-          count_on(header, line) is some(count) and count > 0
+          count_on(header, line) is some(count) and 1 <= count <= max_quantity
         }))
 }
 
@@ -102,4 +102,46 @@ pub spec fn are_stocks_for(stocks: [Stock], rows: [Row]) -> Bool {
         }
       }
     }
+}
+
+pub proof fn next_line_adds(header: Row, lines: [Row], line: Row) {
+  claim stock_count(header, lines + [line])
+    == stock_count(header, lines)
+      + if is_skipped(header, line)
+          or is_listed(
+            header,
+            lines,
+            length_on(header, line) else 0,
+            price_on(header, line) else 0,
+          ) {
+            0
+          } else {
+            1
+          }
+
+  claim every length: Int {
+    every price: Int {
+      is_offered = offers(header, line, length, price)
+      is_listed(header, lines + [line], length, price)
+          == (is_listed(header, lines, length, price) or is_offered)
+        and is_unlimited(header, lines + [line], length, price)
+          == (is_unlimited(header, lines, length, price)
+            or (is_offered and has_no_limit(header, line)))
+        and count_listed(header, lines + [line], length, price)
+          == count_listed(header, lines, length, price)
+            + if is_offered { max(count_on(header, line) else 0, 0) } else { 0 }
+    }
+  }
+}
+
+// No later line can make up for a bad one, or bring a total back under its limit.
+pub proof fn valid_offers_start_well(header: Row, start: [Row], rest: [Row]) {
+  claim if are_valid_offers(header, start + rest) { are_valid_offers(header, start) }
+
+  if rest.last() is some(last) {
+    earlier = start + rest[..rest.size - 1]
+    valid_offers_start_well(header, start, rest[..rest.size - 1])
+    next_line_adds(header, earlier, last)
+    prove start + rest == earlier + [last]
+  }
 }

@@ -62,6 +62,16 @@ pub proof fn plain_cost_is_lengths(job: Job, runs: [Run]) {
   claim cost_of(job, runs) == stock_taken(runs)
 }
 
+pub proof fn cost_is_in_steps(job: Job, runs: [Run], step: Int) {
+  require step >= 1, every stock in job.stocks { stock.price % step == 0 }
+  claim cost_of(job, runs) == step * runs.sum(run => run.times * (price_of(job, run.stock) / step))
+
+  if runs.last() is some(last) {
+    cost_is_in_steps(job, runs[..runs.size - 1], step)
+    prove price_of(job, last.stock) == step * (price_of(job, last.stock) / step)
+  }
+}
+
 pub fn cost(job: Job, runs: [Run]) -> i128 {
   claim result == cost_of(job, runs)
 
@@ -101,7 +111,10 @@ pub fn tidied(job: ProofOnly<Job>, runs: [Run]) -> List<Run> {
       produced_in_all(totals, item) == produced(runs[..done], item)
     }
 
-    add_run(edit totals, run)
+    invariant every stock: Int { taken_in_all(totals, stock) == taken_of(runs[..done], stock) }
+    invariant cost_in_all(job, totals) == cost_of(job, runs[..done])
+
+    add_run(job, edit totals, run)
   }
 
   joined = totals.map((cutting, times) => {
@@ -115,7 +128,22 @@ spec fn produced_in_all(totals: Map<Cutting, Int>, item: Int) -> Int {
   totals.entry_list().sum(entry => entry.value * count_in(entry.key.pattern, item))
 }
 
-fn add_run(edit totals: Map<Cutting, Int>, run: Run) {
+spec fn taken_in_all(totals: Map<Cutting, Int>, stock: Int) -> Int {
+  totals.entry_list().sum(entry => if entry.key.stock == stock { entry.value } else { 0 })
+}
+
+spec fn cost_in_all(job: Job, totals: Map<Cutting, Int>) -> Int {
+  totals.entry_list().sum(entry => entry.value * price_of(job, entry.key.stock))
+}
+
+fn add_run(job: ProofOnly<Job>, edit totals: Map<Cutting, Int>, run: Run) {
+  claim every stock: Int {
+    taken_in_all(totals, stock)
+      == taken_in_all(old totals, stock) + if run.stock == stock { run.times } else { 0 }
+  }
+
+  claim cost_in_all(job, totals)
+    == cost_in_all(job, old totals) + run.times * price_of(job, run.stock)
   claim every item: Int {
     produced_in_all(totals, item)
       == produced_in_all(old totals, item) + run.times * count_in(run.pattern, item)

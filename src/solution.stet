@@ -54,6 +54,9 @@ pub fn solve(job: Job, steps: Int) -> Solution {
   claim cost_of(job, result.plan.runs) <= cost_of(job, draft.greedy_plan(job))
   claim result.bound.minimum() >= bound.by_tubing(job).minimum()
 
+  // The tubing is the argument whenever it proves as much.
+  claim result.bound.measure is :tubing or result.bound.minimum() > bound.by_tubing(job).minimum()
+
   stage_steps = steps / 3
   var runs = draft.greedy_plan(job)
   economize(job, edit runs)

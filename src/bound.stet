@@ -164,7 +164,6 @@ fn by_trying_all(job: Job, points: List<Whole>, steps: Int) -> Bound? {
     } by {
       tubing_is_limited(job)
       grid_keeps_pattern(job, points, 1, pieces, pattern)
-      prove fits(pieces, pattern, pieces.size, sizes, job.capacity(stock))
     }
 
     highest.push(most)

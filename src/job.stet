@@ -69,12 +69,7 @@ pub fn price_step(stocks: Stocks) -> Int {
       }
     }
 
-    next = step.gcd(stock.price)
-    prove every earlier in stocks[..done] { divides(next, earlier.price) } by {
-      dividing_carries_over(next, step, earlier.price)
-    }
-
-    step = next
+    step = step.gcd(stock.price)
   }
 
   step
@@ -82,13 +77,6 @@ pub fn price_step(stocks: Stocks) -> Int {
 
 spec fn divides(divisor: Int, number: Int) -> Bool {
   number == 0 or (divisor >= 1 and number % divisor == 0)
-}
-
-proof fn dividing_carries_over(small: Int, middle: Int, large: Int) {
-  require divides(small, middle), divides(middle, large), large >= 0
-  claim divides(small, large)
-
-  if large != 0 { prove large == small * (middle / small * (large / middle)) }
 }
 
 // No piece may be longer than this, so that a plan always exists.

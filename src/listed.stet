@@ -142,6 +142,5 @@ pub proof fn valid_offers_start_well(header: Row, start: [Row], rest: [Row]) {
     earlier = start + rest[..rest.size - 1]
     valid_offers_start_well(header, start, rest[..rest.size - 1])
     next_line_adds(header, earlier, last)
-    prove start + rest == earlier + [last]
   }
 }

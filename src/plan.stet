@@ -66,10 +66,7 @@ pub proof fn cost_is_in_steps(job: Job, runs: [Run], step: Int) {
   require step >= 1, every stock in job.stocks { stock.price % step == 0 }
   claim cost_of(job, runs) == step * runs.sum(run => run.times * (price_of(job, run.stock) / step))
 
-  if runs.last() is some(last) {
-    cost_is_in_steps(job, runs[..runs.size - 1], step)
-    prove price_of(job, last.stock) == step * (price_of(job, last.stock) / step)
-  }
+  if runs.last() is some(last) { cost_is_in_steps(job, runs[..runs.size - 1], step) }
 }
 
 pub fn cost(job: Job, runs: [Run]) -> i128 {

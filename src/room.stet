@@ -78,7 +78,6 @@ fn cost_ending_with(job: Job, per_length: [Whole], total: i128, last: Size) -> M
     denominator: room,
   }
 
-  prove cost.numerator() == paid * room + rest * stock.price
   prove every runs: List<Run> {
     if can_cut_all(job, runs) and is_on_hand(job, runs) and room_in(runs, per_length) >= total {
       cost_of(job, runs) * room >= cost.numerator()

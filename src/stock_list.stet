@@ -49,6 +49,8 @@ pub fn parse(text: Str) -> Stocks {
   while next_filled_row(edit reader) {
     invariant rows == [header] + done + filled_rows(reader.remaining())
     invariant are_well_formed(text.lines()) == are_well_formed(reader.remaining())
+
+    // The lines so far are a good start to a list, and the map says what they offer.
     invariant are_valid_offers(header, done) and are_supplies_of(supplies, header, done)
 
     spec earlier = done
@@ -60,13 +62,11 @@ pub fn parse(text: Str) -> Stocks {
       proof_only(header),
       proof_only(earlier),
     ) catch problem {
-      prove rows[1..] == done + filled_rows(reader.remaining())
       proof valid_offers_start_well(header, done, filled_rows(reader.remaining()))
       fail BadLine { line: reader.line, problem }
     }
   }
 
-  prove rows[1..] == done
   if not has_unlimited(supplies, proof_only(header), proof_only(done)) { fail NothingUnlimited {} }
   stocks_from(supplies, proof_only(rows))
 }
@@ -97,12 +97,6 @@ fn has_unlimited(
   proved require are_valid_offers(header, lines), are_supplies_of(supplies, header, lines)
   claim result == any line in lines { has_no_limit(header, line) }
 
-  prove every kind, supply in supplies {
-    supply.is_unlimited == is_unlimited(header, lines, kind.length, kind.price)
-  } by {
-    prove supply_of(supplies, kind.length, kind.price) == supply
-  }
-
   prove every line in lines {
     if has_no_limit(header, line) {
       supply_of(
@@ -111,8 +105,6 @@ fn has_unlimited(
         price_on(header, line) else 0,
       )?.is_unlimited == true
     }
-  } by {
-    prove is_unlimited(header, lines, length_on(header, line) else 0, price_on(header, line) else 0)
   }
 
   supplies.any((_, supply) => supply.is_unlimited)

@@ -38,8 +38,6 @@ pub fn economize(job: Job, edit runs: List<Run>) {
   var taken = lengths_by_stock(job, runs)
   best_first = stocks.sorted_by(stock => (job.stocks[stock].price, job.stocks[stock].length))
   for done, stock in best_first {
-    invariant fills_exactly(job, runs) and is_tally(job, runs, taken)
-    invariant cost_of(job, runs) <= cost_of(job, old runs)
     invariant every earlier in best_first[..done] { is_put_to_use(job, runs, earlier) }
 
     fill(job, stock, edit runs, edit taken)
@@ -70,8 +68,6 @@ fn fill(job: Job, stock: Size, edit runs: List<Run>, edit taken: [Int]) {
   var at = 0
   while at < runs.size and spare.is_left(taken[stock]) {
     invariant fills_exactly(job, runs) and is_tally(job, runs, taken)
-    invariant cost_of(job, runs) <= cost_of(job, old runs)
-    invariant keeps_better_stocks(job, old runs, runs, stock)
     invariant 0 <= at <= runs.size
       and every earlier in 0..at { not belongs_on(job, runs[earlier], stock) }
 

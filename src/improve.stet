@@ -113,7 +113,12 @@ fn replanned(
   opening = if kept.is_empty() { any_pattern(fractional, edit rng) } else { none }
   var planned = rounding.whole_lengths(smaller, fractional, edit budget, opening)
   economize(smaller, edit planned)
-  renumbered_runs(proof_only(smaller), proof_only(job), planned, items)
+  renumbered = renumbered_runs(proof_only(smaller), proof_only(job), planned, items)
+
+  // Taking the two kinds of item apart keeps the proof quick.
+  prove every item in items { produced(renumbered, item) == produced(runs, item) }
+  prove every item: Size { items.has(item) or produced(runs, item) == 0 }
+  renumbered
 }
 
 // The cheapest whole lengths may be of a stock that fractions would never use. Moving the prices

@@ -1,6 +1,6 @@
 # cutplan
 
-Plans how to cut stock lengths of tubing into ordered pieces, and proves, in exact fractions, how few lengths any plan could use.
+Plans how to cut stock lengths of tubing into ordered pieces, and proves, in exact fractions, how few lengths any plan could use. Given [a list of stocks](#a-list-of-stocks), it aims for the least cost, and proves how little any plan could cost.
 
     stet build -o tmp/cutplan
     tmp/cutplan examples/door-harness.csv --stock 3000 --kerf 1.5 --max-sizes 2
@@ -43,11 +43,53 @@ It prints a summary, the operator's instructions and the argument for the minimu
 | Option | Meaning |
 |-|-|
 | `--stock LENGTH` | The stock length |
+| `--stock-list FILE` | A list of stocks, in place of `--stock` |
 | `--kerf LENGTH` | The waste per cut |
 | `--max-sizes N` | The most different sizes that the machine allows in a pattern. There's no limit by default |
 | `--effort N` | How long to search a hard order, very roughly in seconds. It's 30 by default |
 
-Give every length in the same unit, with up to four decimal places. The exit code is 0 for a plan, whether or not it's best, 1 for a mistake in the order, 2 for a wrong option or a file that can't be read, and 3 if output was lost.
+Give every length in the same unit, with up to four decimal places. The exit code is 0 for a plan, whether or not it's best, 1 for a mistake in the order or the stock list, 2 for a wrong option or a file that can't be read, and 3 if output was lost.
+
+## A list of stocks
+    tmp/cutplan examples/door-harness.csv --stock-list examples/stock.csv --kerf 1.5 --max-sizes 2
+
+The list is CSV, with the order's rules for lines, quotes, headers and lengths.
+
+    length,price,on_hand
+    3000,21.5,
+    2200,16,
+    1400,0,12
+    950,0,30
+
+- `price` is for one length, from 0 to 1,000,000. `on_hand` is blank for no limit, and a line with 0 there is skipped.
+- Lines with the same length and price are one stock. Their counts add up, to 1,000,000,000 at most, and a blank makes it unlimited. There may be 1,000 stocks.
+- Some stock has to be unlimited, and no unlimited line may be free. A piece that's longer than every unlimited stock refuses the order, even if a leftover would hold it.
+
+The summary then says what to take, and what it costs:
+
+    Order:    2,303 pieces in 4 sizes
+    Machine:  1.5 lost per cut, at most 2 sizes per pattern
+    Plan:     484 stock lengths in 7 patterns
+    Take:     376 of 3000 at 21.5
+    Take:     66 of 2200 at 16
+    Take:     12 of 1400 at 0, leaving 0
+    Take:     30 of 950 at 0, leaving 0
+    Tubing:   1292760 in pieces + 3454.5 in cuts + 22285.5 scrap = 1318500
+    Scrap:    1.69%
+    Cost:     9140
+    Minimum:  9138.5
+    Verdict:  1.5 above the minimum. A cheaper plan may exist.
+
+Each argument for the minimum gives a total, and how much of it a length of each stock can hold. To check one, buy that total from the stocks that hold it most cheaply, within the counts on hand and using fractions of lengths. Then round up to the *step*, which is the largest number that divides every price. When the step is much less than a price, even the cheapest plan is seldom called best, since whole lengths can't reach the minimum.
+
+test/quality_list.py has 20 made-up orders of 40 sizes, each with three unlimited stocks and 100 different leftovers, which are free in half of them. At the default effort, which took under 15 seconds each, their plans are this far above the minimum, in lengths of the dearest stock:
+
+| Sizes per pattern | Orders | On average | At worst |
+|-|-:|-:|-:|
+| Any number | 5 | 0.14 | 0.33 |
+| At most 4 | 5 | 0.08 | 0.28 |
+| At most 2 | 5 | 0.12 | 0.19 |
+| One | 5 | 0.50 | 0.94 |
 
 ## Quotes in an order
 - A cell is quoted only if its very first character is `"`. In any other cell, even one that starts with a space, `"` is an ordinary character. So `1/2" loom` is a good part name, and `12"` is a bad length.
@@ -58,31 +100,39 @@ Give every length in the same unit, with up to four decimal places. The exit cod
 The limit is that no cell can have two lines, so a spreadsheet's two-line remark refuses the order. Nor does a ditto mark ever mean "as above". At the start of a cell it opens a quote, and a second one on that line closes it. All between them is then one cell, so the line is refused for having too few.
 
 ## How it works
-1. It solves a fractional plan, which gives each piece a value (src/fractional.stet). It invents patterns that are worth more than a stock length (src/invent.stet), and repeats. This search uses floats, and only ever proposes.
-2. It turns the values into exact fractions, and finds in whole numbers the most that one length can hold. The order's worth divided by that is the minimum (src/bound.stet). If counting the tubing, or how often each size has to appear, proves as much, it prints that simpler argument.
+1. It solves a fractional plan, which gives each piece a value (src/fractional.stet). It invents patterns that are worth more than a stock length costs (src/invent.stet), and repeats. This search uses floats, and only ever proposes.
+2. It turns the values into exact fractions, and finds in whole numbers the most that one length can hold. The least that enough lengths to hold the order's worth can cost is the minimum (src/bound.stet and src/room.stet). If counting the tubing, or how often each size has to appear, proves as much, it prints that simpler argument.
 3. It rounds the plan to whole lengths one pattern at a time (src/rounding.stet), and then plans a few lengths at a time again until it reaches the minimum or the effort is spent (src/improve.stet).
+4. It moves each pattern to the cheapest stock that's left over and will hold it (src/thrift.stet).
 
-The search is skipped if cutting the longest pieces first already reaches the minimum. With hundreds of different sizes, the fractional plan may need a higher `--effort` to finish. With thousands it's skipped unless you raise that, and above 10,000 it always is.
+`--stock` is planned as a list of one unlimited stock, whose cost is the number of lengths.
+
+The search is skipped if cutting the longest pieces first already reaches the minimum. With hundreds of different sizes, the fractional plan may need a higher `--effort` to finish. With thousands it's skipped unless you raise that, and above 10,000 it always is. Each limited stock counts as one more size here.
 
 Of the 105 made-up orders in test/quality.py, which have 12 to 150 sizes, 93 get a best plan, and the rest are 1 or 2 lengths above the minimum. More effort may close a gap, but for some orders no plan can reach the minimum.
 
 ## What's proved
 - **You get every piece that you ordered, and no others.** For each length, the printed instructions cut as many pieces as the order's lines add up to. src/ordered.stet says what an order's text asks for, and which orders are good. The reader accepts all of those, and no others.
 - **No line is ever taken as part of another.** Each line's cells come from that line alone, by the rules for quotes above. Which line a refusal names is only tested.
-- **Every pattern fits the stock, and has no more sizes than the machine allows.**
-- **A pattern's pieces, cuts and scrap add up to exactly the stock length,** and the scrap is never negative.
-- **No plan can use fewer lengths than the minimum.** That covers every way to fill the order on this machine, even with spare pieces.
+- **The stocks are just those on your list,** with their lines added up. src/listed.stet says what a list's text offers, and which lists are good. The reader accepts all of those, and no others.
+- **A plan never takes more of a stock than is on hand.**
+- **No length is taken while a cheaper one, or a shorter one at the same price, is left over and would hold its pieces.**
+- **Every pattern fits its own stock, and has no more sizes than the machine allows.**
+- **A pattern's pieces, cuts and scrap add up to exactly its own stock's length,** and the scrap is never negative.
+- **No plan can use fewer lengths than the minimum, and none that stays within your list can cost less.** That covers every way to fill the order on this machine, even with spare pieces.
 - **A plan is called best exactly when it reaches the minimum,** so nobody can beat it.
-- **The printed summary and instructions say just that,** for the order and the options that were read. src/printed.stet gives their text to the byte, with the totals, the "Minimum" and the "Verdict". No length is rounded, and the scrap percentage is right to the nearest hundredth. A run that exits with 0 has printed the whole report, or the help. Once a good order has been read, only lost output gives another exit code. If writing the report or the help fails, the exit code is 3.
+- **The printed summary and instructions say just that,** for the order, the list and the options that were read. src/printed.stet gives their text to the byte, with the totals, the "Take" lines and the "Cost", which are just what the patterns use, the "Minimum" and the "Verdict". No length or price is rounded, and the scrap percentage is right to the nearest hundredth. A run that exits with 0 has printed the whole report, or the help. Once a good order has been read, only lost output gives another exit code. If writing the report or the help fails, the exit code is 3.
 - **The search's plan is never thrown out by the final check,** wherever the effort runs out. A pattern that the machine can't cut would be turned down when the search offered it, and its pieces planned another way.
-- **The search never makes things worse.** The plan is no longer than the one that it starts from, and the minimum is at least what the tubing alone proves. That it starts by cutting the longest pieces first is only tested.
+- **The search never makes things worse.** The plan takes no more lengths than the one that it starts from, or with a list, costs no more. The minimum is at least the tubing argument's, and another argument is only used if its minimum is higher. That it starts by cutting the longest pieces first is only tested. So is that, with several stocks, the tubing argument's figure is as high as taking the cheapest room first gives.
 
 The proofs are about runs that finish. They don't rule out a crash, running out of memory, or a search that never ends. What counts as a line or a number is as Stet's library defines it.
 
 ## What's only tested
 - **How high the minimum is.** On tiny orders it has to equal the higher of the exact fractional optimum, rounded up, and the count of how often each size must appear. That includes orders whose patterns fit, or miss, by a ten-thousandth. With too little effort it can be lower, though it's still true. If the lengths are very finely divided, the points may be rounded, which matters once an order has hundreds of thousands of pieces, or many sizes.
+- **How high a list's minimum is.** On tiny orders it has to be at least the exact fractional optimum, even with prices near 1,000,000 that differ by a ten-thousandth. A list of one stock has to give the same plan and minimum as `--stock`.
+- **How cheap a list's plan is.** On tiny orders it has to be within one of the dearest lengths of the cheapest plan. Of 300 whose stocks are close rivals, 297 get the cheapest. test/quality_list.py puts limits just above the figures for 20 larger ones.
 - **How short the plan is.** On tiny orders it has to be within one length of the fewest, which is found by trying every plan. Of 500 tiny orders that a greedy plan gets wrong, 499 get the fewest. test/quality.py checks the figures above for 105 larger ones.
-- **The printed argument,** from "Why no plan can use fewer" on. The minimum that it explains is proved, but its text isn't. test/audit.py works out each of its figures again, and the plan's sums, for over 500 orders, which include the ends of the ranges and one of 20,000 sizes.
-- **The command line and the mistakes that it reports:** reading the options and the named file, the help's text, the messages, their line numbers and the other exit codes.
+- **The printed argument,** from "Why no plan can" on. The minimum that it explains is proved, but its text isn't. test/audit.py works out each of its figures again, and the plan's sums, for over 500 orders, which include the ends of the ranges and one of 20,000 sizes. test/audit_list.py does the same for over 500 lists, one of them with 1,000 stocks.
+- **The command line and the mistakes that it reports:** reading the options and the named files, the help's text, the messages, their line numbers and the other exit codes.
 - **Time and memory.** With little effort, orders of 100,000 sizes have to take under 2 seconds' worth of steps, and 256 MB.
-- **That the order of the lines doesn't matter,** and that patterns are listed with the most used first.
+- **That the order of either file's lines doesn't matter,** and that patterns are listed with the most used first.

@@ -184,11 +184,22 @@ fn Fractional.most_useful(edit self, job: Job) -> Column? {
     if -@basis.premium(stock) > @least_gain { return Column.unused(stock) }
   }
 
-  charges = @charges()
-  best = try @spares.find_max_by(spare => @basis.value_of(spare.pattern) - charges[spare.stock])
+  best = try @best_spare()
   if not @is_worth_using(@spares[best]) { return none }
   Cutting { stock, pattern } = @spares.swap_remove(best)
   Column { stock, pattern, cost: @prices[stock] }
+}
+
+// Much of the search's time goes here, and this loop is quicker than `find_max_by`.
+fn Fractional.best_spare(self) -> Size? {
+  charges = @charges()
+  var best: Size? = none, highest = 0.0
+  for at, spare in @spares {
+    gain = @basis.value_of(spare.pattern) - charges[spare.stock]
+    if gain > highest { (best, highest) = (at, gain) }
+  }
+
+  best
 }
 
 // Every pivot reads every spare, and one that's forgotten can be invented again.

@@ -1,8 +1,8 @@
 # Notes
 
 ## Open questions about the spec
-- **Should a plan with no scrap be worded the same way with a stock list as with `--stock`?** Today it isn't. The ticket's case for a list says "Scrap: 0.00%", and `--stock` has to go on saying "Scrap: none". An empty order takes no tubing, and says "none" either way.
-- **Does a blank `on_hand` excuse counts that add up to more than 1,000,000,000?** We assume not. The list is refused at the line that passes the limit, wherever the blank line is, so that the order of the lines doesn't matter.
+- **Does a stock that's no longer than the trim still count toward the step?** We assume not. It's left out like a line with 0 on hand, so neither its price nor its room can lower the minimum. That's what typing shorter stocks gives, since such a stock couldn't be typed at all.
+- **Is a trim that uses up `--stock`, or every unlimited stock, a bad value?** We assume not, since it's in the option's range. Any piece is then too long, which exits with 1, and an empty order still gets its report.
 
 ## Rules that always hold
 1. On every stock length, the pieces, the cuts and the scrap add up to exactly that stock's own length.
@@ -12,9 +12,12 @@
 5. A plan is called best only when it reaches the proven minimum.
 6. If I get a plan, it cuts the pieces on every line of my file. No line is ever taken as part of another.
 7. A plan never takes more of a stock than I have on hand, and its "Take" lines and cost are exactly what its patterns use.
+8. Every length that a plan takes is trimmed once, and no piece comes from the trimmed end.
 
 ## Other rules
 - The last piece of a length needs no whole cut. A piece may end exactly where the stock ends, and if less than a cut's width is left after it, the last cut takes just that. A machine that needs a tail to grip should be given a shorter stock length, and the scrap figures then leave the tails out.
+- A piece that's longer than what the trim leaves of every unlimited stock refuses the order.
+- A plan with no scrap says "Scrap: none", with `--stock` or a list.
 - A plan cuts no spare pieces. Tubing that isn't needed is left whole and counted as scrap.
 - Lines of the same length are one size.
 - "Best" is only about the number of stock lengths, or with a stock list, the cost. The number of patterns isn't minimized, and nor is the number of free leftovers that are taken.
@@ -29,5 +32,6 @@
 - A length may have trailing zeros or an exponent, as in 12.50000 or 1e3. A quantity may have no point, so that 1.000 is never read as 1. Neither may have commas.
 - A stock list's line with 0 on hand is skipped, whatever its length and price, so its price doesn't count toward the step.
 - The stock list has to be a file, and not `-`. It's judged before the order is even read, so a bad list exits with 1 although the order's file is missing.
+- Counts of one stock that add up to more than 1,000,000,000 refuse the list at the line that passes the limit, even if another line makes that stock unlimited.
 - A list with too many stocks is refused at the line that brings the 1,001st. One with no unlimited stock is refused with no line number.
 - The counts on a "Take" line have commas, like the summary's other counts. Prices and costs have none, like lengths.

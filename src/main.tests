@@ -270,7 +270,7 @@ test "a spreadsheet's list is read, and its lines are added up" with scenarios {
     Take:     3 of 1000 at 4.25, leaving 0
     Take:     1 of 1000 at 12.75
     Tubing:   3984 in pieces + 16 in cuts + 0 scrap = 4000
-    Scrap:    0.00%
+    Scrap:    none
     Cost:     25.5
     Minimum:  25.5
     Verdict:  Best. No plan can cost less.

@@ -34,10 +34,9 @@ pub spec fn counted(count: Int, noun: [u8]) -> [u8] {
 
 pub spec fn summary(job: Job, goal: Goal, runs: [Run], minimum: Int) -> [u8] {
   job_lines(job, goal) + plan_line(runs) + match goal {
-    :fewest_lengths => tubing_lines(job, goal, runs) + minimum_lines(stock_taken(runs), minimum)
-    :least_cost => take_lines(job, runs)
-      + tubing_lines(job, goal, runs)
-      + cost_lines(cost_of(job, runs), minimum)
+    :fewest_lengths => tubing_lines(job, runs) + minimum_lines(stock_taken(runs), minimum)
+    :least_cost =>
+      take_lines(job, runs) + tubing_lines(job, runs) + cost_lines(cost_of(job, runs), minimum)
   }
 }
 
@@ -94,15 +93,9 @@ pub spec fn stock_name(job: Job, stock: Int) -> [u8] {
   " of " + length_numeral(stock_length(job, stock)) + " at " + length_numeral(price_of(job, stock))
 }
 
-pub spec fn tubing_lines(job: Job, goal: Goal, runs: [Run]) -> [u8] {
+pub spec fn tubing_lines(job: Job, runs: [Run]) -> [u8] {
   total = tubing_taken(job, runs)
   scrap = total_scrap(job, runs)
-  percent: [u8] = if goal is :least_cost and scrap == 0 and total > 0 {
-    "0.00%"
-  } else {
-    percent_numeral(scrap, total)
-  }
-
   "Tubing:   "
     + length_numeral(ordered_length(job))
     + " in pieces + "
@@ -113,7 +106,7 @@ pub spec fn tubing_lines(job: Job, goal: Goal, runs: [Run]) -> [u8] {
     + length_numeral(total)
     + "\n"
     + "Scrap:    "
-    + percent
+    + percent_numeral(scrap, total)
     + "\n"
 }
 

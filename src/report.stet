@@ -30,8 +30,8 @@ fn summary(solution: Solution, goal: Goal) -> Text {
 
   plan = solution.plan
   describe_job(plan.job, goal) + describe_plan(plan) + match goal {
-    :fewest_lengths => describe_tubing(plan, goal) + describe_minimum(solution)
-    :least_cost => describe_stocks(plan) + describe_tubing(plan, goal) + describe_cost(solution)
+    :fewest_lengths => describe_tubing(plan) + describe_minimum(solution)
+    :least_cost => describe_stocks(plan) + describe_tubing(plan) + describe_cost(solution)
   }
 }
 
@@ -92,22 +92,14 @@ fn stock_name(job: Job, stock: Size) -> Text {
   " of {length_text(job.stocks[stock].length)} at {length_text(job.stocks[stock].price)}"
 }
 
-fn describe_tubing(plan: Plan, goal: Goal) -> Text {
-  claim result == printed.tubing_lines(plan.job, goal, plan.runs)
+fn describe_tubing(plan: Plan) -> Text {
+  claim result == printed.tubing_lines(plan.job, plan.runs)
 
   Tubing { in_pieces, in_cuts, scrap } = tubing_of(plan)
   total = in_pieces + in_cuts + scrap
-
-  // Only with a stock list is no scrap given as a percentage. NOTES.md asks about that.
-  percent: Text = if goal is :least_cost and scrap == 0 and total > 0 {
-    "0.00%"
-  } else {
-    percent_text(scrap, total)
-  }
-
   "Tubing:   {length_text(in_pieces)} in pieces + {length_text(in_cuts)} in cuts + "
     + "{length_text(scrap)} scrap = {length_text(total)}\n"
-    + "Scrap:    {percent}\n"
+    + "Scrap:    {percent_text(scrap, total)}\n"
 }
 
 // Where all of a plan's tubing goes.

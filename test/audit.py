@@ -46,7 +46,7 @@ def audit_instructions(summary, patterns, order, stocks, kerf, max_sizes):
         [percent] = numbers("Scrap:#%", summary)
         assert abs(percent - 100 * totals[2] / tubing) <= Fraction(1, 200)
     else:
-        assert f"Scrap:    {'0.00%' if 'Cost:' in summary else 'none'}\n" in summary
+        assert "Scrap:    none\n" in summary
     return lengths
 
 

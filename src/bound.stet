@@ -68,7 +68,10 @@ pub fn Bound.or_stronger(take self, take other: Bound?) -> Bound {
 
 pub fn by_tubing(job: Job) -> Bound {
   claim result.job == job
-  claim every at, stock in job.stocks { result.per_length[at] == stock.length + job.machine.kerf }
+  claim every at, stock in job.stocks {
+    result.per_length[at] == max(stock.length - job.machine.trim, 0) + job.machine.kerf
+  }
+
   claim result.total
     == job.demands.sum(demand => demand.quantity * (demand.length + job.machine.kerf))
 

@@ -166,7 +166,7 @@ fn longest_first(job: Job, stock: Size, wanted: [Int], edit skips: [Int]) -> Pat
   claim skip_nothing_wanted(skips, wanted)
   claim if result.is_empty() {
     every item, count in wanted {
-      count <= 0 or job.demands[item].length > job.stocks[stock].length
+      count <= 0 or job.machine.trim + job.demands[item].length > job.stocks[stock].length
     }
   } else {
     can_cut(job, stock, result)

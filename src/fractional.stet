@@ -37,7 +37,9 @@ fn row_count(job: Job) -> Size {
 fn pivot_steps(rows: Size) -> Int { 200 + rows * rows / 3 }
 
 fn is_of_use(job: Job, stock: Stock) -> Bool {
-  stock.is_left(0) and job.demands.last() is some(shortest) and shortest.length <= stock.length
+  stock.is_left(0)
+    and job.demands.last() is some(shortest)
+    and shortest.length <= job.machine.after_trim(stock.length)
 }
 
 // A stock that's of no use needs no row.
@@ -159,7 +161,7 @@ pub fn Fractional.settle(edit self, position: Size, times: Int, draft: Draft) {
 // All that a length of this stock holds could be cut from fewer unlimited lengths than this, since
 // any two of those can be more than half full, or else have one size each.
 fn most_worth(job: Job, stock: Size) -> F64 {
-  unlimited = longest_unlimited(job.stocks) + job.machine.kerf
+  unlimited = job.machine.after_trim(longest_unlimited(job.stocks)) + job.machine.kerf
   F64(job.size_limit() + 2 * job.capacity(stock).ceil_div(unlimited))
 }
 

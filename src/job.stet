@@ -14,14 +14,19 @@ pub const max_stocks = 1000
 
 pub type Length = Int where 1 <= it <= max_ticks
 pub type Kerf = Int where 0 <= it <= max_ticks
+pub type Trim = Int where 0 <= it <= max_ticks
 pub type Quantity = Int where 1 <= it <= max_quantity
 pub type Price = Int where 0 <= it <= max_price
 pub type OnHand = Int where 0 <= it <= max_quantity
 pub type SizeLimit = Int where it >= 1
 
 // `kerf` is the tubing that one cut wastes, and `max_sizes` is how many different sizes the machine
-// can cut from one stock length, if it has a limit.
-pub data Machine { kerf: Kerf, max_sizes: SizeLimit? = none }
+// can cut from one stock length, if it has a limit. `trim` is what comes off the front of each
+// length first, including the cut that removes it.
+pub data Machine { kerf: Kerf, max_sizes: SizeLimit? = none, trim: Trim = 0 }
+
+// What's left of a stock length for the pieces and their cuts.
+pub fn Machine.after_trim(self, length: Length) -> Int { max(length - @trim, 0) }
 
 // `price` is for one length, and `on_hand` is none if there's no limit.
 pub data Stock { length: Length, price: Price, on_hand: OnHand? = none }
@@ -79,7 +84,7 @@ spec fn divides(divisor: Int, number: Int) -> Bool {
   number == 0 or (divisor >= 1 and number % divisor == 0)
 }
 
-// No piece may be longer than this, so that a plan always exists.
+// No piece may be longer than what the trim leaves of this, so that a plan always exists.
 pub fn longest_unlimited(stocks: Stocks) -> Length {
   claim any stock in stocks { stock.on_hand is none and stock.length == result }
   claim every stock in stocks {
@@ -95,7 +100,8 @@ pub data Demand { length: Length, quantity: Quantity }
 // There's one demand for each size, longest first. An "item" is a position in `demands`.
 pub data Job { machine: Machine, stocks: Stocks, demands: List<Demand> }
   where any stock in stocks {
-    stock.on_hand is none and every demand in demands { demand.length <= stock.length }
+    stock.on_hand is none
+      and every demand in demands { machine.trim + demand.length <= stock.length }
   },
     every item in 1..demands.size { demands[item - 1].length > demands[item].length }
 
@@ -112,9 +118,12 @@ pub spec fn Job.quantity_of(self, length: Int) -> Int {
 pub fn Job.quantities(self) -> List<Int> { @demands.map(demand => Int(demand.quantity)) }
 
 // A piece takes up its own length and one cut, which together are its *span*. The last piece needs
-// no cut after it, so the spans in a pattern may add up to the stock length and one cut.
+// no cut after it, so the spans in a pattern may add up to the trimmed length and one cut.
 pub fn Job.span(self, item: Size) -> Int { @demands[item].length + @machine.kerf }
-pub fn Job.capacity(self, stock: Size) -> Int { @stocks[stock].length + @machine.kerf }
+
+pub fn Job.capacity(self, stock: Size) -> Int {
+  @machine.after_trim(@stocks[stock].length) + @machine.kerf
+}
 
 // The most different sizes that a pattern may have.
 pub fn Job.size_limit(self) -> Int { min(@machine.max_sizes else @demands.size, @demands.size) }

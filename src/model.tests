@@ -9,7 +9,7 @@ pub fn is_possible(job: Job, stock: Size, counts: [Int]) -> Bool {
     return false
   }
 
-  var position = 0
+  var position = Int(job.machine.trim)
   for item, count in counts {
     for _ in 0..count {
       position += job.demands[item].length

@@ -38,12 +38,13 @@ pub fn parse(text: Str, machine: Machine, stocks: Stocks) -> Job {
 
   // Every good order is accepted, and no other is.
   claim succeeds
-    == (are_well_formed(text.lines()) and is_valid_order(rows, longest_unlimited(stocks)))
+    == (are_well_formed(text.lines())
+      and is_valid_order(rows, longest_unlimited(stocks) - machine.trim))
   claim if succeeds {
     is_job_for(result, rows) and result.machine == machine and result.stocks == stocks
   }
 
-  longest = longest_unlimited(stocks)
+  longest = longest_unlimited(stocks) - machine.trim
   var reader = Reader(text)
   if not next_filled_row(edit reader) { fail BadLine { line: 1, problem: :missing_column } }
   columns = find_columns(reader.row) catch problem { fail BadLine { line: reader.line, problem } }
@@ -105,7 +106,7 @@ fn add_line(
   edit totals: Map<Length, Quantity>,
   row: [Text],
   columns: Columns,
-  stock: Length,
+  stock: Int,
   header: ProofOnly<Row>,
 ) {
   proved require are_columns_of(columns, header)

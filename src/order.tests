@@ -161,3 +161,10 @@ test "a piece has to fit an unlimited stock" {
     problem: :too_long,
   }
 }
+
+test "a piece has to fit what the trim leaves" {
+  (trim, line) = each((2_0000, 3), (2_0001, 2), (9_0000, 2), (10_0000, 2))
+  text = "length,quantity\n7,1\n7.0001,1\n"
+  expect parse(text, Machine { kerf: 1_0000, trim }, plain_stock(9_0000)) fails BadLine(bad)
+    and bad == BadLine { line, problem: :too_long }
+}

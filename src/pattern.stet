@@ -32,14 +32,16 @@ pub spec fn is_listed_in_order(pattern: [Batch], item_count: Int) -> Bool {
     and every at in 1..pattern.size { pattern[at - 1].item < pattern[at].item }
 }
 
-// What the machine can do: the pieces and the cuts between them fit, and there aren't too many
-// sizes.
+// What the machine can do: the trim, the pieces and the cuts between them fit, and there aren't too
+// many sizes.
 pub spec fn can_cut(job: Job, stock: Int, pattern: [Batch]) -> Bool {
   0 <= stock < job.stocks.size
     and is_listed_in_order(pattern, job.demands.size)
     and pattern.size >= 1
     and (if job.machine.max_sizes is some(most) { pattern.size <= most })
-    and piece_length(job, pattern) + (piece_count(pattern) - 1) * job.machine.kerf
+    and job.machine.trim
+        + piece_length(job, pattern)
+        + (piece_count(pattern) - 1) * job.machine.kerf
       <= stock_length(job, stock)
 }
 
@@ -50,7 +52,7 @@ pub data Layout {
   in_cuts: Int,
   // The cut after the last piece takes less than the others if it runs off the end of the stock.
   last_cut: Int,
-  scrap: Int,
+  scrap: Int,  // this includes the trim
 }
 
 // Returns none if the machine can't cut the pattern.
@@ -74,7 +76,7 @@ pub fn lay_out(job: Job, stock: Size, pattern: [Batch]) -> Layout? {
   }
 
   between_pieces = (pieces - 1) * machine.kerf
-  left = job.stocks[stock].length - in_pieces - between_pieces
+  left = job.stocks[stock].length - machine.trim - in_pieces - between_pieces
   if left < 0 { return none }
   last_cut = min(Int(left), machine.kerf)
   Layout {
@@ -82,17 +84,17 @@ pub fn lay_out(job: Job, stock: Size, pattern: [Batch]) -> Layout? {
     cuts: Int(if left == 0 { pieces - 1 } else { pieces }),
     in_cuts: Int(between_pieces) + last_cut,
     last_cut,
-    scrap: Int(left) - last_cut,
+    scrap: machine.trim + Int(left) - last_cut,
   }
 }
 
 pub spec fn adds_up(job: Job, stock: Int, pattern: [Batch], layout: Layout) -> Bool {
+  tail = layout.scrap - job.machine.trim
   layout.in_pieces + layout.in_cuts + layout.scrap == stock_length(job, stock)
     and layout.in_pieces == piece_length(job, pattern)
     and layout.in_cuts == (piece_count(pattern) - 1) * job.machine.kerf + layout.last_cut
     and 0 <= layout.last_cut <= job.machine.kerf
-    and layout.scrap >= 0
-    and (if layout.scrap > 0 { layout.last_cut == job.machine.kerf })
-    and layout.cuts
-      == piece_count(pattern) - (if layout.last_cut + layout.scrap == 0 { 1 } else { 0 })
+    and tail >= 0
+    and (if tail > 0 { layout.last_cut == job.machine.kerf })
+    and layout.cuts == piece_count(pattern) - (if layout.last_cut + tail == 0 { 1 } else { 0 })
 }

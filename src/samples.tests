@@ -26,6 +26,16 @@ pub fn job_with(
   }
 }
 
+pub fn with_trim(job: Job, trim: Int) -> Job {
+  Job { ..job, machine: Machine { ..job.machine, trim } }
+}
+
+// Makes every stock longer, and trims that much off again.
+pub fn with_crushed_ends(job: Job, trim: Int) -> Job {
+  stocks = job.stocks.map(stock => Stock { ..stock, length: stock.length + trim })
+  with_trim(Job { ..job, stocks }, trim)
+}
+
 // The paper rolls in chapter 13 of Chvátal's "Linear Programming". They take 452.25 lengths in
 // fractions, and 453 whole ones.
 pub fn textbook() -> Job { job_of(100, 0, [(45, 97), (36, 610), (31, 395), (14, 211)]) }

@@ -4,6 +4,7 @@ import ./model
 import ./plan { lengths_used }
 import ./samples {
   ListJob, SmallJob, crowded_fine_jobs, crowded_job, crowded_list_job, job_of, textbook,
+  with_crushed_ends,
 }
 
 fn solved(job: Job) -> Solution { solve(job, 100_000_000) }
@@ -143,4 +144,21 @@ test "a stock that's a billion times cheaper than another doesn't weaken the min
   stocks = [samples.unlimited(1819, 4_721_990_463), samples.unlimited(1329, 5)]
   job = samples.job_with(stocks, 1, [(1369, 2), (1316, 2), (248, 3)], max_sizes: 1)
   expect solved(job).bound.minimum() == 2 * 4_721_990_463 + 3 * 5
+}
+
+fn expect_same_answer(trimmed: Job, shorter: Job) {
+  (actual, expected) = (solved(trimmed), solved(shorter))
+  expect actual.plan.runs == expected.plan.runs
+  expect actual.bound.minimum() == expected.bound.minimum()
+}
+
+test "a trim gives the same plan and minimum as typing shorter stocks" {
+  set_time_limit(120s)
+  var rng = random.new(6)
+  for _ in 0..200 {
+    listed = crowded_list_job(edit rng)
+    for job in [listed.small.job(), listed.job()] {
+      expect_same_answer(with_crushed_ends(job, rng.between(1, 100)), job)
+    }
+  }
 }

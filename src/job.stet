@@ -105,6 +105,20 @@ pub data Job { machine: Machine, stocks: Stocks, demands: List<Demand> }
   },
     every item in 1..demands.size { demands[item - 1].length > demands[item].length }
 
+// A *stub* is a stock that the trim would use up. No plan can take one, but its price and its room
+// could still lower the minimum. An empty order keeps its stocks, since they may all be stubs.
+pub fn Job.without_stubs(self) -> Job {
+  claim result.machine == @machine and result.demands == @demands
+  claim result.stocks == @stocks.first_items(result.stocks.size)
+  claim every at, stock in @stocks {
+    (at < result.stocks.size) == (stock.length > @machine.trim or @demands.is_empty())
+  }
+
+  if @demands.is_empty() { return self }
+  first_stub = @stocks.find_where(stock => stock.length <= @machine.trim) else return self
+  Job { ..self, stocks: copy @stocks[..first_stub] }
+}
+
 pub spec fn is_rising(items: [Size]) -> Bool {
   every later in 0..items.size {
     every earlier in 0..later { items[earlier] < items[later] }

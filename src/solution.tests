@@ -162,3 +162,22 @@ test "a trim gives the same plan and minimum as typing shorter stocks" {
     }
   }
 }
+
+test "a stock that the trim uses up changes neither the step nor the minimum" {
+  stub = each(samples.unlimited(10, 1), samples.limited(10, 0, 500), samples.limited(3, 7, 1))
+  job = samples.job_with([samples.unlimited(110, 10), stub], 2, [(30, 7)])
+  shorter = samples.job_with([samples.unlimited(100, 10)], 2, [(30, 7)])
+  expect_same_answer(samples.with_trim(job, 10).without_stubs(), shorter)
+}
+
+test "no plan that trims costs less than the minimum, even from the stubs" (
+  listed: ListJob,
+  trim: samples.UpTo40,
+) {
+  set_time_limit(120s)
+  whole = listed.job()
+  demands = whole.demands.filter(demand => trim + demand.length <= listed.small.stock)
+  job = samples.with_trim(Job { ..whole, demands }, trim)
+  expect model.least_cost(job.without_stubs()) == model.least_cost(job)
+  _ = check_list_against_model(job.without_stubs())
+}

@@ -1,7 +1,7 @@
 // The part of the report that explains the minimum, with the figures that are needed to check it.
 import unicode
 import ./bound { Bound, demand_worth }
-import ./job { Goal, price_step }
+import ./job { Goal, Job, price_step }
 import ./knapsack { Whole }
 import ./numerals { length_text }
 import ./room { MixedNumber }
@@ -9,8 +9,8 @@ import ./room { MixedNumber }
 pub fn explain(bound: Bound, goal: Goal) -> Text {
   argument = match bound.measure {
     :tubing => explain_tubing(bound, goal)
-    :alone => explain_size_limit(bound, goal)
-    :points(points) => explain_points(bound, goal, points)
+    :alone => explain_trim(bound.job) + explain_size_limit(bound, goal)
+    :points(points) => explain_trim(bound.job) + explain_points(bound, goal, points)
   }
 
   match goal {
@@ -24,12 +24,19 @@ pub fn explain(bound: Bound, goal: Goal) -> Text {
 }
 
 fn explain_tubing(bound: Bound, goal: Goal) -> Text {
+  trimmed = if bound.job.machine.trim > 0 { "trimmed " } else { "" }
   "  With a cut each, the pieces take up {length_text(bound.total)}.\n" + match goal {
-    :fewest_lengths => "  A stock length has room for {length_text(bound.per_length[0])} of that, "
-      + "since its last piece needs no cut.\n"
+    :fewest_lengths =>
+      "  A {trimmed}stock length has room for {length_text(bound.per_length[0])} of that, "
+        + "since its last piece needs no cut.\n"
     :least_cost =>
-      "  Each stock has room for its length and one cut. Take the cheapest room first.\n"
+      "  Each stock has room for its {trimmed}length and one cut. Take the cheapest room first.\n"
   }
+}
+
+fn explain_trim(job: Job) -> Text {
+  if job.machine.trim == 0 { return "" }
+  "  Pieces have to fit in what's left of a length once {length_text(job.machine.trim)} is trimmed off.\n"
 }
 
 fn explain_size_limit(bound: Bound, goal: Goal) -> Text {
@@ -41,14 +48,16 @@ fn explain_size_limit(bound: Bound, goal: Goal) -> Text {
     rows.push(["", length_text(demand.length), "{demand.quantity}", "{most}", "{appearances}"])
   }
 
+  before_trim = if job.machine.trim > 0 { " before its trim" } else { "" }
   "  Each size has to appear on enough stock lengths to hold all of its pieces.\n"
     + table_text(rows)
     + "  That makes {bound.total} in all, "
     + "and the machine allows {bound.per_length[0]} on a stock length.\n"
     + match goal {
       :fewest_lengths => ""
-      :least_cost => "  That's even if every length were {length_text(job.stocks[0].length)} long. "
-        + "Take the cheapest lengths first.\n"
+      :least_cost =>
+        "  That's even if every length were {length_text(job.stocks[0].length)} long{before_trim}. "
+          + "Take the cheapest lengths first.\n"
     }
 }
 

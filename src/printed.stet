@@ -6,10 +6,11 @@ import ./numerals { length_numeral, percent_numeral }
 import ./pattern { Batch, length_of, piece_count, piece_length, stock_length }
 import ./plan { Run, cost_of, count_in, fills_exactly, price_of, produced, stock_taken, taken_of }
 
-// What's left of a stock length once each piece has had a cut.
+// The trim, and what's left of the rest once each piece has had a cut.
 pub spec fn scrap_in(job: Job, run: Run) -> Int {
-  max(
+  job.machine.trim + max(
     stock_length(job, run.stock)
+      - job.machine.trim
       - piece_length(job, run.pattern)
       - piece_count(run.pattern) * job.machine.kerf,
     0,
@@ -53,6 +54,12 @@ pub spec fn job_lines(job: Job, goal: Goal) -> [u8] {
     :least_cost => ""
   }
 
+  trim: [u8] = if job.machine.trim > 0 {
+    length_numeral(job.machine.trim) + " trimmed per length, "
+  } else {
+    ""
+  }
+
   "Order:    "
     + counted(pieces, "piece")
     + " in "
@@ -60,6 +67,7 @@ pub spec fn job_lines(job: Job, goal: Goal) -> [u8] {
     + "\n"
     + "Machine:  "
     + stock
+    + trim
     + length_numeral(job.machine.kerf)
     + " lost per cut, "
     + limit
@@ -146,11 +154,18 @@ pub spec fn all_instructions(job: Job, goal: Goal, runs: [Run]) -> [u8] {
 
 pub spec fn instructions(job: Job, goal: Goal, number: Int, run: Run) -> [u8] {
   stock: [u8] = if goal is :least_cost { stock_name(job, run.stock) } else { "" }
+  trim: [u8] = if job.machine.trim > 0 {
+    ", trim " + length_numeral(job.machine.trim) + " off each"
+  } else {
+    ""
+  }
+
   "Pattern "
     + signed_decimal(number)
     + ": take "
     + counted(run.times, "stock length")
     + stock
+    + trim
     + ", and from each cut\n"
     + cut_list(job, run.pattern)
     + layout_lines(job, run)
@@ -174,7 +189,7 @@ pub spec fn layout_lines(job: Job, run: Run) -> [u8] {
   (pattern, stock, kerf) = (run.pattern, stock_length(job, run.stock), job.machine.kerf)
   in_pieces = piece_length(job, pattern)
   scrap = scrap_in(job, run)
-  after_last_piece = stock - in_pieces - (piece_count(pattern) - 1) * kerf
+  after_last_piece = stock - job.machine.trim - in_pieces - (piece_count(pattern) - 1) * kerf
   cuts = piece_count(pattern) - if after_last_piece == 0 { 1 } else { 0 }
   remark: [u8] = if after_last_piece == 0 {
     "  The last piece ends with the stock, so it needs no cut.\n"

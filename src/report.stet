@@ -51,8 +51,9 @@ fn describe_job(job: Job, goal: Goal) -> Text {
     ""
   }
 
+  trim = if machine.trim > 0 { "{length_text(machine.trim)} trimmed per length, " } else { "" }
   "Order:    {job.quantities().sum().with_noun("piece")} in {job.demands.size.with_noun("size")}\n"
-    + "Machine:  {stock}{length_text(machine.kerf)} lost per cut, {limit} per pattern\n"
+    + "Machine:  {stock}{trim}{length_text(machine.kerf)} lost per cut, {limit} per pattern\n"
 }
 
 fn describe_plan(plan: Plan) -> Text {
@@ -172,7 +173,8 @@ fn instructions(job: Job, goal: Goal, number: Int, run: Run) -> Text {
   claim result == printed.instructions(job, goal, number, run)
 
   stock = if goal is :least_cost { stock_name(job, run.stock) } else { "" }
-  "Pattern {number}: take {run.times.with_noun("stock length")}{stock}, and from each cut\n"
+  trim = if job.machine.trim > 0 { ", trim {length_text(job.machine.trim)} off each" } else { "" }
+  "Pattern {number}: take {run.times.with_noun("stock length")}{stock}{trim}, and from each cut\n"
     + cut_list(job, run.pattern)
     + describe_layout(job, run)
 }
@@ -206,7 +208,7 @@ fn describe_layout(job: Job, run: Run) -> Text {
   var text = "  {length_text(layout.in_pieces)} in pieces + "
   text.add("{length_text(layout.in_cuts)} in {layout.cuts.with_noun("cut")} + ")
   text.add("{length_text(layout.scrap)} scrap = {length_text(job.stocks[run.stock].length)}\n")
-  if layout.last_cut + layout.scrap == 0 {
+  if layout.last_cut == 0 and layout.scrap == job.machine.trim {
     text.add("  The last piece ends with the stock, so it needs no cut.\n")
   } else if layout.last_cut < job.machine.kerf {
     text.add("  The last cut runs off the end, so it takes only {length_text(layout.last_cut)}.\n")

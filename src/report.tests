@@ -1,9 +1,9 @@
-import ./samples { job_of, job_with, limited, pattern_of, unlimited }
+import ./samples { job_of, job_with, limited, pattern_of, unlimited, with_trim }
 
 expect not verdict_text(:above_minimum(1)).lower_ascii().contains("best")
 
-fn instructions_for(stock: Int) -> Text {
-  job = job_of(stock, 2_0000, [(400_0000, 3), (12_5000, 30)])
+fn instructions_for(stock: Int, trim: Int = 0) -> Text {
+  job = with_trim(job_of(stock, 2_0000, [(400_0000, 3), (12_5000, 30)]), trim)
   instructions(job, :fewest_lengths, 1, Run {
     stock: 0,
     pattern: pattern_of([(0, 1), (1, 10)]),
@@ -30,6 +30,17 @@ test "the operator is told when the last cut is short or missing" {
     "  525 in pieces + 20 in 10 cuts + 0 scrap = 545",
     "  The last piece ends with the stock, so it needs no cut.",
   ]
+}
+
+test "the operator is told to trim, and the trim is in the scrap" {
+  expect instructions_for(557_5000, trim: 12_5000) == """
+    Pattern 1: take 3 stock lengths, trim 12.5 off each, and from each cut
+       1  x   400
+      10  x  12.5
+      525 in pieces + 20 in 10 cuts + 12.5 scrap = 557.5
+      The last piece ends with the stock, so it needs no cut.
+
+    """
 }
 
 test "a plan that isn't best says how much more it costs" {

@@ -14,7 +14,7 @@ import ./stock_list
 type StockOption = Measurement
   where 1 <= it.units <= max_ticks, "must be above 0 and at most 100000000"
 
-type KerfOption = Measurement where 0 <= it.units <= max_ticks, "must be from 0 to 100000000"
+type WasteOption = Measurement where 0 <= it.units <= max_ticks, "must be from 0 to 100000000"
 type Effort = Int where 1 <= it <= 1_000_000
 
 const steps_per_effort = 1_000_000_000
@@ -26,8 +26,10 @@ data Options {
   order: cli.FileOrDash,
   // in place of --stock, a CSV file with the columns length, price and on_hand
   stock_list: cli.File?,
-  stock: StockOption?,    // the length of the stock
-  kerf: KerfOption,       // the length that each cut wastes
+  stock: StockOption?,  // the length of the stock
+  kerf: WasteOption,    // the length that each cut wastes
+  // the length to cut off the front of each stock length, including that cut
+  trim: WasteOption = 0,
   max_sizes: SizeLimit?,  // the most different sizes in one pattern (default: no limit)
   effort: Effort = 30,    // how long to search a hard order, very roughly in seconds
 }
@@ -38,16 +40,19 @@ Options is cli.Cli {
   order as "ORDER",
   stock as "--stock LENGTH",
   stock_list as "--stock-list FILE",
-  kerf as "--kerf LENGTH"
+  kerf as "--kerf LENGTH",
+  trim as "--trim LENGTH"
 }
 
 spec fn is_machine_for(machine: Machine, options: Options) -> Bool {
-  machine.kerf == options.kerf.units and machine.max_sizes == options.max_sizes
+  machine.kerf == options.kerf.units
+    and machine.max_sizes == options.max_sizes
+    and machine.trim == options.trim.units
 }
 
 fn main() -> u8 {
   // What's printed is the help, if that was asked for. Otherwise it's the report for the order that
-  // was read, on the machine and from the stocks that were asked for.
+  // was read, on the machine and from the stocks that were asked for, less any stubs.
   claim before io.write_stdout(output) {
     (any cli.read<Options>(_, _, _, _, _) failed request {
       request.reason is :help and output == help_text(request)
@@ -63,7 +68,10 @@ fn main() -> u8 {
                   and output == report.render(solved, :fewest_lengths)
               } else {
                 (any io.read(_, _) returned list {
-                  are_stocks_for(solved.plan.job.stocks, rows_of(list.utf8_lossy()))
+                  any order.parse(_, _, _) returned parsed {
+                    are_stocks_for(parsed.stocks, rows_of(list.utf8_lossy()))
+                      and solved.plan.job == parsed.without_stubs()
+                  }
                 }) and output == report.render(solved, :least_cost)
               }
           }
@@ -90,7 +98,12 @@ fn main() -> u8 {
     return io.report(2, "cutplan: {e} (see --help)")
   }
 
-  machine = Machine { kerf: options.kerf.units, max_sizes: options.max_sizes }
+  machine = Machine {
+    kerf: options.kerf.units,
+    max_sizes: options.max_sizes,
+    trim: options.trim.units,
+  }
+
   goal: Goal = if options.stock is none { :least_cost } else { :fewest_lengths }
   stocks = read_stocks(options) catch e {
     return match e {
@@ -111,12 +124,12 @@ fn main() -> u8 {
   job = order.parse(input.utf8_lossy(), machine, stocks) catch e {
     return match e {
       order.BadLine(bad) =>
-        io.report(1, "cutplan: line {bad.line}: {bad.problem.message_for(goal)}")
+        io.report(1, "cutplan: line {bad.line}: {bad.problem.message_for(goal, machine)}")
       csv.ParseError(error) => io.report(1, system.unquoted_line("cutplan: {error}"))
     }
   }
 
-  print(report.render(solution.solve(job, options.effort * steps_per_effort), goal))
+  print(report.render(solution.solve(job.without_stubs(), options.effort * steps_per_effort), goal))
 }
 
 fn read_stocks(options: Options) -> Stocks {

@@ -147,6 +147,10 @@ test "a mistake on the command line exits with 2" with scenarios {
     ("order.csv --stock 100000001 --kerf 1", "--stock"),
     ("order.csv --stock 1000 --kerf -1", "--kerf"),
     ("order.csv --stock 1000 --kerf 0.00001", "--kerf"),
+    ("order.csv --stock 1000 --kerf 2 --trim 0.00001", "--trim"),
+    ("order.csv --stock 1000 --kerf 2 --trim -1", "--trim"),
+    ("order.csv --stock 1000 --kerf 2 --trim 100000000.0001", "--trim"),
+    ("order.csv --stock 1000 --kerf 2 --trim 1 --trim 2", "--trim"),
     ("order.csv --stock 1000 --kerf 1 --max-sizes 0", "--max-sizes"),
     ("order.csv --stock 1000 --kerf 1 --max-sizes 2 --max-sizes 3", "--max-sizes"),
     ("order.csv --stock 1000 --kerf 1 --effort 0", "--effort"),
@@ -184,6 +188,7 @@ test "the help goes to standard output" with scenarios {
     outcome = run_command(each("--help", "-h", "order.csv --stock 1000 --help"))
     expect outcome.exit_code == 0 and outcome.stderr == ""
     expect outcome.stdout.starts_with("usage: cutplan [options] ORDER\nPlans how")
+    expect outcome.stdout.contains("\n  --trim LENGTH ")
     expect outcome.stdout.ends_with("(30 by default)\n  -h, --help\n")
   })
 }
@@ -411,6 +416,225 @@ test "a list can't be given along with --stock" with scenarios {
         exit_code: 2,
         stderr: "cutplan: give --stock or --stock-list, and not both (see --help)\n",
       }
+  })
+}
+
+test "each length is trimmed, and the trim is scrap" with scenarios {
+  input = "length,quantity\n300,6\n"
+  stdout = """
+    Order:    6 pieces in 1 size
+    Machine:  stock length 1000, 10 trimmed per length, 2 lost per cut, any number of sizes per pattern
+    Plan:     2 stock lengths in 1 pattern
+    Tubing:   1800 in pieces + 12 in cuts + 188 scrap = 2000
+    Scrap:    9.40%
+    Minimum:  2 stock lengths
+    Verdict:  Best. No plan can use fewer stock lengths.
+
+    Pattern 1: take 2 stock lengths, trim 10 off each, and from each cut
+      3  x  300
+      900 in pieces + 6 in 3 cuts + 94 scrap = 1000
+
+    Why no plan can use fewer than 2 stock lengths
+      With a cut each, the pieces take up 1812.
+      A trimmed stock length has room for 992 of that, since its last piece needs no cut.
+      So every plan takes at least 1 + 205/248.
+
+    """
+  with_tool(() => {
+    expect run_command("- --stock 1000 --kerf 2 --trim 10", input: input)
+      == CommandResult { stdout }
+  })
+}
+
+test "pieces that would share a whole length may not share a trimmed one" with scenarios {
+  input = "length,quantity\n495,2\n"
+  stdout = """
+    Order:    2 pieces in 1 size
+    Machine:  stock length 1000, 10 trimmed per length, 2 lost per cut, any number of sizes per pattern
+    Plan:     2 stock lengths in 1 pattern
+    Tubing:   990 in pieces + 4 in cuts + 1006 scrap = 2000
+    Scrap:    50.30%
+    Minimum:  2 stock lengths
+    Verdict:  Best. No plan can use fewer stock lengths.
+
+    Pattern 1: take 2 stock lengths, trim 10 off each, and from each cut
+      1  x  495
+      495 in pieces + 2 in 1 cut + 503 scrap = 1000
+
+    Why no plan can use fewer than 2 stock lengths
+      With a cut each, the pieces take up 994.
+      A trimmed stock length has room for 992 of that, since its last piece needs no cut.
+      So every plan takes at least 1 + 1/496.
+
+    """
+  with_tool(() => {
+    expect run_command("- --stock 1000 --kerf 2 --trim 10", input: input)
+      == CommandResult { stdout }
+  })
+}
+
+test "a trimmed length's last cut may be missing or short" with scenarios {
+  input = "length,quantity\n494,4\n989,1\n"
+  stdout = """
+    Order:    5 pieces in 2 sizes
+    Machine:  stock length 1000, 10 trimmed per length, 2 lost per cut, at most 2 sizes per pattern
+    Plan:     3 stock lengths in 2 patterns
+    Tubing:   2965 in pieces + 5 in cuts + 30 scrap = 3000
+    Scrap:    1.00%
+    Minimum:  3 stock lengths
+    Verdict:  Best. No plan can use fewer stock lengths.
+
+    Pattern 1: take 2 stock lengths, trim 10 off each, and from each cut
+      2  x  494
+      988 in pieces + 2 in 1 cut + 10 scrap = 1000
+      The last piece ends with the stock, so it needs no cut.
+
+    Pattern 2: take 1 stock length, trim 10 off each, and from each cut
+      1  x  989
+      989 in pieces + 1 in 1 cut + 10 scrap = 1000
+      The last cut runs off the end, so it takes only 1.
+
+    Why no plan can use fewer than 3 stock lengths
+      With a cut each, the pieces take up 2975.
+      A trimmed stock length has room for 992 of that, since its last piece needs no cut.
+      So every plan takes at least 2 + 991/992.
+
+    """
+  with_tool(() => {
+    expect run_command("- --stock 1000 --kerf 2 --max-sizes 2 --trim 10", input: input)
+      == CommandResult { stdout }
+  })
+}
+
+test "each stock on a list is trimmed, and named by its full length" with scenarios {
+  list = "length,price,on_hand\n1000,10,\n600,6,\n"
+  input = "length,quantity\n490,4\n580,1\n"
+  stdout = """
+    Order:    5 pieces in 2 sizes
+    Machine:  10 trimmed per length, 2 lost per cut, at most 2 sizes per pattern
+    Plan:     3 stock lengths in 2 patterns
+    Take:     2 of 1000 at 10
+    Take:     1 of 600 at 6
+    Tubing:   2540 in pieces + 10 in cuts + 50 scrap = 2600
+    Scrap:    1.92%
+    Cost:     26
+    Minimum:  26
+    Verdict:  Best. No plan can cost less.
+
+    Pattern 1: take 2 stock lengths of 1000 at 10, trim 10 off each, and from each cut
+      2  x  490
+      980 in pieces + 4 in 2 cuts + 16 scrap = 1000
+
+    Pattern 2: take 1 stock length of 600 at 6, trim 10 off each, and from each cut
+      1  x  580
+      580 in pieces + 2 in 1 cut + 18 scrap = 600
+
+    Why no plan can cost less than 26
+      With a cut each, the pieces take up 2550.
+      Each stock has room for its trimmed length and one cut. Take the cheapest room first.
+      So every plan costs at least 25 + 175/248, in steps of 2.
+
+    """
+  with_tool(() => {
+    expect run_with_list(list, input, "--kerf 2 --max-sizes 2 --trim 10")
+      == CommandResult { stdout }
+  })
+}
+
+test "leftovers are trimmed too" with scenarios {
+  list = "length,price,on_hand\n1000,10,\n700,0,1\n410,0,3\n"
+  input = "length,quantity\n400,1\n"
+  stdout = """
+    Order:    1 piece in 1 size
+    Machine:  12.5 trimmed per length, 1.5 lost per cut, any number of sizes per pattern
+    Plan:     1 stock length in 1 pattern
+    Take:     1 of 700 at 0, leaving 0
+    Tubing:   400 in pieces + 1.5 in cuts + 298.5 scrap = 700
+    Scrap:    42.64%
+    Cost:     0
+    Minimum:  0
+    Verdict:  Best. No plan can cost less.
+
+    Pattern 1: take 1 stock length of 700 at 0, trim 12.5 off each, and from each cut
+      1  x  400
+      400 in pieces + 1.5 in 1 cut + 298.5 scrap = 700
+
+    Why no plan can cost less than 0
+      With a cut each, the pieces take up 401.5.
+      Each stock has room for its trimmed length and one cut. Take the cheapest room first.
+      So every plan costs at least 0, in steps of 10.
+
+    """
+  with_tool(() => {
+    expect run_with_list(list, input, "--kerf 1.5 --trim 12.5") == CommandResult { stdout }
+  })
+}
+
+test "a trim of 0 isn't mentioned" with scenarios {
+  list = "length,price,on_hand\n1000,10,\n"
+  input = "length,quantity\n499,2\n"
+  stdout = """
+    Order:    2 pieces in 1 size
+    Machine:  2 lost per cut, any number of sizes per pattern
+    Plan:     1 stock length in 1 pattern
+    Take:     1 of 1000 at 10
+    Tubing:   998 in pieces + 2 in cuts + 0 scrap = 1000
+    Scrap:    none
+    Cost:     10
+    Minimum:  10
+    Verdict:  Best. No plan can cost less.
+
+    Pattern 1: take 1 stock length of 1000 at 10, and from each cut
+      2  x  499
+      998 in pieces + 2 in 1 cut + 0 scrap = 1000
+      The last piece ends with the stock, so it needs no cut.
+
+    Why no plan can cost less than 10
+      With a cut each, the pieces take up 1002.
+      Each stock has room for its length and one cut. Take the cheapest room first.
+      So every plan costs at least 10, in steps of 10.
+
+    """
+  with_tool(() => {
+    expect run_with_list(list, input, "--kerf 2 --trim 0") == CommandResult { stdout }
+  })
+}
+
+test "a piece that only an untrimmed length would hold refuses the order" with scenarios {
+  options = "--kerf 2 --trim {each("10.0001", "1000", "100000000")}"
+  input = "length,quantity\n990,1\n"
+  with_tool(() => {
+    expect run_command("- --stock 1000 {options}", input: input) == CommandResult {
+      exit_code: 1,
+      stderr: "cutplan: line 2: the piece is longer than the stock, after the trim\n",
+    }
+
+    expect run_with_list("length,price,on_hand\n1000,10,\n2500,0,3\n", input, options)
+      == CommandResult {
+        exit_code: 1,
+        stderr: "cutplan: line 2: the piece is longer than every unlimited stock, after the trim\n",
+      }
+  })
+}
+
+test "an empty order is planned even if the trim uses up every stock" with scenarios {
+  options = "--kerf {each(0, 2)} --max-sizes 1 --trim {each(1000, 100_000_000)}"
+  input = "length,quantity\n"
+  with_tool(() => {
+    plain = run_command("- --stock 1000 {options}", input: input)
+    listed = run_with_list("length,price,on_hand\n1000,10,\n5,0,3\n", input, options)
+    for outcome in [plain, listed] {
+      expect outcome.exit_code == 0 and outcome.stdout.contains("0 scrap = 0\nScrap:    none\n")
+    }
+  })
+}
+
+test "stocks that the trim uses up are as if they weren't listed" with scenarios {
+  (list, input) = ("length,price,on_hand\n1000,10,\n", "length,quantity\n300,7\n")
+  with_tool(() => {
+    outcome = run_with_list("{list}10,0.01,\n4,0,900\n", input, "--kerf 2 --trim 10")
+    expect outcome.stdout.contains("Cost:     30\nMinimum:  30\n")
+    expect outcome == run_with_list(list, input, "--kerf 2 --trim 10")
   })
 }
 

@@ -19,12 +19,15 @@ pub table Problem  | message: LogLine {
   too_many         | "more than 1,000,000,000 pieces of one size"
 }
 
-pub fn Problem.message_for(self, goal: Goal) -> LogLine {
-  if self is :too_long and goal is :least_cost {
-    return "the piece is longer than every unlimited stock"
+pub fn Problem.message_for(self, goal: Goal, machine: Machine) -> LogLine {
+  if self is not :too_long { return @message }
+  message: LogLine = if goal is :least_cost {
+    "the piece is longer than every unlimited stock"
+  } else {
+    @message
   }
 
-  @message
+  if machine.trim > 0 { "{message}, after the trim" } else { message }
 }
 
 pub data BadLine { line: Int, problem: Problem }

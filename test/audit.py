@@ -18,7 +18,14 @@ def numbers(template, text):
     return [Fraction(number.replace(",", "")) for number in match.groups()]
 
 
-def audit_instructions(summary, patterns, order, stocks, kerf, max_sizes):
+def audit_trim(template, text, trim):
+    if trim:
+        assert numbers(template, text) == [trim]
+    else:
+        assert "trim" not in text
+
+
+def audit_instructions(summary, patterns, order, stocks, kerf, max_sizes, trim):
     """`stocks` has the length that each pattern is cut from."""
     made, lengths, tubing, totals = Counter(), 0, 0, [0, 0, 0]
     for pattern, stock in zip(patterns, stocks, strict=True):
@@ -27,11 +34,12 @@ def audit_instructions(summary, patterns, order, stocks, kerf, max_sizes):
         in_pieces, in_cuts, cuts = numbers("# in pieces + # in # cut", pattern)
         scrap, whole = numbers("+ # scrap = #", pattern)
         pieces = sum(count for count, _ in batches)
-        left = stock - in_pieces - (pieces - 1) * kerf
+        left = stock - trim - in_pieces - (pieces - 1) * kerf
         assert max_sizes is None or len(batches) <= max_sizes
         assert in_pieces == sum(count * size for count, size in batches)
         assert in_pieces + in_cuts + scrap == whole == stock
-        assert left >= 0 and scrap == max(left - kerf, 0) and cuts == pieces - (left == 0)
+        assert left >= 0 and scrap == trim + max(left - kerf, 0) and cuts == pieces - (left == 0)
+        audit_trim(", trim # off each, and from each cut", pattern, trim)
         for count, size in batches:
             made[size] += times * count
         lengths += times
@@ -39,6 +47,7 @@ def audit_instructions(summary, patterns, order, stocks, kerf, max_sizes):
         totals = [total + times * part for total, part in zip(totals, (in_pieces, in_cuts, scrap))]
 
     assert dict(made) == order
+    audit_trim("# trimmed per length, ", summary, trim)
     assert numbers("Order:# piece", summary) == [sum(order.values())]
     assert numbers("Plan:# stock", summary) == [lengths]
     assert numbers("# in pieces + # in cuts + # scrap = #", summary) == totals + [tubing]
@@ -65,10 +74,13 @@ def most_points(order, points, stock, kerf, max_sizes):
     return max(best.values())
 
 
-def audit_proof(proof, order, stock, kerf, max_sizes):
+def audit_proof(proof, order, full_length, kerf, max_sizes, trim):
     """Works the printed argument out again, and returns its kind and its fraction."""
     rows = [list(map(Fraction, row.split())) for row in re.findall(r"^[ \d.]+$", proof, re.MULTILINE)]
     demands = sorted(order.items(), reverse=True)
+    stock = full_length - trim
+    if rows:
+        audit_trim("once # is trimmed off", proof, trim)
     if "Points each" in proof:
         points = {size: int(each) for size, _, each, _ in rows}
         assert rows == [[size, n, points[size], n * points[size]] for size, n in demands]
@@ -92,11 +104,13 @@ def fraction_text(fraction):
     return " + ".join(str(part) for part in (whole, rest) if part)
 
 
-def audit_plan(lines, stock, kerf, max_sizes, *options):
+def audit_plan(lines, stock, kerf, max_sizes, *options, trim=0):
     """Audits all but the argument. Returns that, the job, the minimum and the gap above it."""
     command = [os.environ["PROGRAM"], "-", "--stock", stock, "--kerf", kerf, *options]
     if max_sizes:
         command += ["--max-sizes", str(max_sizes)]
+    if trim:
+        command += ["--trim", str(trim)]
     text = "length,quantity\n" + "".join(f"{size},{quantity}\n" for size, quantity in lines)
     output = subprocess.check_output(command, input=text, text=True)
     summary, *patterns, proof = output.split("\n\n")
@@ -104,7 +118,7 @@ def audit_plan(lines, stock, kerf, max_sizes, *options):
     order = Counter()
     for size, quantity in lines:
         order[Fraction(size)] += quantity
-    job = (dict(order), Fraction(stock), Fraction(kerf), max_sizes)
+    job = (dict(order), Fraction(stock), Fraction(kerf), max_sizes, Fraction(trim))
     lengths = audit_instructions(summary, patterns, job[0], [job[1]] * len(patterns), *job[2:])
     [minimum] = numbers("Minimum:# stock", summary)
     assert ("best" in output.lower()) == (lengths == minimum)
@@ -112,9 +126,9 @@ def audit_plan(lines, stock, kerf, max_sizes, *options):
     return proof, job, minimum, int(lengths - minimum)
 
 
-def audit(*arguments):
+def audit(*arguments, trim=0):
     """Returns the kind of proof, and how far the plan is above the minimum."""
-    proof, job, minimum, gap = audit_plan(*arguments)
+    proof, job, minimum, gap = audit_plan(*arguments, trim=trim)
     kind, fraction = audit_proof(proof, *job)
     assert proof.endswith(f"at least {fraction_text(fraction)}.\n")
     assert numbers("fewer than # stock", proof) == [minimum] == [math.ceil(fraction)]
@@ -137,6 +151,15 @@ def small_order(seed):
     return lines, str(stock * step), str(rng.randint(0, 3) * step), rng.choice([None, 1, 2, 3])
 
 
+def audit_trimmed(seed):
+    """A trim has to do just as well as typing a shorter stock. Returns the kind of proof."""
+    lines, stock, *machine = small_order(seed)
+    trim = Decimal(["0.0001", "12.5", "99000000"][seed % 3])
+    kind, gap = audit(lines, str(Decimal(stock) + trim), *machine, trim=trim)
+    expect((kind, gap), audit(lines, stock, *machine))
+    return kind
+
+
 def fine_order(seed):
     """An order whose patterns fit, or miss, by a few ten-thousandths."""
     rng = random.Random(seed)
@@ -157,6 +180,9 @@ def main():
     kinds = Counter(audit(*small_order(seed))[0] for seed in range(500))
     assert min(kinds[kind] for kind in ("tubing", "sizes", "points")) >= 20, kinds
 
+    kinds = Counter(map(audit_trimmed, range(150)))
+    assert min(kinds[kind] for kind in ("tubing", "sizes", "points")) >= 5, kinds
+
     fine = [audit(*fine_order(seed)) for seed in range(50)]
     assert sum(kind == "points" for kind, _ in fine) >= 40 and max(gap for _, gap in fine) <= 1, fine
 
@@ -174,6 +200,7 @@ def main():
     expect(audit(largest, "100000000", "0.0001", 2), ("points", 0))
     expect(audit(largest, "100000000", "100000000", None), ("points", 0))
     expect(audit([("0.0001", 10**9)], "100000000", "0", None), ("tubing", 0))
+    expect(audit([("0.0001", 10**9)], "100000000", "100000000", None, trim="99999999.9999"), ("tubing", 0))
 
     # Far too many sizes for a fractional plan. It takes over 600,000 lengths.
     _, gap = audit(random_order(20_000, range(2000, 150_000), "0.01", 500), "6000", "1", 4, "--effort", "1")

@@ -12,10 +12,10 @@ from concurrent.futures import ThreadPoolExecutor
 from decimal import Decimal
 from fractions import Fraction
 
-from audit import audit_instructions, expect, fraction_text, most_points, numbers, random_order
+from audit import audit_instructions, audit_trim, expect, fraction_text, most_points, numbers, random_order
 
 
-def run(lines, stocks, kerf, max_sizes, *options):
+def run(lines, stocks, kerf, max_sizes, *options, trim=0):
     with tempfile.NamedTemporaryFile("w") as file:
         file.write("length,price,on_hand\n")
         file.writelines(f"{length},{price},{count or ''}\n" for (length, price), count in stocks.items())
@@ -23,18 +23,20 @@ def run(lines, stocks, kerf, max_sizes, *options):
         command = [os.environ["PROGRAM"], "-", "--stock-list", file.name, "--kerf", kerf, *options]
         if max_sizes:
             command += ["--max-sizes", str(max_sizes)]
+        if trim:
+            command += ["--trim", str(trim)]
         text = "length,quantity\n" + "".join(f"{size},{quantity}\n" for size, quantity in lines)
         return subprocess.check_output(command, input=text, text=True)
 
 
-def audit_stocks(summary, patterns, stocks, kerf):
+def audit_stocks(summary, patterns, stocks, kerf, trim):
     """Checks the "Take" lines, and that no better stock is left over. Returns the cost."""
     taken, shortest = Counter(), {}
     for pattern in patterns:
-        times, length, price = numbers("take # stock", pattern) + numbers("of # at #, and", pattern)
+        times, length, price = numbers("take # stock", pattern) + numbers("of # at #, ", pattern)
         needs = sum(int(n) * (Fraction(size) + kerf) for n, size in re.findall(r"(\d+) +x +(\S+)", pattern))
         taken[length, price] += times
-        shortest[length, price] = min(shortest.get((length, price), length), needs - kerf)
+        shortest[length, price] = min(shortest.get((length, price), length), trim + needs - kerf)
 
     lines = re.findall("^Take:.*", summary, re.MULTILINE)
     for line, stock in zip(lines, sorted(taken, key=lambda stock: (-stock[0], stock[1])), strict=True):
@@ -50,22 +52,23 @@ def audit_stocks(summary, patterns, stocks, kerf):
     return sum(times * price for (_, price), times in taken.items())
 
 
-def audit_plan(lines, stocks, kerf, max_sizes, *options):
+def audit_plan(lines, stocks, kerf, max_sizes, *options, trim=0):
     """Audits all but the argument. Returns that, the job, the minimum and the cost."""
-    summary, *patterns, proof = run(lines, stocks, kerf, max_sizes, *options).split("\n\n")
+    summary, *patterns, proof = run(lines, stocks, kerf, max_sizes, *options, trim=trim).split("\n\n")
     order = Counter()
     for size, quantity in lines:
         order[Fraction(size)] += quantity
-    stocks = {(Fraction(length), Fraction(price)): count for (length, price), count in stocks.items()}
-    kerf = Fraction(kerf)
+    kerf, trim = Fraction(kerf), Fraction(trim)
+    stocks = {(Fraction(length), Fraction(price)): count for (length, price), count in stocks.items()
+              if Fraction(length) > trim}
     lengths = [numbers("of # at", pattern)[0] for pattern in patterns]
-    audit_instructions(summary, patterns, dict(order), lengths, kerf, max_sizes)
-    cost = audit_stocks(summary, patterns, stocks, kerf)
+    audit_instructions(summary, patterns, dict(order), lengths, kerf, max_sizes, trim)
+    cost = audit_stocks(summary, patterns, stocks, kerf, trim)
     [minimum] = numbers("Minimum:#", summary)
     assert numbers("Cost:#", summary) == [cost]
     assert ("Best" in summary) == (cost == minimum)
     assert cost == minimum or numbers("Verdict:# above", summary) == [cost - minimum]
-    return proof, (dict(order), stocks, kerf, max_sizes), minimum, cost
+    return proof, (dict(order), stocks, kerf, max_sizes, trim), minimum, cost
 
 
 def cheapest_room(total, stocks, holds):
@@ -78,40 +81,42 @@ def cheapest_room(total, stocks, holds):
     return cost
 
 
-def by_tubing(order, stocks, kerf, _):
+def by_tubing(order, stocks, kerf, _, trim):
     total = sum(quantity * (size + kerf) for size, quantity in order.items())
-    return total, {stock: stock[0] + kerf for stock in stocks}
+    return total, {stock: stock[0] - trim + kerf for stock in stocks}
 
 
-def audit_proof(proof, order, stocks, kerf, max_sizes):
+def audit_proof(proof, order, stocks, kerf, max_sizes, trim):
     """Works the printed argument out again. Returns its kind, its total and what each stock holds."""
     rows = re.findall(r"^[ \d.]+$", proof.replace("no limit", "0"), re.MULTILINE)
     rows = [list(map(Fraction, row.split())) for row in rows]
     demands = sorted(order.items(), reverse=True)
+    if rows:
+        audit_trim("once # is trimmed off", proof, trim)
     if "Points each" in proof:
         points = {size: int(each) for size, _, each, _ in rows[:len(order)]}
         assert rows[:len(order)] == [[size, n, points[size], n * points[size]] for size, n in demands]
-        holds = {stock: most_points(order, points, stock[0], kerf, max_sizes) for stock in stocks}
+        holds = {stock: most_points(order, points, stock[0] - trim, kerf, max_sizes) for stock in stocks}
         assert sorted(rows[len(order):]) == sorted([*stock, stocks[stock] or 0, holds[stock]] for stock in stocks)
         total = sum(n * points[size] for size, n in demands)
         assert numbers("makes # in all", proof) == [total]
         return "points", total, holds
     if "Appearances" in proof:
         longest = max(stocks)[0]
-        fit = {size: (longest + kerf) // (size + kerf) for size in order}
+        fit = {size: (longest - trim + kerf) // (size + kerf) for size in order}
         assert rows == [[size, n, fit[size], -(-n // fit[size])] for size, n in demands]
         total = sum(row[3] for row in rows)
         assert numbers("makes # in all, and the machine allows #", proof) == [total, max_sizes]
         assert numbers("were # long", proof) == [longest]
         return "sizes", total, dict.fromkeys(stocks, max_sizes)
-    total, holds = by_tubing(order, stocks, kerf, max_sizes)
+    total, holds = by_tubing(order, stocks, kerf, max_sizes, trim)
     assert numbers("take up #", proof) == [total]
     return "tubing", total, holds
 
 
-def audit(*arguments):
+def audit(*arguments, trim=0):
     """Returns the kind of proof, and how far the plan is above the minimum."""
-    proof, job, minimum, cost = audit_plan(*arguments)
+    proof, job, minimum, cost = audit_plan(*arguments, trim=trim)
     stocks = job[1]
     step = Fraction(math.gcd(*(int(price * 10_000) for _, price in stocks)), 10_000)
     kind, total, holds = audit_proof(proof, *job)
@@ -138,6 +143,17 @@ def small_job(seed):
     return lines, stocks, str(rng.randint(0, 3) * unit), rng.choice([None, 1, 2, 3]), "--effort", "1"
 
 
+def audit_trimmed(seed):
+    """A trim has to do just as well as typing shorter stocks, and leaving out any that it uses up.
+    Returns the kind of proof."""
+    lines, stocks, *rest = small_job(seed)
+    trim = Decimal(["0.0002", "12.5", "99000000"][seed % 3])
+    rack = {(length + trim, price): count for (length, price), count in stocks.items()}
+    kind, gap = audit(lines, rack | {(trim, "0.0001"): None, (trim / 2, 0): 1000}, *rest, trim=trim)
+    expect((kind, gap), audit(lines, stocks, *rest))
+    return kind
+
+
 def shuffled(items, rng):
     return rng.sample(list(items), len(items))
 
@@ -146,6 +162,9 @@ def main():
     with ThreadPoolExecutor(4) as pool:
         kinds = Counter(pool.map(lambda seed: audit(*small_job(seed))[0], range(500)))
     assert min(kinds[kind] for kind in ("tubing", "sizes", "points")) >= 5, kinds
+
+    with ThreadPoolExecutor(4) as pool:
+        expect(set(pool.map(audit_trimmed, range(200))), {"tubing", "sizes", "points"})
 
     rng = random.Random(1)
     for seed in range(30):
@@ -162,8 +181,10 @@ def main():
 
     # The most stocks, with far too many sizes for a fractional plan.
     stocks = {(6000 - 5 * n, n % 7): 1 + n % 3 for n in range(1, 1000)} | {(6000, 12): None}
-    _, gap = audit(random_order(20_000, range(2000, 150_000), "0.01", 500), stocks, "1", 4, "--effort", "1")
-    assert gap < 100 * 12, gap
+    lines = random_order(20_000, range(2000, 150_000), "0.01", 500)
+    for trim in (0, "12.5"):
+        _, gap = audit(lines, stocks, "1", 4, "--effort", "1", trim=trim)
+        assert gap < 100 * 12, gap
 
 
 if __name__ == "__main__":

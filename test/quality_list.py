@@ -29,7 +29,7 @@ def jobs():
 
 def gap(job):
     """How far the plan is above the minimum, in lengths of the dearest stock."""
-    _, (_, stocks, _, _), minimum, cost = audit_plan(*job)
+    _, (_, stocks, *_), minimum, cost = audit_plan(*job)
     return float((cost - minimum) / max(price for _, price in stocks))
 
 

@@ -109,6 +109,7 @@ pub data Job { machine: Machine, stocks: Stocks, demands: List<Demand> }
 // could still lower the minimum. An empty order keeps its stocks, since they may all be stubs.
 pub fn Job.without_stubs(self) -> Job {
   claim result.machine == @machine and result.demands == @demands
+  claim if @machine.trim == 0 or @stocks.size == 1 { result == self }
   claim result.stocks == @stocks.first_items(result.stocks.size)
   claim every at, stock in @stocks {
     (at < result.stocks.size) == (stock.length > @machine.trim or @demands.is_empty())

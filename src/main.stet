@@ -58,23 +58,23 @@ fn main() -> u8 {
       request.reason is :help and output == help_text(request)
     })
       or any solution.solve(_, _) returned solved {
-        (any io.Reader.read_all(_, _) returned input {
-          is_job_for(solved.plan.job, rows_of(input.utf8_lossy()))
-        })
-          and any cli.read<Options>(_, _, _, _, _) returned options {
-            is_machine_for(solved.plan.job.machine, options)
-              and if options.stock is some(stock) {
-                solved.plan.job.stocks == plain_stock(stock.units)
-                  and output == report.render(solved, :fewest_lengths)
-              } else {
-                (any io.read(_, _) returned list {
-                  any order.parse(_, _, _) returned parsed {
-                    are_stocks_for(parsed.stocks, rows_of(list.utf8_lossy()))
-                      and solved.plan.job == parsed.without_stubs()
-                  }
-                }) and output == report.render(solved, :least_cost)
-              }
-          }
+        any order.parse(_, _, _) returned asked {
+          solved.plan.job == asked.without_stubs()
+            and (any io.Reader.read_all(_, _) returned input {
+              is_job_for(asked, rows_of(input.utf8_lossy()))
+            })
+            and any cli.read<Options>(_, _, _, _, _) returned options {
+              is_machine_for(asked.machine, options)
+                and if options.stock is some(stock) {
+                  asked.stocks == plain_stock(stock.units)
+                    and output == report.render(solved, :fewest_lengths)
+                } else {
+                  (any io.read(_, _) returned list {
+                    are_stocks_for(asked.stocks, rows_of(list.utf8_lossy()))
+                  }) and output == report.render(solved, :least_cost)
+                }
+            }
+        }
       }
   }
 
@@ -129,7 +129,15 @@ fn main() -> u8 {
     }
   }
 
-  print(report.render(solution.solve(job.without_stubs(), options.effort * steps_per_effort), goal))
+  prove is_machine_for(job.machine, options)
+  prove is_job_for(job, rows_of(input.utf8_lossy()))
+  prove if options.stock is some(stock) { job.stocks == plain_stock(stock.units) }
+  solved = solution.solve(job.without_stubs(), options.effort * steps_per_effort)
+  prove solved.plan.job == job.without_stubs()
+  text = report.render(solved, goal)
+  prove if options.stock is none { text == report.render(solved, :least_cost) }
+  prove if options.stock is not none { text == report.render(solved, :fewest_lengths) }
+  print(text)
 }
 
 fn read_stocks(options: Options) -> Stocks {

@@ -45,6 +45,10 @@ pub spec fn can_cut(job: Job, stock: Int, pattern: [Batch]) -> Bool {
       <= stock_length(job, stock)
 }
 
+pub proof fn stubs_give_no_piece(job: Job, stock: Int, pattern: [Batch]) {
+  claim can_cut(job.without_stubs(), stock, pattern) == can_cut(job, stock, pattern)
+}
+
 // Where the tubing of one stock length goes.
 pub data Layout {
   in_pieces: Int,
@@ -59,6 +63,11 @@ pub data Layout {
 pub fn lay_out(job: Job, stock: Size, pattern: [Batch]) -> Layout? {
   claim (result is not none) == can_cut(job, stock, pattern)
   claim if result is some(layout) { adds_up(job, stock, pattern, layout) }
+
+  // No piece or cut comes from the trimmed end.
+  claim if result is some(layout) {
+    piece_length(job, pattern) + layout.in_cuts <= stock_length(job, stock) - job.machine.trim
+  }
 
   machine = job.machine
   if stock >= job.stocks.size or pattern.is_empty() { return none }

@@ -1,6 +1,6 @@
 // A plan in whole stock lengths. Any search may propose one, and only `Plan.check` can accept it.
 import ./job { Job, is_plain }
-import ./pattern { Batch, Pattern, can_cut, lay_out }
+import ./pattern { Batch, Pattern, can_cut, lay_out, stubs_give_no_piece }
 
 pub type Times = Int where it >= 1
 
@@ -67,6 +67,17 @@ pub proof fn cost_is_in_steps(job: Job, runs: [Run], step: Int) {
   claim cost_of(job, runs) == step * runs.sum(run => run.times * (price_of(job, run.stock) / step))
 
   if runs.last() is some(last) { cost_is_in_steps(job, runs[..runs.size - 1], step) }
+}
+
+// So a minimum that's proved without the stubs holds for the whole list.
+pub proof fn no_plan_needs_stubs(job: Job, runs: [Run]) {
+  require fills(job, runs)
+  claim fills(job.without_stubs(), runs)
+  claim cost_of(job.without_stubs(), runs) == cost_of(job, runs)
+
+  prove every run in runs { can_cut(job.without_stubs(), run.stock, run.pattern) } by {
+    stubs_give_no_piece(job, run.stock, run.pattern)
+  }
 }
 
 pub fn cost(job: Job, runs: [Run]) -> i128 {

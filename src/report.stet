@@ -110,6 +110,7 @@ fn tubing_of(plan: Plan) -> Tubing {
   claim result.in_pieces == ordered_length(plan.job)
     and result.scrap == total_scrap(plan.job, plan.runs)
   claim result.in_pieces + result.in_cuts + result.scrap == tubing_taken(plan.job, plan.runs)
+  claim result.scrap >= stock_taken(plan.runs) * plan.job.machine.trim
 
   var in_pieces: i128 = 0, in_cuts: i128 = 0, scrap: i128 = 0
   for done, run in plan.runs {

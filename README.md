@@ -45,6 +45,7 @@ It prints a summary, the operator's instructions and the argument for the minimu
 | `--stock LENGTH` | The stock length |
 | `--stock-list FILE` | A list of stocks, in place of `--stock` |
 | `--kerf LENGTH` | The waste per cut |
+| `--trim LENGTH` | How much to [cut off the front](#trimming) of each stock length, including that cut. It's 0 by default |
 | `--max-sizes N` | The most different sizes that the machine allows in a pattern. There's no limit by default |
 | `--effort N` | How long to search a hard order, very roughly in seconds. It's 30 by default |
 
@@ -91,6 +92,20 @@ test/quality_list.py has 20 made-up orders of 40 sizes, each with three unlimite
 | At most 2 | 5 | 0.12 | 0.19 |
 | One | 5 | 0.50 | 0.94 |
 
+## Trimming
+    tmp/cutplan examples/door-harness.csv --stock 3000 --kerf 1.5 --max-sizes 2 --trim 25
+
+Every length that's taken, leftovers too, first loses exactly the trim, which may be from 0 to 100,000,000. It all counts as scrap, and adds nothing to the cuts. Give each stock at its full length, which is how the report names it:
+
+    Pattern 1: take 198 stock lengths, trim 25 off each, and from each cut
+      1  x  1080
+      2  x   930
+      2940 in pieces + 4.5 in 3 cuts + 55.5 scrap = 3000
+
+- The minimum and the verdict are about plans that trim.
+- A piece has to fit what the trim leaves of `--stock`, or of some unlimited stock, or the order is refused.
+- A listed stock that's no longer than the trim is left out, so it doesn't count in an argument or toward the step.
+
 ## Quotes in an order
 - A cell is quoted only if its very first character is `"`. In any other cell, even one that starts with a space, `"` is an ordinary character. So `1/2" loom` is a good part name, and `12"` is a bad length.
 - A quoted cell may hold commas, and `""` in it is one quote. Text after its closing quote refuses the order.
@@ -114,12 +129,13 @@ Of the 105 made-up orders in test/quality.py, which have 12 to 150 sizes, 93 get
 ## What's proved
 - **You get every piece that you ordered, and no others.** For each length, the printed instructions cut as many pieces as the order's lines add up to. src/ordered.stet says what an order's text asks for, and which orders are good. The reader accepts all of those, and no others.
 - **No line is ever taken as part of another.** Each line's cells come from that line alone, by the rules for quotes above. Which line a refusal names is only tested.
-- **The stocks are just those on your list,** with their lines added up. src/listed.stet says what a list's text offers, and which lists are good. The reader accepts all of those, and no others.
+- **The stocks are just those on your list,** with their lines added up. src/listed.stet says what a list's text offers, and which lists are good. The reader accepts all of those, and no others. Only stocks that are no longer than the trim are then left out, and no plan could use those.
 - **A plan never takes more of a stock than is on hand.**
 - **No length is taken while a cheaper one, or a shorter one at the same price, is left over and would hold its pieces.**
 - **Every pattern fits its own stock, and has no more sizes than the machine allows.**
+- **Every length is trimmed once, and no piece comes from the trimmed end.** A pattern's pieces and cuts fit in what the trim leaves, and its scrap is the trim and whatever remains after them.
 - **A pattern's pieces, cuts and scrap add up to exactly its own stock's length,** and the scrap is never negative.
-- **No plan can use fewer lengths than the minimum, and none that stays within your list can cost less.** That covers every way to fill the order on this machine, even with spare pieces.
+- **No plan can use fewer lengths than the minimum, and none that stays within your list can cost less.** That covers every way to fill the order on this machine with this trim, even with spare pieces.
 - **A plan is called best exactly when it reaches the minimum,** so nobody can beat it.
 - **The printed summary and instructions say just that,** for the order, the list and the options that were read. src/printed.stet gives their text to the byte, with the totals, the "Take" lines and the "Cost", which are just what the patterns use, the "Minimum" and the "Verdict". No length or price is rounded, and the scrap percentage is right to the nearest hundredth. A run that exits with 0 has printed the whole report, or the help. Once a good order has been read, only lost output gives another exit code. If writing the report or the help fails, the exit code is 3.
 - **The search's plan is never thrown out by the final check,** wherever the effort runs out. A pattern that the machine can't cut would be turned down when the search offered it, and its pieces planned another way.
@@ -132,7 +148,8 @@ The proofs are about runs that finish. They don't rule out a crash, running out 
 - **How high a list's minimum is.** On tiny orders it has to be at least the exact fractional optimum, even with prices near 1,000,000 that differ by a ten-thousandth. A list of one stock has to give the same plan and minimum as `--stock`.
 - **How cheap a list's plan is.** On tiny orders it has to be within one of the dearest lengths of the cheapest plan. Of 300 whose stocks are close rivals, 297 get the cheapest. test/quality_list.py puts limits just above the figures for 20 larger ones.
 - **How short the plan is.** On tiny orders it has to be within one length of the fewest, which is found by trying every plan. Of 500 tiny orders that a greedy plan gets wrong, 499 get the fewest. test/quality.py checks the figures above for 105 larger ones.
-- **The printed argument,** from "Why no plan can" on. The minimum that it explains is proved, but its text isn't. test/audit.py works out each of its figures again, and the plan's sums, for over 500 orders, which include the ends of the ranges and one of 20,000 sizes. test/audit_list.py does the same for over 500 lists, one of them with 1,000 stocks.
+- **That a trim does as well as typing shorter stocks.** On 400 tiny orders, half of them with lists, it has to give the same plan and minimum.
+- **The printed argument,** from "Why no plan can" on. The minimum that it explains is proved, but its text isn't. test/audit.py works out each of its figures again, and the plan's sums, for over 500 orders, which include the ends of the ranges and one of 20,000 sizes. test/audit_list.py does the same for over 500 lists, one of them with 1,000 stocks. Between them they also audit over 350 with a trim.
 - **The command line and the mistakes that it reports:** reading the options and the named files, the help's text, the messages, their line numbers and the other exit codes.
 - **Time and memory.** With little effort, orders of 100,000 sizes have to take under 2 seconds' worth of steps, and 256 MB.
 - **That the order of either file's lines doesn't matter,** and that patterns are listed with the most used first.

@@ -127,21 +127,24 @@ The search is skipped if cutting the longest pieces first already reaches the mi
 Of the 105 made-up orders in test/quality.py, which have 12 to 150 sizes, 93 get a best plan, and the rest are 1 or 2 lengths above the minimum. More effort may close a gap, but for some orders no plan can reach the minimum.
 
 ## What's proved
-- **You get every piece that you ordered, and no others.** For each length, the printed instructions cut as many pieces as the order's lines add up to. src/ordered.stet says what an order's text asks for, and which orders are good. The reader accepts all of those, and no others.
-- **No line is ever taken as part of another.** Each line's cells come from that line alone, by the rules for quotes above. Which line a refusal names is only tested.
-- **The stocks are just those on your list,** with their lines added up. src/listed.stet says what a list's text offers, and which lists are good. The reader accepts all of those, and no others. Only stocks that are no longer than the trim are then left out, and no plan could use those.
+- **You get every piece that you ordered, and no others.** For each size, the printed instructions cut as many pieces as the order's lines add up to.
+- **An order or a list is accepted exactly when it follows the rules,** which src/ordered.stet and src/listed.stet give in full.
+- **No line is ever taken as part of another.** Each line's cells come from that line alone, by the rules for quotes above. A CR with no LF after it doesn't end a line.
+- **The stocks are just those on your list,** with their lines added up. Only stocks that are no longer than the trim are left out, and no plan could use those.
 - **A plan never takes more of a stock than is on hand.**
-- **No length is taken while a cheaper one, or a shorter one at the same price, is left over and would hold its pieces.**
-- **Every pattern fits its own stock, and has no more sizes than the machine allows.**
+- **No length is taken while a cheaper one, or a shorter one at the same price, is left over and would hold its pieces.** This compares one length with one other. Several short lengths may still hold those pieces for less.
+- **Every pattern fits its own stock, and has no more sizes than the machine allows.** The last piece may end right where the stock does, with no room for a cut or a tail to grip.
 - **Every length is trimmed once, and no piece comes from the trimmed end.** A pattern's pieces and cuts fit in what the trim leaves, and its scrap is the trim and whatever remains after them.
 - **A pattern's pieces, cuts and scrap add up to exactly its own stock's length,** and the scrap is never negative.
-- **No plan can use fewer lengths than the minimum, and none that stays within your list can cost less.** That covers every way to fill the order on this machine with this trim, even with spare pieces.
-- **A plan is called best exactly when it reaches the minimum,** so nobody can beat it.
-- **The printed summary and instructions say just that,** for the order, the list and the options that were read. src/printed.stet gives their text to the byte, with the totals, the "Take" lines and the "Cost", which are just what the patterns use, the "Minimum" and the "Verdict". No length or price is rounded, and the scrap percentage is right to the nearest hundredth. A run that exits with 0 has printed the whole report, or the help. Once a good order has been read, only lost output gives another exit code. If writing the report or the help fails, the exit code is 3.
-- **The search's plan is never thrown out by the final check,** wherever the effort runs out. A pattern that the machine can't cut would be turned down when the search offered it, and its pieces planned another way.
-- **The search never makes things worse.** The plan takes no more lengths than the one that it starts from, or with a list, costs no more. The minimum is at least the tubing argument's, and another argument is only used if its minimum is higher. That it starts by cutting the longest pieces first is only tested. So is that, with several stocks, the tubing argument's figure is as high as taking the cheapest room first gives.
+- **No plan can beat the minimum.** With `--stock`, none uses fewer lengths, and with a list, none that stays within it costs less. That covers every plan for this machine and this trim, even one with spare pieces. It assumes that each length is cut by one pattern, and that what's left isn't fed in again for more sizes.
+- **A plan is called best exactly when it reaches the minimum.** That's only about the number of lengths, or with a list, the cost. Another plan may have less scrap or fewer patterns, or use fewer free leftovers.
+- **The printed summary and instructions match the plan.** The totals, the "Take" lines and the "Cost" are just what the patterns use, and the "Minimum" and the "Verdict" are as above. No length or price is rounded, and the scrap percentage is right to the nearest hundredth. src/printed.stet gives the exact text.
+- **A run that exits with 0 has printed the whole report, or the help.** If writing either fails, the exit code is 3. Once a good order has been read, the code is 0 or 3.
+- **Running out of effort still gives a whole plan,** which keeps all of these rules.
+- **The search never makes its first plan worse.** The final plan takes no more lengths, or with a list, costs no more. That the first plan cuts the longest pieces first is only tested. Nothing is proved about how close either comes to the minimum, and adding a stock to a list can make the plan dearer.
+- **The minimum is at least what counting the tubing gives,** and another argument is only printed if it gives more. With several stocks, it's only tested that this count is as high as taking the cheapest room first makes it.
 
-The proofs are about runs that finish. They don't rule out a crash, running out of memory, or a search that never ends. What counts as a line or a number is as Stet's library defines it.
+The proofs are about runs that finish. They don't rule out a crash, running out of memory, or a search that never ends. They start from the options and the files' text as those were read. Reading them is only tested, and so is which line a refusal names. What counts as a line or a number is as Stet's library defines it.
 
 ## What's only tested
 - **How high the minimum is.** On tiny orders it has to equal the higher of the exact fractional optimum, rounded up, and the count of how often each size must appear. That includes orders whose patterns fit, or miss, by a ten-thousandth. With too little effort it can be lower, though it's still true. If the lengths are very finely divided, the points may be rounded, which matters once an order has hundreds of thousands of pieces, or many sizes.

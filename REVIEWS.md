@@ -36,3 +36,33 @@ These all follow today's rules, but could hurt.
 - The trim: an exact fit, a miss by 0.0001, a last cut that runs off the end, stocks that it uses up, an empty order and odd values. On 87 orders it gave the same plan and minimum as shorter stocks with both files' lines reversed.
 - Byte-order marks, CR LF, bytes that aren't UTF-8, an order pasted twice, a list through a link or a pipe, the report piped back in, a full disk and closed streams.
 - 16 larger runs, with up to 1,000,000 sizes and 1,000 stocks. At the default effort of 30, the slowest took 78 s, and the largest used about 310 MB.
+
+## 2027-01-08, second review, at b5a5d70
+One bug, with plain `--stock`. It may be related to bug 1 above, but it needs no list. No run crashed.
+
+### Bug 3: with a finely measured kerf, 50 sizes take a quarter more coils than they need
+The coil is 500 feet and the blade is 1/32 inch, both in millimetres. The order has 4,575 pieces, from 33.7 to 862.5.
+
+    { echo length,quantity; seq 50 | awk '{ print ($1*$1*37 % 8803 + 300) / 10 "," $1*53 % 194 + 1 }'; } > order.csv
+    tmp/main order.csv --stock 152400 --kerf 0.7938 --max-sizes 5
+
+- **Right answer:** 12 lengths, which is the minimum. With the wider `--kerf 0.8`, the program finds 12 in 3 s, and any pattern that fits with wider cuts fits with narrower ones.
+- **What it did:** it took **15** lengths, with **20.89%** scrap, after 28 s. `--effort 60` also gives 15, and `--effort 120` gives 13. The verdict does give the gap, but only says that a plan with fewer may exist. README.md's orders of up to 150 sizes are at most 2 lengths above the minimum, and it only warns about "hundreds of different sizes".
+- A stricter machine does better too: `--max-sizes 4` gives 13 at once.
+- With `seq 80`, `% 19` in place of `% 194`, and `--stock 15000`, it takes 27 lengths. Either `--kerf 0.8` or `--max-sizes 4` gives 23.
+- I made 48 such orders, of 50 to 80 sizes, in which both the tubing and the size limit are tight. On 17, a kerf of 0.7938 took 1 to 5 more lengths than 0.8. It's rarer by chance: 4 of 200 random orders were 2 or 3 lengths above a minimum that can be reached.
+
+### For the owner to decide
+Both follow today's rules, but could hurt.
+- **Can an order have a spreadsheet's total row?** If that sums both columns, and the sum of the lengths fits the stock, it's cut as pieces. Under `part,length,quantity`, the lines `a,400,3`, `b,250,5` and `Total,650,8` get 8 extra pieces of 650, in a plan that's called best.
+- **Can one file hold two kinds of tubing?** README.md says that an order is for one kind, but nothing warns of a second. `1/2" loom,400,1` and `3/4" loom,400,1` are cut from the same length.
+
+### What I tried
+Only the first of these found anything. I compared the summaries' figures, and only audited the instructions of the two plans above that have a kerf of 0.8.
+- About 400 orders of 15 to 100 sizes, with a `--stock` of 6000 to 500000 and 2 to 20 sizes per pattern.
+- 2,000 lists with orders of 2 to 7 sizes, some with a trim, and some whose only unlimited stock costs 1,000,000. No minimum was below the exact fractional optimum, which I worked out with a separate solver.
+- 400 orders built from a known plan, of which 300 just fit a rack of leftovers. Every plan was at least as good as the known one. On the other 100, a trimmed list of one stock did exactly as well as `--stock`.
+- 48 racks of 200 to 990 different leftovers. None cost more than with just its first 100.
+- 240 orders of up to 10 sizes, with cheap coils beside short lengths. Where a plan was over 1% above its minimum, limiting the coils by hand saved 0.7% at most.
+- 36 finely measured orders with lists, and up to 32 sizes per pattern or no limit. The slowest took 55 s, and the largest used 204 MB.
+- Odd, repeated, misspelled and huge options, odd file names, swapped files, both files from one pipe, semicolons, tabs, no-break spaces and NULs. Each was read rightly, or refused with a message.

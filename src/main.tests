@@ -638,6 +638,54 @@ test "stocks that the trim uses up are as if they weren't listed" with scenarios
   })
 }
 
+const remove_the_total = "the line is marked as a total, so remove the total from the file"
+
+test "a total refuses the order" with scenarios {
+  (input, line) = each(
+    ("part,length,quantity\na,400,3\nb,250,5\nTotal,650,8\n", 4),
+    ("length,quantity,part\r\n400,3,a\r\n400,3,\"total\"\r\n250,x,b\r\n", 3),
+  )
+  with_tool(() => {
+    expect run_command("- --stock 3000 --kerf 1.5", input: input)
+      == CommandResult { exit_code: 1, stderr: "cutplan: line {line}: {remove_the_total}\n" }
+  })
+}
+
+test "a total refuses the stock list" with scenarios {
+  list = "where,length,price,on_hand\nnorth,3000,23,\nrack,1400,0,5\nrack,950,0,7\n"
+  with_tool(() => {
+    expect run_with_list("{list} TOTAL ,5350,23,12\n", "length,quantity\n1300,50\n", "--kerf 1.5")
+      == CommandResult { exit_code: 1, stderr: "cutplan: stock list: line 5: {remove_the_total}\n" }
+  })
+}
+
+test "a column or a part may have total in its name, and a total of 0 is skipped" with scenarios {
+  input = "part,length,quantity,Total\ntotal loom,400,3,1200\nTotal,650,0,0\nb,250,5,1250\n"
+  stdout = """
+    Order:    8 pieces in 2 sizes
+    Machine:  stock length 3000, 1.5 lost per cut, any number of sizes per pattern
+    Plan:     1 stock length in 1 pattern
+    Tubing:   2450 in pieces + 12 in cuts + 538 scrap = 3000
+    Scrap:    17.93%
+    Minimum:  1 stock length
+    Verdict:  Best. No plan can use fewer stock lengths.
+
+    Pattern 1: take 1 stock length, and from each cut
+      3  x  400
+      5  x  250
+      2450 in pieces + 12 in 8 cuts + 538 scrap = 3000
+
+    Why no plan can use fewer than 1 stock length
+      With a cut each, the pieces take up 2462.
+      A stock length has room for 3001.5 of that, since its last piece needs no cut.
+      So every plan takes at least 4924/6003.
+
+    """
+  with_tool(() => {
+    expect run_command("- --stock 3000 --kerf 1.5", input: input) == CommandResult { stdout }
+  })
+}
+
 const example_order: [u8] = embed "../examples/door-harness.csv"
 const example_list: [u8] = embed "../examples/stock.csv"
 const example_report: [u8] = embed "../examples/door-harness.txt"

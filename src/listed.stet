@@ -1,7 +1,7 @@
 // What a stock list's text offers. These are the rules that stock_list.stet is proved to follow,
 // and they share none of its code.
 import ./job { Stock, max_price, max_quantity, max_stocks, max_ticks }
-import ./ordered { Row, cell_under, has_column, length_on, ticks_under }
+import ./ordered { Row, cell_under, has_column, is_marked_as_total, length_on, ticks_under }
 
 pub spec fn price_on(header: Row, line: Row) -> Int? { ticks_under(header, "price", line) }
 
@@ -18,7 +18,8 @@ pub spec fn is_skipped(header: Row, line: Row) -> Bool { count_on(header, line) 
 pub spec fn is_valid_offer(header: Row, line: Row) -> Bool {
   line.size == header.size
     and (is_skipped(header, line)
-      or (length_on(header, line) is some(length)
+      or (not is_marked_as_total(line)
+        and length_on(header, line) is some(length)
         and 1 <= length <= max_ticks
         and price_on(header, line) is some(price)
         and 0 <= price <= max_price

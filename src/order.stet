@@ -5,8 +5,8 @@ import ./job {
   max_quantity,
 }
 import ./ordered {
-  Row, are_well_formed, column_of, filled_rows, is_job_for, is_valid_line, is_valid_order,
-  length_on, pieces_on, pieces_on_all, rows_of, valid_order_starts_well,
+  Row, are_well_formed, column_of, filled_rows, is_job_for, is_marked_as_total, is_valid_line,
+  is_valid_order, length_on, pieces_on, pieces_on_all, rows_of, valid_order_starts_well,
 }
 
 pub table Problem  | message: LogLine {
@@ -45,6 +45,15 @@ pub fn parse(text: Str, machine: Machine, stocks: Stocks) -> Job {
       and is_valid_order(rows, longest_unlimited(stocks) - machine.trim))
   claim if succeeds {
     is_job_for(result, rows) and result.machine == machine and result.stocks == stocks
+  }
+
+  // No total is ever cut as pieces.
+  claim if succeeds {
+    every line in rows[1..] {
+      if is_marked_as_total(line) {
+        every length: Int { pieces_on(rows[0], line, length) == 0 }
+      }
+    }
   }
 
   longest = longest_unlimited(stocks) - machine.trim

@@ -108,11 +108,18 @@ pub spec fn pieces_ordered(rows: [Row], length: Int) -> Int {
   if rows.size == 0 { 0 } else { pieces_on_all(rows[0], rows[1..], length) }
 }
 
+pub spec fn is_marked_as_total(line: Row) -> Bool {
+  any cell in line { is_named(cell, "total") }
+}
+
 pub spec fn is_valid_line(header: Row, line: Row, stock: Int) -> Bool {
   line.size == header.size
     and quantity_on(header, line) is some(quantity)
     and (quantity == 0
-      or (quantity > 0 and length_on(header, line) is some(length) and 1 <= length <= stock))
+      or (quantity > 0
+        and not is_marked_as_total(line)
+        and length_on(header, line) is some(length)
+        and 1 <= length <= stock))
 }
 
 pub spec fn is_valid_order(rows: [Row], stock: Int) -> Bool {

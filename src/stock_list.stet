@@ -6,7 +6,9 @@ import ./listed {
   is_unlimited, is_valid_list, is_valid_offer, next_line_adds, offers, price_on, stock_count,
   valid_offers_start_well,
 }
-import ./ordered { Row, are_well_formed, column_of, filled_rows, has_column, length_on, rows_of }
+import ./ordered {
+  Row, are_well_formed, column_of, filled_rows, has_column, is_marked_as_total, length_on, rows_of,
+}
 
 pub table Problem  | message: LogLine {
   missing_column   | "the header needs the columns length, price and on_hand, with commas between them"
@@ -38,6 +40,13 @@ pub fn parse(text: Str) -> Stocks {
   // Every good list is accepted, and no other is.
   claim succeeds == (are_well_formed(text.lines()) and is_valid_list(rows))
   claim if succeeds { are_stocks_for(result, rows) }
+
+  // No total is ever taken as stock.
+  claim if succeeds {
+    every line in rows[1..] {
+      if is_marked_as_total(line) { is_skipped(rows[0], line) }
+    }
+  }
 
   var reader = Reader(text)
   if not next_filled_row(edit reader) { fail BadLine { line: 1, problem: :missing_column } }

@@ -114,6 +114,16 @@ Every length that's taken, leftovers too, first loses exactly the trim, which ma
 
 The limit is that no cell can have two lines, so a spreadsheet's two-line remark refuses the order. Nor does a ditto mark ever mean "as above". At the start of a cell it opens a quote, and a second one on that line closes it. All between them is then one cell, so the line is refused for having too few.
 
+## Totals
+In either file, a line below the header is *marked as a total* if any cell, quoted or not, is just `total`, in any case, ignoring spaces around it. It refuses the file, unless it's skipped for a quantity of 0, or 0 on hand. A column may be named `total`, and `total loom` is a good part name.
+
+The limit is that a total with any other label, such as `Grand total`, or with none, is read as an ordinary line.
+
+## What to watch for
+- A free leftover is spent freely, so a coil that's worth keeping needs a price.
+- A last line needs no line break, so a file that's cut short may be read. `200,12`, cut from `200,1200`, orders 12 pieces.
+- Nothing notices two kinds of tubing in one order, `1.200` meant as a length of 1,200, or a decimal comma on a line that's a cell short.
+
 ## How it works
 1. It solves a fractional plan, which gives each piece a value (src/fractional.stet). It invents patterns that are worth more than a stock length costs (src/invent.stet), and repeats. This search uses floats, and only ever proposes.
 2. It turns the values into exact fractions, and finds in whole numbers the most that one length can hold. The least that enough lengths to hold the order's worth can cost is the minimum (src/bound.stet and src/room.stet). If counting the tubing, or how often each size has to appear, proves as much, it prints that simpler argument.
@@ -130,6 +140,7 @@ Of the 105 made-up orders in test/quality.py, which have 12 to 150 sizes, 93 get
 - **You get every piece that you ordered, and no others.** For each size, the printed instructions cut as many pieces as the order's lines add up to.
 - **An order or a list is accepted exactly when it follows the rules,** which src/ordered.stet and src/listed.stet give in full.
 - **No line is ever taken as part of another.** Each line's cells come from that line alone, by the rules for quotes above. A CR with no LF after it doesn't end a line.
+- **No line that's marked as a total is ever cut as pieces or taken as stock.**
 - **The stocks are just those on your list,** with their lines added up. Only stocks that are no longer than the trim are left out, and no plan could use those.
 - **A plan never takes more of a stock than is on hand.**
 - **No length is taken while a cheaper one, or a shorter one at the same price, is left over and would hold its pieces.** This compares one length with one other. Several short lengths may still hold those pieces for less.

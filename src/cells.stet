@@ -3,7 +3,7 @@
 import csv { ErrorKind }
 import ./ordered {
   Row, are_well_formed, cell_end, cells_on, closing_quote, column_of, filled_rows, first_cell,
-  has_column, is_quoted, is_well_formed,
+  has_column, is_marked_as_total, is_quoted, is_well_formed,
 }
 
 // `line` is the number of the line that was read last, counting from 1, and `row` has its cells.
@@ -65,6 +65,12 @@ pub fn find_column(header: [Text], name: Str) -> Size {
   position = names.find(name) else fail BadColumn.missing
   if names[position + 1..].has(name) { fail BadColumn.repeated }
   position
+}
+
+pub fn is_total(row: [Text]) -> Bool {
+  claim result == is_marked_as_total(cells_in(row))
+
+  row.any(cell => cell.trim().equals_no_case_ascii("total"))
 }
 
 fn split(line: Str, edit row: List<Text>) {

@@ -1,5 +1,5 @@
 // Reads the planner's order, which is CSV with the columns `length` and `quantity`.
-import ./cells { Reader, cells_in, find_column, next_filled_row }
+import ./cells { Reader, cells_in, find_column, is_total, next_filled_row }
 import ./job {
   Demand, Goal, Job, Length, Machine, Measurement, Quantity, Stocks, longest_unlimited,
   max_quantity,
@@ -12,6 +12,7 @@ import ./ordered {
 pub table Problem  | message: LogLine {
   missing_column   | "the header needs the columns length and quantity, with a comma between them"
   repeated_column  | "the header has more than one column for the length or the quantity"
+  total            | "the line is marked as a total, so remove the total from the file"
   wrong_cell_count | "the line has a different number of cells than the header"
   bad_length       | "the length has to be a number from 0.0001 to 100000000, with no commas and at most 4 decimal places"
   too_long         | "the piece is longer than the stock"
@@ -135,10 +136,13 @@ fn add_line(
       and total_of(old totals, length) + pieces_on(header, line, length) > max_quantity
   }
 
+  if row.size == columns.count and row[columns.quantity].trim().to_int() == 0 { return }
+
+  // A total's other cells may be blank or out of range, and mending those wouldn't help.
+  if is_total(row) { fail Problem.total }
   if row.size != columns.count { fail Problem.wrong_cell_count }
   quantity = row[columns.quantity].trim().to_int() else fail Problem.bad_quantity
   if quantity < 0 { fail Problem.bad_quantity }
-  if quantity == 0 { return }
 
   measured = Measurement.read(row[columns.length].trim()) else fail Problem.bad_length
   length = measured.units

@@ -168,3 +168,26 @@ test "a piece has to fit what the trim leaves" {
   expect parse(text, Machine { kerf: 1_0000, trim }, plain_stock(9_0000)) fails BadLine(bad)
     and bad == BadLine { line, problem: :too_long }
 }
+
+test "a total is refused in any column, wherever its line is" (
+  above: Sheet,
+  below: List<Line>,
+  column: UpTo3,
+) {
+  var total: List<Text> = ["5", "1", "", ""]
+  total[column] = each("total", " TOTAL\t", "\" toTal \"")
+  text = above.text()
+  expect demands_in(text + above.row(total) + Sheet { ..above, lines: below }.text()) fails BadLine(
+    bad
+  ) and bad == BadLine { line: text.count("\n") + 1, problem: :total }
+}
+
+test "a total is refused as one, whatever else is wrong with its line" {
+  line = each("Total,,8", "Total,650,", "Total,5000,8", "Total,5,-1", "Total,0", "Total,3,472.5,8")
+  expect demands_in("part,length,quantity\n{line}\n") fails BadLine { line: 2, problem: :total }
+}
+
+test "a total with any other label, or none, is an ordinary line" {
+  label = each("", "Total:", "Totals", "Subtotal", "Grand total", " \"total\"")
+  expect demands_in("part,length,quantity\n{label},650,8\n") == [(650_0000, 8)]
+}

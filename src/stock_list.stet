@@ -1,5 +1,5 @@
 // Reads the stock list, which is CSV with the columns `length`, `price` and `on_hand`.
-import ./cells { Reader, cells_in, find_column, next_filled_row }
+import ./cells { Reader, cells_in, find_column, is_total, next_filled_row }
 import ./job { Length, Measurement, OnHand, Price, Stock, Stocks, max_stocks }
 import ./listed {
   are_stocks_for, are_valid_offers, count_listed, count_on, has_no_limit, is_listed, is_skipped,
@@ -13,6 +13,7 @@ import ./ordered {
 pub table Problem  | message: LogLine {
   missing_column   | "the header needs the columns length, price and on_hand, with commas between them"
   repeated_column  | "the header has more than one column for length, price or on_hand"
+  total            | "the line is marked as a total, so remove the total from the file"
   wrong_cell_count | "the line has a different number of cells than the header"
   bad_length       | "the length has to be a number from 0.0001 to 100000000, with no commas and at most 4 decimal places"
   bad_price        | "the price has to be a number from 0 to 1000000, with no commas and at most 4 decimal places"
@@ -195,9 +196,12 @@ fn read_stock(row: [Text], columns: Columns, header: ProofOnly<Row>) -> Stock? {
       and (stock.on_hand else 0) == (count_on(header, line) else 0)
   }
 
+  if row.size == columns.count and row[columns.on_hand].trim().to_int() == 0 { return none }
+
+  // A total's other cells may be blank or out of range, and mending those wouldn't help.
+  if is_total(row) { fail Problem.total }
   if row.size != columns.count { fail Problem.wrong_cell_count }
   on_hand = read_on_hand(row[columns.on_hand].trim())
-  if on_hand == 0 { return none }
 
   measured = Measurement.read(row[columns.length].trim()) else fail Problem.bad_length
   length = Length.of(measured.units) else fail Problem.bad_length

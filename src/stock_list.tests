@@ -72,3 +72,17 @@ test "there may be 1,000 stocks, on any number of lines" {
   expect parse("{header}{lines}{lines}5,2,0\n").size == 1000
   expect parse("{header}{lines}5,2,1\n") fails BadLine { line: 1002, problem: :too_many_stocks }
 }
+
+test "a total is refused as one, whatever else is on its line" {
+  line =
+    each("9,2,3,Total", "9,2,,\" total\"", "TOTAL,2,3,", "9,2,total,", ",,3,total", "total,9,0")
+  expect parse("length,price,on_hand,total\n5,1,,\n{line}\n") fails BadLine {
+    line: 3,
+    problem: :total,
+  }
+}
+
+test "a total with 0 on hand is skipped, and a longer label isn't a total" {
+  expect parse("length,price,on_hand,total\n5,1,,total loom\n9,2,0,Total\n")
+    == [unlimited(5_0000, 1_0000)]
+}

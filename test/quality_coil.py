@@ -1,7 +1,9 @@
 #!/usr/bin/env python3
 """Checks that listing a long coil beside short lengths doesn't make the built program's plan dearer.
 README.md gives the figures, so change it along with them."""
+import random
 from concurrent.futures import ThreadPoolExecutor
+from decimal import Decimal
 
 from audit_list import audit_plan
 
@@ -15,11 +17,26 @@ def check_even_sizes(longest, coil, most):
     assert cost <= most, f"sizes up to {longest} cost {cost}, and should cost {most} or less"
 
 
+def check_drawn_order(seed):
+    """The coil may add 1% at most. Where it could save something, the plan has to be near the minimum,
+    so leaving the coil alone won't do."""
+    rng = random.Random(seed)
+    step, longest = Decimal(rng.choice(["0.1", "1", "5"])), rng.choice([800, 1500])
+    steps = rng.sample(range(int(50 / step), int(longest / step) + 1), rng.randint(60, 150))
+    most, max_sizes = rng.choice([20, 40, 200]), rng.randint(3, 8)
+    lines = [(n * step, rng.randint(1, most)) for n in steps]
+    *_, without = audit_plan(lines, SHORT, "1.5", max_sizes)
+    *_, minimum, cost = audit_plan(lines, SHORT | COIL, "1.5", max_sizes)
+    found = f"order {seed} costs {cost}, or {without} without the coil, and its minimum is {minimum}"
+    assert 100 * cost <= min(101 * without, 102 * minimum), found
+
+
 def main():
     with ThreadPoolExecutor(4) as pool:
         checks = [
             pool.submit(check_even_sizes, 795, COIL, 9752),
             pool.submit(check_even_sizes, 1295, {(500_000, 3500): None}, 25_829),
+            *(pool.submit(check_drawn_order, seed) for seed in (1, 2)),
         ]
     for check in checks:
         check.result()

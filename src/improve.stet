@@ -107,6 +107,9 @@ fn replanned(
   if not Fractional.is_affordable(smaller, budget.left) { return runs }
 
   prove is_part_of(smaller, job, items)
+
+  // No minimum rests on this fractional plan, so it gets no more than a turn of its rounding.
+  budget.ration(1 + demands.size)
   fractional = Fractional.solve_at(smaller, varied_prices(smaller, edit rng), edit budget)
 
   // A short plan is taken out whole every time, so it has to be rounded in different ways.

@@ -8,7 +8,9 @@ import ./pattern { Batch, Pattern }
 import ./plan { Cutting }
 
 // A front keeps one partial pattern for each slice of the stock length. A coarse search is much
-// quicker and usually finds something, so the finer ones only run when it doesn't.
+// quicker and usually finds something, so the finer ones only run when it doesn't. On a long or
+// finely divided stock they could take the whole budget for no real gain, so they keep to its
+// ration.
 const slice_counts = [64, 1024, 16_384, 131_072]
 
 // The finest search has the last word, so it skips nothing in a front that's no longer than this.
@@ -44,7 +46,7 @@ pub fn better_patterns(
       if not search.has_skipped { to_search[stock] = none }
     }
 
-    if not found.is_empty() { break }
+    if not found.is_empty() or budget.is_ration_spent() { break }
   }
 
   found
@@ -75,6 +77,7 @@ const no_link = -1
 type Search {
   capacity: Int,
   slice_bits: Int,
+  is_coarsest: Bool,
   is_finest: Bool,
   budget: Budget,
   charge: F64,
@@ -91,6 +94,7 @@ fn Search.new(capacity: Int, charge: F64, least_gain: F64, slices: Int, budget: 
   Search {
     capacity,
     slice_bits,
+    is_coarsest: slices == slice_counts.first(),
     is_finest: slices == slice_counts.last(),
     budget,
     charge,
@@ -113,7 +117,7 @@ fn Search.run(edit self, candidates: [Candidate], size_limit: Int?) {
   start: List<Partial> = [Partial {}]
   var fronts = List.filled(size_limit else 1, start)
   for at, candidate in candidates {
-    if @budget.is_spent() { return }
+    if @budget.is_spent() or (@budget.is_ration_spent() and not @is_coarsest) { return }
     for edit front in fronts {
       front.retain(partial => @promise(partial, candidate.density) > @to_beat)
     }

@@ -66,3 +66,12 @@ test "each stock that's open gets the patterns that beat its own charge" {
   expect better_patterns(job, [1, 9], [0.9, 0.3], [1.0, none, 0.5], 1e-9, edit budget)
     == [Cutting { stock: 2, pattern: pattern_of([(1, 2)]) }]
 }
+
+test "once the ration is spent, only the coarse search runs" {
+  job = job_of(100_000, 0, [(60_000, 1), (40_001, 1), (40_000, 1)])
+  (values, is_found) = each(([0.59, 0.43, 0.42], false), ([0.0, 0.6, 0.6], true))
+  var budget = Budget(1_000_000)
+  budget.ration(10)
+  budget.spend(100_000)
+  expect better_patterns(job, [1, 1, 1], values, [1.0], 1e-9, edit budget).is_empty() != is_found
+}

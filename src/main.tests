@@ -686,6 +686,63 @@ test "a column or a part may have total in its name, and a total of 0 is skipped
   })
 }
 
+test "a finely measured kerf is used exactly as it was typed" with scenarios {
+  input = "length,quantity\n761.21,400\n"
+  stdout = """
+    Order:    400 pieces in 1 size
+    Machine:  stock length 152400, 0.7938 lost per cut, at most 5 sizes per pattern
+    Plan:     2 stock lengths in 1 pattern
+    Tubing:   304484 in pieces + 316 in cuts + 0 scrap = 304800
+    Scrap:    none
+    Minimum:  2 stock lengths
+    Verdict:  Best. No plan can use fewer stock lengths.
+
+    Pattern 1: take 2 stock lengths, and from each cut
+      200  x  761.21
+      152242 in pieces + 158 in 200 cuts + 0 scrap = 152400
+      The last cut runs off the end, so it takes only 0.0338.
+
+    Why no plan can use fewer than 2 stock lengths
+      With a cut each, the pieces take up 304801.52.
+      A stock length has room for 152400.7938 of that, since its last piece needs no cut.
+      So every plan takes at least 1 + 762003631/762003969.
+
+    """
+  with_tool(() => {
+    expect run_command("- --stock 152400 --kerf 0.7938 --max-sizes 5", input: input)
+      == CommandResult { stdout }
+  })
+}
+
+test "a coil is taken where it's cheapest" with scenarios {
+  list = "length,price,on_hand\n3000,23,\n100000,700,\n"
+  input = "length,quantity\n2498.5,80\n"
+  stdout = """
+    Order:    80 pieces in 1 size
+    Machine:  1.5 lost per cut, at most 6 sizes per pattern
+    Plan:     2 stock lengths in 1 pattern
+    Take:     2 of 100000 at 700
+    Tubing:   199880 in pieces + 120 in cuts + 0 scrap = 200000
+    Scrap:    none
+    Cost:     1400
+    Minimum:  1400
+    Verdict:  Best. No plan can cost less.
+
+    Pattern 1: take 2 stock lengths of 100000 at 700, and from each cut
+      40  x  2498.5
+      99940 in pieces + 60 in 40 cuts + 0 scrap = 100000
+
+    Why no plan can cost less than 1400
+      With a cut each, the pieces take up 200000.
+      Each stock has room for its length and one cut. Take the cheapest room first.
+      So every plan costs at least 1399 + 195803/200003, in steps of 1.
+
+    """
+  with_tool(() => {
+    expect run_with_list(list, input, "--kerf 1.5 --max-sizes 6") == CommandResult { stdout }
+  })
+}
+
 const example_order: [u8] = embed "../examples/door-harness.csv"
 const example_list: [u8] = embed "../examples/stock.csv"
 const example_report: [u8] = embed "../examples/door-harness.txt"

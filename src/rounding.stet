@@ -27,6 +27,9 @@ pub fn whole_lengths(
     (position, rounded) = first.take() else nearest_to_whole(fractional.basis, draft) else break
     times = add(edit draft, fractional.basis.columns[position], rounded)
     fractional.settle(position, times, draft)
+
+    // There's about one more pattern to settle for each size that's still wanted.
+    budget.ration(1 + draft.wanted.count(count => count > 0))
     fractional.optimize(job, draft.wanted, edit budget)
   }
 

@@ -1,5 +1,6 @@
 import random
 import tasks
+import ./job { SizeLimit }
 import ./model
 import ./plan { lengths_used }
 import ./samples {
@@ -180,4 +181,19 @@ test "no plan that trims costs less than the minimum, even from the stubs" (
   job = samples.with_trim(Job { ..whole, demands }, trim)
   expect model.least_cost(job.without_stubs()) == model.least_cost(job)
   _ = check_list_against_model(job.without_stubs())
+}
+
+test "a coil adds 1% at most, even if the order has far too many sizes to search" {
+  set_time_limit(120s)
+  short = samples.unlimited(3000_0000, 23)
+  coil = each(samples.unlimited(100_000_0000, 700), samples.limited(100_000_0000, 700, 20))
+  var rng = random.new(7)
+  for _ in 0..50 {
+    (most, max_sizes) = (rng.between(5, 200), rng.between(1, 8))
+    demands = List.filled_by(750, item => ((800 - item) * 1_0000, rng.between(1, most)))
+    without = samples.job_with([short], 1_5000, demands, SizeLimit(max_sizes))
+    job = Job { ..without, stocks: [coil, short] }
+    expect 100 * cost(job, solve(job, 0).plan.runs)
+      <= 101 * cost(without, solve(without, 0).plan.runs)
+  }
 }

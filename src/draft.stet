@@ -4,7 +4,9 @@ import ./job { Job, max_quantity }
 import ./pattern {
   Batch, Pattern, can_cut, is_listed_in_order, lay_out, piece_count, piece_length, trimmed,
 }
-import ./plan { Run, can_cut_all, Times, count_in, fills_exactly, is_on_hand, produced, taken_of }
+import ./plan {
+  Cutting, Run, can_cut_all, Times, count_in, fills_exactly, is_on_hand, produced, taken_of,
+}
 
 // `wanted` has how many pieces of each item are still to be planned, and `taken` has how many
 // lengths of each stock have been.
@@ -101,7 +103,10 @@ pub fn Draft.finish_greedily(take self) -> List<Run> {
       decreases @wanted.sum()
 
       pattern = longest_first(@job, stock, @wanted, edit skips)
-      if pattern.is_empty() { break }
+      if pattern.is_empty() or @cheaper_cutting(stock, pattern, stocks, edit skips) is not none {
+        break
+      }
+
       _ = @add_run(stock, pattern, max_quantity)
     }
   }
@@ -109,8 +114,13 @@ pub fn Draft.finish_greedily(take self) -> List<Run> {
   while first_wanted(@wanted, edit skips, 0) is some(longest) {
     decreases @wanted.sum()
 
-    stock = @first_to_hold(longest, stocks)
-    _ = @add_run(stock, longest_first(@job, stock, @wanted, edit skips), max_quantity)
+    var stock = @first_to_hold(longest, stocks)
+    var pattern = longest_first(@job, stock, @wanted, edit skips)
+    if @cheaper_cutting(stock, pattern, stocks, edit skips) is some(better) {
+      (stock, pattern) = (better.stock, better.pattern)
+    }
+
+    _ = @add_run(stock, pattern, max_quantity)
   }
 
   @runs
@@ -126,6 +136,50 @@ fn by_price_of_room(job: Job) -> List<Size> {
 fn Draft.first_to_hold(self, item: Size, stocks: [Size]) -> Size {
   stocks.first_where(stock => @job.span(item) <= @job.capacity(stock) and @has_left(stock))
     else panic("an unlimited stock holds any piece")
+}
+
+// A stock is a *coil* beside one that would go into it this many times.
+const coil_ratio = 8
+
+// The size limit can leave most of a coil as scrap, however cheap its room is. This looks for an
+// unlimited short stock that starts with the same piece, and gives its tubing for less.
+fn Draft.cheaper_cutting(
+  self,
+  stock: Size,
+  pattern: [Batch],
+  stocks: [Size],
+  edit skips: [Int],
+) -> Cutting? {
+  proved require every other in stocks { other < @job.stocks.size }
+  proved require skip_nothing_wanted(skips, @wanted)
+  claim skip_nothing_wanted(skips, @wanted)
+  claim if result is some(cutting) {
+    can_cut(@job, cutting.stock, cutting.pattern)
+      and @has_left(cutting.stock)
+      and every batch in cutting.pattern { batch.count <= @wanted[batch.item] }
+  }
+
+  if pattern.size != @job.machine.max_sizes { return none }
+  var cheapest: Cutting? = none
+  var lowest = price_of_tubing(@job, stock, pattern)
+  for other in stocks {
+    if @job.stocks[other].on_hand is not none
+        or coil_ratio * @job.capacity(other) > @job.capacity(stock) {
+      continue
+    }
+
+    rival = longest_first(@job, other, @wanted, edit skips)
+    if rival.first()?.item == pattern[0].item and price_of_tubing(@job, other, rival) < lowest {
+      lowest = price_of_tubing(@job, other, rival)
+      cheapest = Cutting { stock: other, pattern: rival }
+    }
+  }
+
+  cheapest
+}
+
+fn price_of_tubing(job: Job, stock: Size, pattern: [Batch]) -> F64 {
+  F64(job.stocks[stock].price) / F64(pattern.sum(batch => batch.count * job.span(batch.item)))
 }
 
 // Each item points to a later one, or to the end, and none between them is still wanted.

@@ -72,3 +72,12 @@ test "a greedy plan from a list passes the check" (listed: ListJob) {
   job = listed.job()
   expect Plan.check(job, greedy_plan(job)) is not none
 }
+
+test "a coil is passed over once the size limit would leave too much of it, unless it's free" {
+  demands = [(50, 20), (25, 8)]
+  coil = each(unlimited(1000, 90), limited(1000, 90, 2))
+  expect greedy_plan(job_with([coil, unlimited(100, 10)], 0, demands, max_sizes: 1))
+    == [run_of(1, [(0, 20)], 0), run_of(2, [(1, 4)], 1)]
+  expect greedy_plan(job_with([limited(1000, 0, 2), unlimited(100, 10)], 0, demands, max_sizes: 1))
+    == [run_of(1, [(0, 20)], 0), run_of(1, [(1, 8)], 0)]
+}

@@ -743,6 +743,65 @@ test "a coil is taken where it's cheapest" with scenarios {
   })
 }
 
+test "a coil that's too dear is left alone" with scenarios {
+  list = "length,price,on_hand\n1219.2,9.01,\n304800,4500,\n"
+  input = "length,quantity\n304.2,8\n"
+  stdout = """
+    Order:    8 pieces in 1 size
+    Machine:  0.7938 lost per cut, any number of sizes per pattern
+    Plan:     2 stock lengths in 1 pattern
+    Take:     2 of 1219.2 at 9.01
+    Tubing:   2433.6 in pieces + 4.8 in cuts + 0 scrap = 2438.4
+    Scrap:    none
+    Cost:     18.02
+    Minimum:  18.02
+    Verdict:  Best. No plan can cost less.
+
+    Pattern 1: take 2 stock lengths of 1219.2 at 9.01, and from each cut
+      4  x  304.2
+      1216.8 in pieces + 2.4 in 4 cuts + 0 scrap = 1219.2
+      The last cut runs off the end, so it takes only 0.0186.
+
+    Why no plan can cost less than 18.02
+      With a cut each, the pieces take up 2439.9504.
+      Each stock has room for its length and one cut. Take the cheapest room first.
+      So every plan costs at least 18 + 1002696/50833075, in steps of 0.01.
+
+    """
+  with_tool(() => {
+    expect run_with_list(list, input, "--kerf 0.7938") == CommandResult { stdout }
+  })
+}
+
+test "a stock that the trim uses up doesn't count toward the step" with scenarios {
+  list = "length,price,on_hand\n1000,10,\n10,0.01,5\n"
+  input = "length,quantity\n300,6\n"
+  stdout = """
+    Order:    6 pieces in 1 size
+    Machine:  10 trimmed per length, 2 lost per cut, any number of sizes per pattern
+    Plan:     2 stock lengths in 1 pattern
+    Take:     2 of 1000 at 10
+    Tubing:   1800 in pieces + 12 in cuts + 188 scrap = 2000
+    Scrap:    9.40%
+    Cost:     20
+    Minimum:  20
+    Verdict:  Best. No plan can cost less.
+
+    Pattern 1: take 2 stock lengths of 1000 at 10, trim 10 off each, and from each cut
+      3  x  300
+      900 in pieces + 6 in 3 cuts + 94 scrap = 1000
+
+    Why no plan can cost less than 20
+      With a cut each, the pieces take up 1812.
+      Each stock has room for its trimmed length and one cut. Take the cheapest room first.
+      So every plan costs at least 18 + 33/124, in steps of 10.
+
+    """
+  with_tool(() => {
+    expect run_with_list(list, input, "--kerf 2 --trim 10") == CommandResult { stdout }
+  })
+}
+
 const example_order: [u8] = embed "../examples/door-harness.csv"
 const example_list: [u8] = embed "../examples/stock.csv"
 const example_report: [u8] = embed "../examples/door-harness.txt"

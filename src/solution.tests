@@ -197,3 +197,12 @@ test "a coil adds 1% at most, even if the order has far too many sizes to search
       <= 101 * cost(without, solve(without, 0).plan.runs)
   }
 }
+
+test "a small order gets the fractional plan's minimum beside a coil that it doesn't use" {
+  set_time_limit(120s)
+  (times, minimum) = each((1, 1179_8600), (10, 11_798_5300))
+  stocks = [samples.unlimited(304_800_0000, 4500_0000), samples.unlimited(1219_2000, 9_0100)]
+  demands = [(258_0000, 300), (89_3000, 400), (72_8000, 100), (42_0000, 900)]
+  job = samples.job_with(stocks, 7938, demands.map(((length, count)) => (length, count * times)))
+  expect solve(job, 30_000_000_000).bound.minimum() == minimum
+}

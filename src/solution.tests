@@ -1,6 +1,6 @@
 import random
 import tasks
-import ./job { SizeLimit }
+import ./job { SizeLimit, Stock }
 import ./model
 import ./plan { lengths_used }
 import ./samples {
@@ -205,4 +205,22 @@ test "a small order gets the fractional plan's minimum beside a coil that it doe
   demands = [(258_0000, 300), (89_3000, 400), (72_8000, 100), (42_0000, 900)]
   job = samples.job_with(stocks, 7938, demands.map(((length, count)) => (length, count * times)))
   expect solve(job, 30_000_000_000).bound.minimum() == minimum
+}
+
+// A stock that holds nothing stands in for the coil, so that the step is the same.
+test "no coil that's too dear to use lowers a small order's minimum" {
+  set_time_limit(120s)
+  var rng = random.new(8)
+  for _ in 0..60 {
+    demands = List.filled_by(rng.between(2, 5), item => {
+      ((3000 - 540 * item - rng.below(540)) * 1000, rng.between(1, 5000))
+    })
+
+    short = samples.unlimited(rng.between(1000_0, 1500_0) * 1000, 9_0100)
+    length = rng.between(10_000, 500_000) * 1_0000
+    coil = Stock { length, price: length / 50, on_hand: if rng.below(2) == 0 { none } else { 3 } }
+    job = samples.job_with([coil, short], 7938, demands, SizeLimit.of(rng.below(4)))
+    without = Job { ..job, stocks: [short, Stock { ..coil, length: 1 }] }
+    expect solved(job).bound.minimum() >= solved(without).bound.minimum()
+  }
 }

@@ -1,5 +1,6 @@
 // A proven minimum. A Bound can only be made here, where its claim has to be proved.
 import ./budget { Budget }
+import ./ceiling { highest_in_fractions }
 import ./exhaustive { fits, highest_value }
 import ./job { Job, is_plain, price_step }
 import ./knapsack { Piece, Whole, highest_values, is_allowed, value_of, weight_of }
@@ -104,40 +105,102 @@ pub fn by_points(job: Job, points: List<Whole>, steps: Int) -> Bound {
   require points.size == job.demands.size
   claim result.job == job
 
-  var exact = 0
-  for item in 0..job.demands.size { exact = exact.gcd(job.span(item)) }
+  beside_coils(job, points, [], affordable_cells(job, 0, steps), steps)
+}
 
-  cells = affordable_cells(job, steps)
-  grid = max(exact, job.capacity(0).ceil_div(cells))
+// A table that's long enough for a coil is too coarse for short stocks, and a coil has too many
+// patterns to try. So this settles for a rough limit on each of the first `coils` stocks, and
+// measures the rest as if those weren't there. Returns none if `by_points` has nothing to round.
+pub fn with_coils_apart(job: Job, points: List<Whole>, coils: Size, steps: Int) -> Bound? {
+  require points.size == job.demands.size, coils < job.stocks.size
+  claim if result is some(bound) { bound.job == job }
+
+  if grid_for(job, 0, affordable_cells(job, 0, steps)) == exact_grid(job) { return none }
+  rough = rough_limits(job, points, affordable_cells(job, 0, steps / 4))
+  beside_coils(job, points, rough[..coils], affordable_cells(job, coils, steps / 4), steps)
+}
+
+// The table sees the size limit, and the fractions round no span.
+fn rough_limits(job: Job, points: List<Whole>, cells: Limit) -> List<Whole> {
+  require points.size == job.demands.size
+  claim holds_at_most(job, :points(points), result)
+
+  tabled = with_rounded_spans(job, points, [], grid_for(job, 0, cells)).per_length
+  pieces = pieces_on_grid(job, points, 1)
+  limits = List.filled_by(job.stocks.size, stock => {
+    Whole(min(tabled[stock], highest_in_fractions(pieces, job.capacity(stock))))
+  })
+
+  prove every stock in 0..job.stocks.size {
+    every pattern: List<Batch> {
+      if can_cut(job, stock, pattern) {
+        pattern_worth(job, :points(points), pattern) <= limits[stock]
+      }
+    }
+  } by {
+    tubing_is_limited(job)
+    grid_keeps_pattern(job, points, 1, pieces, pattern)
+  }
+
+  limits
+}
+
+// `coils` has a limit for each of the first few stocks, so only the rest are still to be measured.
+spec fn are_measured(job: Job, points: List<Whole>, coils: [Whole]) -> Bool {
+  every stock, limit in coils {
+    every pattern: List<Batch> {
+      if can_cut(job, stock, pattern) { pattern_worth(job, :points(points), pattern) <= limit }
+    }
+  }
+}
+
+fn beside_coils(job: Job, points: List<Whole>, coils: [Whole], cells: Limit, steps: Int) -> Bound {
+  require points.size == job.demands.size, coils.size < job.stocks.size
+  proved require are_measured(job, points, coils)
+  claim result.job == job
+
+  exact = exact_grid(job)
+  grid = grid_for(job, coils.size, cells)
 
   // With one stock, a step is a whole length, and the tables are fine enough for that.
   if grid != exact
       and job.stocks.size > 1
-      and by_trying_all(job, points, steps / 10) is some(tried) {
+      and by_trying_all(job, points, coils, steps / 10) is some(tried) {
     return tried
   }
 
-  bound = with_rounded_spans(job, points, grid)
+  bound = with_rounded_spans(job, points, coils, grid)
   if grid == exact { return bound }
-  with_rounded_points(job, points, bound.per_length, cells).or_stronger(bound)
+  with_rounded_points(job, points, bound.per_length, coils.size, cells).or_stronger(bound)
+}
+
+// The largest number of ticks that divides every span.
+fn exact_grid(job: Job) -> Int {
+  var exact = 0
+  for item in 0..job.demands.size { exact = exact.gcd(job.span(item)) }
+  exact
+}
+
+fn grid_for(job: Job, stock: Size, cells: Limit) -> Limit {
+  max(exact_grid(job), job.capacity(stock).ceil_div(cells))
 }
 
 // The knapsack's table is kept to about 130 MB.
 const max_table_cells = 16_000_000
 
-// How long a row of the table may be.
-fn affordable_cells(job: Job, steps: Int) -> Limit {
-  rows = size_limit_of(job) else 1
+// How long a row of the table may be, if this is the longest stock that it covers.
+fn affordable_cells(job: Job, stock: Size, steps: Int) -> Limit {
+  rows = size_limit_of(job, stock) else 1
   var passes = 1
   for item in 0..job.demands.size {
-    passes += rows * (2 + job.most_per_length(0, item).bit_width())
+    passes += rows * (2 + job.most_per_length(stock, item).bit_width())
   }
 
   max(min(max_table_cells / (rows + 2), steps / passes), 1)
 }
 
-fn size_limit_of(job: Job) -> Size? {
-  if job.size_limit_matters(0) { job.machine.max_sizes.map(most => Size(most)) } else { none }
+fn size_limit_of(job: Job, stock: Size) -> Size? {
+  if job.size_limit_matters(stock) { job.machine.max_sizes.map(most => Size(most)) } else { none }
 }
 
 fn pieces_on_grid(job: Job, points: [Whole], grid: Limit) -> List<Piece> {
@@ -147,18 +210,15 @@ fn pieces_on_grid(job: Job, points: [Whole], grid: Limit) -> List<Piece> {
 }
 
 // Returns none if there are too many patterns.
-fn by_trying_all(job: Job, points: List<Whole>, steps: Int) -> Bound? {
-  require points.size == job.demands.size
+fn by_trying_all(job: Job, points: List<Whole>, coils: [Whole], steps: Int) -> Bound? {
+  require points.size == job.demands.size, coils.size < job.stocks.size
+  proved require are_measured(job, points, coils)
   claim if result is some(bound) { bound.job == job }
 
   pieces = pieces_on_grid(job, points, 1)
-  var budget = Budget(steps), highest = List<Whole>()
-  for stock in 0..job.stocks.size {
-    invariant highest.size == stock and every earlier, limit in highest {
-      every pattern: List<Batch> {
-        if can_cut(job, earlier, pattern) { pattern_worth(job, :points(points), pattern) <= limit }
-      }
-    }
+  var budget = Budget(steps), highest = copy coils
+  for stock in coils.size..job.stocks.size {
+    invariant highest.size == stock and are_measured(job, points, highest)
 
     sizes = job.machine.max_sizes else Int.max_value()
     most = try highest_value(pieces, pieces.size, sizes, job.capacity(stock), edit budget)
@@ -178,15 +238,19 @@ fn by_trying_all(job: Job, points: List<Whole>, steps: Int) -> Bound? {
 // Finds the most points for each span, measured in steps of `grid` ticks. If that doesn't divide
 // the spans, rounding them down lets in patterns that miss by a hair, so the bound is true but
 // weak.
-fn with_rounded_spans(job: Job, points: List<Whole>, grid: Limit) -> Bound {
-  require points.size == job.demands.size
+fn with_rounded_spans(job: Job, points: List<Whole>, coils: [Whole], grid: Limit) -> Bound {
+  require points.size == job.demands.size, coils.size < job.stocks.size
+  proved require are_measured(job, points, coils)
   claim result.job == job and result.measure == :points(points)
 
   pieces = pieces_on_grid(job, points, grid)
-  size_limit = size_limit_of(job)
-  var values = highest_values(pieces, job.capacity(0) / grid, size_limit)
+  size_limit = size_limit_of(job, coils.size)
+  var values = highest_values(pieces, job.capacity(coils.size) / grid, size_limit)
   keep_highest_so_far(edit values)
-  highest = List.filled_by(job.stocks.size, stock => Whole(values[job.capacity(stock) / grid]))
+  highest = List.filled_by(job.stocks.size, stock => {
+    coils.get(stock) else Whole(values[job.capacity(stock) / grid])
+  })
+
   measure = Measure.points(points)
   prove every stock in 0..job.stocks.size {
     every pattern: List<Batch> {
@@ -211,21 +275,29 @@ fn keep_highest_so_far(edit values: [Int]) {
 
 // Turns the table around, and finds the shortest span for each number of points up to `ceilings`.
 // No span is rounded. The points may be, but that costs each piece less than one point in `cells`.
-fn with_rounded_points(job: Job, points: List<Whole>, ceilings: [Whole], cells: Limit) -> Bound {
-  require points.size == job.demands.size
+// The first `coils` stocks are left out of the table, and keep their ceilings.
+fn with_rounded_points(
+  job: Job,
+  points: List<Whole>,
+  ceilings: [Whole],
+  coils: Size,
+  cells: Limit,
+) -> Bound {
+  require points.size == job.demands.size, coils < job.stocks.size
   proved require holds_at_most(job, :points(points), ceilings)
   claim result.job == job
 
-  ceiling = max(ceilings.max() else panic("there's a stock"), 1)
+  ceiling = max(ceilings[coils..].max() else panic("there's a stock"), 1)
   divisor = Int(ceiling).ceil_div(cells)
   rounded = points.map(each => Whole(each / divisor))
   pieces = List.filled_by(points.size, item => {
     Piece { weight: rounded[item], value: -job.span(item), most: job.most_per_length(0, item) }
   })
 
-  size_limit = size_limit_of(job)
+  size_limit = size_limit_of(job, coils)
   values = highest_values(pieces, ceiling / divisor, size_limit)
   highest = List.filled_by(job.stocks.size, stock => {
+    if stock < coils { return Whole(ceilings[stock] / divisor) }
     reachable = values[..ceilings[stock] / divisor + 1]
     Whole(
       reachable.find_last_where(value => value >= -job.capacity(stock))

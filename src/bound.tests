@@ -75,7 +75,7 @@ test "some pattern on each stock holds as many points, whether or not they can a
   })
 
   expect by_points(job, points, 1_000_000).per_length == most
-  expect with_rounded_points(job, points, most.map(held => Whole(held + 9)), 10_000).per_length
+  expect with_rounded_points(job, points, most.map(held => Whole(held + 9)), 0, 10_000).per_length
     == most
-  expect by_trying_all(job, points, 0) is none
+  expect by_trying_all(job, points, [], 0) is none
 }

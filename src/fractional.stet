@@ -98,6 +98,21 @@ pub fn Fractional.cost(self, job: Job) -> F64 {
   total
 }
 
+// So little of a length may only be there to break a tie.
+const sliver = 1e-5
+
+// The stock of each pattern that's in use.
+pub fn Fractional.stocks_in_use(self) -> List<Size> {
+  var used = List<Size>()
+  for position, column in @basis.columns {
+    if column.role is :cut and @basis.amounts[position] > sliver and column.stock is some(stock) {
+      used.push(stock)
+    }
+  }
+
+  used
+}
+
 // Improves the plan until no better pattern turns up, or the budget is spent.
 pub fn Fractional.optimize(edit self, job: Job, wanted: [Int], edit budget: Budget) {
   while not budget.is_spent() {

@@ -5,6 +5,7 @@ import ./draft
 import ./fractional { Fractional }
 import ./improve
 import ./job { Job, price_step }
+import ./knapsack { Whole }
 import ./plan { Plan, Run, cost, cost_of, fills, fills_exactly, tidied }
 import ./points
 import ./rounding
@@ -42,6 +43,35 @@ fn could_raise(fractional: Fractional, proven: Bound) -> Bool {
   fractional.cost(job) * job.dearest_in_steps() > minimum_in_steps + rounding_error
 }
 
+fn bound_from(job: Job, fractional: Fractional, piece_points: List<Whole>, steps: Int) -> Bound {
+  claim result.job == job
+
+  var proven = bound.by_points(job, piece_points, steps)
+  for coils in coil_counts(job, fractional) {
+    if could_raise(fractional, proven) {
+      proven = proven.or_stronger(bound.with_coils_apart(job, piece_points, coils, steps))
+    }
+  }
+
+  proven
+}
+
+// How many of the longest stocks to set apart: first those that are over twice as long as any that
+// the plan uses, and then those that are over twice as long as any unlimited one that it uses.
+fn coil_counts(job: Job, fractional: Fractional) -> List<Size> {
+  used = fractional.stocks_in_use()
+  unlimited = used.filter(stock => job.stocks[stock].on_hand is none)
+  var counts = List<Size>()
+  for longest in [used.min(), unlimited.min()] {
+    short = longest else continue
+    coils =
+      job.stocks.count(stock => job.machine.after_trim(stock.length) > 2 * job.capacity(short))
+    if coils > 0 { counts.push_unique(coils) }
+  }
+
+  counts
+}
+
 // `steps` is about how much work it may do. Each stage can only improve the plan or the minimum.
 pub fn solve(job: Job, steps: Int) -> Solution {
   claim result.plan.job == job
@@ -66,12 +96,12 @@ pub fn solve(job: Job, steps: Int) -> Solution {
     fractional = Fractional.solve(job, edit budget)
     if could_raise(fractional, proven) {
       exact = points.from_values(job, fractional.values(job))
-      proven = proven.or_stronger(bound.by_points(job, exact, stage_steps))
+      proven = proven.or_stronger(bound_from(job, fractional, exact, stage_steps))
     }
 
     if job.stocks.size > 1 and could_raise(fractional, proven) {
       finer = points.in_full(job, fractional.values(job))
-      proven = proven.or_stronger(bound.by_points(job, finer, stage_steps / 4))
+      proven = proven.or_stronger(bound_from(job, fractional, finer, stage_steps / 4))
     }
 
     budget = Budget(budget.left + stage_steps)

@@ -207,6 +207,15 @@ test "a small order gets the fractional plan's minimum beside a coil that it doe
   expect solve(job, 30_000_000_000).bound.minimum() == minimum
 }
 
+// Counting how often each size appears can prove more, but that count is for the longest stock.
+fn minimum_from_fractions(job: Job) -> i128 {
+  proven = solved(job).bound
+  if proven.measure is not :alone { return proven.minimum() }
+  var budget = Budget(100_000_000)
+  fractional = Fractional.solve(job, edit budget)
+  bound.by_points(job, points.in_full(job, fractional.values(job)), budget.left).minimum()
+}
+
 // A stock that holds nothing stands in for the coil, so that the step is the same.
 test "no coil that's too dear to use lowers a small order's minimum" {
   set_time_limit(120s)
@@ -221,6 +230,13 @@ test "no coil that's too dear to use lowers a small order's minimum" {
     coil = Stock { length, price: length / 50, on_hand: if rng.below(2) == 0 { none } else { 3 } }
     job = samples.job_with([coil, short], 7938, demands, SizeLimit.of(rng.below(4)))
     without = Job { ..job, stocks: [short, Stock { ..coil, length: 1 }] }
-    expect solved(job).bound.minimum() >= solved(without).bound.minimum()
+    expect solved(job).bound.minimum() >= minimum_from_fractions(without)
   }
+}
+
+test "nor does a coil that's used up blur the measure of a short stock" {
+  stocks = [samples.limited(120_033_9616, 112_357_2404, 1), samples.unlimited(2, 1_1952)]
+  job = samples.job_with(stocks, 1, [(2, 26), (1, 1_000_000_000)], max_sizes: 3)
+  solution = solved(job)
+  expect cost(job, solution.plan.runs) - solution.bound.minimum() < 1_1952
 }

@@ -92,6 +92,17 @@ test/quality_list.py has 20 made-up orders of 40 sizes, each with three unlimite
 | At most 2 | 5 | 0.12 | 0.19 |
 | One | 5 | 0.50 | 0.94 |
 
+## Coils
+These figures are for made-up orders at the default effort. They're tested, and not proved.
+- With 60 to 150 sizes and 3 to 8 per pattern, listing `100000,700,` beside `3000,23,` adds 1% at most, and can save 9% or more. The plan is within 2% of its minimum.
+- With 40 to 80 sizes and 4 to 7 per pattern, on coils where both the tubing and the size limit are tight, a kerf of 0.7938 takes one more length than 0.8 at most. The kerf is never rounded in a plan.
+- A coil that isn't used leaves a small order's minimum at least as high as its fractional plan gives without the coil, at the same step.
+
+Some limits remain.
+- Another stock or a narrower kerf can still make a plan worse. With several hundred sizes, or little effort, the search may not finish, and the plan may then miss most of what a coil could save.
+- A coil's price counts toward the step, and how often each size has to appear is counted on the longest stock. So even a coil that isn't used can lower a minimum that came from either.
+- With finely divided lengths, an argument may give a coil more points than it can really hold. The minimum is still true. But it can be below the fractional optimum if fractions would use the coil, or very nearly would, or if there are dozens of sizes.
+
 ## Trimming
     tmp/cutplan examples/door-harness.csv --stock 3000 --kerf 1.5 --max-sizes 2 --trim 25
 
@@ -126,8 +137,8 @@ The limit is that a total with any other label, such as `Grand total`, or with n
 
 ## How it works
 1. It solves a fractional plan, which gives each piece a value (src/fractional.stet). It invents patterns that are worth more than a stock length costs (src/invent.stet), and repeats. This search uses floats, and only ever proposes.
-2. It turns the values into exact fractions, and finds in whole numbers the most that one length can hold. The least that enough lengths to hold the order's worth can cost is the minimum (src/bound.stet and src/room.stet). If counting the tubing, or how often each size has to appear, proves as much, it prints that simpler argument.
-3. It rounds the plan to whole lengths one pattern at a time (src/rounding.stet), and then plans a few lengths at a time again until it reaches the minimum or the effort is spent (src/improve.stet).
+2. It turns the values into exact fractions, and finds in whole numbers the most that one length can hold. The least that enough lengths to hold the order's worth can cost is the minimum (src/bound.stet and src/room.stet). Where a coil would blur the measure of shorter stocks, it gets a rougher limit of its own (src/ceiling.stet). If counting the tubing, or how often each size has to appear, proves as much, it prints that simpler argument.
+3. It rounds the plan to whole lengths one pattern at a time (src/rounding.stet), and then plans a few lengths at a time again until it reaches the minimum or the effort is spent (src/improve.stet). The finer searches for patterns are rationed here, so that a few of them can't use up the effort.
 4. It moves each pattern to the cheapest stock that's left over and will hold it (src/thrift.stet).
 
 `--stock` is planned as a list of one unlimited stock, whose cost is the number of lengths.
@@ -144,7 +155,7 @@ Of the 105 made-up orders in test/quality.py, which have 12 to 150 sizes, 93 get
 - **The stocks are just those on your list,** with their lines added up. Only stocks that are no longer than the trim are left out, and no plan could use those.
 - **A plan never takes more of a stock than is on hand.**
 - **No length is taken while a cheaper one, or a shorter one at the same price, is left over and would hold its pieces.** This compares one length with one other. Several short lengths may still hold those pieces for less.
-- **Every pattern fits its own stock, and has no more sizes than the machine allows.** The last piece may end right where the stock does, with no room for a cut or a tail to grip.
+- **Every pattern fits its own stock, with the kerf exactly as you typed it, and has no more sizes than the machine allows.** The last piece may end right where the stock does, with no room for a cut or a tail to grip.
 - **Every length is trimmed once, and no piece comes from the trimmed end.** A pattern's pieces and cuts fit in what the trim leaves, and its scrap is the trim and whatever remains after them.
 - **A pattern's pieces, cuts and scrap add up to exactly its own stock's length,** and the scrap is never negative.
 - **No plan can beat the minimum.** With `--stock`, none uses fewer lengths, and with a list, none that stays within it costs less. That covers every plan for this machine and this trim, even one with spare pieces. It assumes that each length is cut by one pattern, and that what's left isn't fed in again for more sizes.
@@ -162,6 +173,7 @@ The proofs are about runs that finish. They don't rule out a crash, running out 
 - **How high a list's minimum is.** On tiny orders it has to be at least the exact fractional optimum, even with prices near 1,000,000 that differ by a ten-thousandth. A list of one stock has to give the same plan and minimum as `--stock`.
 - **How cheap a list's plan is.** On tiny orders it has to be within one of the dearest lengths of the cheapest plan. Of 300 whose stocks are close rivals, 297 get the cheapest. test/quality_list.py puts limits just above the figures for 20 larger ones.
 - **How short the plan is.** On tiny orders it has to be within one length of the fewest, which is found by trying every plan. Of 500 tiny orders that a greedy plan gets wrong, 499 get the fewest. test/quality.py checks the figures above for 105 larger ones.
+- **The figures for coils.** slow/drawn_coils.py checks the first two on 24 orders each, and test/quality_coil.py and test/quality_kerf.py on four each. The third is checked on 60 small orders. A coil also has to add 1% at most to 50 orders of 750 sizes that get no search at all.
 - **That a trim does as well as typing shorter stocks.** On 400 tiny orders, half of them with lists, it has to give the same plan and minimum.
 - **The printed argument,** from "Why no plan can" on. The minimum that it explains is proved, but its text isn't. test/audit.py works out each of its figures again, and the plan's sums, for over 500 orders, which include the ends of the ranges and one of 20,000 sizes. test/audit_list.py does the same for over 500 lists, one of them with 1,000 stocks. Between them they also audit over 350 with a trim.
 - **The command line and the mistakes that it reports:** reading the options and the named files, the help's text, the messages, their line numbers and the other exit codes.

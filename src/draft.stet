@@ -141,8 +141,9 @@ fn Draft.first_to_hold(self, item: Size, stocks: [Size]) -> Size {
 // A stock is a *coil* beside one that would go into it this many times.
 const coil_ratio = 8
 
-// The size limit can leave most of a coil as scrap, however cheap its room is. This looks for an
-// unlimited short stock that starts with the same piece, and gives its tubing for less.
+// The size limit, or the end of the order, can leave most of a coil as scrap, however cheap its
+// room is. This tries the cheapest unlimited short stock that holds the first piece, in case that
+// gives its tubing for less.
 fn Draft.cheaper_cutting(
   self,
   stock: Size,
@@ -150,6 +151,10 @@ fn Draft.cheaper_cutting(
   stocks: [Size],
   edit skips: [Int],
 ) -> Cutting? {
+  proved require every batch in pattern {
+    batch.item < @wanted.size and batch.count <= @wanted[batch.item]
+  }
+
   proved require every other in stocks { other < @job.stocks.size }
   proved require skip_nothing_wanted(skips, @wanted)
   claim skip_nothing_wanted(skips, @wanted)
@@ -159,23 +164,13 @@ fn Draft.cheaper_cutting(
       and every batch in cutting.pattern { batch.count <= @wanted[batch.item] }
   }
 
-  if pattern.size != @job.machine.max_sizes { return none }
-  var cheapest: Cutting? = none
-  var lowest = price_of_tubing(@job, stock, pattern)
-  for other in stocks {
-    if @job.stocks[other].on_hand is not none
-        or coil_ratio * @job.capacity(other) > @job.capacity(stock) {
-      continue
-    }
-
-    rival = longest_first(@job, other, @wanted, edit skips)
-    if rival.first()?.item == pattern[0].item and price_of_tubing(@job, other, rival) < lowest {
-      lowest = price_of_tubing(@job, other, rival)
-      cheapest = Cutting { stock: other, pattern: rival }
-    }
-  }
-
-  cheapest
+  (span, room) = (@job.span(pattern[0].item), @job.capacity(stock) / coil_ratio)
+  short = try stocks.first_where(
+    other => @job.stocks[other].on_hand is none and span <= @job.capacity(other) <= room
+  )
+  rival = longest_first(@job, short, @wanted, edit skips)
+  if price_of_tubing(@job, short, rival) >= price_of_tubing(@job, stock, pattern) { return none }
+  Cutting { stock: short, pattern: rival }
 }
 
 fn price_of_tubing(job: Job, stock: Size, pattern: [Batch]) -> F64 {

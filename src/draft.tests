@@ -81,3 +81,13 @@ test "a coil is passed over once the size limit would leave too much of it, unle
   expect greedy_plan(job_with([limited(1000, 0, 2), unlimited(100, 10)], 0, demands, max_sizes: 1))
     == [run_of(1, [(0, 20)], 0), run_of(1, [(1, 8)], 0)]
 }
+
+test "a coil is quickly compared with 999 short stocks" {
+  shorts = List.filled_by(999, at => unlimited(300_000 - at, 23))
+  demands = List.filled_by(20_000, item => (25_000 - item, 1 + item % 30))
+  job = job_with([unlimited(10_000_000, 700)] + shorts, 0, demands, max_sizes: 6)
+  expect tasks.isolated(
+    tasks.Limits { cpu: :total(200ms) },
+    () => greedy_plan(job).all(run => run.stock > 0),
+  )
+}

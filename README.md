@@ -83,12 +83,12 @@ The summary then says what to take, and what it costs:
 
 Each argument for the minimum gives a total, and how much of it a length of each stock can hold. To check one, buy that total from the stocks that hold it most cheaply, within the counts on hand and using fractions of lengths. Then round up to the *step*, which is the largest number that divides every price. When the step is much less than a price, even the cheapest plan is seldom called best, since whole lengths can't reach the minimum.
 
-test/quality_list.py has 20 made-up orders of 40 sizes, each with three unlimited stocks and 100 different leftovers, which are free in half of them. At the default effort, which took under 15 seconds each, their plans are this far above the minimum, in lengths of the dearest stock:
+test/quality_list.py has 20 made-up orders of 40 sizes, each with three unlimited stocks and 100 different leftovers, which are free in half of them. At the default effort, which took under 20 seconds each, their plans are this far above the minimum, in lengths of the dearest stock:
 
 | Sizes per pattern | Orders | On average | At worst |
 |-|-:|-:|-:|
-| Any number | 5 | 0.14 | 0.33 |
-| At most 4 | 5 | 0.08 | 0.28 |
+| Any number | 5 | 0.11 | 0.29 |
+| At most 4 | 5 | 0.04 | 0.09 |
 | At most 2 | 5 | 0.12 | 0.19 |
 | One | 5 | 0.50 | 0.94 |
 

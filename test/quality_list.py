@@ -37,7 +37,7 @@ def main():
     with ThreadPoolExecutor(4) as pool:
         gaps = list(pool.map(gap, jobs()))
     one_size, others = gaps[:len(SHOPS)], gaps[len(SHOPS):]
-    assert len(gaps) == 20 and max(one_size) < 1 and max(others) < 0.4 and sum(others) / 15 < 0.12, gaps
+    assert len(gaps) == 20 and max(one_size) < 1 and max(others) < 0.3 and sum(others) / 15 < 0.1, gaps
 
 
 if __name__ == "__main__":

@@ -8,6 +8,14 @@ fn with_tool(scene: fn()) {
   scenarios.run(main, autostart: false, files: [("order.csv", sample)], scene)
 }
 
+const reports = embed "end_to_end/reports/"
+
+// What a run gives if it succeeds, and prints just what's in end_to_end/reports/NAME.txt.
+fn saved_report(name: Str) -> CommandResult {
+  (_, text) = reports.first_where(((file, _)) => file == "{name}.txt") else panic("no such report")
+  CommandResult { stdout: text.utf8_lossy() }
+}
+
 test "an order is read from a file or from standard input" with scenarios {
   with_tool(() => {
     from_file = run_command("order.csv --stock 1000 --kerf 0.5")
@@ -73,54 +81,19 @@ test "a quote that isn't closed on its own line refuses the order" with scenario
 
 test "an inch mark is an ordinary character" with scenarios {
   input = "part,length,quantity\n1/2\" loom,400,2\n1/2\" loom,190,1\n"
-  stdout = """
-    Order:    3 pieces in 2 sizes
-    Machine:  stock length 1000, 2 lost per cut, any number of sizes per pattern
-    Plan:     1 stock length in 1 pattern
-    Tubing:   990 in pieces + 6 in cuts + 4 scrap = 1000
-    Scrap:    0.40%
-    Minimum:  1 stock length
-    Verdict:  Best. No plan can use fewer stock lengths.
-
-    Pattern 1: take 1 stock length, and from each cut
-      2  x  400
-      1  x  190
-      990 in pieces + 6 in 3 cuts + 4 scrap = 1000
-
-    Why no plan can use fewer than 1 stock length
-      With a cut each, the pieces take up 996.
-      A stock length has room for 1002 of that, since its last piece needs no cut.
-      So every plan takes at least 166/167.
-
-    """
   with_tool(() => {
-    expect run_command("- --stock 1000 --kerf 2", input: input) == CommandResult { stdout }
+    outcome = run_command("- --stock 1000 --kerf 2", input: input)
+    expect outcome.stdout.contains("Order:    3 pieces in 2 sizes\n")
+    expect outcome == saved_report("inch_marks")
   })
 }
 
 test "a cell is quoted only if a quote is its very first character" with scenarios {
   input = "length,quantity,part\n\"300\",1,\"1/2\"\" loom, black\"\n300, 2, \"\n300, 3, \"\n"
-  stdout = """
-    Order:    6 pieces in 1 size
-    Machine:  stock length 1000, 2 lost per cut, any number of sizes per pattern
-    Plan:     2 stock lengths in 1 pattern
-    Tubing:   1800 in pieces + 12 in cuts + 188 scrap = 2000
-    Scrap:    9.40%
-    Minimum:  2 stock lengths
-    Verdict:  Best. No plan can use fewer stock lengths.
-
-    Pattern 1: take 2 stock lengths, and from each cut
-      3  x  300
-      900 in pieces + 6 in 3 cuts + 94 scrap = 1000
-
-    Why no plan can use fewer than 2 stock lengths
-      With a cut each, the pieces take up 1812.
-      A stock length has room for 1002 of that, since its last piece needs no cut.
-      So every plan takes at least 1 + 135/167.
-
-    """
   with_tool(() => {
-    expect run_command("- --stock 1000 --kerf 2", input: input) == CommandResult { stdout }
+    outcome = run_command("- --stock 1000 --kerf 2", input: input)
+    expect outcome.stdout.contains("Order:    6 pieces in 1 size\n")
+    expect outcome == saved_report("quoted_cells")
   })
 }
 
@@ -200,185 +173,57 @@ fn run_with_list(list: Str, order: Str, options: Str = "--kerf 2") -> CommandRes
 
 test "mixing lengths can be cheapest" with scenarios {
   list = "length,price,on_hand\n1000,10,\n600,6,\n"
-  stdout = """
-    Order:    5 pieces in 2 sizes
-    Machine:  2 lost per cut, any number of sizes per pattern
-    Plan:     3 stock lengths in 2 patterns
-    Take:     2 of 1000 at 10
-    Take:     1 of 600 at 6
-    Tubing:   2586 in pieces + 6 in cuts + 8 scrap = 2600
-    Scrap:    0.31%
-    Cost:     26
-    Minimum:  26
-    Verdict:  Best. No plan can cost less.
-
-    Pattern 1: take 2 stock lengths of 1000 at 10, and from each cut
-      2  x  499
-      998 in pieces + 2 in 1 cut + 0 scrap = 1000
-      The last piece ends with the stock, so it needs no cut.
-
-    Pattern 2: take 1 stock length of 600 at 6, and from each cut
-      1  x  590
-      590 in pieces + 2 in 1 cut + 8 scrap = 600
-
-    Why no plan can cost less than 26
-      With a cut each, the pieces take up 2596.
-      Each stock has room for its length and one cut. Take the cheapest room first.
-      So every plan costs at least 25 + 263/301, in steps of 2.
-
-    """
   with_tool(() => {
-    expect run_with_list(list, "length,quantity\n499,4\n590,1\n") == CommandResult { stdout }
+    outcome = run_with_list(list, "length,quantity\n499,4\n590,1\n")
+    expect outcome.stdout.contains("Take:     2 of 1000 at 10\nTake:     1 of 600 at 6\n")
+    expect outcome == saved_report("mixed_lengths")
   })
 }
 
 test "free leftovers are taken, as far as they go" with scenarios {
   list = "length,price,on_hand\n1000,10,\n610,0,2\n150,0,5\n"
-  stdout = """
-    Order:    7 pieces in 1 size
-    Machine:  2 lost per cut, at most 2 sizes per pattern
-    Plan:     3 stock lengths in 2 patterns
-    Take:     1 of 1000 at 10
-    Take:     2 of 610 at 0, leaving 0
-    Tubing:   2100 in pieces + 14 in cuts + 106 scrap = 2220
-    Scrap:    4.77%
-    Cost:     10
-    Minimum:  10
-    Verdict:  Best. No plan can cost less.
-
-    Pattern 1: take 2 stock lengths of 610 at 0, and from each cut
-      2  x  300
-      600 in pieces + 4 in 2 cuts + 6 scrap = 610
-
-    Pattern 2: take 1 stock length of 1000 at 10, and from each cut
-      3  x  300
-      900 in pieces + 6 in 3 cuts + 94 scrap = 1000
-
-    Why no plan can cost less than 10
-      With a cut each, the pieces take up 2114.
-      Each stock has room for its length and one cut. Take the cheapest room first.
-      So every plan costs at least 1 + 149/501, in steps of 10.
-
-    """
   with_tool(() => {
-    expect run_with_list(list, "length,quantity\n300,7\n", "--kerf 2 --max-sizes 2")
-      == CommandResult { stdout }
+    outcome = run_with_list(list, "length,quantity\n300,7\n", "--kerf 2 --max-sizes 2")
+    expect outcome.stdout.contains("Take:     2 of 610 at 0, leaving 0\n")
+    expect outcome == saved_report("free_leftovers")
   })
 }
 
 test "a spreadsheet's list is read, and its lines are added up" with scenarios {
   list = "Where, On_Hand ,PRICE,Length\r\nshelf,1,4.25,1000\r\n\"supplier, north\",,12.75,1000\r\n\r\nsold out,0,0.01,5000\r\nfloor,2,4.25,1000.0\r\n"
-  stdout = """
-    Order:    12 pieces in 1 size
-    Machine:  1.5 lost per cut, any number of sizes per pattern
-    Plan:     4 stock lengths in 2 patterns
-    Take:     3 of 1000 at 4.25, leaving 0
-    Take:     1 of 1000 at 12.75
-    Tubing:   3984 in pieces + 16 in cuts + 0 scrap = 4000
-    Scrap:    none
-    Cost:     25.5
-    Minimum:  25.5
-    Verdict:  Best. No plan can cost less.
-
-    Pattern 1: take 3 stock lengths of 1000 at 4.25, and from each cut
-      3  x  332
-      996 in pieces + 4 in 3 cuts + 0 scrap = 1000
-      The last cut runs off the end, so it takes only 1.
-
-    Pattern 2: take 1 stock length of 1000 at 12.75, and from each cut
-      3  x  332
-      996 in pieces + 4 in 3 cuts + 0 scrap = 1000
-      The last cut runs off the end, so it takes only 1.
-
-    Why no plan can cost less than 25.5
-      With a cut each, the pieces take up 4002.
-      Each stock has room for its length and one cut. Take the cheapest room first.
-      So every plan costs at least 25 + 1799/4006, in steps of 4.25.
-
-    """
   with_tool(() => {
-    expect run_with_list(list, "length,quantity\n332,12\n", "--kerf 1.5")
-      == CommandResult { stdout }
+    outcome = run_with_list(list, "length,quantity\n332,12\n", "--kerf 1.5")
+    expect outcome.stdout.contains("Take:     3 of 1000 at 4.25, leaving 0\n")
+    expect outcome == saved_report("spreadsheet_list")
   })
 }
 
 test "the shortest free leftover that holds the pieces is taken" with scenarios {
   list = "length,price,on_hand\n1000,10,\n900,0,1\n410,0,3\n700,0,1\n390,0,4\n"
-  stdout = """
-    Order:    1 piece in 1 size
-    Machine:  2 lost per cut, any number of sizes per pattern
-    Plan:     1 stock length in 1 pattern
-    Take:     1 of 410 at 0, leaving 2
-    Tubing:   400 in pieces + 2 in cuts + 8 scrap = 410
-    Scrap:    1.95%
-    Cost:     0
-    Minimum:  0
-    Verdict:  Best. No plan can cost less.
-
-    Pattern 1: take 1 stock length of 410 at 0, and from each cut
-      1  x  400
-      400 in pieces + 2 in 1 cut + 8 scrap = 410
-
-    Why no plan can cost less than 0
-      With a cut each, the pieces take up 402.
-      Each stock has room for its length and one cut. Take the cheapest room first.
-      So every plan costs at least 0, in steps of 10.
-
-    """
   with_tool(() => {
-    expect run_with_list(list, "length,quantity\n400,1\n") == CommandResult { stdout }
+    outcome = run_with_list(list, "length,quantity\n400,1\n")
+    expect outcome.stdout.contains("Take:     1 of 410 at 0, leaving 2\n")
+    expect outcome == saved_report("shortest_leftover")
   })
 }
 
 test "a list keeps to the machine's limit on sizes" with scenarios {
   list = "length,price,on_hand\n1000,10,\n500,6,\n520,5,1\n"
-  stdout = """
-    Order:    6 pieces in 2 sizes
-    Machine:  2 lost per cut, at most 1 size per pattern
-    Plan:     3 stock lengths in 2 patterns
-    Take:     2 of 1000 at 10
-    Take:     1 of 520 at 5, leaving 0
-    Tubing:   2472 in pieces + 12 in cuts + 36 scrap = 2520
-    Scrap:    1.43%
-    Cost:     25
-    Minimum:  25
-    Verdict:  Best. No plan can cost less.
-
-    Pattern 1: take 2 stock lengths of 1000 at 10, and from each cut
-      2  x  498
-      996 in pieces + 4 in 2 cuts + 0 scrap = 1000
-
-    Pattern 2: take 1 stock length of 520 at 5, and from each cut
-      2  x  240
-      480 in pieces + 4 in 2 cuts + 36 scrap = 520
-
-    Why no plan can cost less than 25
-      With a cut each, the pieces take up 2484.
-      Each stock has room for its length and one cut. Take the cheapest room first.
-      So every plan costs at least 24 + 97/167, in steps of 1.
-
-    """
   with_tool(() => {
-    expect run_with_list(list, "length,quantity\n498,4\n240,2\n", "--kerf 2 --max-sizes 1")
-      == CommandResult { stdout }
+    outcome = run_with_list(list, "length,quantity\n498,4\n240,2\n", "--kerf 2 --max-sizes 1")
+    expect outcome.stdout.contains("  2  x  498\n  996 in pieces")
+    expect outcome.stdout.contains("  2  x  240\n  480 in pieces")
+    expect outcome == saved_report("list_with_size_limit")
   })
 }
 
 test "an empty order costs 0, and has no argument" with scenarios {
   list = "length,price,on_hand\n1000,10,\n"
-  stdout = """
-    Order:    0 pieces in 0 sizes
-    Machine:  2 lost per cut, any number of sizes per pattern
-    Plan:     0 stock lengths in 0 patterns
-    Tubing:   0 in pieces + 0 in cuts + 0 scrap = 0
-    Scrap:    none
-    Cost:     0
-    Minimum:  0
-    Verdict:  Best. No plan can cost less.
-
-    """
   with_tool(() => {
-    expect run_with_list(list, "length,quantity\n") == CommandResult { stdout }
+    outcome = run_with_list(list, "length,quantity\n")
+    expect outcome.stdout.contains("Cost:     0\n")
+    expect not outcome.stdout.contains("Why no plan")
+    expect outcome == saved_report("empty_order_with_list")
   })
 }
 
@@ -421,182 +266,61 @@ test "a list can't be given along with --stock" with scenarios {
 
 test "each length is trimmed, and the trim is scrap" with scenarios {
   input = "length,quantity\n300,6\n"
-  stdout = """
-    Order:    6 pieces in 1 size
-    Machine:  stock length 1000, 10 trimmed per length, 2 lost per cut, any number of sizes per pattern
-    Plan:     2 stock lengths in 1 pattern
-    Tubing:   1800 in pieces + 12 in cuts + 188 scrap = 2000
-    Scrap:    9.40%
-    Minimum:  2 stock lengths
-    Verdict:  Best. No plan can use fewer stock lengths.
-
-    Pattern 1: take 2 stock lengths, trim 10 off each, and from each cut
-      3  x  300
-      900 in pieces + 6 in 3 cuts + 94 scrap = 1000
-
-    Why no plan can use fewer than 2 stock lengths
-      With a cut each, the pieces take up 1812.
-      A trimmed stock length has room for 992 of that, since its last piece needs no cut.
-      So every plan takes at least 1 + 205/248.
-
-    """
   with_tool(() => {
-    expect run_command("- --stock 1000 --kerf 2 --trim 10", input: input)
-      == CommandResult { stdout }
+    outcome = run_command("- --stock 1000 --kerf 2 --trim 10", input: input)
+    expect outcome.stdout.contains("trim 10 off each")
+    expect outcome.stdout.contains("900 in pieces + 6 in 3 cuts + 94 scrap = 1000\n")
+    expect outcome == saved_report("trim_is_scrap")
   })
 }
 
 test "pieces that would share a whole length may not share a trimmed one" with scenarios {
   input = "length,quantity\n495,2\n"
-  stdout = """
-    Order:    2 pieces in 1 size
-    Machine:  stock length 1000, 10 trimmed per length, 2 lost per cut, any number of sizes per pattern
-    Plan:     2 stock lengths in 1 pattern
-    Tubing:   990 in pieces + 4 in cuts + 1006 scrap = 2000
-    Scrap:    50.30%
-    Minimum:  2 stock lengths
-    Verdict:  Best. No plan can use fewer stock lengths.
-
-    Pattern 1: take 2 stock lengths, trim 10 off each, and from each cut
-      1  x  495
-      495 in pieces + 2 in 1 cut + 503 scrap = 1000
-
-    Why no plan can use fewer than 2 stock lengths
-      With a cut each, the pieces take up 994.
-      A trimmed stock length has room for 992 of that, since its last piece needs no cut.
-      So every plan takes at least 1 + 1/496.
-
-    """
   with_tool(() => {
-    expect run_command("- --stock 1000 --kerf 2 --trim 10", input: input)
-      == CommandResult { stdout }
+    outcome = run_command("- --stock 1000 --kerf 2 --trim 10", input: input)
+    expect outcome.stdout.contains("Plan:     2 stock lengths")
+    expect outcome == saved_report("trim_parts_pieces")
   })
 }
 
 test "a trimmed length's last cut may be missing or short" with scenarios {
   input = "length,quantity\n494,4\n989,1\n"
-  stdout = """
-    Order:    5 pieces in 2 sizes
-    Machine:  stock length 1000, 10 trimmed per length, 2 lost per cut, at most 2 sizes per pattern
-    Plan:     3 stock lengths in 2 patterns
-    Tubing:   2965 in pieces + 5 in cuts + 30 scrap = 3000
-    Scrap:    1.00%
-    Minimum:  3 stock lengths
-    Verdict:  Best. No plan can use fewer stock lengths.
-
-    Pattern 1: take 2 stock lengths, trim 10 off each, and from each cut
-      2  x  494
-      988 in pieces + 2 in 1 cut + 10 scrap = 1000
-      The last piece ends with the stock, so it needs no cut.
-
-    Pattern 2: take 1 stock length, trim 10 off each, and from each cut
-      1  x  989
-      989 in pieces + 1 in 1 cut + 10 scrap = 1000
-      The last cut runs off the end, so it takes only 1.
-
-    Why no plan can use fewer than 3 stock lengths
-      With a cut each, the pieces take up 2975.
-      A trimmed stock length has room for 992 of that, since its last piece needs no cut.
-      So every plan takes at least 2 + 991/992.
-
-    """
   with_tool(() => {
-    expect run_command("- --stock 1000 --kerf 2 --max-sizes 2 --trim 10", input: input)
-      == CommandResult { stdout }
+    outcome = run_command("- --stock 1000 --kerf 2 --max-sizes 2 --trim 10", input: input)
+    expect outcome.stdout.contains("The last piece ends with the stock")
+    expect outcome.stdout.contains("The last cut runs off the end, so it takes only 1.")
+    expect outcome == saved_report("trim_and_last_cut")
   })
 }
 
 test "each stock on a list is trimmed, and named by its full length" with scenarios {
   list = "length,price,on_hand\n1000,10,\n600,6,\n"
   input = "length,quantity\n490,4\n580,1\n"
-  stdout = """
-    Order:    5 pieces in 2 sizes
-    Machine:  10 trimmed per length, 2 lost per cut, at most 2 sizes per pattern
-    Plan:     3 stock lengths in 2 patterns
-    Take:     2 of 1000 at 10
-    Take:     1 of 600 at 6
-    Tubing:   2540 in pieces + 10 in cuts + 50 scrap = 2600
-    Scrap:    1.92%
-    Cost:     26
-    Minimum:  26
-    Verdict:  Best. No plan can cost less.
-
-    Pattern 1: take 2 stock lengths of 1000 at 10, trim 10 off each, and from each cut
-      2  x  490
-      980 in pieces + 4 in 2 cuts + 16 scrap = 1000
-
-    Pattern 2: take 1 stock length of 600 at 6, trim 10 off each, and from each cut
-      1  x  580
-      580 in pieces + 2 in 1 cut + 18 scrap = 600
-
-    Why no plan can cost less than 26
-      With a cut each, the pieces take up 2550.
-      Each stock has room for its trimmed length and one cut. Take the cheapest room first.
-      So every plan costs at least 25 + 175/248, in steps of 2.
-
-    """
   with_tool(() => {
-    expect run_with_list(list, input, "--kerf 2 --max-sizes 2 --trim 10")
-      == CommandResult { stdout }
+    outcome = run_with_list(list, input, "--kerf 2 --max-sizes 2 --trim 10")
+    expect outcome.stdout.contains("of 1000 at 10, trim 10 off each")
+    expect outcome.stdout.contains("of 600 at 6, trim 10 off each")
+    expect outcome == saved_report("trimmed_list")
   })
 }
 
 test "leftovers are trimmed too" with scenarios {
   list = "length,price,on_hand\n1000,10,\n700,0,1\n410,0,3\n"
   input = "length,quantity\n400,1\n"
-  stdout = """
-    Order:    1 piece in 1 size
-    Machine:  12.5 trimmed per length, 1.5 lost per cut, any number of sizes per pattern
-    Plan:     1 stock length in 1 pattern
-    Take:     1 of 700 at 0, leaving 0
-    Tubing:   400 in pieces + 1.5 in cuts + 298.5 scrap = 700
-    Scrap:    42.64%
-    Cost:     0
-    Minimum:  0
-    Verdict:  Best. No plan can cost less.
-
-    Pattern 1: take 1 stock length of 700 at 0, trim 12.5 off each, and from each cut
-      1  x  400
-      400 in pieces + 1.5 in 1 cut + 298.5 scrap = 700
-
-    Why no plan can cost less than 0
-      With a cut each, the pieces take up 401.5.
-      Each stock has room for its trimmed length and one cut. Take the cheapest room first.
-      So every plan costs at least 0, in steps of 10.
-
-    """
   with_tool(() => {
-    expect run_with_list(list, input, "--kerf 1.5 --trim 12.5") == CommandResult { stdout }
+    outcome = run_with_list(list, input, "--kerf 1.5 --trim 12.5")
+    expect outcome.stdout.contains("Take:     1 of 700 at 0")
+    expect outcome == saved_report("trimmed_leftover")
   })
 }
 
 test "a trim of 0 isn't mentioned" with scenarios {
   list = "length,price,on_hand\n1000,10,\n"
   input = "length,quantity\n499,2\n"
-  stdout = """
-    Order:    2 pieces in 1 size
-    Machine:  2 lost per cut, any number of sizes per pattern
-    Plan:     1 stock length in 1 pattern
-    Take:     1 of 1000 at 10
-    Tubing:   998 in pieces + 2 in cuts + 0 scrap = 1000
-    Scrap:    none
-    Cost:     10
-    Minimum:  10
-    Verdict:  Best. No plan can cost less.
-
-    Pattern 1: take 1 stock length of 1000 at 10, and from each cut
-      2  x  499
-      998 in pieces + 2 in 1 cut + 0 scrap = 1000
-      The last piece ends with the stock, so it needs no cut.
-
-    Why no plan can cost less than 10
-      With a cut each, the pieces take up 1002.
-      Each stock has room for its length and one cut. Take the cheapest room first.
-      So every plan costs at least 10, in steps of 10.
-
-    """
   with_tool(() => {
-    expect run_with_list(list, input, "--kerf 2 --trim 0") == CommandResult { stdout }
+    outcome = run_with_list(list, input, "--kerf 2 --trim 0")
+    expect not outcome.stdout.contains("trim")
+    expect outcome == saved_report("trim_of_zero")
   })
 }
 
@@ -661,144 +385,50 @@ test "a total refuses the stock list" with scenarios {
 
 test "a column or a part may have total in its name, and a total of 0 is skipped" with scenarios {
   input = "part,length,quantity,Total\ntotal loom,400,3,1200\nTotal,650,0,0\nb,250,5,1250\n"
-  stdout = """
-    Order:    8 pieces in 2 sizes
-    Machine:  stock length 3000, 1.5 lost per cut, any number of sizes per pattern
-    Plan:     1 stock length in 1 pattern
-    Tubing:   2450 in pieces + 12 in cuts + 538 scrap = 3000
-    Scrap:    17.93%
-    Minimum:  1 stock length
-    Verdict:  Best. No plan can use fewer stock lengths.
-
-    Pattern 1: take 1 stock length, and from each cut
-      3  x  400
-      5  x  250
-      2450 in pieces + 12 in 8 cuts + 538 scrap = 3000
-
-    Why no plan can use fewer than 1 stock length
-      With a cut each, the pieces take up 2462.
-      A stock length has room for 3001.5 of that, since its last piece needs no cut.
-      So every plan takes at least 4924/6003.
-
-    """
   with_tool(() => {
-    expect run_command("- --stock 3000 --kerf 1.5", input: input) == CommandResult { stdout }
+    outcome = run_command("- --stock 3000 --kerf 1.5", input: input)
+    expect outcome.stdout.contains("Order:    8 pieces in 2 sizes\n")
+    expect outcome == saved_report("not_a_total")
   })
 }
 
 test "a finely measured kerf is used exactly as it was typed" with scenarios {
   input = "length,quantity\n761.21,400\n"
-  stdout = """
-    Order:    400 pieces in 1 size
-    Machine:  stock length 152400, 0.7938 lost per cut, at most 5 sizes per pattern
-    Plan:     2 stock lengths in 1 pattern
-    Tubing:   304484 in pieces + 316 in cuts + 0 scrap = 304800
-    Scrap:    none
-    Minimum:  2 stock lengths
-    Verdict:  Best. No plan can use fewer stock lengths.
-
-    Pattern 1: take 2 stock lengths, and from each cut
-      200  x  761.21
-      152242 in pieces + 158 in 200 cuts + 0 scrap = 152400
-      The last cut runs off the end, so it takes only 0.0338.
-
-    Why no plan can use fewer than 2 stock lengths
-      With a cut each, the pieces take up 304801.52.
-      A stock length has room for 152400.7938 of that, since its last piece needs no cut.
-      So every plan takes at least 1 + 762003631/762003969.
-
-    """
   with_tool(() => {
-    expect run_command("- --stock 152400 --kerf 0.7938 --max-sizes 5", input: input)
-      == CommandResult { stdout }
+    outcome = run_command("- --stock 152400 --kerf 0.7938 --max-sizes 5", input: input)
+    expect outcome.stdout.contains("  200  x  761.21\n")
+    expect outcome.stdout.contains("so it takes only 0.0338.")
+    expect outcome == saved_report("fine_kerf")
   })
 }
 
 test "a coil is taken where it's cheapest" with scenarios {
   list = "length,price,on_hand\n3000,23,\n100000,700,\n"
   input = "length,quantity\n2498.5,80\n"
-  stdout = """
-    Order:    80 pieces in 1 size
-    Machine:  1.5 lost per cut, at most 6 sizes per pattern
-    Plan:     2 stock lengths in 1 pattern
-    Take:     2 of 100000 at 700
-    Tubing:   199880 in pieces + 120 in cuts + 0 scrap = 200000
-    Scrap:    none
-    Cost:     1400
-    Minimum:  1400
-    Verdict:  Best. No plan can cost less.
-
-    Pattern 1: take 2 stock lengths of 100000 at 700, and from each cut
-      40  x  2498.5
-      99940 in pieces + 60 in 40 cuts + 0 scrap = 100000
-
-    Why no plan can cost less than 1400
-      With a cut each, the pieces take up 200000.
-      Each stock has room for its length and one cut. Take the cheapest room first.
-      So every plan costs at least 1399 + 195803/200003, in steps of 1.
-
-    """
   with_tool(() => {
-    expect run_with_list(list, input, "--kerf 1.5 --max-sizes 6") == CommandResult { stdout }
+    outcome = run_with_list(list, input, "--kerf 1.5 --max-sizes 6")
+    expect outcome.stdout.contains("Take:     2 of 100000 at 700\n")
+    expect outcome == saved_report("cheap_coil")
   })
 }
 
 test "a coil that's too dear is left alone" with scenarios {
   list = "length,price,on_hand\n1219.2,9.01,\n304800,4500,\n"
   input = "length,quantity\n304.2,8\n"
-  stdout = """
-    Order:    8 pieces in 1 size
-    Machine:  0.7938 lost per cut, any number of sizes per pattern
-    Plan:     2 stock lengths in 1 pattern
-    Take:     2 of 1219.2 at 9.01
-    Tubing:   2433.6 in pieces + 4.8 in cuts + 0 scrap = 2438.4
-    Scrap:    none
-    Cost:     18.02
-    Minimum:  18.02
-    Verdict:  Best. No plan can cost less.
-
-    Pattern 1: take 2 stock lengths of 1219.2 at 9.01, and from each cut
-      4  x  304.2
-      1216.8 in pieces + 2.4 in 4 cuts + 0 scrap = 1219.2
-      The last cut runs off the end, so it takes only 0.0186.
-
-    Why no plan can cost less than 18.02
-      With a cut each, the pieces take up 2439.9504.
-      Each stock has room for its length and one cut. Take the cheapest room first.
-      So every plan costs at least 18 + 1002696/50833075, in steps of 0.01.
-
-    """
   with_tool(() => {
-    expect run_with_list(list, input, "--kerf 0.7938") == CommandResult { stdout }
+    outcome = run_with_list(list, input, "--kerf 0.7938")
+    expect not outcome.stdout.contains("of 304800")
+    expect outcome == saved_report("dear_coil")
   })
 }
 
 test "a stock that the trim uses up doesn't count toward the step" with scenarios {
   list = "length,price,on_hand\n1000,10,\n10,0.01,5\n"
   input = "length,quantity\n300,6\n"
-  stdout = """
-    Order:    6 pieces in 1 size
-    Machine:  10 trimmed per length, 2 lost per cut, any number of sizes per pattern
-    Plan:     2 stock lengths in 1 pattern
-    Take:     2 of 1000 at 10
-    Tubing:   1800 in pieces + 12 in cuts + 188 scrap = 2000
-    Scrap:    9.40%
-    Cost:     20
-    Minimum:  20
-    Verdict:  Best. No plan can cost less.
-
-    Pattern 1: take 2 stock lengths of 1000 at 10, trim 10 off each, and from each cut
-      3  x  300
-      900 in pieces + 6 in 3 cuts + 94 scrap = 1000
-
-    Why no plan can cost less than 20
-      With a cut each, the pieces take up 1812.
-      Each stock has room for its trimmed length and one cut. Take the cheapest room first.
-      So every plan costs at least 18 + 33/124, in steps of 10.
-
-    """
   with_tool(() => {
-    expect run_with_list(list, input, "--kerf 2 --trim 10") == CommandResult { stdout }
+    outcome = run_with_list(list, input, "--kerf 2 --trim 10")
+    expect outcome.stdout.contains("in steps of 10.\n")
+    expect outcome == saved_report("trim_and_step")
   })
 }
 

@@ -12,6 +12,13 @@ test "a coil is taken where it's cheapest" {
   expect outcome == saved_report("cheap_coil")
 }
 
+test "short lengths take the pieces that would leave a coil nearly empty" {
+  list = "length,price,on_hand\n3000,23,\n100000,700,\n"
+  outcome = run_with_list(list, "length,quantity\n2498.5,40\n998.5,6\n", "--kerf 1.5 --max-sizes 1")
+  expect outcome.stdout.contains("Take:     1 of 100000 at 700\nTake:     2 of 3000 at 23\n")
+  expect outcome == saved_report("coil_and_short_lengths")
+}
+
 test "a coil that's too dear is left alone" {
   list = "length,price,on_hand\n1219.2,9.01,\n304800,4500,\n"
   order = "length,quantity\n304.2,8\n"

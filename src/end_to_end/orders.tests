@@ -1,8 +1,22 @@
-// Reading an order, and refusing a bad one.
+// Planning an order from one stock length, and refusing a bad one.
 import server/scenarios { CommandResult }
-import ../main { run_main, run_order }
+import ../main { run_main, run_order, saved_report }
 
 with scenarios
+
+test "a spreadsheet's lines are added up, and points prove more than the tubing does" {
+  order = "\u{feff}Length, QUANTITY ,part\n4e2,3,Grand total\n400.00000,4,loom\nn/a,0,spare"
+  outcome = run_main("order.csv --stock 1000 --kerf 2", [("order.csv", order)])
+  expect outcome.stdout.contains("Order:    7 pieces in 1 size\n")
+  expect outcome.stdout.contains("Give each ordered piece these points")
+  expect outcome == saved_report("points_argument")
+}
+
+test "the machine's limit on sizes can prove the minimum" {
+  outcome = run_order("length,quantity\n100,1\n260,9\n", "--stock 1000 --kerf 2 --max-sizes 1")
+  expect outcome.stdout.contains("Each size has to appear on enough stock lengths")
+  expect outcome == saved_report("size_limit_argument")
+}
 
 test "part names needn't be UTF-8" {
   latin1 = concat(["part,length,quantity\narn", [0xe9], "s,40,2\n"])

@@ -1,6 +1,6 @@
 // Planning from a list of stocks, and refusing a bad one.
 import server/scenarios { CommandResult }
-import ../main { run_with_list, saved_report }
+import ../main { run_main, run_with_list, saved_report }
 
 with scenarios
 
@@ -31,6 +31,13 @@ test "a list keeps to the machine's limit on sizes" {
   expect outcome.stdout.contains("  2  x  498\n  996 in pieces")
   expect outcome.stdout.contains("  2  x  240\n  480 in pieces")
   expect outcome == saved_report("list_with_size_limit")
+}
+
+test "a plan that can't reach the minimum says how far above it is" {
+  list = "length,price,on_hand\n1000,10.01,\n610,3,2\n"
+  outcome = run_with_list(list, "length,quantity\n400,5\n", "--kerf 2 --trim 10")
+  expect outcome.stdout.contains("Verdict:  2 above the minimum.")
+  expect outcome == saved_report("above_the_minimum")
 }
 
 test "an empty order costs 0, and has no argument" {
@@ -65,4 +72,13 @@ test "a bad list exits with 1, before the order is judged" {
   order = each("length,quantity\n400,2\n", "no header\n")
   expect run_with_list("length,price,on_hand\n{lines}", order)
     == CommandResult { exit_code: 1, stderr: "cutplan: stock list: {message}\n" }
+}
+
+test "a bad list exits with 1, even if the order's file is missing" {
+  list = "length,price,on_hand\n1000,10,5\n"
+  outcome = run_main("missing.csv --stock-list stock.csv --kerf 2", [("stock.csv", list)])
+  expect outcome == CommandResult {
+    exit_code: 1,
+    stderr: "cutplan: stock list: at least one stock needs a blank on_hand, for no limit\n",
+  }
 }

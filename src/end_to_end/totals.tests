@@ -10,6 +10,7 @@ test "a total refuses the order" {
   (order, line) = each(
     ("part,length,quantity\na,400,3\nb,250,5\nTotal,650,8\n", 4),
     ("length,quantity,part\r\n400,3,a\r\n400,3,\"total\"\r\n250,x,b\r\n", 3),
+    ("part,length,quantity\na,400,3\nTotal,0\n", 3),
   )
   expect run_order(order, "--stock 3000 --kerf 1.5")
     == CommandResult { exit_code: 1, stderr: "cutplan: line {line}: {remove_the_total}\n" }

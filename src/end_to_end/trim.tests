@@ -67,6 +67,15 @@ test "a piece that only an untrimmed length would hold refuses the order" {
     }
 }
 
+test "a piece may fill what the trim leaves of an unlimited stock, but not a hair more" {
+  list = "length,price,on_hand\n1000,10,\n2500,0,3\n"
+  outcome = run_with_list(list, "length,quantity\n990,1\n990.0001,1\n", "--kerf 2 --trim 10")
+  expect outcome == CommandResult {
+    exit_code: 1,
+    stderr: "cutplan: line 3: the piece is longer than every unlimited stock, after the trim\n",
+  }
+}
+
 test "stocks that the trim uses up are as if they weren't listed" {
   (list, order) = ("length,price,on_hand\n1000,10,\n", "length,quantity\n300,7\n")
   outcome = run_with_list("{list}10,0.01,\n4,0,900\n", order, "--kerf 2 --trim 10")
@@ -90,4 +99,10 @@ test "an empty order is planned even if the trim uses up every stock" {
   for outcome in [plain, listed] {
     expect outcome.exit_code == 0 and outcome.stdout.contains("0 scrap = 0\nScrap:    none\n")
   }
+}
+
+test "a piece that nobody wants needn't fit what the trim leaves" {
+  outcome = run_order(",\nlength,quantity\n400,0\n", "--stock 1000 --kerf 2 --trim 1000")
+  expect outcome.stdout.contains("Plan:     0 stock lengths")
+  expect outcome == saved_report("empty_order_all_trimmed")
 }

@@ -47,7 +47,7 @@ test "points are counted on the trimmed lengths, which are named in full" {
     """
 }
 
-test "so are a size's appearances" {
+test "a size's appearances are counted on the trimmed lengths, which are named in full" {
   by_sizes = bound.by_size_limit(trimmed_job()) else panic("the machine has a limit")
   expect explain(by_sizes, :least_cost) == """
     Why no plan can cost less than 35

@@ -33,11 +33,7 @@ test "however fine the lengths, some pattern holds as many points as the bound s
 ) {
   job = fine.job()
   points = List.filled_by(job.demands.size, item => Whole(values[item]))
-  totals = model.all_patterns(job).map(counts => {
-    List.filled_by(counts.size, item => counts[item] * points[item]).sum()
-  })
-
-  expect by_points(job, points, 1_000_000).per_length[0] == totals.max()
+  expect by_points(job, points, 1_000_000).per_length[0] == model.most_points(job, points)
 }
 
 test "the minimum allows for the counts on hand, and is rounded up to the step" {
@@ -58,7 +54,7 @@ test "no argument rules out a real plan from a list" (listed: ListJob, values: [
     <= model.least_cost(job)
 }
 
-test "some pattern on each stock holds as many points, whether or not they can all be tried" (
+test "each stock's limit is its best pattern's points, whether or not all patterns can be tried" (
   listed: ListJob,
   values: [u8; 5],
 ) {
@@ -66,14 +62,7 @@ test "some pattern on each stock holds as many points, whether or not they can a
   var rng = random.new(5)
   job = samples.magnified(listed.job(), each(1, 1_000_000_007), 1000, edit rng)
   points = List.filled_by(job.demands.size, item => Whole(values[item]))
-  most = List.filled_by(job.stocks.size, stock => {
-    totals = model.all_patterns(job, stock).map(counts => {
-      List.filled_by(counts.size, item => counts[item] * points[item]).sum()
-    })
-
-    Whole(totals.max() else 0)
-  })
-
+  most = List.filled_by(job.stocks.size, stock => Whole(model.most_points(job, points, stock)))
   expect by_points(job, points, 1_000_000).per_length == most
   expect with_rounded_points(job, points, most.map(held => Whole(held + 9)), 0, 10_000).per_length
     == most

@@ -9,7 +9,7 @@ test "a quoted cell may hold commas and doubled quotes" {
   expect row_of(`"a,b","1/2""","",""""""`) == ["a,b", `1/2"`, "", `""`]
 }
 
-test "in any other cell, a quote is kept as it is" {
+test "in a cell that isn't quoted, a quote is kept as it is" {
   expect row_of(`1/2",a""b, "c,d",`) == [`1/2"`, `a""b`, ` "c`, `d"`, ""]
 }
 

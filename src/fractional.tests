@@ -11,7 +11,7 @@ fn solved(job: Job) -> Fractional {
 
 fn takes_about(job: Job, lengths: F64) -> Bool { (solved(job).cost(job) - lengths).abs() < 1e-9 }
 
-test "it finds the textbook's answer" { expect takes_about(textbook(), 452.25) }
+test "the textbook's order takes 452.25 lengths" { expect takes_about(textbook(), 452.25) }
 
 test "a size limit makes the plan longer" {
   demands = [(50, 1), (30, 1), (20, 1)]
@@ -51,13 +51,15 @@ fn check_is_optimal(job: Job) {
   }
 }
 
-test "it covers the order for what the pieces are worth, and no pattern is worth more" (
+test "a fractional plan costs what its pieces are worth, and no pattern is worth more" (
   small: SmallJob,
 ) {
   check_is_optimal(small.job())
 }
 
-test "it does so from a list too, within the counts" (listed: ListJob) {
+test "a fractional plan from a list is the cheapest that stays within the counts" (
+  listed: ListJob,
+) {
   check_is_optimal(listed.job())
 }
 

@@ -2,7 +2,7 @@ import ./draft { greedy_plan }
 import ./plan { Plan, lengths_used }
 import ./samples { ListJob, SmallJob, job_of }
 
-test "it mends a greedy plan" {
+test "planning a few lengths again mends a greedy plan" {
   job = job_of(100, 0, [(51, 60), (27, 60), (26, 60), (23, 120)])
   var runs = greedy_plan(job), budget = Budget(100 * steps_per_round)
   expect lengths_used(runs) == 110
@@ -11,7 +11,7 @@ test "it mends a greedy plan" {
   expect not budget.is_spent()
 }
 
-test "the plan stays valid, and never gets longer" (small: SmallJob) {
+test "an improved plan stays valid, and never gets longer" (small: SmallJob) {
   job = small.job()
   var runs = greedy_plan(job), budget = Budget(3 * steps_per_round)
   shorten(job, edit runs, 0, edit budget)
@@ -19,7 +19,9 @@ test "the plan stays valid, and never gets longer" (small: SmallJob) {
   expect lengths_used(runs) <= lengths_used(greedy_plan(job))
 }
 
-test "a plan from a list stays within the counts, and never costs more" (listed: ListJob) {
+test "an improved plan from a list stays within the counts, and never costs more" (
+  listed: ListJob,
+) {
   job = listed.job()
   var runs = greedy_plan(job), budget = Budget(3 * steps_per_round)
   shorten(job, edit runs, 0, edit budget)

@@ -14,10 +14,7 @@ fn invented(job: Job, values: [F64]) -> List<Pattern> {
 // A stock length is worth 64 points.
 fn check_against_model(job: Job, points: [UpTo40]) {
   values = List.filled_by(job.demands.size, item => F64(points[item]) / 64.0)
-  exists = model.all_patterns(job).any(counts => {
-    List.filled_by(counts.size, item => counts[item] * points[item]).sum() > 64
-  })
-
+  exists = model.most_points(job, points) > 64
   found = invented(job, values)
   expect found.is_empty() != exists
   for pattern in found {
@@ -27,11 +24,11 @@ fn check_against_model(job: Job, points: [UpTo40]) {
   }
 }
 
-test "it finds a better pattern exactly when there is one" (small: SmallJob, points: [UpTo40; 5]) {
+test "a better pattern is found exactly when there is one" (small: SmallJob, points: [UpTo40; 5]) {
   check_against_model(small.job(), points)
 }
 
-test "it does so even if that pattern fits, or others miss, by a hair" {
+test "a better pattern is found even if it fits, or others miss, by a hair" {
   var rng = random.new(1)
   for job in crowded_fine_jobs(2000) {
     // As in a nearly solved plan, each piece is worth about its share of the stock.

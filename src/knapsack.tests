@@ -8,10 +8,7 @@ test "some pattern reaches the highest value" (small: SmallJob, values: [u16; 5]
     Piece { weight: job.span(item), value: values[item], most: job.demands[item].quantity }
   })
 
-  totals = model.all_patterns(job).map(counts => {
-    List.filled_by(counts.size, item => counts[item] * values[item]).sum()
-  })
-
   size_limit = job.machine.max_sizes.map(most => Size(most))
-  expect highest_values(pieces, job.capacity(0), size_limit).max() == totals.max()
+  expect highest_values(pieces, job.capacity(0), size_limit).max()
+    == model.most_points(job, values.map(value => Int(value)))
 }

@@ -36,6 +36,15 @@ pub fn all_patterns(job: Job, stock: Size = 0) -> List<List<Int>> {
   patterns
 }
 
+// The most points that any pattern on this stock has, with `points[item]` for each piece.
+pub fn most_points(job: Job, points: [Int], stock: Size = 0) -> Int {
+  totals = all_patterns(job, stock).map(counts => {
+    List.filled_by(counts.size, item => counts[item] * points[item]).sum()
+  })
+
+  totals.max() else panic("the empty pattern fits")
+}
+
 pub fn fewest_lengths(job: Job) -> Int {
   var known = Map<List<Int>, Int>()
   fewest_for(job.demands.map(demand => Int(demand.quantity)), all_patterns(job), edit known)

@@ -32,7 +32,7 @@ test "a blank line is skipped, wherever it is and however many cells it has" {
   expect demands_in("{blank}\nlength,quantity\n{blank}\n5,1\n{blank}\n") == [(5_0000, 1)]
 }
 
-test "other columns may share a name, but the length and the quantity may not" {
+test "ignored columns may share a name, but the length and the quantity may not" {
   expect demands_in("note,length,quantity,note\na,5,1,b\n") == [(5_0000, 1)]
   expect demands_in("length,quantity,{each("Length", " quantity")}\n5,1,6\n") fails BadLine {
     line: 1,
@@ -187,7 +187,7 @@ test "a total is refused as one, whatever else is wrong with its line" {
   expect demands_in("part,length,quantity\n{line}\n") fails BadLine { line: 2, problem: :total }
 }
 
-test "a total with any other label, or none, is an ordinary line" {
+test "a total whose label isn't just the word total is an ordinary line" {
   label = each("", "Total:", "Totals", "Subtotal", "Grand total", " \"total\"")
   expect demands_in("part,length,quantity\n{label},650,8\n") == [(650_0000, 8)]
 }

@@ -4,7 +4,7 @@ test "simple fractions are recovered through rounding error" {
   expect from_values(textbook(), [0.5 + 1e-15, 1.0 / 3.0, 2.0 / 7.0, -1e-17]) == [21, 14, 12, 0]
 }
 
-test "other values are rounded to twelve places" {
+test "values that aren't simple fractions are rounded to twelve places" {
   expect from_values(textbook(), [0.2.sqrt(), 0.1.sqrt(), 0.03.sqrt(), 0.0])
     == [447_213_595_500, 316_227_766_017, 173_205_080_757, 0]
 }

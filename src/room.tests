@@ -21,7 +21,10 @@ test "a cost is rounded up to the step" {
   expect MixedNumber { whole: 6, remainder: 1, denominator: 9 }.rounded_up(3) == 9
 }
 
-test "it costs what buying the room a unit at a time does" (listed: ListJob, total: u8) {
+test "the least cost is that of buying the cheapest room a unit at a time" (
+  listed: ListJob,
+  total: u8,
+) {
   job = listed.job()
   var units = List<F64>()
   for stock in job.stocks {

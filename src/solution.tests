@@ -29,7 +29,7 @@ test "the minimum is as high as fractions can prove, and the plan is within 1 of
   _ = check_against_model(small.job())
 }
 
-test "the minimum is just as high when patterns fit, or miss, by a hair" {
+test "the minimum is as high as fractions can prove when patterns fit, or miss, by a hair" {
   set_time_limit(120s)
   for job in crowded_fine_jobs(300) { _ = check_against_model(job) }
 }
@@ -123,7 +123,9 @@ test "nearly every tiny job with a list is given the cheapest plan" {
   expect cheapest >= 297
 }
 
-test "a list of one stock gives the same plan and minimum, at its price" (small: SmallJob) {
+test "a list of one stock gives the same plan and minimum as --stock, at its price" (
+  small: SmallJob,
+) {
   set_time_limit(120s)
   job = small.job()
   priced = solved(Job { ..job, stocks: [samples.unlimited(small.stock, 12_3457)] })
@@ -234,7 +236,7 @@ test "no coil that's too dear to use lowers a small order's minimum" {
   }
 }
 
-test "nor does a coil that's used up blur the measure of a short stock" {
+test "a coil that's used up doesn't blur the measure of a short stock" {
   stocks = [samples.limited(120_033_9616, 112_357_2404, 1), samples.unlimited(2, 1_1952)]
   job = samples.job_with(stocks, 1, [(2, 26), (1, 1_000_000_000)], max_sizes: 3)
   solution = solved(job)

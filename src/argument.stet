@@ -1,8 +1,8 @@
 // The part of the report that explains the minimum, with the figures that are needed to check it.
 import unicode
 import ./bound { Bound, demand_worth }
-import ./job { Goal, Job, price_step }
-import ./knapsack { Whole }
+import ./integers { Whole }
+import ./job { Goal, Job, longest_stock, price_step }
 import ./numerals { length_text }
 import ./room { MixedNumber }
 
@@ -43,7 +43,7 @@ fn explain_size_limit(bound: Bound, goal: Goal) -> Text {
   job = bound.job
   var rows: List<List<Text>> = [["", "Size", "Ordered", "Most that fit", "Appearances"]]
   for item, demand in job.demands {
-    most = job.capacity(0) / job.span(item)
+    most = job.capacity(longest_stock) / job.span(item)
     appearances = demand_worth(job, bound.measure, item)
     rows.push(["", length_text(demand.length), "{demand.quantity}", "{most}", "{appearances}"])
   }
@@ -55,9 +55,8 @@ fn explain_size_limit(bound: Bound, goal: Goal) -> Text {
     + "and the machine allows {bound.per_length[0]} on a stock length.\n"
     + match goal {
       :fewest_lengths => ""
-      :least_cost =>
-        "  That's even if every length were {length_text(job.stocks[0].length)} long{before_trim}. "
-          + "Take the cheapest lengths first.\n"
+      :least_cost => "  That's even if every length were {length_text(job.stocks[longest_stock].length)} long{before_trim}. "
+        + "Take the cheapest lengths first.\n"
     }
 }
 

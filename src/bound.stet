@@ -2,15 +2,16 @@
 import ./budget { Budget }
 import ./ceiling { highest_in_fractions }
 import ./exhaustive { fits, highest_value }
-import ./job { Job, is_plain, price_step }
-import ./knapsack { Piece, Whole, highest_values, is_allowed, value_of, weight_of }
+import ./integers { Positive, Whole }
+import ./job { Job, is_plain, longest_stock, price_step }
+import ./knapsack { Piece, highest_values, is_allowed, value_of, weight_of }
 import ./measure {
   Measure, each_batch_is_worth_one, holds_at_most, order_worth, pattern_worth, plan_holds_the_order,
   tubing_adds_up, tubing_is_limited, worth,
 }
 import ./pattern { Batch, can_cut }
 import ./plan { Run, cost_is_in_steps, cost_of, fills, plain_cost_is_lengths, stock_taken }
-import ./room { Limit, MixedNumber, is_least_cost, least_cost }
+import ./room { MixedNumber, is_least_cost, least_cost }
 
 // By this measure the order is worth `total`, and a length of each stock holds at most
 // `per_length[stock]`. So no plan costs less than `cost`.
@@ -105,7 +106,7 @@ pub fn by_points(job: Job, points: List<Whole>, steps: Int) -> Bound {
   require points.size == job.demands.size
   claim result.job == job
 
-  beside_coils(job, points, [], affordable_cells(job, 0, steps), steps)
+  beside_coils(job, points, [], affordable_cells(job, longest_stock, steps), steps)
 }
 
 // A table that's long enough for a coil is too coarse for short stocks, and a coil has too many
@@ -115,17 +116,20 @@ pub fn with_coils_apart(job: Job, points: List<Whole>, coils: Size, steps: Int) 
   require points.size == job.demands.size, coils < job.stocks.size
   claim if result is some(bound) { bound.job == job }
 
-  if grid_for(job, 0, affordable_cells(job, 0, steps)) == exact_grid(job) { return none }
-  rough = rough_limits(job, points, affordable_cells(job, 0, steps / 4))
+  if grid_for(job, longest_stock, affordable_cells(job, longest_stock, steps)) == exact_grid(job) {
+    return none
+  }
+
+  rough = rough_limits(job, points, affordable_cells(job, longest_stock, steps / 4))
   beside_coils(job, points, rough[..coils], affordable_cells(job, coils, steps / 4), steps)
 }
 
 // The table sees the size limit, and the fractions round no span.
-fn rough_limits(job: Job, points: List<Whole>, cells: Limit) -> List<Whole> {
+fn rough_limits(job: Job, points: List<Whole>, cells: Positive) -> List<Whole> {
   require points.size == job.demands.size
   claim holds_at_most(job, :points(points), result)
 
-  tabled = with_rounded_spans(job, points, [], grid_for(job, 0, cells)).per_length
+  tabled = with_rounded_spans(job, points, [], grid_for(job, longest_stock, cells)).per_length
   pieces = pieces_on_grid(job, points, 1)
   limits = List.filled_by(job.stocks.size, stock => {
     Whole(min(tabled[stock], highest_in_fractions(pieces, job.capacity(stock))))
@@ -154,7 +158,13 @@ spec fn are_measured(job: Job, points: List<Whole>, coils: [Whole]) -> Bool {
   }
 }
 
-fn beside_coils(job: Job, points: List<Whole>, coils: [Whole], cells: Limit, steps: Int) -> Bound {
+fn beside_coils(
+  job: Job,
+  points: List<Whole>,
+  coils: [Whole],
+  cells: Positive,
+  steps: Int,
+) -> Bound {
   require points.size == job.demands.size, coils.size < job.stocks.size
   proved require are_measured(job, points, coils)
   claim result.job == job
@@ -181,7 +191,7 @@ fn exact_grid(job: Job) -> Int {
   exact
 }
 
-fn grid_for(job: Job, stock: Size, cells: Limit) -> Limit {
+fn grid_for(job: Job, stock: Size, cells: Positive) -> Positive {
   max(exact_grid(job), job.capacity(stock).ceil_div(cells))
 }
 
@@ -189,7 +199,7 @@ fn grid_for(job: Job, stock: Size, cells: Limit) -> Limit {
 const max_table_cells = 16_000_000
 
 // How long a row of the table may be, if this is the longest stock that it covers.
-fn affordable_cells(job: Job, stock: Size, steps: Int) -> Limit {
+fn affordable_cells(job: Job, stock: Size, steps: Int) -> Positive {
   rows = size_limit_of(job, stock) else 1
   var passes = 1
   for item in 0..job.demands.size {
@@ -203,9 +213,13 @@ fn size_limit_of(job: Job, stock: Size) -> Size? {
   if job.size_limit_matters(stock) { job.machine.max_sizes.map(most => Size(most)) } else { none }
 }
 
-fn pieces_on_grid(job: Job, points: [Whole], grid: Limit) -> List<Piece> {
+fn pieces_on_grid(job: Job, points: [Whole], grid: Positive) -> List<Piece> {
   List.filled_by(points.size, item => {
-    Piece { weight: job.span(item) / grid, value: points[item], most: job.most_per_length(0, item) }
+    Piece {
+      weight: job.span(item) / grid,
+      value: points[item],
+      most: job.most_per_length(longest_stock, item),
+    }
   })
 }
 
@@ -238,7 +252,7 @@ fn by_trying_all(job: Job, points: List<Whole>, coils: [Whole], steps: Int) -> B
 // Finds the most points for each span, measured in steps of `grid` ticks. If that doesn't divide
 // the spans, rounding them down lets in patterns that miss by a hair, so the bound is true but
 // weak.
-fn with_rounded_spans(job: Job, points: List<Whole>, coils: [Whole], grid: Limit) -> Bound {
+fn with_rounded_spans(job: Job, points: List<Whole>, coils: [Whole], grid: Positive) -> Bound {
   require points.size == job.demands.size, coils.size < job.stocks.size
   proved require are_measured(job, points, coils)
   claim result.job == job and result.measure == :points(points)
@@ -281,7 +295,7 @@ fn with_rounded_points(
   points: List<Whole>,
   ceilings: [Whole],
   coils: Size,
-  cells: Limit,
+  cells: Positive,
 ) -> Bound {
   require points.size == job.demands.size, coils < job.stocks.size
   proved require holds_at_most(job, :points(points), ceilings)
@@ -291,7 +305,11 @@ fn with_rounded_points(
   divisor = Int(ceiling).ceil_div(cells)
   rounded = points.map(each => Whole(each / divisor))
   pieces = List.filled_by(points.size, item => {
-    Piece { weight: rounded[item], value: -job.span(item), most: job.most_per_length(0, item) }
+    Piece {
+      weight: rounded[item],
+      value: -job.span(item),
+      most: job.most_per_length(longest_stock, item),
+    }
   })
 
   size_limit = size_limit_of(job, coils)
@@ -336,11 +354,11 @@ proof fn grid_keeps_pattern(
     span = job.demands[item].length + job.machine.kerf
     piece.weight == span / grid
       and piece.value == points[item]
-      and piece.most == min(job.demands[item].quantity, job.capacity(0) / span)
+      and piece.most == min(job.demands[item].quantity, job.capacity(longest_stock) / span)
   }
 
   require every batch in pattern { batch.item < pieces.size }
-  require pattern_worth(job, :tubing, pattern) <= job.capacity(0)
+  require pattern_worth(job, :tubing, pattern) <= job.capacity(longest_stock)
   claim 0 <= weight_of(pieces, pattern) * grid <= pattern_worth(job, :tubing, pattern)
   claim value_of(pieces, pattern) == pattern_worth(job, :points(points), pattern)
 
@@ -348,7 +366,7 @@ proof fn grid_keeps_pattern(
     grid_keeps_pattern(job, points, grid, pieces, pattern[..pattern.size - 1])
     span = job.demands[last.item].length + job.machine.kerf
     piece = pieces[last.item]
-    prove last.count <= job.capacity(0) / span
+    prove last.count <= job.capacity(longest_stock) / span
     prove 0 <= min(last.count, piece.most) * piece.weight * grid <= last.count * span
   }
 }
@@ -359,18 +377,18 @@ proof fn turning_keeps_pattern(job: Job, points: List<Whole>, pieces: [Piece], p
     span = job.demands[item].length + job.machine.kerf
     piece.weight == points[item]
       and piece.value == -span
-      and piece.most == min(job.demands[item].quantity, job.capacity(0) / span)
+      and piece.most == min(job.demands[item].quantity, job.capacity(longest_stock) / span)
   }
 
   require every batch in pattern { batch.item < pieces.size }
-  require pattern_worth(job, :tubing, pattern) <= job.capacity(0)
+  require pattern_worth(job, :tubing, pattern) <= job.capacity(longest_stock)
   claim 0 <= -value_of(pieces, pattern) <= pattern_worth(job, :tubing, pattern)
   claim weight_of(pieces, pattern) == pattern_worth(job, :points(points), pattern)
 
   if pattern.last() is some(last) {
     turning_keeps_pattern(job, points, pieces, pattern[..pattern.size - 1])
     span = job.demands[last.item].length + job.machine.kerf
-    prove last.count <= job.capacity(0) / span
+    prove last.count <= job.capacity(longest_stock) / span
   }
 }
 
@@ -400,7 +418,7 @@ pub fn demand_worth(job: Job, measure: Measure, item: Size) -> i128 {
   quantity = job.demands[item].quantity
   match measure {
     :tubing => i128(quantity) * job.span(item)
-    :alone => Int(quantity).ceil_div(job.capacity(0) / job.span(item))
+    :alone => Int(quantity).ceil_div(job.capacity(longest_stock) / job.span(item))
     :points(points) => i128(quantity) * points[item]
   }
 }

@@ -1,11 +1,11 @@
 // The most that a pattern could be worth if its last piece could be a fraction. That's loose for a
 // short stock, but close for a coil, which holds too many pieces for the exact ways to measure it.
-import ./knapsack { Piece, Whole, value_of, weight_of }
+import ./integers { Positive, Whole }
+import ./knapsack { Piece, value_of, weight_of }
 import ./pattern { Batch, is_listed_in_order }
-import ./room { Limit }
 
 // So much value for so much weight.
-data Rate { value: Whole = 0, weight: Limit = 1 }
+data Rate { value: Whole = 0, weight: Positive = 1 }
 
 // It values all of the room at one rate, and adds what each piece is worth beyond that.
 pub fn highest_in_fractions(pieces: [Piece], room: Whole) -> Whole {

@@ -2,7 +2,7 @@
 // the machine can cut from what's on hand, and that makes exactly the order.
 import ./job { Job, max_quantity }
 import ./pattern {
-  Batch, Pattern, can_cut, is_listed_in_order, lay_out, piece_count, piece_length, trimmed,
+  Batch, Pattern, can_cut, is_listed_in_order, lay_out, piece_count, piece_length, wanted_part,
 }
 import ./plan {
   Cutting, Run, can_cut_all, Times, count_in, fills_exactly, is_on_hand, produced, taken_of,
@@ -32,7 +32,7 @@ pub fn Draft.new(job: Job) -> Draft {
 pub fn Draft.add(edit self, stock: Size, offered: [Batch], limit: Int) -> Int {
   claim @job == old @job
 
-  pattern = trimmed(offered, @wanted)
+  pattern = wanted_part(offered, @wanted)
   if limit < 1 or lay_out(@job, stock, pattern) is none or not @has_left(stock) { return 0 }
   @add_run(stock, pattern, limit)
 }
@@ -90,7 +90,9 @@ proof fn counts_are_listed(pattern: [Batch], items: Int) {
 }
 
 // Plans the rest as a person would by hand, with the longest pieces that fit each length. The
-// bargains go first. After that, the longest piece gets the cheapest room that will hold it.
+// limited stocks whose room is cheapest go first. After that, the longest piece gets the cheapest
+// room that will hold it. In both passes, a coil is passed over if a short stock would give the
+// tubing that's used for less.
 pub fn Draft.finish_greedily(take self) -> List<Run> {
   claim fills_exactly(old @job, result)
   claim terminates

@@ -1,7 +1,8 @@
 // Finds the most that a pattern is worth by trying them all. That only suits a small order, but
 // unlike the knapsack's table it rounds nothing, however finely the lengths are divided.
 import ./budget { Budget }
-import ./knapsack { Piece, Whole, value_of, weight_of }
+import ./integers { Whole }
+import ./knapsack { Piece, value_of, weight_of }
 import ./pattern { Batch, is_listed_in_order }
 
 const steps_per_call = 10

@@ -4,8 +4,8 @@
 import ./budget { Budget }
 import ./draft { Draft }
 import ./invent { better_patterns }
-import ./job { Job, Stock, longest_unlimited }
-import ./pattern { Batch, trimmed }
+import ./job { Job, Stock, longest_stock, longest_unlimited }
+import ./pattern { Batch, wanted_part }
 import ./plan { Cutting }
 import ./simplex { Basis, Column }
 
@@ -136,7 +136,7 @@ pub fn Fractional.optimize(edit self, job: Job, wanted: [Int], edit budget: Budg
 
 fn Fractional.keep_as_spare(edit self, column: Column, wanted: [Int]) {
   if column.role is :cut and column.stock is some(stock) and @is_open[stock] {
-    @spares.push(Cutting { stock, pattern: trimmed(column.pattern, wanted) })
+    @spares.push(Cutting { stock, pattern: wanted_part(column.pattern, wanted) })
   }
 }
 
@@ -148,7 +148,7 @@ pub fn Fractional.settle(edit self, position: Size, times: Int, draft: Draft) {
   @basis.remove_from_demands(position, times)
   @is_open[stock] = draft.has_left(stock)
   @spares.retain(spare => @is_open[spare.stock])
-  for edit spare in @spares { spare.pattern = trimmed(spare.pattern, wanted) }
+  for edit spare in @spares { spare.pattern = wanted_part(spare.pattern, wanted) }
 
   // This surplus would give back part of a length that's gone, so make it cost more than it's
   // worth.
@@ -193,7 +193,7 @@ fn Fractional.is_worth_using(self, cutting: Cutting) -> Bool {
 fn Fractional.most_useful(edit self, job: Job) -> Column? {
   for item, value in @values(job) {
     if value >= 0.0 { continue }
-    count = job.most_per_length(0, item)
+    count = job.most_per_length(longest_stock, item)
     if -value * F64(count) > @least_gain { return Column.surplus([Batch { item, count }]) }
   }
 

@@ -17,7 +17,7 @@ import ./thrift { economize }
 const steps_per_round = 2_000_000
 
 // Stops at the minimum, or when the budget is spent.
-pub fn shorten(job: Job, edit runs: List<Run>, minimum: i128, edit budget: Budget) {
+pub fn lower_cost(job: Job, edit runs: List<Run>, minimum: i128, edit budget: Budget) {
   proved require fills_exactly(job, runs)
   claim fills_exactly(job, runs) and cost_of(job, runs) <= cost_of(job, old runs)
 

@@ -3,7 +3,7 @@
 // This is a knapsack problem with a limit on the different sizes. It takes the items one at a time,
 // and keeps a *front* of partial patterns in which each is longer and worth more than the last.
 import ./budget { Budget }
-import ./job { Job }
+import ./job { Job, longest_stock }
 import ./pattern { Batch, Pattern }
 import ./plan { Cutting }
 
@@ -34,7 +34,7 @@ pub fn better_patterns(
       charge = to_search[stock] else continue
       var search = Search(job.capacity(stock), charge, least_gain, slices, budget)
       size_limit: Int? = if job.size_limit_matters(stock) { job.size_limit() } else { none }
-      if stock == 0 {
+      if stock == longest_stock {
         search.run(candidates, size_limit)
       } else {
         fitting = search.fitting(candidates)
@@ -59,7 +59,7 @@ fn by_density(job: Job, wanted: [Int], values: [F64]) -> List<Candidate> {
   var candidates = List<Candidate>()
   for item, value in values {
     span = job.span(item)
-    most = min(wanted[item], job.most_per_length(0, item))
+    most = min(wanted[item], job.most_per_length(longest_stock, item))
     if most > 0 and value > 0.0 {
       candidates.push(Candidate { item, span, most, value, density: value / F64(span) })
     }

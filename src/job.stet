@@ -44,6 +44,8 @@ pub type Stocks = List<Stock>
   where any stock in it { stock.on_hand is none },
     every at in 1..it.size { comes_before(it[at - 1], it[at]) }
 
+pub const longest_stock: Size = 0
+
 pub fn comes_before(first: Stock, second: Stock) -> Bool {
   first.length > second.length or (first.length == second.length and first.price < second.price)
 }

@@ -1,8 +1,7 @@
 // Finds, in whole numbers, a worth that no pattern can exceed. The minimum rests on this module, so
 // it's proved, and shares no code with the search that invents patterns.
+import ./integers { Whole }
 import ./pattern { Batch, is_listed_in_order }
-
-pub type Whole = Int where it >= 0
 
 // One piece of an item. Only the first `most` of them in a pattern count.
 pub data Piece { weight: Whole, value: Int, most: Whole }

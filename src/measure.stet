@@ -1,8 +1,8 @@
 // The argument behind every minimum. Give the pieces some worth. If no length of each stock can
 // hold more than a certain worth, then a plan has to pay for enough lengths to hold the order's
 // worth.
-import ./job { Job }
-import ./knapsack { Whole }
+import ./integers { Whole }
+import ./job { Job, longest_stock }
 import ./pattern { Batch, can_cut, length_of, piece_count, piece_length }
 import ./plan { Run, can_cut_all, count_in, fills, produced }
 import ./room { room_in }
@@ -26,7 +26,7 @@ pub spec fn most_that_fit(job: Job, item: Int) -> Int {
   claim result >= 1
 
   if 0 <= item < job.demands.size {
-    job.capacity(0) / (length_of(job, item) + job.machine.kerf)
+    job.capacity(longest_stock) / (length_of(job, item) + job.machine.kerf)
   } else {
     1
   }
@@ -63,7 +63,7 @@ pub proof fn tubing_is_limited(job: Job) {
   claim every stock in 0..job.stocks.size {
     every pattern: List<Batch> {
       if can_cut(job, stock, pattern) {
-        pattern_worth(job, :tubing, pattern) <= job.capacity(stock) <= job.capacity(0)
+        pattern_worth(job, :tubing, pattern) <= job.capacity(stock) <= job.capacity(longest_stock)
       }
     }
   }
@@ -92,7 +92,7 @@ proof fn tubing_is_pieces_and_cuts(job: Job, pattern: [Batch]) {
 // No batch would take more than one stock length by itself.
 pub proof fn each_batch_is_worth_one(job: Job, pattern: [Batch]) {
   require every batch in pattern { batch.item < job.demands.size }
-  require pattern_worth(job, :tubing, pattern) <= job.capacity(0)
+  require pattern_worth(job, :tubing, pattern) <= job.capacity(longest_stock)
   claim pattern_worth(job, :tubing, pattern) >= 0
   claim pattern_worth(job, :alone, pattern) <= pattern.size
 

@@ -10,7 +10,7 @@ pub data Batch { item: Size, count: Count }
 pub type Pattern = List<Batch>
 
 // The pattern without any pieces beyond those that are wanted.
-pub fn trimmed(pattern: [Batch], wanted: [Int]) -> Pattern {
+pub fn wanted_part(pattern: [Batch], wanted: [Int]) -> Pattern {
   pattern.filter_map(batch => {
     Batch { item: batch.item, count: try Count.of(min(batch.count, wanted[batch.item])) }
   })

@@ -1,7 +1,7 @@
 // Turns the fractional plan's values into exact fractions with one denominator. Their numerators
 // are the pieces' *points*. Any points give a true minimum, so an error here can only weaken it.
-import ./job { Job }
-import ./knapsack { Whole }
+import ./integers { Whole }
+import ./job { Job, longest_stock }
 
 // The denominator for values that aren't simple fractions.
 const finest = 1_000_000_000_000
@@ -37,7 +37,7 @@ fn scaled(job: Job, values: [F64], denominator: F64) -> List<F64> {
     stock = job.cheapest_alone(item)
     share = prices[stock] / F64(job.most_per_length(stock, item))
     shares.push(min(value, share))
-    on_longest += share * F64(job.most_per_length(0, item))
+    on_longest += share * F64(job.most_per_length(longest_stock, item))
   }
 
   scale = min(denominator, F64(most_points) / on_longest)
@@ -47,7 +47,7 @@ fn scaled(job: Job, values: [F64], denominator: F64) -> List<F64> {
 fn common_denominator(job: Job, values: [F64]) -> F64? {
   var common = 1.0
   for item, value in values {
-    tolerance = 1.0 / F64(finest) / F64(job.most_per_length(0, item))
+    tolerance = 1.0 / F64(finest) / F64(job.most_per_length(longest_stock, item))
     common *= try denominator_of(
       max(value, 0.0) * common,
       tolerance * common,

@@ -1,18 +1,16 @@
 // The least that stock lengths can cost if they have to hold a certain total. It takes the cheapest
 // room first, within the counts on hand, using fractions of lengths.
+import ./integers { Positive, Whole }
 import ./job { Job }
-import ./knapsack { Whole }
 import ./plan { Run, can_cut_all, cost_of, is_on_hand, price_of, taken_of }
 
-pub type Limit = Int where it >= 1
-
 // `whole + remainder / denominator`. With a single numerator, a cost mightn't fit in an i128.
-pub data MixedNumber { whole: i128, remainder: Whole = 0, denominator: Limit = 1 }
+pub data MixedNumber { whole: i128, remainder: Whole = 0, denominator: Positive = 1 }
   where whole >= 0, remainder < denominator
 
 pub spec fn MixedNumber.numerator(self) -> Int { @whole * @denominator + @remainder }
 
-pub fn MixedNumber.rounded_up(self, step: Limit) -> i128 {
+pub fn MixedNumber.rounded_up(self, step: Positive) -> i128 {
   claim result % step == 0
   claim (result - step) * @denominator < @numerator() <= result * @denominator
 

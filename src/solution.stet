@@ -4,8 +4,8 @@ import ./budget { Budget }
 import ./draft
 import ./fractional { Fractional }
 import ./improve
+import ./integers { Whole }
 import ./job { Job, price_step }
-import ./knapsack { Whole }
 import ./plan { Plan, Run, cost, cost_of, fills, fills_exactly, tidied }
 import ./points
 import ./rounding
@@ -111,7 +111,7 @@ pub fn solve(job: Job, steps: Int) -> Solution {
   }
 
   var budget = Budget(stage_steps)
-  improve.shorten(job, edit runs, proven.minimum(), edit budget)
+  improve.lower_cost(job, edit runs, proven.minimum(), edit budget)
   economize(job, edit runs)
   checked = Plan.check(job, tidied(proof_only(job), runs)) else panic("the plan failed its check")
   Solution { plan: checked, bound: proven }

@@ -1,7 +1,7 @@
 // The plan that would be best if a pattern could be cut a fractional number of times. It's found by
 // Gilmore and Gomory's column generation: solve with the patterns that are known, which gives each
 // piece a value, invent patterns that are worth more than they cost, and repeat.
-import ./budget { Budget }
+import ./budget { Budget, Ration }
 import ./draft { Draft }
 import ./invent { better_patterns }
 import ./job { Job, Stock, longest_stock, longest_unlimited }
@@ -47,14 +47,20 @@ fn limit_of(job: Job, stock: Stock) -> Int? {
   if is_of_use(job, stock) { stock.on_hand } else { none }
 }
 
+// A minimum may rest on this plan, so its searches aren't rationed.
 pub fn Fractional.solve(job: Job, edit budget: Budget) -> Fractional {
   proved require Fractional.is_affordable(job, budget.left)
 
-  Fractional.solve_at(job, job.relative_prices(), edit budget)
+  Fractional.solve_at(job, job.relative_prices(), Ration.whole_budget(), edit budget)
 }
 
 // Solves it as if the stocks had these prices.
-pub fn Fractional.solve_at(job: Job, take prices: List<F64>, edit budget: Budget) -> Fractional {
+pub fn Fractional.solve_at(
+  job: Job,
+  take prices: List<F64>,
+  ration: Ration,
+  edit budget: Budget,
+) -> Fractional {
   proved require Fractional.is_affordable(job, budget.left)
 
   alone = List.filled_by(job.demands.size, item => {
@@ -73,7 +79,7 @@ pub fn Fractional.solve_at(job: Job, take prices: List<F64>, edit budget: Budget
     is_open: job.stocks.map(stock => is_of_use(job, stock)),
   }
 
-  fractional.optimize(job, job.quantities(), edit budget)
+  fractional.optimize(job, job.quantities(), ration, edit budget)
   fractional
 }
 
@@ -113,8 +119,15 @@ pub fn Fractional.stocks_in_use(self) -> List<Size> {
   used
 }
 
-// Improves the plan until no better pattern turns up, or the budget is spent.
-pub fn Fractional.optimize(edit self, job: Job, wanted: [Int], edit budget: Budget) {
+// Improves the plan until no better pattern turns up, or the budget is spent. Once the ration is
+// spent, it only makes coarse searches for patterns.
+pub fn Fractional.optimize(
+  edit self,
+  job: Job,
+  wanted: [Int],
+  ration: Ration,
+  edit budget: Budget,
+) {
   while not budget.is_spent() {
     budget.spend(pivot_steps(@basis.values.size) + @spares.sum(spare => 4 + 2 * spare.pattern.size))
     budget.spend(4 * (@prices.size - 1))
@@ -127,7 +140,7 @@ pub fn Fractional.optimize(edit self, job: Job, wanted: [Int], edit budget: Budg
     @basis.refine_values()
     charges =
       List.filled_by(@prices.size, stock => if @is_open[stock] { @charge(stock) } else { none })
-    invented = better_patterns(job, wanted, @values(job), charges, @least_gain, edit budget)
+    invented = better_patterns(job, wanted, @values(job), charges, @least_gain, ration, edit budget)
     if not invented.any(cutting => @is_worth_using(cutting)) { return }
     @forget_poor_spares()
     @spares.append(invented)

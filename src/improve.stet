@@ -109,8 +109,8 @@ fn replanned(
   prove is_part_of(smaller, job, items)
 
   // No minimum rests on this fractional plan, so it gets no more than a turn of its rounding.
-  budget.ration(1 + demands.size)
-  fractional = Fractional.solve_at(smaller, varied_prices(smaller, edit rng), edit budget)
+  ration = budget.ration(1 + demands.size)
+  fractional = Fractional.solve_at(smaller, varied_prices(smaller, edit rng), ration, edit budget)
 
   // A short plan is taken out whole every time, so it has to be rounded in different ways.
   opening = if kept.is_empty() { any_pattern(fractional, edit rng) } else { none }

@@ -2,14 +2,14 @@
 //
 // This is a knapsack problem with a limit on the different sizes. It takes the items one at a time,
 // and keeps a *front* of partial patterns in which each is longer and worth more than the last.
-import ./budget { Budget }
+import ./budget { Budget, Ration }
 import ./job { Job, longest_stock }
 import ./pattern { Batch, Pattern }
 import ./plan { Cutting }
 
 // A front keeps one partial pattern for each slice of the stock length. A coarse search is much
 // quicker and usually finds something, so the finer ones only run when it doesn't. On a long or
-// finely divided stock they could take the whole budget for no real gain, so they keep to its
+// finely divided stock they could take the whole budget for no real gain, so they keep to a
 // ration.
 const slice_counts = [64, 1024, 16_384, 131_072]
 
@@ -25,6 +25,7 @@ pub fn better_patterns(
   values: [F64],
   charges: [F64?],
   least_gain: F64,
+  ration: Ration,
   edit budget: Budget,
 ) -> List<Cutting> {
   candidates = by_density(job, wanted, values)
@@ -32,7 +33,7 @@ pub fn better_patterns(
   for slices in slice_counts {
     for stock in 0..to_search.size {
       charge = to_search[stock] else continue
-      var search = Search(job.capacity(stock), charge, least_gain, slices, budget)
+      var search = Search(job.capacity(stock), charge, least_gain, slices, ration, budget)
       size_limit: Int? = if job.size_limit_matters(stock) { job.size_limit() } else { none }
       if stock == longest_stock {
         search.run(candidates, size_limit)
@@ -46,7 +47,7 @@ pub fn better_patterns(
       if not search.has_skipped { to_search[stock] = none }
     }
 
-    if not found.is_empty() or budget.is_ration_spent() { break }
+    if not found.is_empty() or budget.has_spent(ration) { break }
   }
 
   found
@@ -79,6 +80,7 @@ type Search {
   slice_bits: Int,
   is_coarsest: Bool,
   is_finest: Bool,
+  ration: Ration,
   budget: Budget,
   charge: F64,
   tie: F64,  // values that are this close count as equal
@@ -88,7 +90,14 @@ type Search {
   has_skipped: Bool = false,  // whether a finer search could find more
 }
 
-fn Search.new(capacity: Int, charge: F64, least_gain: F64, slices: Int, budget: Budget) -> Search {
+fn Search.new(
+  capacity: Int,
+  charge: F64,
+  least_gain: F64,
+  slices: Int,
+  ration: Ration,
+  budget: Budget,
+) -> Search {
   var slice_bits = 0
   while capacity >> slice_bits > slices { slice_bits += 1 }
   Search {
@@ -96,6 +105,7 @@ fn Search.new(capacity: Int, charge: F64, least_gain: F64, slices: Int, budget: 
     slice_bits,
     is_coarsest: slices == slice_counts.first(),
     is_finest: slices == slice_counts.last(),
+    ration,
     budget,
     charge,
     tie: least_gain / 1000.0,
@@ -117,7 +127,7 @@ fn Search.run(edit self, candidates: [Candidate], size_limit: Int?) {
   start: List<Partial> = [Partial {}]
   var fronts = List.filled(size_limit else 1, start)
   for at, candidate in candidates {
-    if @budget.is_spent() or (@budget.is_ration_spent() and not @is_coarsest) { return }
+    if @budget.is_spent() or (@budget.has_spent(@ration) and not @is_coarsest) { return }
     for edit front in fronts {
       front.retain(partial => @promise(partial, candidate.density) > @to_beat)
     }

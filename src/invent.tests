@@ -7,7 +7,7 @@ import ./samples {
 
 fn invented(job: Job, values: [F64]) -> List<Pattern> {
   var budget = Budget(1_000_000_000)
-  better_patterns(job, job.quantities(), values, [1.0], 1e-9, edit budget)
+  better_patterns(job, job.quantities(), values, [1.0], 1e-9, Ration.whole_budget(), edit budget)
     .map(cutting => cutting.pattern)
 }
 
@@ -60,15 +60,23 @@ test "a pattern that only fits with the shorter of two nearly equal pieces is fo
 test "each stock that's open gets the patterns that beat its own charge" {
   job = job_with([unlimited(100, 9), limited(70, 0, 1), limited(60, 0, 1)], 0, [(80, 1), (30, 9)])
   var budget = Budget(1_000_000)
-  expect better_patterns(job, [1, 9], [0.9, 0.3], [1.0, none, 0.5], 1e-9, edit budget)
-    == [Cutting { stock: 2, pattern: pattern_of([(1, 2)]) }]
+  expect better_patterns(
+    job,
+    [1, 9],
+    [0.9, 0.3],
+    [1.0, none, 0.5],
+    1e-9,
+    Ration.whole_budget(),
+    edit budget,
+  ) == [Cutting { stock: 2, pattern: pattern_of([(1, 2)]) }]
 }
 
 test "once the ration is spent, only the coarse search runs" {
   job = job_of(100_000, 0, [(60_000, 1), (40_001, 1), (40_000, 1)])
   (values, is_found) = each(([0.59, 0.43, 0.42], false), ([0.0, 0.6, 0.6], true))
   var budget = Budget(1_000_000)
-  budget.ration(10)
+  ration = budget.ration(10)
   budget.spend(100_000)
-  expect better_patterns(job, [1, 1, 1], values, [1.0], 1e-9, edit budget).is_empty() != is_found
+  expect better_patterns(job, [1, 1, 1], values, [1.0], 1e-9, ration, edit budget).is_empty()
+    != is_found
 }

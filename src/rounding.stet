@@ -29,8 +29,8 @@ pub fn whole_lengths(
     fractional.settle(position, times, draft)
 
     // There's about one more pattern to settle for each size that's still wanted.
-    budget.ration(1 + draft.wanted.count(count => count > 0))
-    fractional.optimize(job, draft.wanted, edit budget)
+    ration = budget.ration(1 + draft.wanted.count(count => count > 0))
+    fractional.optimize(job, draft.wanted, ration, edit budget)
   }
 
   // There are only pieces left here if the budget ran out.

@@ -33,16 +33,18 @@ pub fn better_patterns(
   for slices in slice_counts {
     for stock in 0..to_search.size {
       charge = to_search[stock] else continue
-      var search = Search(job.capacity(stock), charge, least_gain, slices, ration, budget)
+      var search = Search(job.capacity(stock), charge, least_gain, slices, ration)
       size_limit: Int? = if job.size_limit_matters(stock) { job.size_limit() } else { none }
+
+      // The candidates were made for the longest stock, so only the others pay to have them cut
+      // down.
       if stock == longest_stock {
-        search.run(candidates, size_limit)
+        search.run(candidates, size_limit, edit budget)
       } else {
-        fitting = search.fitting(candidates)
-        search.run(fitting, size_limit)
+        fitting = search.fitting(candidates, edit budget)
+        search.run(fitting, size_limit, edit budget)
       }
 
-      budget = search.budget
       for pattern in take search.found { found.push(Cutting { stock, pattern }) }
       if not search.has_skipped { to_search[stock] = none }
     }
@@ -81,7 +83,6 @@ type Search {
   is_coarsest: Bool,
   is_finest: Bool,
   ration: Ration,
-  budget: Budget,
   charge: F64,
   tie: F64,  // values that are this close count as equal
   to_beat: F64,
@@ -90,14 +91,7 @@ type Search {
   has_skipped: Bool = false,  // whether a finer search could find more
 }
 
-fn Search.new(
-  capacity: Int,
-  charge: F64,
-  least_gain: F64,
-  slices: Int,
-  ration: Ration,
-  budget: Budget,
-) -> Search {
+fn Search.new(capacity: Int, charge: F64, least_gain: F64, slices: Int, ration: Ration) -> Search {
   var slice_bits = 0
   while capacity >> slice_bits > slices { slice_bits += 1 }
   Search {
@@ -106,16 +100,15 @@ fn Search.new(
     is_coarsest: slices == slice_counts.first(),
     is_finest: slices == slice_counts.last(),
     ration,
-    budget,
     charge,
     tie: least_gain / 1000.0,
     to_beat: charge + least_gain,
   }
 }
 
-// The candidates for a shorter stock than the longest.
-fn Search.fitting(edit self, candidates: [Candidate]) -> List<Candidate> {
-  @budget.spend(200 + 8 * candidates.size)
+// The candidates that fit this stock, each with the most of it that does.
+fn Search.fitting(self, candidates: [Candidate], edit budget: Budget) -> List<Candidate> {
+  budget.spend(200 + 8 * candidates.size)
   candidates.filter_map(candidate => {
     if candidate.span > @capacity { return none }
     Candidate { ..candidate, most: min(candidate.most, @capacity / candidate.span) }
@@ -123,25 +116,28 @@ fn Search.fitting(edit self, candidates: [Candidate]) -> List<Candidate> {
 }
 
 // With a size limit, `fronts[n]` has at most n sizes. Without one, a single front does for all.
-fn Search.run(edit self, candidates: [Candidate], size_limit: Int?) {
+fn Search.run(edit self, candidates: [Candidate], size_limit: Int?, edit budget: Budget) {
   start: List<Partial> = [Partial {}]
   var fronts = List.filled(size_limit else 1, start)
   for at, candidate in candidates {
-    if @budget.is_spent() or (@budget.has_spent(@ration) and not @is_coarsest) { return }
+    if budget.is_spent() or (budget.has_spent(@ration) and not @is_coarsest) { return }
     for edit front in fronts {
       front.retain(partial => @promise(partial, candidate.density) > @to_beat)
     }
 
     if fronts.all(front => front.is_empty()) { return }
-    @complete_best(fronts[fronts.size - 1], candidate)
+    @complete_best(fronts[fronts.size - 1], candidate, edit budget)
     next = candidates.get(at + 1) else return
-    if size_limit is none { fronts[0] = @extended(fronts[0], candidate, next.density) }
-    for sizes in reverse 1..fronts.size {
-      longer = @extended(fronts[sizes - 1], candidate, next.density)
-      fronts[sizes] = @merged(fronts[sizes], longer, next.density)
+    if size_limit is none {
+      fronts[0] = @extended(fronts[0], candidate, next.density, edit budget)
     }
 
-    for edit front in fronts { @close_batches(edit front, candidate.item) }
+    for sizes in reverse 1..fronts.size {
+      longer = @extended(fronts[sizes - 1], candidate, next.density, edit budget)
+      fronts[sizes] = @merged(fronts[sizes], longer, next.density, edit budget)
+    }
+
+    for edit front in fronts { @close_batches(edit front, candidate.item, edit budget) }
   }
 }
 
@@ -151,8 +147,8 @@ fn Search.promise(self, partial: Partial, density: F64) -> F64 {
 }
 
 // Fills each partial pattern with the candidate, and keeps the best if it's good enough.
-fn Search.complete_best(edit self, front: [Partial], candidate: Candidate) {
-  @budget.spend(50 + 8 * front.size)
+fn Search.complete_best(edit self, front: [Partial], candidate: Candidate, edit budget: Budget) {
+  budget.spend(50 + 8 * front.size)
   var best = Partial {}
   for partial in front {
     count = min(candidate.most, (@capacity - partial.span) / candidate.span)
@@ -188,21 +184,28 @@ fn Search.extended(
   front: [Partial],
   candidate: Candidate,
   next_density: F64,
+  edit budget: Budget,
 ) -> List<Partial> {
   var grown = copy front, offered = 0
   while offered < candidate.most and not grown.is_empty() {
     count = min(offered + 1, candidate.most - offered)
     with_room = grown.partition_point(partial => partial.span + count * candidate.span <= @capacity)
     longer = grown[..with_room].map(partial => partial.plus(candidate, count))
-    grown = @merged(grown, longer, next_density)
+    grown = @merged(grown, longer, next_density, edit budget)
     offered += count
   }
 
   grown
 }
 
-fn Search.merged(edit self, left: [Partial], right: [Partial], next_density: F64) -> List<Partial> {
-  @budget.spend(100 + 8 * (left.size + right.size))
+fn Search.merged(
+  edit self,
+  left: [Partial],
+  right: [Partial],
+  next_density: F64,
+  edit budget: Budget,
+) -> List<Partial> {
+  budget.spend(100 + 8 * (left.size + right.size))
   slice_bits = if @is_finest and left.size + right.size <= short_front { 0 } else { @slice_bits }
   var front = List<Partial>(), left_at = 0, right_at = 0
   front.reserve(left.size + right.size)
@@ -235,8 +238,8 @@ inline fn Search.append(
 }
 
 // Moves the pieces of the current item into each partial pattern's chain.
-fn Search.close_batches(edit self, edit front: [Partial], item: Size) {
-  @budget.spend(4 * front.size)
+fn Search.close_batches(edit self, edit front: [Partial], item: Size, edit budget: Budget) {
+  budget.spend(4 * front.size)
   for edit partial in front {
     if partial.count == 0 { continue }
     @links.push(Link { batch: Batch { item, count: partial.count }, previous: partial.link })

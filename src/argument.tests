@@ -1,3 +1,4 @@
+import ./point_bound { by_points }
 import ./samples { job_with, limited, unlimited, with_trim }
 
 fn text_of(whole: Int, remainder: Int, denominator: Int, unit: Int = 1) -> Text {
@@ -10,7 +11,7 @@ expect text_of(2_5000, 0, 8, 10_000) == "2 + 1/2" and text_of(3333, 1, 3, 10_000
 
 test "points come with what each stock can hold" {
   job = job_with([unlimited(100_0000, 10_0000), limited(60_0000, 2_5000, 2)], 0, [(30_0000, 9)])
-  expect explain(bound.by_points(job, [1], 1_000_000), :least_cost) == """
+  expect explain(by_points(job, [1], 1_000_000), :least_cost) == """
     Why no plan can cost less than 22.5
       Give each ordered piece these points, from the fractional plan. Spare pieces get none.
       Size  Ordered  Points each  Points in all
@@ -31,7 +32,7 @@ fn trimmed_job() -> Job {
 }
 
 test "points are counted on the trimmed lengths, which are named in full" {
-  expect explain(bound.by_points(trimmed_job(), [1], 1_000_000), :least_cost) == """
+  expect explain(by_points(trimmed_job(), [1], 1_000_000), :least_cost) == """
     Why no plan can cost less than 40
       Pieces have to fit in what's left of a length once 12.5 is trimmed off.
       Give each ordered piece these points, from the fractional plan. Spare pieces get none.

@@ -7,6 +7,7 @@ import ./improve
 import ./integers { Whole }
 import ./job { Job, price_step }
 import ./plan { Plan, Run, cost, cost_of, fills, fills_exactly, tidied }
+import ./point_bound
 import ./points
 import ./rounding
 import ./thrift { economize, is_thrifty }
@@ -46,10 +47,10 @@ fn could_raise(fractional: Fractional, proven: Bound) -> Bool {
 fn bound_from(job: Job, fractional: Fractional, piece_points: List<Whole>, steps: Int) -> Bound {
   claim result.job == job
 
-  var proven = bound.by_points(job, piece_points, steps)
+  var proven = point_bound.by_points(job, piece_points, steps)
   for coils in coil_counts(job, fractional) {
     if could_raise(fractional, proven) {
-      proven = proven.or_stronger(bound.with_coils_apart(job, piece_points, coils, steps))
+      proven = proven.or_stronger(point_bound.with_coils_apart(job, piece_points, coils, steps))
     }
   }
 

@@ -215,7 +215,7 @@ fn minimum_from_fractions(job: Job) -> i128 {
   if proven.measure is not :alone { return proven.minimum() }
   var budget = Budget(100_000_000)
   fractional = Fractional.solve(job, edit budget)
-  bound.by_points(job, points.in_full(job, fractional.values(job)), budget.left).minimum()
+  point_bound.by_points(job, points.in_full(job, fractional.values(job)), budget.left).minimum()
 }
 
 // A stock that holds nothing stands in for the coil, so that the step is the same.

@@ -44,7 +44,12 @@ pub spec fn order_worth(job: Job, measure: Measure, items: Int) -> Int {
 }
 
 pub spec fn holds_at_most(job: Job, measure: Measure, limits: [Whole]) -> Bool {
-  limits.size == job.stocks.size and every stock, limit in limits {
+  limits.size == job.stocks.size and first_hold_at_most(job, measure, limits)
+}
+
+// No length of the first `limits.size` stocks holds more than its limit.
+pub spec fn first_hold_at_most(job: Job, measure: Measure, limits: [Whole]) -> Bool {
+  every stock, limit in limits {
     every pattern: List<Batch> {
       if can_cut(job, stock, pattern) { pattern_worth(job, measure, pattern) <= limit }
     }

@@ -7,7 +7,7 @@ import ./exhaustive { fits, highest_value }
 import ./integers { Positive, Whole }
 import ./job { Job, longest_stock }
 import ./knapsack { Piece, highest_values, is_allowed, value_of, weight_of }
-import ./measure { Measure, holds_at_most, pattern_worth, tubing_is_limited }
+import ./measure { Measure, first_hold_at_most, holds_at_most, pattern_worth, tubing_is_limited }
 import ./pattern { Batch, can_cut }
 import ./table_size { affordable_cells, exact_grid, grid_for, size_limit_of }
 
@@ -17,14 +17,14 @@ pub fn by_points(job: Job, points: List<Whole>, steps: Int) -> Bound {
   require points.size == job.demands.size
   claim result.job == job
 
-  beside_coils(job, points, [], affordable_cells(job, longest_stock, steps), steps)
+  measure_stocks(job, points, affordable_cells(job, longest_stock, steps), steps)
 }
 
 // A table that's long enough for a coil is too coarse for short stocks, and a coil has too many
-// patterns to try. So this settles for a rough limit on each of the first `coils` stocks, and
+// patterns to try. So this settles for a rough limit on each of the first `coil_count` stocks, and
 // measures the rest as if those weren't there. Returns none if `by_points` has nothing to round.
-pub fn with_coils_apart(job: Job, points: List<Whole>, coils: Size, steps: Int) -> Bound? {
-  require points.size == job.demands.size, coils < job.stocks.size
+pub fn with_coils_apart(job: Job, points: List<Whole>, coil_count: Size, steps: Int) -> Bound? {
+  require points.size == job.demands.size, coil_count < job.stocks.size
   claim if result is some(bound) { bound.job == job }
 
   if grid_for(job, longest_stock, affordable_cells(job, longest_stock, steps)) == exact_grid(job) {
@@ -32,7 +32,8 @@ pub fn with_coils_apart(job: Job, points: List<Whole>, coils: Size, steps: Int) 
   }
 
   rough = rough_limits(job, points, affordable_cells(job, longest_stock, steps / 4))
-  beside_coils(job, points, rough[..coils], affordable_cells(job, coils, steps / 4), steps)
+  cells = affordable_cells(job, coil_count, steps / 4)
+  measure_stocks(job, points, cells, steps, known: rough[..coil_count])
 }
 
 // The table sees the size limit, and the fractions round no span.
@@ -60,39 +61,35 @@ fn rough_limits(job: Job, points: List<Whole>, cells: Positive) -> List<Whole> {
   limits
 }
 
-// `coils` has a limit for each of the first few stocks, so only the rest are still to be measured.
-spec fn are_measured(job: Job, points: List<Whole>, coils: [Whole]) -> Bool {
-  every stock, limit in coils {
-    every pattern: List<Batch> {
-      if can_cut(job, stock, pattern) { pattern_worth(job, :points(points), pattern) <= limit }
-    }
-  }
-}
-
-fn beside_coils(
+// Uses one exact table if a row of `cells` is long enough. Otherwise it tries every pattern, and if
+// there are too many, it takes the better of two tables that round.
+//
+// The first few stocks may have limits that are `known` already. Only the rest are then measured,
+// so the tables only have to be long enough for those.
+fn measure_stocks(
   job: Job,
   points: List<Whole>,
-  coils: [Whole],
   cells: Positive,
   steps: Int,
+  known: [Whole] = [],
 ) -> Bound {
-  require points.size == job.demands.size, coils.size < job.stocks.size
-  proved require are_measured(job, points, coils)
+  require points.size == job.demands.size, known.size < job.stocks.size
+  proved require first_hold_at_most(job, :points(points), known)
   claim result.job == job
 
   exact = exact_grid(job)
-  grid = grid_for(job, coils.size, cells)
+  grid = grid_for(job, known.size, cells)
 
   // With one stock, a step is a whole length, and the tables are fine enough for that.
   if grid != exact
       and job.stocks.size > 1
-      and by_trying_all(job, points, coils, steps / 10) is some(tried) {
+      and by_trying_all(job, points, known, steps / 10) is some(tried) {
     return tried
   }
 
-  bound = with_rounded_spans(job, points, coils, grid)
+  bound = with_rounded_spans(job, points, known, grid)
   if grid == exact { return bound }
-  with_rounded_points(job, points, bound.per_length, coils.size, cells).or_stronger(bound)
+  with_rounded_points(job, points, bound.per_length, known.size, cells).or_stronger(bound)
 }
 
 fn pieces_on_grid(job: Job, points: [Whole], grid: Positive) -> List<Piece> {
@@ -106,15 +103,15 @@ fn pieces_on_grid(job: Job, points: [Whole], grid: Positive) -> List<Piece> {
 }
 
 // Returns none if there are too many patterns.
-fn by_trying_all(job: Job, points: List<Whole>, coils: [Whole], steps: Int) -> Bound? {
-  require points.size == job.demands.size, coils.size < job.stocks.size
-  proved require are_measured(job, points, coils)
+fn by_trying_all(job: Job, points: List<Whole>, known: [Whole], steps: Int) -> Bound? {
+  require points.size == job.demands.size, known.size < job.stocks.size
+  proved require first_hold_at_most(job, :points(points), known)
   claim if result is some(bound) { bound.job == job }
 
   pieces = pieces_on_grid(job, points, 1)
-  var budget = Budget(steps), highest = copy coils
-  for stock in coils.size..job.stocks.size {
-    invariant highest.size == stock and are_measured(job, points, highest)
+  var budget = Budget(steps), highest = copy known
+  for stock in known.size..job.stocks.size {
+    invariant highest.size == stock and first_hold_at_most(job, :points(points), highest)
 
     sizes = job.machine.max_sizes else Int.max_value()
     most = try highest_value(pieces, pieces.size, sizes, job.capacity(stock), edit budget)
@@ -134,17 +131,17 @@ fn by_trying_all(job: Job, points: List<Whole>, coils: [Whole], steps: Int) -> B
 // Finds the most points for each span, measured in steps of `grid` ticks. If that doesn't divide
 // the spans, rounding them down lets in patterns that miss by a hair, so the bound is true but
 // weak.
-fn with_rounded_spans(job: Job, points: List<Whole>, coils: [Whole], grid: Positive) -> Bound {
-  require points.size == job.demands.size, coils.size < job.stocks.size
-  proved require are_measured(job, points, coils)
+fn with_rounded_spans(job: Job, points: List<Whole>, known: [Whole], grid: Positive) -> Bound {
+  require points.size == job.demands.size, known.size < job.stocks.size
+  proved require first_hold_at_most(job, :points(points), known)
   claim result.job == job and result.measure == :points(points)
 
   pieces = pieces_on_grid(job, points, grid)
-  size_limit = size_limit_of(job, coils.size)
-  var values = highest_values(pieces, job.capacity(coils.size) / grid, size_limit)
+  size_limit = size_limit_of(job, known.size)
+  var values = highest_values(pieces, job.capacity(known.size) / grid, size_limit)
   keep_highest_so_far(edit values)
   highest = List.filled_by(job.stocks.size, stock => {
-    coils.get(stock) else Whole(values[job.capacity(stock) / grid])
+    known.get(stock) else Whole(values[job.capacity(stock) / grid])
   })
 
   measure = Measure.points(points)
@@ -171,19 +168,19 @@ fn keep_highest_so_far(edit values: [Int]) {
 
 // Turns the table around, and finds the shortest span for each number of points up to `ceilings`.
 // No span is rounded. The points may be, but that costs each piece less than one point in `cells`.
-// The first `coils` stocks are left out of the table, and keep their ceilings.
+// The first `known_count` stocks are left out of the table, and keep their ceilings.
 fn with_rounded_points(
   job: Job,
   points: List<Whole>,
   ceilings: [Whole],
-  coils: Size,
+  known_count: Size,
   cells: Positive,
 ) -> Bound {
-  require points.size == job.demands.size, coils < job.stocks.size
+  require points.size == job.demands.size, known_count < job.stocks.size
   proved require holds_at_most(job, :points(points), ceilings)
   claim result.job == job
 
-  ceiling = max(ceilings[coils..].max() else panic("there's a stock"), 1)
+  ceiling = max(ceilings[known_count..].max() else panic("there's a stock"), 1)
   divisor = Int(ceiling).ceil_div(cells)
   rounded = points.map(each => Whole(each / divisor))
   pieces = List.filled_by(points.size, item => {
@@ -194,10 +191,10 @@ fn with_rounded_points(
     }
   })
 
-  size_limit = size_limit_of(job, coils)
+  size_limit = size_limit_of(job, known_count)
   values = highest_values(pieces, ceiling / divisor, size_limit)
   highest = List.filled_by(job.stocks.size, stock => {
-    if stock < coils { return Whole(ceilings[stock] / divisor) }
+    if stock < known_count { return Whole(ceilings[stock] / divisor) }
     reachable = values[..ceilings[stock] / divisor + 1]
     Whole(
       reachable.find_last_where(value => value >= -job.capacity(stock))

@@ -1,5 +1,6 @@
 // A plan that's still being put together. Whatever a search offers it, it finishes as a plan that
 // the machine can cut from what's on hand, and that makes exactly the order.
+import ./coil
 import ./job { Job, max_quantity }
 import ./pattern {
   Batch, Pattern, can_cut, is_listed_in_order, lay_out, piece_count, piece_length, wanted_part,
@@ -140,9 +141,6 @@ fn Draft.first_to_hold(self, item: Size, stocks: [Size]) -> Size {
     else panic("an unlimited stock holds any piece")
 }
 
-// A stock is a *coil* beside one that would go into it this many times.
-const coil_ratio = 8
-
 // The size limit, or the end of the order, can leave most of a coil as scrap, however cheap its
 // room is. This tries the cheapest unlimited short stock that holds the first piece, in case that
 // gives its tubing for less.
@@ -166,7 +164,7 @@ fn Draft.cheaper_cutting(
       and every batch in cutting.pattern { batch.count <= @wanted[batch.item] }
   }
 
-  (span, room) = (@job.span(pattern[0].item), @job.capacity(stock) / coil_ratio)
+  (span, room) = (@job.span(pattern[0].item), coil.longest_rival(@job, stock))
   short = try stocks.first_where(
     other => @job.stocks[other].on_hand is none and span <= @job.capacity(other) <= room
   )

@@ -20,53 +20,12 @@ pub fn by_points(job: Job, points: List<Whole>, steps: Int) -> Bound {
   measure_stocks(job, points, affordable_cells(job, longest_stock, steps), steps)
 }
 
-// A table that's long enough for a coil is too coarse for short stocks, and a coil has too many
-// patterns to try. So this settles for a rough limit on each of the first `coil_count` stocks, and
-// measures the rest as if those weren't there. Returns none if `by_points` has nothing to round.
-pub fn with_coils_apart(job: Job, points: List<Whole>, coil_count: Size, steps: Int) -> Bound? {
-  require points.size == job.demands.size, coil_count < job.stocks.size
-  claim if result is some(bound) { bound.job == job }
-
-  if grid_for(job, longest_stock, affordable_cells(job, longest_stock, steps)) == exact_grid(job) {
-    return none
-  }
-
-  rough = rough_limits(job, points, affordable_cells(job, longest_stock, steps / 4))
-  cells = affordable_cells(job, coil_count, steps / 4)
-  measure_stocks(job, points, cells, steps, known: rough[..coil_count])
-}
-
-// The table sees the size limit, and the fractions round no span.
-fn rough_limits(job: Job, points: List<Whole>, cells: Positive) -> List<Whole> {
-  require points.size == job.demands.size
-  claim holds_at_most(job, :points(points), result)
-
-  tabled = with_rounded_spans(job, points, [], grid_for(job, longest_stock, cells)).per_length
-  pieces = pieces_on_grid(job, points, 1)
-  limits = List.filled_by(job.stocks.size, stock => {
-    Whole(min(tabled[stock], highest_in_fractions(pieces, job.capacity(stock))))
-  })
-
-  prove every stock in 0..job.stocks.size {
-    every pattern: List<Batch> {
-      if can_cut(job, stock, pattern) {
-        pattern_worth(job, :points(points), pattern) <= limits[stock]
-      }
-    }
-  } by {
-    tubing_is_limited(job)
-    grid_keeps_pattern(job, points, 1, pieces, pattern)
-  }
-
-  limits
-}
-
 // Uses one exact table if a row of `cells` is long enough. Otherwise it tries every pattern, and if
 // there are too many, it takes the better of two tables that round.
 //
 // The first few stocks may have limits that are `known` already. Only the rest are then measured,
 // so the tables only have to be long enough for those.
-fn measure_stocks(
+pub fn measure_stocks(
   job: Job,
   points: List<Whole>,
   cells: Positive,
@@ -90,6 +49,32 @@ fn measure_stocks(
   bound = with_rounded_spans(job, points, known, grid)
   if grid == exact { return bound }
   with_rounded_points(job, points, bound.per_length, known.size, cells).or_stronger(bound)
+}
+
+// Quick limits, which may be too high. Each is the lower of two, since the table sees the size
+// limit, and the fractions round no span.
+pub fn rough_limits(job: Job, points: List<Whole>, cells: Positive) -> List<Whole> {
+  require points.size == job.demands.size
+  claim holds_at_most(job, :points(points), result)
+
+  tabled = with_rounded_spans(job, points, [], grid_for(job, longest_stock, cells)).per_length
+  pieces = pieces_on_grid(job, points, 1)
+  limits = List.filled_by(job.stocks.size, stock => {
+    Whole(min(tabled[stock], highest_in_fractions(pieces, job.capacity(stock))))
+  })
+
+  prove every stock in 0..job.stocks.size {
+    every pattern: List<Batch> {
+      if can_cut(job, stock, pattern) {
+        pattern_worth(job, :points(points), pattern) <= limits[stock]
+      }
+    }
+  } by {
+    tubing_is_limited(job)
+    grid_keeps_pattern(job, points, 1, pieces, pattern)
+  }
+
+  limits
 }
 
 fn pieces_on_grid(job: Job, points: [Whole], grid: Positive) -> List<Piece> {

@@ -4,11 +4,9 @@ import ./budget { Budget }
 import ./draft
 import ./fractional { Fractional }
 import ./improve
-import ./integers { Whole }
-import ./job { Job, price_step }
+import ./job { Job }
+import ./minimum { raise_minimum }
 import ./plan { Plan, Run, cost, cost_of, fills, fills_exactly, tidied }
-import ./point_bound
-import ./points
 import ./rounding
 import ./thrift { economize, is_thrifty }
 
@@ -34,45 +32,6 @@ pub fn Solution.verdict(self) -> Verdict {
   if gap == 0 { :best } else { :above_minimum(gap) }
 }
 
-// A fractional plan that's only this many steps above a minimum is no reason to look for a higher
-// one.
-const rounding_error = 1e-7
-
-fn could_raise(fractional: Fractional, proven: Bound) -> Bool {
-  job = proven.job
-  minimum_in_steps = F64(proven.minimum() / price_step(job.stocks))
-  fractional.cost(job) * job.dearest_in_steps() > minimum_in_steps + rounding_error
-}
-
-fn bound_from(job: Job, fractional: Fractional, piece_points: List<Whole>, steps: Int) -> Bound {
-  claim result.job == job
-
-  var proven = point_bound.by_points(job, piece_points, steps)
-  for coils in coil_counts(job, fractional) {
-    if could_raise(fractional, proven) {
-      proven = proven.or_stronger(point_bound.with_coils_apart(job, piece_points, coils, steps))
-    }
-  }
-
-  proven
-}
-
-// How many of the longest stocks to set apart: first those that are over twice as long as any that
-// the plan uses, and then those that are over twice as long as any unlimited one that it uses.
-fn coil_counts(job: Job, fractional: Fractional) -> List<Size> {
-  used = fractional.stocks_in_use()
-  unlimited = used.filter(stock => job.stocks[stock].on_hand is none)
-  var counts = List<Size>()
-  for longest in [used.min(), unlimited.min()] {
-    short = longest else continue
-    coils =
-      job.stocks.count(stock => job.machine.after_trim(stock.length) > 2 * job.capacity(short))
-    if coils > 0 { counts.push_unique(coils) }
-  }
-
-  counts
-}
-
 // `steps` is about how much work it may do. Each stage can only improve the plan or the minimum.
 pub fn solve(job: Job, steps: Int) -> Solution {
   claim result.plan.job == job
@@ -95,15 +54,7 @@ pub fn solve(job: Job, steps: Int) -> Solution {
   if cost(job, runs) > proven.minimum() and Fractional.is_affordable(job, stage_steps) {
     var budget = Budget(stage_steps)
     fractional = Fractional.solve(job, edit budget)
-    if could_raise(fractional, proven) {
-      exact = points.from_values(job, fractional.values(job))
-      proven = proven.or_stronger(bound_from(job, fractional, exact, stage_steps))
-    }
-
-    if job.stocks.size > 1 and could_raise(fractional, proven) {
-      finer = points.in_full(job, fractional.values(job))
-      proven = proven.or_stronger(bound_from(job, fractional, finer, stage_steps / 4))
-    }
+    raise_minimum(edit proven, fractional, stage_steps)
 
     budget = Budget(budget.left + stage_steps)
     var rounded = rounding.whole_lengths(job, fractional, edit budget)

@@ -3,6 +3,8 @@ import tasks
 import ./job { SizeLimit, Stock }
 import ./model
 import ./plan { lengths_used }
+import ./point_bound { by_points }
+import ./points
 import ./samples {
   ListJob, SmallJob, crowded_fine_jobs, crowded_job, crowded_list_job, job_of, textbook,
   with_crushed_ends,
@@ -215,7 +217,7 @@ fn minimum_from_fractions(job: Job) -> i128 {
   if proven.measure is not :alone { return proven.minimum() }
   var budget = Budget(100_000_000)
   fractional = Fractional.solve(job, edit budget)
-  point_bound.by_points(job, points.in_full(job, fractional.values(job)), budget.left).minimum()
+  by_points(job, points.in_full(job, fractional.values(job)), budget.left).minimum()
 }
 
 // A stock that holds nothing stands in for the coil, so that the step is the same.

@@ -1,6 +1,7 @@
 // Raises a minimum toward the fractional plan's cost, which is the most that points can prove.
 import ./bound { Bound }
 import ./coil
+import ./effort
 import ./fractional { Fractional }
 import ./integers { Whole }
 import ./job { Job, longest_stock, price_step }
@@ -15,7 +16,9 @@ pub fn raise_minimum(edit proven: Bound, fractional: Fractional, steps: Int) {
   claim identical(proven, old proven) or proven.minimum() > (old proven).minimum()
 
   try_points(edit proven, fractional, from_values, steps)
-  if proven.job.stocks.size > 1 { try_points(edit proven, fractional, in_full, steps / 4) }
+  if proven.job.stocks.size > 1 {
+    try_points(edit proven, fractional, in_full, effort.for_second_try(steps))
+  }
 }
 
 fn try_points(
@@ -79,7 +82,8 @@ fn with_coils_apart(job: Job, piece_points: List<Whole>, coil_count: Size, steps
     return none
   }
 
-  rough = rough_limits(job, piece_points, affordable_cells(job, longest_stock, steps / 4))
-  cells = affordable_cells(job, coil_count, steps / 4)
+  table_steps = effort.for_second_try(steps)
+  rough = rough_limits(job, piece_points, affordable_cells(job, longest_stock, table_steps))
+  cells = affordable_cells(job, coil_count, table_steps)
   measure_stocks(job, piece_points, cells, steps, known: rough[..coil_count])
 }

@@ -3,6 +3,7 @@
 import ./bound { Bound }
 import ./budget { Budget }
 import ./ceiling { highest_in_fractions }
+import ./effort
 import ./exhaustive { fits, highest_value }
 import ./integers { Positive, Whole }
 import ./job { Job, longest_stock }
@@ -42,7 +43,7 @@ pub fn measure_stocks(
   // With one stock, a step is a whole length, and the tables are fine enough for that.
   if grid != exact
       and job.stocks.size > 1
-      and by_trying_all(job, points, known, steps / 10) is some(tried) {
+      and by_trying_all(job, points, known, effort.for_trying_all(steps)) is some(tried) {
     return tried
   }
 

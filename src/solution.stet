@@ -2,6 +2,7 @@
 import ./bound { Bound }
 import ./budget { Budget }
 import ./draft
+import ./effort
 import ./fractional { Fractional }
 import ./improve
 import ./job { Job }
@@ -47,7 +48,7 @@ pub fn solve(job: Job, steps: Int) -> Solution {
   // The tubing is the argument whenever it proves as much.
   claim result.bound.measure is :tubing or result.bound.minimum() > bound.by_tubing(job).minimum()
 
-  stage_steps = steps / 3
+  stage_steps = effort.for_stage(steps)
   var runs = draft.greedy_plan(job)
   economize(job, edit runs)
   var proven = bound.by_tubing(job).or_stronger(bound.by_size_limit(job))

@@ -1,7 +1,7 @@
 // Reads a CSV file's cells, one line at a time. The CSV library's readers won't do for this, since
 // they let a quoted cell run on into the next line, and refuse a quote that follows a space.
 import csv { ErrorKind }
-import ./ordered {
+import ./cell_rules {
   Row, are_well_formed, cell_end, cells_on, closing_quote, column_of, filled_rows, first_cell,
   has_column, is_marked_as_total, is_quoted, is_well_formed,
 }

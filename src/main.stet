@@ -3,13 +3,14 @@ import cli
 import csv
 import io
 import system
-import ./job { Goal, Job, Machine, Measurement, SizeLimit, Stocks, max_ticks, plain_stock }
-import ./listed { are_stocks_for }
+import ./cell_rules { rows_of }
+import ./job { Goal, Machine, Measurement, SizeLimit, Stocks, max_ticks, plain_stock }
 import ./order
-import ./ordered { is_job_for, rows_of }
+import ./order_rules { is_job_for }
 import ./report
 import ./solution
 import ./stock_list
+import ./stock_list_rules { are_stocks_for }
 
 type StockOption = Measurement
   where 1 <= it.units <= max_ticks, "must be above 0 and at most 100000000"

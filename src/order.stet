@@ -1,12 +1,14 @@
 // Reads the planner's order, which is CSV with the columns `length` and `quantity`.
+import ./cell_rules {
+  Row, are_well_formed, column_of, filled_rows, is_marked_as_total, length_on, rows_of,
+}
 import ./cells { Reader, cells_in, find_column, is_total, next_filled_row }
 import ./job {
   Demand, Goal, Job, Length, Machine, Measurement, Quantity, Stocks, longest_unlimited,
   max_quantity,
 }
-import ./ordered {
-  Row, are_well_formed, column_of, filled_rows, is_job_for, is_marked_as_total, is_valid_line,
-  is_valid_order, length_on, pieces_on, pieces_on_all, rows_of, valid_order_starts_well,
+import ./order_rules {
+  is_job_for, is_valid_line, is_valid_order, pieces_on, pieces_on_all, valid_order_starts_well,
 }
 
 pub table Problem  | message: LogLine {
@@ -57,7 +59,7 @@ pub fn parse(text: Str, machine: Machine, stocks: Stocks) -> Job {
     }
   }
 
-  longest = longest_unlimited(stocks) - machine.trim
+  usable_length = longest_unlimited(stocks) - machine.trim
   var reader = Reader(text)
   if not next_filled_row(edit reader) { fail BadLine { line: 1, problem: :missing_column } }
   columns = find_columns(reader.row) catch problem { fail BadLine { line: reader.line, problem } }
@@ -68,14 +70,14 @@ pub fn parse(text: Str, machine: Machine, stocks: Stocks) -> Job {
   while next_filled_row(edit reader) {
     invariant rows == [header] + done + filled_rows(reader.remaining())
     invariant are_well_formed(text.lines()) == are_well_formed(reader.remaining())
-    invariant every line in done { is_valid_line(header, line, longest) }
+    invariant every line in done { is_valid_line(header, line, usable_length) }
     invariant every length: Int {
       total_of(totals, length) == pieces_on_all(header, done, length)
     }
 
     spec done += [cells_in(reader.row)]
-    add_line(edit totals, reader.row, columns, longest, proof_only(header)) catch problem {
-      proof valid_order_starts_well(rows, done, filled_rows(reader.remaining()), longest)
+    add_line(edit totals, reader.row, columns, usable_length, proof_only(header)) catch problem {
+      proof valid_order_starts_well(rows, done, filled_rows(reader.remaining()), usable_length)
       fail BadLine { line: reader.line, problem }
     }
   }
@@ -119,19 +121,19 @@ fn add_line(
   edit totals: Map<Length, Quantity>,
   row: [Text],
   columns: Columns,
-  stock: Int,
+  usable_length: Int,
   header: ProofOnly<Row>,
 ) {
   proved require are_columns_of(columns, header)
   spec line = cells_in(row)
-  claim if succeeds { is_valid_line(header, line, stock) }
+  claim if succeeds { is_valid_line(header, line, usable_length) }
   claim if succeeds {
     every length: Int {
       total_of(totals, length) == total_of(old totals, length) + pieces_on(header, line, length)
     }
   }
 
-  claim if fails and is_valid_line(header, line, stock) {
+  claim if fails and is_valid_line(header, line, usable_length) {
     length_on(header, line) is some(length)
       and total_of(old totals, length) + pieces_on(header, line, length) > max_quantity
   }
@@ -147,7 +149,7 @@ fn add_line(
   measured = Measurement.read(row[columns.length].trim()) else fail Problem.bad_length
   length = measured.units
   if length <= 0 { fail Problem.bad_length }
-  if length > stock { fail Problem.too_long }
+  if length > usable_length { fail Problem.too_long }
 
   total = quantity.checked_add(totals.get(length) else 0) else fail Problem.too_many
   totals[length] = Quantity.of(total) else fail Problem.too_many

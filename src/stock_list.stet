@@ -1,13 +1,13 @@
 // Reads the stock list, which is CSV with the columns `length`, `price` and `on_hand`.
+import ./cell_rules {
+  Row, are_well_formed, column_of, filled_rows, has_column, is_marked_as_total, length_on, rows_of,
+}
 import ./cells { Reader, cells_in, find_column, is_total, next_filled_row }
 import ./job { Length, Measurement, OnHand, Price, Stock, Stocks, max_stocks }
-import ./listed {
+import ./stock_list_rules {
   are_stocks_for, are_valid_offers, count_listed, count_on, has_no_limit, is_listed, is_skipped,
   is_unlimited, is_valid_list, is_valid_offer, next_line_adds, offers, price_on, stock_count,
   valid_offers_start_well,
-}
-import ./ordered {
-  Row, are_well_formed, column_of, filled_rows, has_column, is_marked_as_total, length_on, rows_of,
 }
 
 pub table Problem  | message: LogLine {

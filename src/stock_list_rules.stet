@@ -1,7 +1,7 @@
 // What a stock list's text offers. These are the rules that stock_list.stet is proved to follow,
 // and they share none of its code.
+import ./cell_rules { Row, cell_under, has_column, is_marked_as_total, length_on, ticks_under }
 import ./job { Stock, max_price, max_quantity, max_stocks, max_ticks }
-import ./ordered { Row, cell_under, has_column, is_marked_as_total, length_on, ticks_under }
 
 pub spec fn price_on(header: Row, line: Row) -> Int? { ticks_under(header, "price", line) }
 

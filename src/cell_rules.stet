@@ -1,7 +1,6 @@
-// What an order's text asks for. These are the rules that order.stet is proved to follow, and they
-// share none of its code.
+// The rules for lines, cells, columns and totals, which an order and a stock list have in common.
+// cells.stet is proved to follow them, and they share none of its code.
 import decimal
-import ./job { Job, max_quantity }
 
 // The bytes of each cell.
 pub type Row = List<List<u8>>
@@ -55,7 +54,7 @@ pub spec fn filled_rows(lines: [List<u8>]) -> List<Row> {
   lines.map(line => cells_on(line)).filter(row => not is_blank_row(row))
 }
 
-// The header, and then the lines of the order.
+// The header, and then the lines below it.
 pub spec fn rows_of(text: Str) -> List<Row> { filled_rows(text.lines()) }
 
 pub spec fn are_well_formed(lines: [List<u8>]) -> Bool {
@@ -83,10 +82,6 @@ pub spec fn cell_under(header: Row, name: [u8], line: Row) -> [u8] {
   cell.trim()
 }
 
-pub spec fn quantity_on(header: Row, line: Row) -> Int? {
-  parsed_int(cell_under(header, "quantity", line))
-}
-
 // In ten-thousandths.
 pub spec fn ticks_under(header: Row, name: [u8], line: Row) -> Int? {
   cell = cell_under(header, name, line)
@@ -95,59 +90,6 @@ pub spec fn ticks_under(header: Row, name: [u8], line: Row) -> Int? {
 
 pub spec fn length_on(header: Row, line: Row) -> Int? { ticks_under(header, "length", line) }
 
-pub spec fn pieces_on(header: Row, line: Row, length: Int) -> Int {
-  if length_on(header, line) == length { max(quantity_on(header, line) else 0, 0) } else { 0 }
-}
-
-pub spec fn pieces_on_all(header: Row, lines: [Row], length: Int) -> Int {
-  lines.sum(line => pieces_on(header, line, length))
-}
-
-// How many pieces of this length the order asks for in all.
-pub spec fn pieces_ordered(rows: [Row], length: Int) -> Int {
-  if rows.size == 0 { 0 } else { pieces_on_all(rows[0], rows[1..], length) }
-}
-
 pub spec fn is_marked_as_total(line: Row) -> Bool {
   any cell in line { is_named(cell, "total") }
-}
-
-pub spec fn is_valid_line(header: Row, line: Row, stock: Int) -> Bool {
-  line.size == header.size
-    and quantity_on(header, line) is some(quantity)
-    and (quantity == 0
-      or (quantity > 0
-        and not is_marked_as_total(line)
-        and length_on(header, line) is some(length)
-        and 1 <= length <= stock))
-}
-
-pub spec fn is_valid_order(rows: [Row], stock: Int) -> Bool {
-  rows.size >= 1
-    and has_column(rows[0], "length")
-    and has_column(rows[0], "quantity")
-    and (every line in rows[1..] { is_valid_line(rows[0], line, stock) })
-    and every length: Int { pieces_ordered(rows, length) <= max_quantity }
-}
-
-// The job has every piece that the order asks for, and no others.
-pub spec fn is_job_for(job: Job, rows: [Row]) -> Bool {
-  every length: Int { job.quantity_of(length) == pieces_ordered(rows, length) }
-}
-
-// No later line can make up for a bad one, or bring a total back under the limit.
-pub proof fn valid_order_starts_well(rows: [Row], start: [Row], rest: [Row], stock: Int) {
-  require rows.size >= 1, rows[1..] == start + rest
-  claim if is_valid_order(rows, stock) and start.last() is some(line) {
-    is_valid_line(rows[0], line, stock)
-      and if length_on(rows[0], line) is some(length) {
-        pieces_on_all(rows[0], start, length) <= max_quantity
-      }
-  }
-
-  if start.last() is some(line) {
-    if length_on(rows[0], line) is some(length) {
-      prove pieces_on_all(rows[0], start, length) <= pieces_ordered(rows, length)
-    }
-  }
 }

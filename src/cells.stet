@@ -5,6 +5,7 @@ import ./cell_rules {
   Row, are_well_formed, cell_end, cells_on, closing_quote, column_of, filled_rows, first_cell,
   has_column, is_marked_as_total, is_quoted, is_well_formed,
 }
+import ./refusal { Problem }
 
 // `line` is the number of the line that was read last, counting from 1, and `row` has its cells.
 pub type Reader { rest: Str, pub readonly line: Size = 0, pub readonly row: List<Text> = [] }
@@ -55,19 +56,28 @@ pub fn next_filled_row(edit reader: Reader) -> Bool {
   false
 }
 
-pub type BadColumn = missing | repeated
-
 pub fn find_column(header: [Text], name: Str) -> Size {
   claim succeeds == has_column(cells_in(header), name)
   claim if succeeds { result == column_of(cells_in(header), name) }
 
   names = header.map(cell => cell.trim().lower_ascii())
-  position = names.find(name) else fail BadColumn.missing
-  if names[position + 1..].has(name) { fail BadColumn.repeated }
+  position = names.find(name) else fail Problem.missing_column
+  if names[position + 1..].has(name) { fail Problem.repeated_column }
   position
 }
 
-pub fn is_total(row: [Text]) -> Bool {
+// The checks that every line below a header gets first. Returns false for a line that's skipped,
+// which has 0 in the column that counts its pieces or its lengths.
+pub fn should_read(row: [Text], header_size: Size, count_column: Size) -> Bool {
+  if row.size == header_size and row[count_column].trim().to_int() == 0 { return false }
+
+  // A total's other cells may be blank or out of range, and mending those wouldn't help.
+  if is_total(row) { fail Problem.total }
+  if row.size != header_size { fail Problem.wrong_cell_count }
+  true
+}
+
+fn is_total(row: [Text]) -> Bool {
   claim result == is_marked_as_total(cells_in(row))
 
   row.any(cell => cell.trim().equals_no_case_ascii("total"))

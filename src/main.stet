@@ -7,6 +7,7 @@ import ./cell_rules { rows_of }
 import ./job { Goal, Machine, Measurement, SizeLimit, Stocks, max_ticks, plain_stock }
 import ./order
 import ./order_rules { is_job_for }
+import ./refusal { BadLine, message }
 import ./report
 import ./solution
 import ./stock_list
@@ -109,8 +110,8 @@ fn main() -> u8 {
   stocks = read_stocks(options) catch e {
     return match e {
       io.Error(error) => io.report(2, "cutplan: {error}")
-      stock_list.BadLine(bad) =>
-        io.report(1, "cutplan: stock list: line {bad.line}: {bad.problem.message}")
+      BadLine(bad) =>
+        io.report(1, "cutplan: stock list: line {bad.line}: {message(bad.problem, :stock_list)}")
       stock_list.NothingUnlimited(_) =>
         io.report(1, "cutplan: stock list: at least one stock needs a blank on_hand, for no limit")
       csv.ParseError(error) => io.report(1, system.unquoted_line("cutplan: stock list: {error}"))
@@ -124,8 +125,8 @@ fn main() -> u8 {
   // A spreadsheet may save accents in another encoding, but only in columns that we ignore.
   job = order.parse(input.utf8_lossy(), machine, stocks) catch e {
     return match e {
-      order.BadLine(bad) =>
-        io.report(1, "cutplan: line {bad.line}: {bad.problem.message_for(goal, machine)}")
+      BadLine(bad) =>
+        io.report(1, "cutplan: line {bad.line}: {order.message_for(bad.problem, goal, machine)}")
       csv.ParseError(error) => io.report(1, system.unquoted_line("cutplan: {error}"))
     }
   }

@@ -1,8 +1,8 @@
 // Reads the planner's order, which is CSV with the columns `length` and `quantity`.
 import ./cell_rules {
-  Row, are_well_formed, column_of, filled_rows, is_marked_as_total, length_on, rows_of,
+  Row, are_well_formed, column_of, filled_rows, has_column, is_marked_as_total, length_on, rows_of,
 }
-import ./cells { Reader, cells_in, find_column, is_total, next_filled_row }
+import ./cells { Reader, cells_in, find_column, next_filled_row, should_read }
 import ./job {
   Demand, Goal, Job, Length, Machine, Measurement, Quantity, Stocks, longest_unlimited,
   max_quantity,
@@ -10,30 +10,19 @@ import ./job {
 import ./order_rules {
   is_job_for, is_valid_line, is_valid_order, pieces_on, pieces_on_all, valid_order_starts_well,
 }
+import ./refusal { BadLine, Problem }
 
-pub table Problem  | message: LogLine {
-  missing_column   | "the header needs the columns length and quantity, with a comma between them"
-  repeated_column  | "the header has more than one column for the length or the quantity"
-  total            | "the line is marked as a total, so remove the total from the file"
-  wrong_cell_count | "the line has a different number of cells than the header"
-  bad_length       | "the length has to be a number from 0.0001 to 100000000, with no commas and at most 4 decimal places"
-  too_long         | "the piece is longer than the stock"
-  bad_quantity     | "the quantity has to be a whole number from 0 to 1000000000, with no commas or point"
-  too_many         | "more than 1,000,000,000 pieces of one size"
-}
-
-pub fn Problem.message_for(self, goal: Goal, machine: Machine) -> LogLine {
-  if self is not :too_long { return @message }
+// The message for a piece that's too long says what it was measured against.
+pub fn message_for(problem: Problem, goal: Goal, machine: Machine) -> LogLine {
+  if problem is not :too_long { return refusal.message(problem, :order) }
   message: LogLine = if goal is :least_cost {
     "the piece is longer than every unlimited stock"
   } else {
-    @message
+    refusal.message(problem, :order)
   }
 
   if machine.trim > 0 { "{message}, after the trim" } else { message }
 }
-
-pub data BadLine { line: Int, problem: Problem }
 
 // The positions of the two columns that matter, and how many columns there are in all.
 data Columns { length: Size, quantity: Size, count: Size }
@@ -94,27 +83,22 @@ fn job_from(totals: Map<Length, Quantity>, machine: Machine, stocks: Stocks) -> 
   Job { machine, stocks, demands: demands.sorted_by(demand => -demand.length) }
 }
 
-fn find_columns(header: [Text]) -> Columns {
-  Columns {
-    length: column_named(header, "length"),
-    quantity: column_named(header, "quantity"),
-    count: header.size,
-  }
-}
-
-fn column_named(header: [Text], name: Str) -> Size {
-  find_column(header, name) catch e {
-    fail match e {
-      :missing => Problem.missing_column
-      :repeated => Problem.repeated_column
-    }
-  }
-}
-
 spec fn are_columns_of(columns: Columns, header: Row) -> Bool {
   columns.length == column_of(header, "length")
     and columns.quantity == column_of(header, "quantity")
     and columns.count == header.size
+}
+
+fn find_columns(header: [Text]) -> Columns {
+  spec names = cells_in(header)
+  claim succeeds == (has_column(names, "length") and has_column(names, "quantity"))
+  claim if succeeds { are_columns_of(result, names) }
+
+  Columns {
+    length: find_column(header, "length"),
+    quantity: find_column(header, "quantity"),
+    count: header.size,
+  }
 }
 
 fn add_line(
@@ -138,11 +122,7 @@ fn add_line(
       and total_of(old totals, length) + pieces_on(header, line, length) > max_quantity
   }
 
-  if row.size == columns.count and row[columns.quantity].trim().to_int() == 0 { return }
-
-  // A total's other cells may be blank or out of range, and mending those wouldn't help.
-  if is_total(row) { fail Problem.total }
-  if row.size != columns.count { fail Problem.wrong_cell_count }
+  if not should_read(row, columns.count, columns.quantity) { return }
   quantity = row[columns.quantity].trim().to_int() else fail Problem.bad_quantity
   if quantity < 0 { fail Problem.bad_quantity }
 

@@ -2,28 +2,15 @@
 import ./cell_rules {
   Row, are_well_formed, column_of, filled_rows, has_column, is_marked_as_total, length_on, rows_of,
 }
-import ./cells { Reader, cells_in, find_column, is_total, next_filled_row }
+import ./cells { Reader, cells_in, find_column, next_filled_row, should_read }
 import ./job { Length, Measurement, OnHand, Price, Stock, Stocks, max_stocks }
+import ./refusal { BadLine, Problem }
 import ./stock_list_rules {
   are_stocks_for, are_valid_offers, count_listed, count_on, has_no_limit, is_listed, is_skipped,
   is_unlimited, is_valid_list, is_valid_offer, next_line_adds, offers, price_on, stock_count,
   valid_offers_start_well,
 }
 
-pub table Problem  | message: LogLine {
-  missing_column   | "the header needs the columns length, price and on_hand, with commas between them"
-  repeated_column  | "the header has more than one column for length, price or on_hand"
-  total            | "the line is marked as a total, so remove the total from the file"
-  wrong_cell_count | "the line has a different number of cells than the header"
-  bad_length       | "the length has to be a number from 0.0001 to 100000000, with no commas and at most 4 decimal places"
-  bad_price        | "the price has to be a number from 0 to 1000000, with no commas and at most 4 decimal places"
-  bad_count        | "on_hand has to be blank, or a whole number from 0 to 1000000000, with no commas or point"
-  free_unlimited   | "an unlimited stock can't be free"
-  too_many_lengths | "more than 1,000,000,000 lengths of one stock"
-  too_many_stocks  | "more than 1,000 different stocks"
-}
-
-pub data BadLine { line: Int, problem: Problem }
 pub data NothingUnlimited {}
 
 // The positions of the three columns that matter, and how many columns there are in all.
@@ -151,11 +138,6 @@ fn find_columns(header: [Text]) -> Columns {
     price: find_column(header, "price"),
     on_hand: find_column(header, "on_hand"),
     count: header.size,
-  } catch e {
-    fail match e {
-      :missing => Problem.missing_column
-      :repeated => Problem.repeated_column
-    }
   }
 }
 
@@ -196,11 +178,7 @@ fn read_stock(row: [Text], columns: Columns, header: ProofOnly<Row>) -> Stock? {
       and (stock.on_hand else 0) == (count_on(header, line) else 0)
   }
 
-  if row.size == columns.count and row[columns.on_hand].trim().to_int() == 0 { return none }
-
-  // A total's other cells may be blank or out of range, and mending those wouldn't help.
-  if is_total(row) { fail Problem.total }
-  if row.size != columns.count { fail Problem.wrong_cell_count }
+  if not should_read(row, columns.count, columns.on_hand) { return none }
   on_hand = read_on_hand(row[columns.on_hand].trim())
 
   measured = Measurement.read(row[columns.length].trim()) else fail Problem.bad_length

@@ -82,3 +82,9 @@ test "a bad list exits with 1, even if the order's file is missing" {
     stderr: "cutplan: stock list: at least one stock needs a blank on_hand, for no limit\n",
   }
 }
+
+test "a bad header's message names the columns of its own file" {
+  (list, order) = ("length,price,on_hand\n1000,10,\n", "length,quantity\n400,2\n")
+  expect run_with_list(order, order).stderr.contains("needs the columns length, price and on_hand")
+  expect run_with_list(list, list).stderr.contains("needs the columns length and quantity")
+}

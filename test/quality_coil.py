@@ -1,11 +1,12 @@
 #!/usr/bin/env python3
-"""Checks that listing a long coil beside short lengths doesn't make the built program's plan dearer.
-README.md gives the figures, so change it along with them."""
+"""Checks that listing a long coil beside short lengths adds 1% at most to the cost of the built
+program's plan, on a few made-up orders. README.md gives the figures, so change it along with them."""
 import random
 from concurrent.futures import ThreadPoolExecutor
 from decimal import Decimal
 
-from audit_list import audit_plan
+from auditor import audit_plan
+from jobs import Job
 
 SHORT = {(3000, 23): None}
 COIL = {(100_000, 700): None}
@@ -13,7 +14,7 @@ COIL = {(100_000, 700): None}
 
 def check_even_sizes(longest, coil, most):
     lines = [(size, 20) for size in range(50, longest + 1, 5)]
-    *_, cost = audit_plan(lines, SHORT | coil, "1.5", 6)
+    cost = audit_plan(Job(lines, stock_list=SHORT | coil, kerf="1.5", max_sizes=6)).cost
     assert cost <= most, f"sizes up to {longest} cost {cost}, and should cost {most} or less"
 
 
@@ -25,10 +26,10 @@ def check_drawn_order(seed):
     steps = rng.sample(range(int(50 / step), int(longest / step) + 1), rng.randint(60, 150))
     most, max_sizes = rng.choice([20, 40, 200]), rng.randint(3, 8)
     lines = [(n * step, rng.randint(1, most)) for n in steps]
-    *_, without = audit_plan(lines, SHORT, "1.5", max_sizes)
-    *_, minimum, cost = audit_plan(lines, SHORT | COIL, "1.5", max_sizes)
-    found = f"order {seed} costs {cost}, or {without} without the coil, and its minimum is {minimum}"
-    assert 100 * cost <= min(101 * without, 102 * minimum), found
+    without = audit_plan(Job(lines, stock_list=SHORT, kerf="1.5", max_sizes=max_sizes))
+    report = audit_plan(Job(lines, stock_list=SHORT | COIL, kerf="1.5", max_sizes=max_sizes))
+    found = f"order {seed} costs {report.cost}, or {without.cost} without the coil, and its minimum is {report.minimum}"
+    assert 100 * report.cost <= min(101 * without.cost, 102 * report.minimum), found
 
 
 def main():

@@ -1,16 +1,16 @@
 #!/usr/bin/env python3
-"""Checks that a finely measured kerf takes the built program no more coils than a wider, round one.
-README.md gives the figures, so change it along with them."""
+"""Checks that a finely measured kerf takes the built program at most one more coil than a wider,
+round one, on a few made-up orders. README.md gives the figures, so change it along with them."""
 import random
 from concurrent.futures import ThreadPoolExecutor
 from decimal import Decimal
 
-from audit import audit_plan, expect
+from auditor import audit_plan, expect
+from jobs import Job
 
 
 def lengths_taken(lines, stock, kerf, max_sizes):
-    *_, minimum, gap = audit_plan(lines, str(stock), kerf, max_sizes)
-    return minimum + gap
+    return audit_plan(Job(lines, stock=stock, kerf=kerf, max_sizes=max_sizes)).cost
 
 
 def check_known_order(sizes, most, stock, fewest):

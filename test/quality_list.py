@@ -6,17 +6,19 @@ import itertools
 import random
 from concurrent.futures import ThreadPoolExecutor
 from decimal import Decimal
+from fractions import Fraction
 
-from audit_list import audit_plan
-from quality import SHOPS, SIZE_LIMITS
+from auditor import audit_plan
+from jobs import SHOPS, Job
+
+SIZE_LIMITS = [1, None, 2, 4]
 
 
 def jobs():
     """The leftovers are free in every other job."""
-    for seed, (limit, shop) in enumerate(itertools.product([1, *SIZE_LIMITS], SHOPS)):
-        stock, kerf, shortest, longest, step, most = shop
-        stock, step, rng = int(stock), Decimal(step), random.Random(seed)
-        steps = rng.sample(range(int(shortest / step), int(longest / step) + 1), 40)
+    for seed, (limit, shop) in enumerate(itertools.product(SIZE_LIMITS, SHOPS)):
+        stock, rng = shop.stock, random.Random(seed)
+        sizes = shop.draw_sizes(40, rng)
 
         def price(length, low, high):
             return Decimal(round(length * rng.uniform(low, high))) / 100
@@ -24,13 +26,13 @@ def jobs():
         stocks = {(length, price(length, 0.95, 1.05)): None for length in (stock, stock * 4 // 5, stock * 3 // 5)}
         for length in rng.sample(range(stock // 10, stock * 9 // 10), 100):
             stocks[length, 0 if seed % 2 else price(length, 0.3, 0.9)] = rng.randint(1, 3)
-        yield [(n * step, rng.randint(1, most)) for n in steps], stocks, kerf, limit
+        yield Job(shop.draw_lines(sizes, rng), stock_list=stocks, kerf=shop.kerf, max_sizes=limit)
 
 
 def gap(job):
     """How far the plan is above the minimum, in lengths of the dearest stock."""
-    _, (_, stocks, *_), minimum, cost = audit_plan(*job)
-    return float((cost - minimum) / max(price for _, price in stocks))
+    dearest = max(Fraction(price) for _, price in job.stock_list)
+    return float(audit_plan(job).gap / dearest)
 
 
 def main():

@@ -23,7 +23,7 @@ These are the rules that neither SPEC.md nor README.md gives.
 ### Lines and columns, in both files
 - Column names may be in any case, and spaces around a name or a number don't matter. Ignored columns may share a name, but a second column with a name that's needed is refused.
 - A line with every cell blank is skipped, even above the header. A line with a quantity of 0, or 0 on hand, is skipped whatever its length and price, so its price doesn't count toward the step.
-- Any other line that can't be read refuses the whole file. So does any line that isn't blank and has more or fewer cells than the header, as a decimal comma would give it.
+- A line that isn't blank refuses the file if it has more or fewer cells than the header, as a decimal comma would give it.
 - A lone CR refuses the file, except inside a quoted cell, where it's an ordinary character.
 - A line that's marked as a total is refused as one, even if its numbers are bad or it has the wrong number of cells. Only a fault in its quotes, or a lone CR, is named first. The spaces that are ignored around `total` are those around a column's name, so a no-break space makes it another label.
 
